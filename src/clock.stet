@@ -1,0 +1,121 @@
+// Time zones, and times as people write them. The rest of the program only sees instants, so a
+// clock change can't alter a length of time.
+import time
+
+pub const day = 1440
+
+// Minutes since the start of 1970 in UTC.
+pub type Instant = Int
+
+// What a clock on the wall shows, in minutes since it showed the start of 1970.
+pub type WallTime = Int
+
+// How many minutes a zone's clocks are ahead of UTC.
+pub type Offset = Int where -day < it < day
+
+pub data Change { at: Instant, offset: Offset }
+
+// `offset` applies until the first change.
+pub data Zone { name: Text, offset: Offset, changes: List<Change> = [] }
+  where every i in 1..changes.size { changes[i - 1].at < changes[i].at }
+
+// A time from the input. Its offset tells apart the two times that a clock shows twice.
+pub data Reading { wall: WallTime, offset: Offset? = none }
+
+pub table Unclear | message: Str {
+  skipped         | "never happens, since the clocks skip it"
+  repeated        | "happens twice, so add its offset, as in 02:30 +01:00"
+  wrong_offset    | "has an offset that the zone doesn't have then"
+}
+
+fn Zone.changes_until(self, at: Instant) -> Size {
+  @changes.partition_point(change => change.at <= at)
+}
+
+fn Zone.offset_after(self, change_count: Size) -> Offset {
+  if change_count == 0 { @offset } else { @changes[change_count - 1].offset }
+}
+
+pub fn Zone.offset_at(self, at: Instant) -> Offset { @offset_after(@changes_until(at)) }
+
+pub fn Zone.wall_time(self, at: Instant) -> WallTime { at + @offset_at(at) }
+
+// Returns the one instant at which the zone's clocks show this reading.
+pub fn Zone.instant(self, reading: Reading) -> Instant {
+  claim if succeeds { @wall_time(result) == reading.wall }
+
+  if reading.offset is some(offset) {
+    if @offset_at(reading.wall - offset) != offset { fail Unclear.wrong_offset }
+    return reading.wall - offset
+  }
+
+  var found: Instant? = none
+  for count in @changes_until(reading.wall - day)..=@changes_until(reading.wall + day) {
+    invariant if found is some(earlier) { @wall_time(earlier) == reading.wall }
+
+    at = reading.wall - @offset_after(count)
+    if @wall_time(at) != reading.wall { continue }
+    if found is some(earlier) and earlier != at { fail Unclear.repeated }
+    found = at
+  }
+
+  found else fail Unclear.skipped
+}
+
+// Returns the first instant at which the clocks show `wall`, or have jumped past it.
+pub fn Zone.first_reaches(self, wall: WallTime) -> Instant {
+  var count = @changes_until(wall - day), at = wall - @offset_after(count)
+  while @changes.get(count) is some(change) and change.at <= at {
+    at = max(change.at, wall - change.offset)
+    count += 1
+  }
+
+  at
+}
+
+// Reads "08:30" as minutes since midnight.
+pub fn parse_time_of_day(text: Str) -> Int? {
+  (hour_digits, some(minute_digits)) = text.cut(':') else return none
+  if hour_digits.size != 2 or minute_digits.size != 2 { return none }
+  hour = try hour_digits.parse_digits(10)
+  minute = try minute_digits.parse_digits(10)
+  if hour < 24 and minute < 60 { Int(hour) * 60 + Int(minute) } else { none }
+}
+
+// Reads "+01:00", "-03:30" or "Z".
+pub fn parse_offset(text: Str) -> Offset? {
+  if text == "Z" { return 0 }
+  if text.strip_prefix("-") is some(behind) { return Offset.of(-(try parse_time_of_day(behind))) }
+  Offset.of(try parse_time_of_day(try text.strip_prefix("+")))
+}
+
+// Reads "2027-03-28 08:30", which may have a T for its space, and an offset after it.
+pub fn parse_reading(text: Str) -> Reading? {
+  if text.size < 16 or not text.is_ascii() or text[10] is not ' ' | 'T' { return none }
+  date = try time.Date.parse(text[..10])
+  wall = date.day_number() * day + try parse_time_of_day(text[11..16])
+  if text.size == 16 { return Reading { wall } }
+  Reading { wall, offset: try parse_offset(text[16..].trim_prefix(" ")) }
+}
+
+// Writes a length of time as hours and minutes, such as "4:30".
+pub fn hours(minutes: Int) -> Text { "{minutes / 60}:{(minutes % 60).zero_pad(2)}" }
+
+const day_names: [Str; 7] = ["Mon", "Tue", "Wed", "Thu", "Fri", "Sat", "Sun"]
+const days_in_400_years = 146_097
+
+// Writes an instant in local time, such as "Sun 2027-03-28 08:30 +02:00".
+pub fn Zone.show(self, at: Instant) -> Text {
+  wall = @wall_time(at)
+  days = wall.floor_div(day)
+
+  // The calendar repeats every 400 years, so this also shows a deadline that no Date can hold.
+  date = time.Date.from_day_number(days.floor_mod(days_in_400_years))
+  year = date.year + 400 * days.floor_div(days_in_400_years)
+  date_text = "{year.zero_pad(4)}-{date.month.zero_pad(2)}-{date.day.zero_pad(2)}"
+
+  offset = @offset_at(at)
+  offset_text = "{if offset < 0 { "-" } else { "+" }}{hours(offset.abs()).pad_start(5, '0')}"
+  time_text = hours(wall.floor_mod(day)).pad_start(5, '0')
+  "{day_names[date.weekday() - 1]} {date_text} {time_text} {offset_text}"
+}

@@ -1,5 +1,7 @@
 // Values that several modules' tests share.
 import ./clock { Change, Instant, Zone }
+import ./rules { BreakRule, DrivingLimits, RestRule, Rules, Shortening }
+import ./weeks { Weeks }
 
 pub fn utc(text: Str) -> Instant { (clock.parse_reading(text) else panic("not a time")).wall }
 
@@ -23,4 +25,25 @@ pub fn odd_zone(offset: clock.Offset, jumps: [(u8, clock.Offset)]) -> Zone {
   }
 
   Zone { name: "Odd", offset, changes }
+}
+
+// Rules like the European ones, except that a shortened daily rest is repaid too.
+pub fn european() -> Rules {
+  Rules {
+    driving: DrivingLimits { continuous: 270, daily: 540, weekly: 3360, two_weeks: 5400 },
+    weeks: Weeks(paris(), :monday, 0),
+    breaks: BreakRule { minimum: 45, split: [15, 30] },
+    daily_rest: RestRule {
+      minimum: 660,
+      finish_within: 1440,
+      split: [180, 540],
+      shorten: Shortening { to: 540, repay_by: :minutes_after(4320) },
+    },
+    weekly_rest: RestRule {
+      minimum: 2700,
+      start_within: 8640,
+      shorten: Shortening { to: 1440, repay_by: :weeks_after(3) },
+    },
+    repayment_after: 540,
+  }
 }

@@ -1,0 +1,81 @@
+import ./samples { european, utc }
+
+type Step = drive(Int) | work(Int) | off(Int) | daily(Int, Role) | rest(Rest) | finish(Roles)
+
+// Starts on a Monday morning, unless it's told otherwise.
+fn after(steps: [Step], start: Str = "2027-03-01 06:00", rules: Rules = european()) -> Driver {
+  var driver = Driver.rested(rules, utc(start))
+  for index, step in steps {
+    match step {
+      :drive(minutes) => driver.drive(rules, minutes)
+      :work(minutes) => driver.work(rules, minutes)
+      :off(length) => driver.rest(rules, :stop(index), Rest { length })
+      :daily(length, daily) =>
+        driver.rest(rules, :stop(index), Rest { length, roles: Roles { daily } })
+      :rest(rest) => driver.rest(rules, :stop(index), rest)
+      :finish(roles) => driver.finish(rules, :stop(index), roles)
+    }
+  }
+
+  driver
+}
+
+fn broken(steps: [Step]) -> List<Rule> { after(steps).breaches.map(breach => breach.rule) }
+
+test "continuous driving ends with a break, or with its parts in order" {
+  expect broken([:drive(270), :off(45), :drive(270)]) == []
+  expect broken([:drive(270), :work(45), :drive(1)]) == [:continuous_driving]
+  expect broken([:drive(100), :off(15), :drive(170), :off(30), :drive(270)]) == []
+  expect broken([:drive(100), :off(30), :drive(170), :off(15), :drive(1)]) == [:continuous_driving]
+  expect broken([:drive(10), :off(45), :drive(260), :off(30), :drive(11)]) == [:continuous_driving]
+  expect broken([:off(15), :drive(270), :off(30), :drive(1)]) == [:continuous_driving]
+}
+
+test "daily driving ends with a daily rest, or with its last part" {
+  day: List<Step> = [:drive(270), :daily(180, :part(0)), :drive(270)]
+  expect broken(day + [:off(45), :drive(1)]) == [:daily_driving]
+  expect broken(day + [:daily(540, :part(1)), :drive(270)]) == []
+  expect broken([:drive(270), :daily(540, :part(1))]) == [:rest_as_counted]
+  expect broken([:drive(270), :daily(659, :full)]) == [:rest_as_counted]
+}
+
+test "a daily rest has to fit in its window" {
+  expect broken([:work(780), :daily(660, :full)]) == []
+  expect broken([:work(781), :daily(2000, :full)]) == [:rest_in_time(:daily)]
+  expect broken([:off(5000), :work(780), :finish(Roles {})]) == []
+  expect broken([:work(781), :finish(Roles {})]) == [:rest_in_time(:daily)]
+  expect broken([:work(781), :finish(Roles { daily: :shortened(659) })]) == []
+}
+
+test "driving is divided where the week ends" {
+  driver = after([:drive(200)], start: "2027-03-28 21:00")
+  expect driver.totals == Totals { continuous: 200, daily: 200, week: 140, last_week: 60 }
+  expect after([:drive(200), :off(14 * 1440)]).totals.two_weeks() == 0
+
+  driving = DrivingLimits { ..european().driving, weekly: 139, two_weeks: 199 }
+  tight = after([:drive(200)], "2027-03-28 21:00", Rules { ..european(), driving })
+  expect tight.breaches.map(breach => breach.rule) == [:weekly_driving, :two_week_driving]
+}
+
+test "a debt is repaid on top of a later rest, by its deadline" {
+  source = Source.shortened(:stop(1), :daily)
+  short: List<Step> = [:work(60), :daily(600, :shortened(600)), :work(60)]
+  expect after(short).ledger.owed == [Debt { source, minutes: 60, due: utc("2027-03-04 17:00") }]
+
+  repaying = Rest { length: 720, roles: Roles { daily: :full }, repays: [source] }
+  expect broken(short + [:rest(repaying)]) == []
+  expect after(short + [:rest(repaying)]).ledger.owed == []
+  expect broken(short + [:rest(Rest { ..repaying, length: 719 })]) == [:rest_as_counted]
+
+  expect broken(short + [:daily(3480, :full), :work(60), :rest(repaying)]) == []
+  late = short + [:daily(3481, :full), :work(60), :rest(repaying)]
+  expect broken(late) == [:repaid_in_time(source)]
+  expect broken(short + [:daily(3601, :full), :work(60), :finish(Roles {})])
+    == [:repaid_in_time(source)]
+}
+
+test "a rest can't repay its own debt" {
+  own = Source.shortened(:stop(1), :daily)
+  rest = Rest { length: 660, roles: Roles { daily: :shortened(540) }, repays: [own] }
+  expect broken([:work(60), :rest(rest)]) == [:rest_as_counted]
+}

@@ -43,6 +43,15 @@ pub data Rules {
 
 pub type Kind = daily | weekly
 
+// The longest kind of time off that a place allows, or that a past rest was recorded as.
+pub type Level = no_rest | only_break | daily | weekly
+
+pub fn Kind.level(self) -> Level {
+  if self is :daily { :daily } else { :weekly }
+}
+
+pub fn Level.covers(self, kind: Kind) -> Bool { Int(self) >= Int(kind.level()) }
+
 pub fn Rules.rest(self, kind: Kind) -> read RestRule {
   match kind {
     :daily => @daily_rest
@@ -84,6 +93,14 @@ pub fn RestRule.allows(self, role: Role, parts_taken: Size) -> Bool {
     :part(_) => role == next_part(@split, parts_taken)
     :shortened(length) => @shorten is some(shorten) and shorten.to <= length < @minimum
   }
+}
+
+// Returns the roles that leave no debt, from the least useful to the most. A last part does all
+// that a full rest does, so only the shorter of the two is listed.
+pub fn RestRule.unshortened_roles(self, parts_taken: Size) -> List<Role> {
+  part = next_part(@split, parts_taken) else return [:nothing, :full]
+  if @need(part) >= @minimum { return [:nothing, :full] }
+  if part.completes(@split) { [:nothing, part] } else { [:nothing, part, :full] }
 }
 
 // Returns how many minutes of rest the role takes up.

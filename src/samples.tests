@@ -1,6 +1,8 @@
 // Values that several modules' tests share.
 import ./clock { Change, Instant, Zone }
-import ./rules { BreakRule, DrivingLimits, RestRule, Rules, Shortening }
+import ./rules { BreakRule, DrivingLimits, Level, Minutes, RestRule, Rules, Shortening }
+import ./history { History }
+import ./tour { Stop, Tour }
 import ./weeks { Weeks }
 
 pub fn utc(text: Str) -> Instant { (clock.parse_reading(text) else panic("not a time")).wall }
@@ -46,4 +48,20 @@ pub fn european() -> Rules {
     },
     repayment_after: 540,
   }
+}
+
+// Makes a tour in Paris time. It adds the first stop, and lets both ends allow any rest.
+pub fn tour_of(
+  take stops: List<Stop>,
+  depart: Instant? = none,
+  history: History = History { from: utc("2027-03-01 06:00") },
+  rules: Rules = european(),
+) -> Tour {
+  stops.insert(0, Stop { place: "Depot", allows: :weekly, depart })
+  stops[stops.size - 1].allows = :weekly
+  Tour { rules, zones: [paris()], opening: history.replay(rules), stops }
+}
+
+pub fn leg(drive: Minutes, allows: Level = :weekly, depart: Instant? = none) -> Stop {
+  Stop { place: "Town", drive, allows, depart }
 }

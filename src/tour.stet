@@ -1,0 +1,25 @@
+// The itinerary, with the rules and the history that it's planned under.
+import ./clock { Instant, Zone }
+import ./history { Opening }
+import ./rules { Level, Minutes, Rules }
+
+// At a stop the driver works, may rest, and works again before leaving. Where no rest is allowed,
+// the coach only waits for a fixed departure, and the driver stays on duty.
+pub data Stop {
+  place: Text,
+  zone: Size = 0,      // an index into the tour's zones
+  drive: Minutes = 0,  // from the stop before
+  allows: Level = :no_rest,
+  work_on_arrival: Minutes = 0,
+  work_before_leaving: Minutes = 0,
+  arrive_by: Instant? = none,
+  depart: Instant? = none,
+}
+
+// The driver is off duty before and after a tour, so its first and last stops allow any rest.
+pub data Tour { rules: Rules, zones: List<Zone>, opening: Opening, stops: List<Stop> }
+  where stops.size >= 2, every i in 1..stops.size { stops[i].drive > 0 }
+
+pub fn Tour.start(self) -> Instant { @opening.driver.now + @opening.rested }
+
+pub fn Tour.last_stop(self) -> Size { @stops.size - 1 }

@@ -105,6 +105,7 @@ pub fn Driver.drive_in_week(edit self, rules: Rules, minutes: Int) -> Int {
 pub fn Driver.drive(edit self, rules: Rules, minutes: Int) {
   var left = minutes
   while left > 0 { left -= @drive_in_week(rules, left) }
+  @turn_week(rules)
 }
 
 pub fn Driver.rest(edit self, rules: Rules, occasion: Occasion, rest: Rest) {

@@ -1,0 +1,117 @@
+// A position is where one sequence of choices leaves the driver, on being ready to rest at a stop.
+// The choices say what each rest counts as, and leave its length open: the network has a variable
+// for the end of the rest at each stop, which is named by that stop's index.
+import ./driver { Rest }
+import ./network { Network, Point, fixed }
+import ./rules { Kind, Rules }
+import ./tour { Tour }
+
+pub data Cycle { since: Point, parts_taken: Size }
+
+// Adding the tour's driving so far to a base gives the total for this week, or for two weeks. A
+// base is a point, since it depends on the time of departure if the week turned during a leg.
+pub data Week { number: Int, base: Point, two_week_base: Point }
+
+pub data Position {
+  before: Frozen<Position>? = none,
+  rest: Rest = Rest {},  // what was chosen at the stop before, with no length yet
+  network: Network,
+  now: Point,
+  continuous: Int,
+  daily_driving: Int,
+  break_parts_taken: Size,
+  daily: Cycle,
+  weekly: Cycle,
+  week: Week?,    // none if the search has stopped counting weeks
+  idle: Int = 0,  // what the rests have cost, for ranking
+}
+
+pub fn Position.at_start(tour: Tour) -> Position {
+  driver = tour.opening.driver
+  Position {
+    network: Network(),
+    now: fixed(driver.now),
+    continuous: driver.totals.continuous,
+    daily_driving: driver.totals.daily,
+    break_parts_taken: driver.break_parts_taken,
+    daily: Cycle { since: fixed(driver.daily.since), parts_taken: driver.daily.parts_taken },
+    weekly: Cycle { since: fixed(driver.weekly.since), parts_taken: driver.weekly.parts_taken },
+    week: Week {
+      number: driver.week,
+      base: fixed(driver.totals.week),
+      two_week_base: fixed(driver.totals.two_weeks()),
+    },
+  }
+}
+
+pub fn Position.cycle(self, kind: Kind) -> edit Cycle {
+  match kind {
+    :daily => @daily
+    :weekly => @weekly
+  }
+}
+
+// The present, and the points that are better for being early. The origin fills unused places.
+fn Position.anchors(self) -> [Point; 4] {
+  [fixed(0), @now, @week?.base else fixed(0), @week?.two_week_base else fixed(0)]
+}
+
+// Returns the position that follows this one, with nothing chosen yet for the rest at this stop.
+pub fn continued(position: Frozen<Position>, stop: Size) -> Position {
+  var points: List<Point> = [position.daily.since, position.weekly.since]
+  points.extend(position.anchors())
+  network = position.network.continued(points, stop)
+  Position { ..position, before: position, rest: Rest {}, network }
+}
+
+// All that matters about a position from here on. A larger margin is always at least as good.
+pub data Outlook { week: Int?, break_parts_taken: Size, margins: List<Int> }
+
+pub fn Position.outlook(self) -> Outlook {
+  var margins: List<Int> = [-@continuous, -@daily_driving, -@idle]
+  margins.extend([@daily.parts_taken, @weekly.parts_taken])
+
+  // A rest that ended later, or a base that's lower, never rules a plan out. So the gaps that would
+  // stop them from being worse are left out.
+  anchors = @anchors()
+  for point in [fixed(0), @now, @daily.since, @weekly.since] {
+    for anchor in anchors { margins.push(@network.most(point, anchor)) }
+  }
+
+  Outlook { week: @week?.number, break_parts_taken: @break_parts_taken, margins }
+}
+
+// Says whether every way of finishing the tour from the other position works from this one too.
+// Having taken more of a break isn't always better, since it changes what the next stop counts as.
+pub fn Outlook.covers(self, other: Outlook) -> Bool {
+  if @week != other.week or @break_parts_taken != other.break_parts_taken { return false }
+  for index, margin in @margins {
+    if margin < other.margins[index] { return false }
+  }
+
+  true
+}
+
+// Guesses how far behind the driver is: the earliest time now, plus a share of each coming rest.
+// This only decides which positions are dropped when there are too many.
+pub fn Position.lateness(self, rules: Rules) -> Int {
+  driving = rules.driving
+  daily = max(
+    share(rules.daily_rest.minimum, @daily_driving, driving.daily),
+    @window_share(rules, :daily),
+  )
+  @network.earliest(@now)
+    + share(rules.breaks.minimum, @continuous, driving.continuous)
+    + daily
+    + @window_share(rules, :weekly)
+}
+
+fn Position.window_share(self, rules: Rules, kind: Kind) -> Int {
+  rule = rules.rest(kind)
+  elapsed = -@network.most(@cycle(kind).since, @now)
+  share(rule.minimum, elapsed, rule.window(rule.minimum))
+}
+
+fn share(rest: Int, used: Int, limit: Int) -> Int {
+  if used >= limit { rest } else { rest * used / limit }
+}

@@ -1,0 +1,133 @@
+// The choices for the rest at a stop.
+part of moves
+
+// The lengths of time off that do the same for the continuous driving limit.
+data BreakClass { least: Int, most: Int?, role: Role }
+
+fn Moves.rests(
+  edit self,
+  tour: Tour,
+  take position: Position,
+  edit budget: Budget,
+) -> List<Position> {
+  if tour.stops[@context.at].allows is :no_rest { return [position] }
+  if @context.at == 0 and not tour.opening.driver.has_worked {
+    for kind in Kind.all { position.cycle(kind).since = @rest_end() }
+    return [position]
+  }
+
+  var rested = List<Position>()
+  for with_daily in take @count_toward(tour, position, :daily, edit budget) {
+    for with_both in take @count_toward(tour, with_daily, :weekly, edit budget) {
+      rested.append(@count_as_break(tour, with_both, edit budget))
+    }
+  }
+
+  rested
+}
+
+// Returns a position for each role that the rest can have toward this kind.
+fn Moves.count_toward(
+  edit self,
+  tour: Tour,
+  position: Position,
+  kind: Kind,
+  edit budget: Budget,
+) -> List<Position> {
+  if not tour.stops[@context.at].allows.covers(kind) { return [position] }
+  rule = tour.rules.rest(kind)
+  cycle = position.cycle(kind)
+  longest = position.network.most(@rest_end(), position.now)
+
+  var counted = List<Position>()
+  for role in rule.unshortened_roles(cycle.parts_taken) {
+    need = rule.need(role)
+    if not @check_time(need <= longest) { continue }
+    budget.spend(steps_for_a_move)
+    var next = copy position
+    is_in_time = next.network.order(next.now.plus(need), @rest_end())
+      and @keep_window(tour, edit next, kind, role)
+    if not @check(is_in_time, :rule(:rest_in_time(kind))) { continue }
+
+    next.rest.roles.of(kind) = role
+    next.cycle(kind).parts_taken = role.parts_after(rule.split, cycle.parts_taken)
+    if role.completes(rule.split) {
+      next.cycle(kind).since = @rest_end()
+      if kind is :daily { next.daily_driving = 0 }
+    }
+
+    counted.push(next)
+  }
+
+  counted
+}
+
+fn Moves.keep_window(self, tour: Tour, edit position: Position, kind: Kind, role: Role) -> Bool {
+  if @is_excused(tour, kind) { return true }
+  rule = tour.rules.rest(kind)
+  cycle = position.cycle(kind)
+  window = if role.completes(rule.split) {
+    rule.window(rule.need(role))
+  } else if @context.at == tour.last_stop() {
+    rule.unshortened_window(cycle.parts_taken)
+  } else {
+    return true
+  }
+
+  position.network.order(position.now, cycle.since.plus(window))
+}
+
+// A rest that the history has already made late can still be taken before the tour sets off.
+fn Moves.is_excused(self, tour: Tour, kind: Kind) -> Bool {
+  @context.at == 0 and tour.opening.driver.is_overdue(tour.rules, kind)
+}
+
+fn break_classes(rule: rules.BreakRule, parts_taken: Size) -> List<BreakClass> {
+  var classes = List<BreakClass>(), least = 0
+  loop {
+    role = rule.role(parts_taken, least)
+    if role.completes(rule.split) { return classes + [BreakClass { least, most: none, role }] }
+    part = rule.split.get(parts_taken) else rule.minimum
+    next = if role is :nothing { min(part, rule.minimum) } else { rule.minimum }
+    classes.push(BreakClass { least, most: next - 1, role })
+    least = next
+  }
+}
+
+fn Moves.count_as_break(
+  edit self,
+  tour: Tour,
+  position: Position,
+  edit budget: Budget,
+) -> List<Position> {
+  need = tour.rules.need(position.rest.roles)
+  if @context.at == tour.last_stop() {
+    return [Position { ..position, idle: position.idle + need }]
+  }
+
+  split = tour.rules.breaks.split
+  var counted = List<Position>()
+  for class in break_classes(tour.rules.breaks, position.break_parts_taken) {
+    if class.most is some(most) and most < need { continue }
+    budget.spend(steps_for_a_move)
+    var next = copy position
+    if not @check_time(next.network.order(next.now.plus(class.least), @rest_end())) { continue }
+    if class.most is some(most) and not next.network.order(@rest_end(), next.now.plus(most)) {
+      continue
+    }
+
+    next.break_parts_taken = class.role.parts_after(split, next.break_parts_taken)
+    if class.role.completes(split) { next.continuous = 0 }
+    next.idle += @cost_of_rest(tour, max(need, class.least))
+    counted.push(next)
+  }
+
+  counted
+}
+
+// Time off is free where the coach would be standing anyway. The extra minute for each stop makes
+// one break better than the same time in parts.
+fn Moves.cost_of_rest(self, tour: Tour, least: Int) -> Int {
+  is_free = @context.at == 0 or tour.stops[@context.at].depart is not none
+  if @mode is :lenient or is_free or least == 0 { 0 } else { least + 1 }
+}

@@ -1,0 +1,127 @@
+// One pass along the tour. At each stop it keeps the positions that no other one covers, up to a
+// limit, and at the end it gives the best one's rests their lengths.
+import ./moves { Budget, Mode, Moves, Obstacle }
+import ./position { Outlook, Position }
+import ./rules { Kind }
+import ./timetable { Plan }
+import ./tour { Tour }
+
+// `width` is how many positions are kept at each stop.
+pub data Settings { mode: Mode, width: Int }
+
+// No position got beyond this stop.
+pub data DeadEnd { stop: Size, obstacles: List<Obstacle> }
+
+pub type Ending = plan(Plan) | dead_end(DeadEnd)
+
+// What a pass left out.
+pub data Omissions { positions: Bool = false, weeks: Bool = false }
+
+pub data Pass { ending: Ending, omitted: Omissions }
+
+pub fn run(tour: Tour, settings: Settings, edit budget: Budget) -> Pass {
+  var frontier: List<Frozen<Position>> = [Frozen.of(Position.at_start(tour))]
+  var omitted = Omissions {}
+  for context in moves.contexts(tour) {
+    var next = Moves { context, mode: settings.mode }
+    is_last = context.at == tour.last_stop()
+    for from in frontier {
+      next.add_from(tour, from, edit budget)
+      if is_last {
+        keep_best_ending(edit next.found)
+      } else if next.found.size > 16 * settings.width {
+        thin(tour, edit next.found, settings.width, edit omitted, edit budget)
+      }
+    }
+
+    if not is_last {
+      thin(tour, edit next.found, settings.width, edit omitted, edit budget)
+    }
+
+    if next.has_skipped_weeks { omitted.weeks = true }
+    if next.found.is_empty() {
+      return Pass {
+        ending: :dead_end(DeadEnd { stop: context.at, obstacles: next.obstacles }),
+        omitted,
+      }
+    }
+
+    frontier = next.found.map(found => Frozen.of(found))
+  }
+
+  Pass { ending: :plan(choose_lengths(tour, frontier[0])), omitted }
+}
+
+// Plans are ranked by how early they end, and then by how little they stop.
+fn keep_best_ending(edit endings: List<Position>) {
+  endings.sort_by(ending => (ending.network.earliest(ending.now), ending.idle))
+  endings.truncate(1)
+}
+
+// Keeps the most promising positions that no other covers.
+fn thin(
+  tour: Tour,
+  edit positions: List<Position>,
+  width: Int,
+  edit omitted: Omissions,
+  edit budget: Budget,
+) {
+  outlooks = positions.map(position => position.outlook())
+
+  // On a tie, the margins put a position before those that it covers.
+  lateness = positions.map(position => position.lateness(tour.rules))
+  var order = List.filled_by(positions.size, index => index)
+  order.sort_with((a, b) => {
+    if lateness[a] != lateness[b] { return lateness[a] < lateness[b] }
+    outlooks[a].margins > outlooks[b].margins
+  })
+
+  var kept = List<Int>()
+  for index in order {
+    rival = kept.find_last_where(other => outlooks[other].covers(outlooks[index]))
+    budget.spend(kept.size - (rival else 0))
+    if rival is not none { continue }
+    if kept.size == width {
+      omitted.positions = true
+      break
+    }
+
+    kept.push(index)
+  }
+
+  positions = kept.map(index => positions[index])
+}
+
+// Works back from the earliest end, fixing the end of each rest in turn. Whatever is chosen within
+// one network, the networks before it can still be met.
+fn choose_lengths(tour: Tour, last: Frozen<Position>) -> Plan {
+  var steps: List<Frozen<Position>> = [last]
+  while steps[steps.size - 1].before is some(before) { steps.push(before) }
+  steps.reverse()
+
+  // The rest at stop `at` begins at `steps[at].now`, and is chosen in `steps[at + 1]`.
+  var plan = steps[1..].map(step => step.rest), later = copy last.network
+  var rest_end = 0
+  for at in reverse 0..tour.stops.size {
+    var network = copy steps[at + 1].network
+    if not network.meet(later) { panic("a network only narrows the one before it") }
+    arrival = steps[at].now
+    is_early = at == tour.last_stop() or takes_up_slack(tour, plan, at)
+    start = if is_early { network.earliest(arrival) } else { network.latest(arrival) }
+    if not network.pin(arrival, start) { panic("a network's bounds can be reached") }
+
+    if at < tour.last_stop() and tour.stops[at].allows is not :no_rest {
+      plan[at].length = rest_end - start
+    }
+
+    rest_end = start - arrival.offset
+    later = network
+  }
+
+  plan
+}
+
+// Time to spare goes into the night before it, and not into a break.
+fn takes_up_slack(tour: Tour, plan: Plan, at: Size) -> Bool {
+  Kind.all.any(kind => plan[at].roles.of(kind).completes(tour.rules.rest(kind).split))
+}

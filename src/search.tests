@@ -1,0 +1,55 @@
+import ./history { History, Period }
+import ./rules { DrivingLimits, Rules }
+import ./samples { european, leg, tour_of, utc }
+import ./timetable
+import ./tour { Stop }
+
+fn ending(tour: Tour, mode: Mode = :strict) -> Ending {
+  var budget = Budget { left: 100_000_000 }
+  run(tour, Settings { mode, width: 100 }, edit budget).ending
+}
+
+// Returns the length of the rest at each stop but the last, in a plan that's been checked.
+fn lengths(tour: Tour) -> List<Int> {
+  :plan(plan) = ending(tour) else panic("no plan was found")
+  _ = timetable.follow(tour, plan)
+  plan[..plan.size - 1].map(rest => rest.length)
+}
+
+test "breaks and nights go where they're needed and allowed" {
+  expect lengths(tour_of([leg(100), leg(100)])) == [0, 0]
+  expect lengths(tour_of([leg(200), leg(60, :no_rest), leg(100)])) == [0, 45, 0]
+  expect lengths(tour_of([leg(270), leg(270), leg(270)])) == [0, 45, 660]
+  expect lengths(tour_of([leg(270), leg(270, :only_break), leg(270)])) == [0, 660, 45]
+}
+
+test "a break is split around a fixed departure" {
+  start = utc("2027-03-01 06:00")
+  stops: List<Stop> = [leg(100, depart: start + 120), leg(170, depart: start + 320), leg(200)]
+  expect lengths(tour_of(stops, depart: start)) == [0, 20, 30]
+}
+
+test "time to spare goes into the night" {
+  start = utc("2027-03-01 06:00")
+  stops: List<Stop> = [leg(270), leg(270), leg(200), leg(200, :no_rest, start + 2000), leg(60)]
+  expect lengths(tour_of(stops, depart: start)) == [0, 45, 970, 45, 0]
+}
+
+test "a leg is timed so that the week turns during it" {
+  rules = Rules { ..european(), driving: DrivingLimits { ..european().driving, weekly: 120 } }
+  history = History { from: utc("2027-03-28 12:00") }
+  expect lengths(tour_of([leg(200)], history: history, rules: rules)) == [480]
+}
+
+test "driving that ends as the week does stays in that week" {
+  rules = Rules { ..european(), driving: DrivingLimits { ..european().driving, weekly: 120 } }
+  periods = [Period { activity: :drive, until: utc("2027-03-28 22:00") }]
+  history = History { from: utc("2027-03-28 20:00"), periods }
+  expect lengths(tour_of([leg(120)], history: history, rules: rules)) == [0]
+}
+
+test "a dead end names its stop and what was in the way" {
+  tour = tour_of([leg(100), leg(200, :no_rest), leg(71)])
+  expect ending(tour, :lenient)
+    == :dead_end(DeadEnd { stop: 2, obstacles: [:rule(:continuous_driving)] })
+}

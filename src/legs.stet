@@ -14,10 +14,15 @@ fn Moves.travel(edit self, tour: Tour, take position: Position, edit budget: Bud
   position.daily_driving += next.drive
   if not @check(position.continuous <= limits.continuous, :rule(:continuous_driving)) { return }
   if not @check(position.daily_driving <= limits.daily, :rule(:daily_driving)) { return }
-  if not @can_still_rest(tour, edit position) { return }
+  if not @can_still_rest(tour, edit position) or not @can_still_repay(tour, edit position) {
+    return
+  }
 
   // There's no end to the weeks that this could wait for, so a lenient search stops counting them.
-  if @mode is :lenient and position.network.latest(sets_off) == unbounded { position.week = none }
+  if @settings.mode is :lenient and position.network.latest(sets_off) == unbounded {
+    position.week = none
+  }
+
   if position.week is none {
     if @fits_in_two_weeks(tour, next.drive) { @found.push(position) }
     return
@@ -94,9 +99,9 @@ fn Moves.turn_weeks(
 }
 
 fn Moves.has_waited_enough(edit self, weeks_tried: Size) -> Bool {
-  if @mode is :lenient or @context.has_departure_ahead { return false }
+  if @settings.mode is :lenient or @context.has_departure_ahead { return false }
   if weeks_tried <= most_useful_weeks_off { return false }
-  @has_skipped_weeks = true
+  @omitted.weeks = true
   true
 }
 

@@ -8,7 +8,7 @@ import ./rules { Kind, Role }
 import ./tour { Tour }
 import ./weeks
 
-part rests, legs
+part rests, repaying, legs
 
 // Something that ruled a move out. A size is the index of a stop.
 pub type Obstacle = rule(Rule) | departure(Size) | arrival(Size)
@@ -16,6 +16,15 @@ pub type Obstacle = rule(Rule) | departure(Size) | arrival(Size)
 // A strict search only makes legal moves, but may leave some out. A lenient one leaves none out,
 // but may add some that aren't legal, so it's the one that can show that there's no plan.
 pub type Mode = strict | lenient
+
+// `width` is how many positions are kept at each stop.
+pub data Settings { mode: Mode, width: Int }
+
+// The sets of debts that one rest may repay are limited too, as there can be very many.
+fn Settings.most_repayments(self) -> Int { 8 + @width / 8 }
+
+// What a search left out: positions beyond its width, and very long waits.
+pub data Omissions { positions: Bool = false, weeks: Bool = false }
 
 // The latest time to leave a stop, given the fixed times there and beyond it.
 data Cutoff { leave_by: Instant, cause: Obstacle }
@@ -78,10 +87,10 @@ const steps_for_a_move = 60
 // Collects the moves from one stop.
 pub data Moves {
   context: Context,
-  mode: Mode,
+  settings: Settings,
   found: List<Position> = [],
   obstacles: List<Obstacle> = [],
-  has_skipped_weeks: Bool = false,
+  omitted: Omissions,
 }
 
 // At the last stop, this adds the ways to end the tour.
@@ -90,7 +99,7 @@ pub fn Moves.add_from(edit self, tour: Tour, from: Frozen<Position>, edit budget
   if not @keep_fixed_times(tour, edit position) { return }
   for rested in take @rests(tour, position, edit budget) {
     if @context.at == tour.last_stop() {
-      @found.push(rested)
+      @found.append(@with_payable_debts(tour, rested, edit budget))
     } else {
       @travel(tour, rested, edit budget)
     }

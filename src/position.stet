@@ -1,6 +1,8 @@
 // A position is where one sequence of choices leaves the driver, on being ready to rest at a stop.
 // The choices say what each rest counts as, and leave its length open: the network has a variable
 // for the end of the rest at each stop, which is named by that stop's index.
+import arrays
+import ./debts { Source }
 import ./driver { Rest }
 import ./network { Network, Point, fixed }
 import ./rules { Kind, Rules }
@@ -12,6 +14,8 @@ pub data Cycle { since: Point, parts_taken: Size }
 // base is a point, since it depends on the time of departure if the week turned during a leg.
 pub data Week { number: Int, base: Point, two_week_base: Point }
 
+pub data Owed { source: Source, minutes: Int, due: Point }
+
 pub data Position {
   before: Frozen<Position>? = none,
   rest: Rest = Rest {},  // what was chosen at the stop before, with no length yet
@@ -22,6 +26,7 @@ pub data Position {
   break_parts_taken: Size,
   daily: Cycle,
   weekly: Cycle,
+  debts: List<Owed>,
   week: Week?,    // none if the search has stopped counting weeks
   idle: Int = 0,  // what the rests have cost, for ranking
 }
@@ -36,6 +41,9 @@ pub fn Position.at_start(tour: Tour) -> Position {
     break_parts_taken: driver.break_parts_taken,
     daily: Cycle { since: fixed(driver.daily.since), parts_taken: driver.daily.parts_taken },
     weekly: Cycle { since: fixed(driver.weekly.since), parts_taken: driver.weekly.parts_taken },
+    debts: driver.ledger.by_deadline().map(debt => {
+      Owed { source: debt.source, minutes: debt.minutes, due: fixed(debt.due) }
+    }),
     week: Week {
       number: driver.week,
       base: fixed(driver.totals.week),
@@ -60,40 +68,59 @@ fn Position.anchors(self) -> [Point; 4] {
 pub fn continued(position: Frozen<Position>, stop: Size) -> Position {
   var points: List<Point> = [position.daily.since, position.weekly.since]
   points.extend(position.anchors())
+  for debt in position.debts { points.push(debt.due) }
   network = position.network.continued(points, stop)
   Position { ..position, before: position, rest: Rest {}, network }
 }
 
 // All that matters about a position from here on. A larger margin is always at least as good.
-pub data Outlook { week: Int?, break_parts_taken: Size, margins: List<Int> }
+pub data Outlook { week: Int?, break_parts_taken: Size, margins: List<Int>, debts: List<[Int; 5]> }
 
 pub fn Position.outlook(self) -> Outlook {
   var margins: List<Int> = [-@continuous, -@daily_driving, -@idle]
   margins.extend([@daily.parts_taken, @weekly.parts_taken])
 
-  // A rest that ended later, or a base that's lower, never rules a plan out. So the gaps that would
-  // stop them from being worse are left out.
+  // A rest that ended later, a later deadline or a lower base never rules a plan out. So the gaps
+  // that would stop them from being worse are left out.
   anchors = @anchors()
   for point in [fixed(0), @now, @daily.since, @weekly.since] {
     for anchor in anchors { margins.push(@network.most(point, anchor)) }
   }
 
-  Outlook { week: @week?.number, break_parts_taken: @break_parts_taken, margins }
+  debts = @debts.map(debt => {
+    gaps = arrays.map(anchors, anchor => @network.most(debt.due, anchor))
+    [-debt.minutes, gaps[0], gaps[1], gaps[2], gaps[3]]
+  })
+
+  Outlook { week: @week?.number, break_parts_taken: @break_parts_taken, margins, debts }
 }
 
 // Says whether every way of finishing the tour from the other position works from this one too.
 // Having taken more of a break isn't always better, since it changes what the next stop counts as.
 pub fn Outlook.covers(self, other: Outlook) -> Bool {
   if @week != other.week or @break_parts_taken != other.break_parts_taken { return false }
-  for index, margin in @margins {
-    if margin < other.margins[index] { return false }
+  if @debts.size > other.debts.size or not is_at_least(@margins, other.margins) { return false }
+
+  // Each debt needs one of its own in the other list that's at least as large and as urgent.
+  var rest = other.debts[..]
+  for debt in @debts {
+    match_at = rest.find_where(theirs => is_at_least(debt, theirs)) else return false
+    rest = rest[match_at + 1..]
   }
 
   true
 }
 
-// Guesses how far behind the driver is: the earliest time now, plus a share of each coming rest.
-// This only decides which positions are dropped when there are too many.
+fn is_at_least(margins: [Int], others: [Int]) -> Bool {
+  for index, margin in margins {
+    if margin < others[index] { return false }
+  }
+
+  true
+}
+
+// Guesses how far behind the driver is: the earliest time now, plus what's owed and a share of each
+// coming rest. This only decides which positions are dropped when there are too many.
 pub fn Position.lateness(self, rules: Rules) -> Int {
   driving = rules.driving
   daily = max(
@@ -103,6 +130,7 @@ pub fn Position.lateness(self, rules: Rules) -> Int {
   @network.earliest(@now)
     + share(rules.breaks.minimum, @continuous, driving.continuous)
     + daily
+    + @debts.sum(debt => debt.minutes)
     + @window_share(rules, :weekly)
 }
 

@@ -13,7 +13,7 @@ fn Moves.rests(
   if tour.stops[@context.at].allows is :no_rest { return [position] }
   if @context.at == 0 and not tour.opening.driver.has_worked {
     for kind in Kind.all { position.cycle(kind).since = @rest_end() }
-    return [position]
+    return @repayments(tour, position, edit budget) + [position]
   }
 
   var rested = List<Position>()
@@ -119,6 +119,7 @@ fn Moves.count_as_break(
     next.break_parts_taken = class.role.parts_after(split, next.break_parts_taken)
     if class.role.completes(split) { next.continuous = 0 }
     next.idle += @cost_of_rest(tour, max(need, class.least))
+    if class.most is none { counted.append(@repayments(tour, next, edit budget)) }
     counted.push(next)
   }
 
@@ -129,5 +130,5 @@ fn Moves.count_as_break(
 // one break better than the same time in parts.
 fn Moves.cost_of_rest(self, tour: Tour, least: Int) -> Int {
   is_free = @context.at == 0 or tour.stops[@context.at].depart is not none
-  if @mode is :lenient or is_free or least == 0 { 0 } else { least + 1 }
+  if @settings.mode is :lenient or is_free or least == 0 { 0 } else { least + 1 }
 }

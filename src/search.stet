@@ -1,21 +1,15 @@
 // One pass along the tour. At each stop it keeps the positions that no other one covers, up to a
 // limit, and at the end it gives the best one's rests their lengths.
-import ./moves { Budget, Mode, Moves, Obstacle }
+import ./moves { Budget, Moves, Obstacle, Omissions, Settings }
 import ./position { Outlook, Position }
 import ./rules { Kind }
 import ./timetable { Plan }
 import ./tour { Tour }
 
-// `width` is how many positions are kept at each stop.
-pub data Settings { mode: Mode, width: Int }
-
 // No position got beyond this stop.
 pub data DeadEnd { stop: Size, obstacles: List<Obstacle> }
 
 pub type Ending = plan(Plan) | dead_end(DeadEnd)
-
-// What a pass left out.
-pub data Omissions { positions: Bool = false, weeks: Bool = false }
 
 pub data Pass { ending: Ending, omitted: Omissions }
 
@@ -23,22 +17,20 @@ pub fn run(tour: Tour, settings: Settings, edit budget: Budget) -> Pass {
   var frontier: List<Frozen<Position>> = [Frozen.of(Position.at_start(tour))]
   var omitted = Omissions {}
   for context in moves.contexts(tour) {
-    var next = Moves { context, mode: settings.mode }
+    var next = Moves { context, settings, omitted }
     is_last = context.at == tour.last_stop()
     for from in frontier {
       next.add_from(tour, from, edit budget)
       if is_last {
         keep_best_ending(edit next.found)
       } else if next.found.size > 16 * settings.width {
-        thin(tour, edit next.found, settings.width, edit omitted, edit budget)
+        thin(tour, edit next, edit budget)
       }
     }
 
-    if not is_last {
-      thin(tour, edit next.found, settings.width, edit omitted, edit budget)
-    }
+    if not is_last { thin(tour, edit next, edit budget) }
 
-    if next.has_skipped_weeks { omitted.weeks = true }
+    omitted = next.omitted
     if next.found.is_empty() {
       return Pass {
         ending: :dead_end(DeadEnd { stop: context.at, obstacles: next.obstacles }),
@@ -59,13 +51,8 @@ fn keep_best_ending(edit endings: List<Position>) {
 }
 
 // Keeps the most promising positions that no other covers.
-fn thin(
-  tour: Tour,
-  edit positions: List<Position>,
-  width: Int,
-  edit omitted: Omissions,
-  edit budget: Budget,
-) {
+fn thin(tour: Tour, edit next: Moves, edit budget: Budget) {
+  positions = replace(edit next.found, [])
   outlooks = positions.map(position => position.outlook())
 
   // On a tie, the margins put a position before those that it covers.
@@ -81,15 +68,15 @@ fn thin(
     rival = kept.find_last_where(other => outlooks[other].covers(outlooks[index]))
     budget.spend(kept.size - (rival else 0))
     if rival is not none { continue }
-    if kept.size == width {
-      omitted.positions = true
+    if kept.size == next.settings.width {
+      next.omitted.positions = true
       break
     }
 
     kept.push(index)
   }
 
-  positions = kept.map(index => positions[index])
+  next.found = kept.map(index => positions[index])
 }
 
 // Works back from the earliest end, fixing the end of each rest in turn. Whatever is chosen within

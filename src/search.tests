@@ -1,4 +1,6 @@
+import ./debts { Debt }
 import ./history { History, Period }
+import ./moves { Mode }
 import ./rules { DrivingLimits, Rules }
 import ./samples { european, leg, tour_of, utc }
 import ./timetable
@@ -46,6 +48,30 @@ test "driving that ends as the week does stays in that week" {
   periods = [Period { activity: :drive, until: utc("2027-03-28 22:00") }]
   history = History { from: utc("2027-03-28 20:00"), periods }
   expect lengths(tour_of([leg(120)], history: history, rules: rules)) == [0]
+}
+
+fn owing(debts: [(rules.Length, Str)]) -> History {
+  listed = List.filled_by(debts.size, index => {
+    Debt { source: :listed(index), minutes: debts[index].0, due: utc(debts[index].1) }
+  })
+
+  History { from: utc("2027-03-01 06:00"), debts: listed }
+}
+
+test "debts that fall due are repaid one after the other, and a later one is left" {
+  history = owing([(100, "2027-03-02 08:00"), (60, "2027-03-02 04:00"), (500, "2027-04-01 00:00")])
+  stops: List<Stop> = [leg(270), leg(270), leg(270)]
+  expect lengths(tour_of(stops, utc("2027-03-01 06:00"), history)) == [0, 45, 820]
+}
+
+test "a tour can't leave debts that only fit in the same minutes" {
+  start = utc("2027-03-01 06:00")
+  expect lengths(tour_of([leg(60)], start, owing([
+    (30, "2027-03-01 17:00"),
+    (30, "2027-03-01 17:00"),
+  ]))) == [0]
+  tight = owing([(30, "2027-03-01 16:59"), (30, "2027-03-01 16:59")])
+  expect ending(tour_of([leg(60)], start, tight), :lenient) is :dead_end(_)
 }
 
 test "a dead end names its stop and what was in the way" {

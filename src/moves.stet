@@ -3,12 +3,12 @@
 import ./clock { Instant }
 import ./driver { Rule }
 import ./network { Point, fixed, unbounded }
-import ./position { Position, Week }
+import ./position { Owed, Position, Week }
 import ./rules { Kind, Role }
 import ./tour { Tour }
 import ./weeks
 
-part rests, repaying, legs
+part rests, shortening, repaying, legs
 
 // Something that ruled a move out. A size is the index of a stop.
 pub type Obstacle = rule(Rule) | departure(Size) | arrival(Size)
@@ -17,14 +17,16 @@ pub type Obstacle = rule(Rule) | departure(Size) | arrival(Size)
 // but may add some that aren't legal, so it's the one that can show that there's no plan.
 pub type Mode = strict | lenient
 
-// `width` is how many positions are kept at each stop.
-pub data Settings { mode: Mode, width: Int }
+// `width` is how many positions are kept at each stop. `bands` is how many ranges the lengths of a
+// shortened rest are divided into. With none, a strict search shortens nothing, and a lenient one
+// forgives the debts.
+pub data Settings { mode: Mode, width: Int, bands: Int = 0 }
 
 // The sets of debts that one rest may repay are limited too, as there can be very many.
 fn Settings.most_repayments(self) -> Int { 8 + @width / 8 }
 
-// What a search left out: positions beyond its width, and very long waits.
-pub data Omissions { positions: Bool = false, weeks: Bool = false }
+// What a search left out: positions beyond its width, lengths within a band, and very long waits.
+pub data Omissions { positions: Bool = false, lengths: Bool = false, weeks: Bool = false }
 
 // The latest time to leave a stop, given the fixed times there and beyond it.
 data Cutoff { leave_by: Instant, cause: Obstacle }

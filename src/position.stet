@@ -27,8 +27,9 @@ pub data Position {
   daily: Cycle,
   weekly: Cycle,
   debts: List<Owed>,
-  week: Week?,    // none if the search has stopped counting weeks
-  idle: Int = 0,  // what the rests have cost, for ranking
+  week: Week?,         // none if the search has stopped counting weeks
+  shortened: Int = 0,  // minutes cut from the tour's rests, for ranking
+  idle: Int = 0,       // what the rests have cost, for ranking
 }
 
 pub fn Position.at_start(tour: Tour) -> Position {
@@ -77,7 +78,7 @@ pub fn continued(position: Frozen<Position>, stop: Size) -> Position {
 pub data Outlook { week: Int?, break_parts_taken: Size, margins: List<Int>, debts: List<[Int; 5]> }
 
 pub fn Position.outlook(self) -> Outlook {
-  var margins: List<Int> = [-@continuous, -@daily_driving, -@idle]
+  var margins: List<Int> = [-@continuous, -@daily_driving, -@shortened, -@idle]
   margins.extend([@daily.parts_taken, @weekly.parts_taken])
 
   // A rest that ended later, a later deadline or a lower base never rules a plan out. So the gaps
@@ -130,6 +131,7 @@ pub fn Position.lateness(self, rules: Rules) -> Int {
   @network.earliest(@now)
     + share(rules.breaks.minimum, @continuous, driving.continuous)
     + daily
+    + @shortened
     + @debts.sum(debt => debt.minutes)
     + @window_share(rules, :weekly)
 }

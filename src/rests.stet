@@ -1,6 +1,9 @@
 // The choices for the rest at a stop.
 part of moves
 
+// A role for the rest, and the debt that it leaves.
+data Choice { role: Role, owed: Int = 0 }
+
 // The lengths of time off that do the same for the continuous driving limit.
 data BreakClass { least: Int, most: Int?, role: Role }
 
@@ -40,7 +43,9 @@ fn Moves.count_toward(
   longest = position.network.most(@rest_end(), position.now)
 
   var counted = List<Position>()
-  for role in rule.unshortened_roles(cycle.parts_taken) {
+  unshortened = rule.unshortened_roles(cycle.parts_taken).map(role => Choice { role })
+  for choice in unshortened + @shortened_choices(tour, position, kind, longest) {
+    role = choice.role
     need = rule.need(role)
     if not @check_time(need <= longest) { continue }
     budget.spend(steps_for_a_move)
@@ -55,6 +60,8 @@ fn Moves.count_toward(
       next.cycle(kind).since = @rest_end()
       if kind is :daily { next.daily_driving = 0 }
     }
+
+    if choice.owed > 0 { @incur(tour, edit next, kind, choice.owed) }
 
     counted.push(next)
   }
@@ -101,9 +108,7 @@ fn Moves.count_as_break(
   edit budget: Budget,
 ) -> List<Position> {
   need = tour.rules.need(position.rest.roles)
-  if @context.at == tour.last_stop() {
-    return [Position { ..position, idle: position.idle + need }]
-  }
+  if @context.at == tour.last_stop() { return [@with_closing_rest(tour, position, need)] }
 
   split = tour.rules.breaks.split
   var counted = List<Position>()

@@ -147,6 +147,8 @@ pub fn Roles.of(self, kind: Kind) -> edit Role {
   }
 }
 
+pub fn Roles.shortens_any(self) -> Bool { @daily is :shortened(_) or @weekly is :shortened(_) }
+
 pub fn Rules.need(self, roles: Roles) -> Minutes {
   max(@daily_rest.need(roles.daily), @weekly_rest.need(roles.weekly))
 }

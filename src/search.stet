@@ -44,9 +44,9 @@ pub fn run(tour: Tour, settings: Settings, edit budget: Budget) -> Pass {
   Pass { ending: :plan(choose_lengths(tour, frontier[0])), omitted }
 }
 
-// Plans are ranked by how early they end, and then by how little they stop.
+// Plans are ranked by how little rest they cut, then how early they end, then how little they stop.
 fn keep_best_ending(edit endings: List<Position>) {
-  endings.sort_by(ending => (ending.network.earliest(ending.now), ending.idle))
+  endings.sort_by(ending => (ending.shortened, ending.network.earliest(ending.now), ending.idle))
   endings.truncate(1)
 }
 
@@ -108,7 +108,13 @@ fn choose_lengths(tour: Tour, last: Frozen<Position>) -> Plan {
   plan
 }
 
-// Time to spare goes into the night before it, and not into a break.
+// Time to spare goes into a shortened rest if one could use it, or else into the night before it,
+// and never into a break.
 fn takes_up_slack(tour: Tour, plan: Plan, at: Size) -> Bool {
+  for earlier in reverse 0..at + 1 {
+    if plan[earlier].roles.shortens_any() { return earlier == at }
+    if tour.stops[earlier].depart is not none { break }
+  }
+
   Kind.all.any(kind => plan[at].roles.of(kind).completes(tour.rules.rest(kind).split))
 }

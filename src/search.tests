@@ -1,19 +1,19 @@
 import ./debts { Debt }
 import ./history { History, Period }
 import ./moves { Mode }
-import ./rules { DrivingLimits, Rules }
+import ./rules { DrivingLimits, RestRule, Rules, Shortening }
 import ./samples { european, leg, tour_of, utc }
 import ./timetable
 import ./tour { Stop }
 
-fn ending(tour: Tour, mode: Mode = :strict) -> Ending {
+fn ending(tour: Tour, mode: Mode = :strict, bands: Int = 0) -> Ending {
   var budget = Budget { left: 100_000_000 }
-  run(tour, Settings { mode, width: 100 }, edit budget).ending
+  run(tour, Settings { mode, width: 100, bands }, edit budget).ending
 }
 
 // Returns the length of the rest at each stop but the last, in a plan that's been checked.
-fn lengths(tour: Tour) -> List<Int> {
-  :plan(plan) = ending(tour) else panic("no plan was found")
+fn lengths(tour: Tour, bands: Int = 0) -> List<Int> {
+  :plan(plan) = ending(tour, :strict, bands) else panic("no plan was found")
   _ = timetable.follow(tour, plan)
   plan[..plan.size - 1].map(rest => rest.length)
 }
@@ -72,6 +72,39 @@ test "a tour can't leave debts that only fit in the same minutes" {
   ]))) == [0]
   tight = owing([(30, "2027-03-01 16:59"), (30, "2027-03-01 16:59")])
   expect ending(tour_of([leg(60)], start, tight), :lenient) is :dead_end(_)
+}
+
+// The first night can only last 600 minutes, and the second as long as it's given.
+fn with_short_night(second_night: Int) -> Tour {
+  start = utc("2027-03-01 06:00")
+  var rules = european()
+  rules.daily_rest = RestRule {
+    minimum: 660,
+    finish_within: 1440,
+    shorten: Shortening { to: 540, repay_by: :minutes_after(1500) },
+  }
+
+  stops: List<Stop> = [
+    Stop { ..leg(200, depart: start + 1380), work_on_arrival: 580 },
+    Stop { ..leg(200, depart: start + 2100 + second_night), work_on_arrival: 520 },
+    leg(200),
+  ]
+  tour_of(stops, start, rules: rules)
+}
+
+test "a night is shortened, if the next can repay it" {
+  expect ending(with_short_night(720)) is :dead_end(_)
+  expect lengths(with_short_night(720), bands: 1) == [0, 600, 720]
+}
+
+test "a shortened night can repay an earlier one, with minutes that it doesn't count" {
+  expect lengths(with_short_night(600), bands: 1) == [0, 600, 600]
+}
+
+test "narrower bands show that a debt can't be repaid" {
+  expect ending(with_short_night(599), :strict, 120) is :dead_end(_)
+  expect ending(with_short_night(599), :lenient, 0) is :plan(_)
+  expect ending(with_short_night(599), :lenient, 1) is :dead_end(_)
 }
 
 test "a dead end names its stop and what was in the way" {

@@ -1,0 +1,94 @@
+// Runs passes of the search, each wider or finer than the last, until one finds a timetable, one
+// shows that there's none, or the effort is spent.
+import ./moves { Budget, Settings }
+import ./polish
+import ./search { DeadEnd, Pass }
+import ./timetable { Timetable }
+import ./tour { Tour }
+
+pub type Outcome = found(Timetable) | impossible(DeadEnd) | gave_up(Limit)
+
+// A search reaches its `precision` if no more effort would help it.
+pub type Limit = effort | precision
+
+const first_width = 64
+const growth = 4
+
+// A series of passes, and the effort that it has had.
+data Attempt { settings: Settings, spent: Int = 0 }
+
+pub fn plan(tour: Tour, effort: Int) -> Outcome {
+  // These first run in order, so rests are only shortened if a pass without that has failed.
+  first = Settings { mode: :strict, width: first_width }
+  var attempts: List<Attempt> = [Attempt { settings: first }]
+  if tour.rules.daily_rest.shorten is not none or tour.rules.weekly_rest.shorten is not none {
+    attempts.push(Attempt { settings: Settings { ..first, bands: 1 } })
+  }
+
+  attempts.push(Attempt { settings: Settings { ..first, mode: :lenient } })
+
+  var budget = Budget { left: effort }
+  while attempts.find_min_by(attempt => attempt.spent) is some(turn) {
+    settings = attempts[turn].settings
+    before = budget.left
+    pass = search.run(tour, settings, edit budget) catch _ { return :gave_up(:effort) }
+    if conclusion(tour, settings, pass) is some(outcome) { return outcome }
+
+    if next_settings(settings, pass) is some(next) {
+      attempts[turn] = Attempt {
+        settings: next,
+        spent: attempts[turn].spent + before - budget.left,
+      }
+    } else {
+      _ = attempts.remove(turn)
+    }
+  }
+
+  :gave_up(:precision)
+}
+
+fn conclusion(tour: Tour, settings: Settings, pass: Pass) -> Outcome? {
+  // A pass that dropped a position, or a legal move, never counts as showing that there's no plan.
+  claim if result is some(:impossible(_)) {
+    pass.ending is :dead_end(_)
+      and not pass.omitted.positions
+      and not pass.omitted.weeks
+      and (settings.mode is :lenient or not pass.omitted.lengths)
+  }
+
+  match pass.ending {
+    :plan(proposed) => {
+      _ = timetable.follow(tour, proposed) catch fault {
+        if settings.mode is :strict { panic("the search proposed an illegal plan: {fault}") }
+        return none
+      }
+
+      :found(polish.improved(tour, proposed))
+    }
+    :dead_end(dead_end) => {
+      omitted = pass.omitted
+      skipped_lengths = omitted.lengths and settings.mode is :strict
+      if omitted.positions or omitted.weeks or skipped_lengths {
+        none
+      } else {
+        :impossible(dead_end)
+      }
+    }
+  }
+}
+
+// Returns none if another pass would only repeat this one.
+fn next_settings(settings: Settings, pass: Pass) -> Settings? {
+  wider = pass.omitted.positions and pass.ending is :dead_end(_)
+  finer = pass.omitted.lengths and match settings.mode {
+    :strict => settings.bands > 0
+    :lenient => pass.ending is :plan(_)
+  }
+
+  if not wider and not finer { return none }
+  Settings {
+    mode: settings.mode,
+    width: if wider { settings.width * growth } else { settings.width },
+    bands: if finer { max(settings.bands * growth, 1) } else { settings.bands },
+  }
+}

@@ -1,0 +1,64 @@
+// Gives the driver credit for time off that a plan didn't need to count. No time is changed, and
+// each change is only kept if the plan stays legal.
+import ./rules { Kind }
+import ./timetable { Plan, Timetable }
+import ./tour { Tour }
+
+// The plan has to be legal.
+pub fn improved(tour: Tour, take plan: Plan) -> Timetable {
+  for at in 0..plan.size {
+    count_in_full(tour, edit plan, at, :daily)
+    for kind in Kind.all { lengthen(tour, edit plan, at, kind) }
+  }
+
+  for at in 0..tour.last_stop() {
+    repay(tour, edit plan, at)
+    count_in_full(tour, edit plan, at, :weekly)
+  }
+
+  checked(tour, plan)
+}
+
+fn checked(tour: Tour, plan: Plan) -> Timetable {
+  timetable.follow(tour, plan) catch fault { panic("a legal plan became illegal: {fault}") }
+}
+
+// Makes the change if the plan is still legal with it, and says whether it did.
+fn attempt(tour: Tour, edit plan: Plan, change: fn(edit Plan)) -> Bool {
+  var changed = copy plan
+  change(edit changed)
+  _ = timetable.follow(tour, changed) catch _ { return false }
+  plan = changed
+  true
+}
+
+fn count_in_full(tour: Tour, edit plan: Plan, at: Size, kind: Kind) {
+  if plan[at].length < tour.rules.rest(kind).minimum or plan[at].roles.of(kind) is :full { return }
+  _ = attempt(tour, edit plan, changed => {
+    changed[at].roles.of(kind) = :full
+    for edit rest in changed {
+      rest.repays.retain(source => source != :shortened(:stop(at), kind))
+    }
+  })
+}
+
+// Counts as much of a shortened rest as possible, so that its debt is the least.
+fn lengthen(tour: Tour, edit plan: Plan, at: Size, kind: Kind) {
+  :shortened(counted) = plan[at].roles.of(kind) else return
+  var legal = Int(counted), too_long = Int(tour.rules.rest(kind).minimum)
+  while legal + 1 < too_long {
+    middle = (legal + too_long) / 2
+    is_legal = attempt(tour, edit plan, changed => changed[at].roles.of(kind) = :shortened(middle))
+    if is_legal { legal = middle } else { too_long = middle }
+  }
+}
+
+// Uses a rest's spare minutes for debts that would otherwise outlast the tour.
+fn repay(tour: Tour, edit plan: Plan, at: Size) {
+  spare = plan[at].length - tour.rules.repayment_start(tour.rules.need(plan[at].roles))
+  if spare <= 0 { return }
+  for debt in checked(tour, plan).driver.ledger.by_deadline() {
+    if debt.minutes > spare { continue }
+    _ = attempt(tour, edit plan, changed => changed[at].repays.push(debt.source))
+  }
+}

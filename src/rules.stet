@@ -1,4 +1,5 @@
 // The rules that the planner supplies. Every length is in elapsed minutes.
+import json { Json }
 import ./clock { Instant }
 import ./weeks { Weeks }
 
@@ -41,10 +42,19 @@ pub data Rules {
   repayment_after: Minutes = 0,  // how long a rest lasts before it can begin to repay a debt
 }
 
+pub DrivingLimits is Json
+pub BreakRule is Json
+pub RestRule is Json
+
 pub type Kind = daily | weekly
 
 // The longest kind of time off that a place allows, or that a past rest was recorded as.
 pub type Level = no_rest | only_break | daily | weekly
+
+pub Level is Json {
+  no_rest as "none"
+  only_break as "break"
+}
 
 pub fn Kind.level(self) -> Level {
   if self is :daily { :daily } else { :weekly }

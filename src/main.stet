@@ -1,49 +1,45 @@
-// program [FILE]
-//
-// Reads the named file, or standard input if there's none, passes the bytes to the rules module,
-// and writes the result to standard output.
+// restplan FILE: reads a tour, plans its rests, and prints the timetable.
 import cli
 import io
 import system
-import ./echo
+import ./input
+import ./planner { Outcome }
+import ./report
 
-// Reads a file, and writes the result.
-data Options { file: cli.File? }
+type Effort = Int where 1 <= it <= 1_000_000_000
+
+// Places a coach driver's breaks and rests in a tour.
+//
+// Exits with 0 if it finds a plan, 1 if none exists, 2 for a mistake in the input, 3 if the search
+// gave up, and 4 if output was lost.
+data Options {
+  file: cli.FileOrDash,   // the tour as JSON, or - for standard input
+  effort: Effort = 2000,  // how many million steps the search may take
+}
 
 Options is cli.Cli { file as "FILE" }
 
-// The ways that a run can fail. Each one holds the message for the user.
-type Failure = read_failed(Text) | write_failed(Text)
-
-// This keeps the whole input in memory. If it may be large, use the reader's `each_line` instead.
-fn read_input(file: cli.File?) -> List<u8> {
-  reader = if file is some(named) { io.reader(named.path()) } else { io.stdin() }
-  reader.read_all()
+table exit_code(outcome: Outcome) -> u8 {
+  :found(_)      => 0
+  :impossible(_) => 1
+  :gave_up(_)    => 3
 }
 
-// If you add commands that change saved data, have them all save through one function, and check
-// your rules about that data there (`stet doc PROVE-MORE.change`).
-fn run(options: Options) {
-  input = read_input(options.file) catch e { fail Failure.read_failed("{e}") }
-  output = echo.process(input)
-  io.with_stdout(printer => printer(output)) catch e {
-    fail Failure.write_failed("the output is incomplete: {e.text()}")
-  }
-}
-
-// Prints the message on standard error, with any control characters escaped, and returns the code.
-fn report_error(exit_code: u8, message: Str) -> u8 {
-  io.report(exit_code, "program: {system.unquoted_line(message)}")
+fn complain(code: u8, message: Str) -> u8 {
+  io.report(code, "restplan: {system.unquoted_line(message)}")
 }
 
 fn main() -> u8 {
-  options = cli.read<Options>("program") catch e { return cli.report(e) }
-  run(options) catch failure {
-    return match failure {
-      :read_failed(message) => report_error(2, message)
-      :write_failed(message) => report_error(3, message)
-    }
+  options = cli.read<Options>("restplan") catch e { return cli.report(e) }
+  source = io.reader_or_stdin(options.file.path()).read_all() catch e { return complain(2, "{e}") }
+  tour = input.read_tour(source) catch e {
+    return complain(2, if e.path.is_empty() { e.reason } else { "{e.path}: {e.reason}" })
   }
 
-  0
+  outcome = planner.plan(tour, options.effort * 1_000_000)
+  io.with_stdout(print => print(report.describe(tour, outcome))) catch e {
+    return complain(4, "the output is incomplete: {e}")
+  }
+
+  exit_code(outcome)
 }

@@ -1,81 +1,79 @@
-// These tests run the real main on a simulated machine. Add your spec's examples here.
-import tasks
-import server/scenarios { CommandResult, check_concurrent, run_command, start_command }
+// These tests run the real main on a simulated machine.
+import server/scenarios { CommandResult, run_command }
 
-// Runs a test's commands on a machine that starts with these files.
+const alps: [u8] = embed "../examples/alps.json"
+const alps_timetable: [u8] = embed "../examples/alps.out"
+
+// Runs the example, once some of its text has been replaced.
+fn run_changed(from: Str, to: Str, options: Str = "") -> CommandResult {
+  run_command("{options} -".trim(), input: alps.replace(from, to).utf8_lossy())
+}
+
 fn with_tool(scene: fn()) {
-  scenarios.run(main, autostart: false, files: [("in", "a\nb\n")], scene)
+  scenarios.run(main, autostart: false, files: [("alps.json", alps.utf8_lossy())], scene)
 }
 
-// Commands that may run at the same time on the same files. List every command that writes, and one
-// that reads. The test pauses one command at each of its file operations in turn, and runs the
-// other meanwhile. If two runs never share a file, delete this table and its test.
-table Concurrent | arguments: Str {
-  read           | "in"
-}
-
-test "two commands at once act as if one ran after the other" (
-  first: Concurrent,
-  second: Concurrent,
-) with scenarios {
-  // `busy` lists the messages with which a command refuses to run beside another on purpose.
-  with_tool(() => check_concurrent(first.arguments, second.arguments, busy: ["it's busy"]))
-}
-
-// A test like this one suits a command that writes files. It tries a kill, a power loss and a
-// failing disk at each of the command's file operations, and then runs the command again. `reads`
-// are commands that print the state. Without them, it compares the files.
-//
-//   test "whatever fails, the state is the old one or the new one" with scenarios {
-//     with_tool(() => check_all_or_nothing("append in c", reads: ["show c"]))
-//   }
-
-// The generated input uses only a few words, so that the same word often appears more than once.
-table Word | text: Str {
-  a        | "a"
-  b        | "b"
-  blank    | ""
-}
-
-// Replace this with a model of your spec: work out the answer in a slow and obvious way, and
-// compare the whole output.
-test "matches a simple model" (words: List<Word>, ends_with_newline: Bool) with scenarios {
-  var input = words.map(word => word.text).join("\n")
-  if ends_with_newline { input += "\n" }
-  expected = input  // Compute this from `words`, as the spec describes.
-  with_tool(() => {
-    expect run_command("", input: input) == CommandResult { stdout: expected }
-  })
-}
-
-// Changes one byte of a valid input, or truncates the input there. A loop that stops making
-// progress runs into the limits and fails this test.
-test "damaged input doesn't hang the program" (position: u16, new_byte: u8?) {
-  var input = copy "a\nb\n".bytes  // Use an input that has every part of your format in it.
-  index = Int(position) % input.size
-  if new_byte is some(byte) { input[index] = byte } else { input.truncate(index) }
-  _ = tasks.isolated(
-    limits: tasks.Limits { cpu: :total(1s), memory: 1 << 28 },
-    () => echo.process(input).size,
+test "the example's timetable" with scenarios {
+  with_tool(
+    () => expect run_command("alps.json") == CommandResult { stdout: alps_timetable.utf8_lossy() }
   )
 }
 
-// Write one line for each case. Keep long output in a file:
-// `const expected: [u8] = embed "../test/a.out"`.
-test "the spec's examples, and each exit code" with scenarios {
+test "no plan exists" with scenarios {
   with_tool(() => {
-    expect run_command("in") == CommandResult { stdout: "a\nb\n" }
-    expect run_command("x")
-      == CommandResult { exit_code: 2, stderr: "program: \"x\": no such file or folder\n" }
-    expect run_command("--help").stdout.contains("usage")
+    stdout = """
+      No plan exists. However the rests are placed, the driver can't go on from Calais (stops[2]) to Saint-Quentin without breaking:
+      - the limit of 4:30 on continuous driving
+
+      """
+    expect run_changed(`"drive": 110`, `"drive": 136`) == CommandResult { exit_code: 1, stdout }
   })
 }
 
-// To choose another code, print with `io.write_stdout`.
-test "a reader that goes away ends the tool with 141" with scenarios {
+test "the hour that the clocks skip isn't rest" with scenarios {
   with_tool(() => {
-    process = start_command("in")
-    process.close_output()
-    expect process.wait_for_exit(1m) == 141
+    // Troyes is reached at 15:15, and has to be left 2:20 before this, after 11 hours of rest.
+    expect run_changed("03-28 08:00", "03-28 05:35").exit_code == 0
+    late = run_changed("03-28 08:00", "03-28 05:34")
+    expect late.exit_code == 1 and late.stdout.contains("the fixed departure from Dijon")
+  })
+}
+
+test "a debt that's past its deadline rules the tour out" with scenarios {
+  with_tool(() => {
+    result = run_changed("03-29 00:00", "03-26 00:00")
+    expect result.exit_code == 1
+    expect result.stdout.contains("- the deadline for the debt from history.debts[0]\n")
+  })
+}
+
+test "a breach in the history is reported with the plan" with scenarios {
+  with_tool(() => {
+    result = run_changed("03-24 12:30", "03-24 12:31")
+    expect result.exit_code == 0
+    expect result.stdout.contains(
+      "- the limit of 4:30 on continuous driving, by Wed 2027-03-24 12:31"
+    )
+  })
+}
+
+test "a search that runs out of effort says so" with scenarios {
+  with_tool(() => {
+    stop = `{"drive": 60, "place": "Inn", "zone": "CET", "allows": "weekly"}, `
+    expect run_changed(`{"drive": 200`, stop.repeat(300) + `{"drive": 200`, "--effort 1")
+      == CommandResult {
+        exit_code: 3,
+        stdout: "The search gave up. A plan may still exist: try a larger --effort.\n",
+      }
+  })
+}
+
+test "mistakes in the input exit with 2" with scenarios {
+  with_tool(() => {
+    expect run_command("x")
+      == CommandResult { exit_code: 2, stderr: "restplan: \"x\": no such file or folder\n" }
+    expect run_changed(`"drive": 35, `, "")
+      == CommandResult { exit_code: 2, stderr: "restplan: stops[2].drive: is needed\n" }
+    expect run_command("alps.json --effort 0").exit_code == 2
   })
 }

@@ -131,8 +131,11 @@ pub fn RestRule.window(self, need: Int) -> Int {
 
 // The same, for the least rest that's complete and leaves no debt.
 pub fn RestRule.unshortened_window(self, parts_taken: Size) -> Int {
-  is_last_part = parts_taken + 1 == @split.size
-  @window(if is_last_part { min(@split[parts_taken], @minimum) } else { @minimum })
+  @window(@unshortened_need(parts_taken))
+}
+
+pub fn RestRule.unshortened_need(self, parts_taken: Size) -> Minutes {
+  if parts_taken + 1 == @split.size { min(@split[parts_taken], @minimum) } else { @minimum }
 }
 
 // The same, for the least rest that's complete, shortened or not.

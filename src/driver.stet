@@ -109,7 +109,7 @@ pub fn Driver.drive(edit self, rules: Rules, minutes: Int) {
 }
 
 pub fn Driver.rest(edit self, rules: Rules, occasion: Occasion, rest: Rest) {
-  if not @can_count(rules, rest) {
+  if not @allows(rules, rest.roles) or rest.length < rules.need(rest.roles) {
     @note(:rest_as_counted)
     return @pass(rules, rest.length)
   }
@@ -129,10 +129,9 @@ pub fn Driver.rest(edit self, rules: Rules, occasion: Occasion, rest: Rest) {
   @pass(rules, rest.length)
 }
 
-fn Driver.can_count(self, rules: Rules, rest: Rest) -> Bool {
-  if not @has_worked and rest.roles != Roles {} { return false }
-  Kind.all.all(kind => rules.rest(kind).allows(rest.roles.of(kind), @cycle(kind).parts_taken))
-    and rest.length >= rules.need(rest.roles)
+fn Driver.allows(self, rules: Rules, roles: Roles) -> Bool {
+  if not @has_worked { return roles == Roles {} }
+  Kind.all.all(kind => rules.rest(kind).allows(roles.of(kind), @cycle(kind).parts_taken))
 }
 
 fn Driver.repay(edit self, source: Source, from: Instant, until: Instant) {
@@ -173,6 +172,7 @@ pub fn Driver.is_overdue(self, rules: Rules, kind: Kind) -> Bool {
 // Ends the tour, which mustn't leave the driver with a rest or a debt that's bound to be late.
 // `roles` is for a rest on arrival, which is needed if it's only in time when it's shortened.
 pub fn Driver.finish(edit self, rules: Rules, occasion: Occasion, roles: Roles) {
+  if not @allows(rules, roles) { return @note(:rest_as_counted) }
   for kind in Kind.all {
     is_taken = roles.of(kind).completes(rules.rest(kind).split)
     if not is_taken and @now > @rest_due(rules, kind) { @note(:rest_in_time(kind)) }

@@ -109,27 +109,28 @@ fn Journey.rest(edit self, tour: Tour, at: Size, rest: Rest) {
   allows = tour.stops[at].allows
   is_allowed = Kind.all.all(kind => rest.roles.of(kind) is :nothing or allows.covers(kind))
   if not is_allowed or (allows is :no_rest and rest.length > 0) { fail Fault.no_rest_here(at) }
-  @record_rest(tour, at, rest, driver => driver.rest(tour.rules, :stop(at), rest))
+  @record_rest(tour, at, rest.roles, driver => driver.rest(tour.rules, :stop(at), rest))
 }
 
 fn Journey.finish(edit self, tour: Tour, roles: Roles) {
   at = tour.last_stop()
-  rest = Rest { length: tour.rules.need(roles), roles }
-  @record_rest(tour, at, rest, driver => driver.finish(tour.rules, :stop(at), roles))
+  @record_rest(tour, at, roles, driver => driver.finish(tour.rules, :stop(at), roles))
 }
 
-fn Journey.record_rest(edit self, tour: Tour, at: Size, rest: Rest, take_it: fn(edit Driver)) {
+fn Journey.record_rest(edit self, tour: Tour, at: Size, roles: Roles, take_it: fn(edit Driver)) {
   start = @driver.now
   repaid_before = @driver.ledger.repaid.size
+  break_parts_before = @driver.break_parts_taken
+  take_it(edit @driver)
+
   as_break = if @driver.has_worked {
-    tour.rules.breaks.role(@driver.break_parts_taken, rest.length)
+    tour.rules.breaks.role(break_parts_before, @driver.now - start)
   } else {
     Role.nothing
   }
 
-  take_it(edit @driver)
   incurred =
     @driver.ledger.owed.filter(debt => debt.source is :shortened(:stop(stop), _) and stop == at)
   repaid = copy @driver.ledger.repaid[repaid_before..]
-  @record(at, :rest(TimeOff { roles: rest.roles, as_break, incurred, repaid }), start)
+  @record(at, :rest(TimeOff { roles, as_break, incurred, repaid }), start)
 }

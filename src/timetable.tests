@@ -1,3 +1,8 @@
+import random
+import ./model
+import ./moves
+import ./search
+import ./worlds
 import ./history { History, Period }
 import ./samples { leg, tour_of, utc }
 import ./tour { Stop }
@@ -47,4 +52,48 @@ test "the history's last rest runs on, and may already be late" {
   expect timetable.past_breaches.map(breach => breach.rule) == [:rest_in_time(:daily)]
   expect follow(tour, off([299, 0])) fails :wrong_departure(0)
   expect follow(tour, off([300, 0])) fails :breach(Breach { rule: :rest_in_time(:daily), .. })
+}
+
+fn any_role(edit rng: random.Rng, unit: Int) -> Role {
+  match rng.below(8) {
+    0 => :full
+    1 => :part(rng.below(3))
+    2 => :shortened((1 + rng.below(6)) * unit)
+    else => :nothing
+  }
+}
+
+// Changes one thing about one rest.
+fn nudge(edit plan: Plan, edit rng: random.Rng, unit: Int) {
+  edit rest = plan[rng.below(plan.size)]
+  match rng.below(7) {
+    0 => rest.roles.daily = any_role(edit rng, unit)
+    1 => rest.roles.weekly = any_role(edit rng, unit)
+    2 => rest.repays.push(:listed(rng.below(2)))
+    3 => rest.repays.push(:shortened(:stop(rng.below(3)), Kind.all[rng.below(2)]))
+    4 => _ = rest.repays.pop()
+    else => rest.length = max(rest.length + (rng.below(7) - 3) * unit, 0)
+  }
+}
+
+test "the model agrees on which plans are legal, around plans that the search proposes" {
+  (unit, world_count) = each((1, 600), (1260, 60))
+  var rng = random.new(1), legal = 0, illegal = 0
+  for seed in 0..world_count {
+    world = worlds.world(seed, unit)
+    var budget = moves.Budget { left: 100_000_000 }
+    settings = moves.Settings { mode: :lenient, width: 16, bands: 1 }
+    :plan(proposed) = search.run(world.tour, settings, edit budget).ending else continue
+    var plan = proposed
+    for _ in 0..60 {
+      var changed = copy plan
+      nudge(edit changed, edit rng, unit)
+      is_legal = (follow(world.tour, changed).rows.size > 0) catch _ { false }
+      expect (seed, changed, is_legal) == (seed, changed, model.is_legal(world, changed))
+      if is_legal { legal += 1 } else { illegal += 1 }
+      if is_legal { plan = changed }
+    }
+  }
+
+  expect legal > world_count and illegal > world_count
 }

@@ -1,0 +1,203 @@
+// Judges a plan one minute at a time, from the words of the rules. It calls none of the program's
+// code, so keep it that way.
+import ./debts { Source }
+import ./driver { Rest }
+import ./rules { Kind, RestRule, Role, Rules }
+import ./worlds { World, week }
+
+type Minute = driving | working | resting
+
+// `tape` has each minute since `from`, and `rests` has the span of time off at each stop.
+data Journey { from: Int, tape: List<Minute> = [], start: Int = 0, rests: List<(Int, Int)> = [] }
+
+fn Journey.now(self) -> Int { @from + @tape.size }
+
+fn Journey.has_worked_before(self, at: Int) -> Bool {
+  @tape[..at - @from].any(minute => minute != :resting)
+}
+
+pub fn is_legal(world: World, plan: [Rest]) -> Bool {
+  journey = travel(world, plan) else return false
+  rules = world.tour.rules
+  keeps_driving_limits(rules, journey, plan)
+    and rests_are_in_order(rules.daily_rest, journey, plan.map(rest => rest.roles.daily))
+    and rests_are_in_order(rules.weekly_rest, journey, plan.map(rest => rest.roles.weekly))
+    and debts_are_met(world, journey, plan)
+}
+
+fn minutes_for(rule: RestRule, role: Role) -> Int {
+  match role {
+    :nothing => 0
+    :part(index) => rule.split.get(index) else 0
+    :full => rule.minimum
+    :shortened(length) => length
+  }
+}
+
+fn minutes_counted(rules: Rules, rest: Rest) -> Int {
+  max(
+    minutes_for(rules.daily_rest, rest.roles.daily),
+    minutes_for(rules.weekly_rest, rest.roles.weekly),
+  )
+}
+
+fn is_whole(rule: RestRule, role: Role) -> Bool {
+  role is :full | :shortened(_) or (role is :part(index) and index == rule.split.size - 1)
+}
+
+// Returns none if the plan doesn't fit the itinerary.
+fn travel(world: World, plan: [Rest]) -> Journey? {
+  var journey = Journey { from: world.history.from }, rest_start = journey.from
+  for period in world.history.periods {
+    journey.tape.grow_by(
+      period.until - journey.now(),
+      if period.activity is :drive { :driving } else { :resting },
+    )
+    if period.activity is :drive { rest_start = period.until }
+  }
+
+  journey.start = journey.now()
+  for at, stop in world.tour.stops {
+    rest = plan[at]
+    journey.tape.grow_by(stop.drive, :driving)
+    if journey.now() > (stop.arrive_by else journey.now()) { return none }
+    journey.tape.grow_by(stop.work_on_arrival, :working)
+    if at > 0 { rest_start = journey.now() }
+
+    length = if at == plan.size - 1 { minutes_counted(world.tour.rules, rest) } else { rest.length }
+    if rest_start + length < journey.now() { return none }
+    if stop.allows is :no_rest and length > 0 { return none }
+    if rest.roles.daily != :nothing and stop.allows is :no_rest | :only_break { return none }
+    if rest.roles.weekly != :nothing and stop.allows != :weekly { return none }
+    journey.tape.grow_by(rest_start + length - journey.now(), :resting)
+    journey.rests.push((rest_start, journey.now()))
+
+    journey.tape.grow_by(stop.work_before_leaving, :working)
+    depart = stop.depart else continue
+    if stop.allows is :no_rest {
+      journey.tape.grow_by(max(depart - journey.now(), 0), :working)
+    }
+
+    if journey.now() != depart { return none }
+  }
+
+  journey
+}
+
+fn keeps_driving_limits(rules: Rules, journey: Journey, plan: [Rest]) -> Bool {
+  var days_begin = List<Int>()
+  for at, rest in plan {
+    if is_whole(rules.daily_rest, rest.roles.daily) { days_begin.push(journey.rests[at].1) }
+  }
+
+  split = rules.breaks.split
+  var by_week = Map<Int, Int>(), continuous = 0, daily = 0, off = 0, parts = 0, has_worked = false
+  for index, minute in journey.tape {
+    now = journey.from + index
+    if days_begin.has(now) { daily = 0 }
+    if minute is :resting {
+      if has_worked { off += 1 }
+      continue
+    }
+
+    if parts < split.size and off >= split[parts] { parts += 1 }
+    if off >= rules.breaks.minimum or (parts > 0 and parts == split.size) {
+      continuous = 0
+      parts = 0
+    }
+
+    off = 0
+    has_worked = true
+    if minute is :working { continue }
+    continuous += 1
+    daily += 1
+    by_week.increment(now.floor_div(week))
+    this_week = by_week.get(now.floor_div(week)) else 0
+    last_week = by_week.get(now.floor_div(week) - 1) else 0
+    limits = rules.driving
+    is_over = continuous > limits.continuous
+      or daily > limits.daily
+      or this_week > limits.weekly
+      or this_week + last_week > limits.two_weeks
+    if is_over and now >= journey.start { return false }
+  }
+
+  true
+}
+
+fn is_in_window(rule: RestRule, elapsed: Int, length: Int) -> Bool {
+  elapsed <= (rule.start_within else elapsed)
+    and elapsed + length <= (rule.finish_within else elapsed + length)
+}
+
+fn rests_are_in_order(rule: RestRule, journey: Journey, roles: [Role]) -> Bool {
+  var since = journey.from, parts = 0
+  for at, role in roles {
+    (start, end) = journey.rests[at]
+    if at == 0 and not journey.has_worked_before(start) {
+      if role != :nothing { return false }
+      since = end
+      continue
+    }
+
+    if end - start < minutes_for(rule, role) { return false }
+    if role is :part(index) and (index != parts or index >= rule.split.size) { return false }
+    if role is :shortened(length)
+        and not (rule.shorten?.to else rule.minimum) <= length < rule.minimum {
+      return false
+    }
+
+    can_be_whole = is_in_window(rule, start - since, rule.minimum)
+      or (parts == rule.split.size - 1 and is_in_window(rule, start - since, rule.split[parts]))
+    if is_whole(rule, role) {
+      was_overdue = at == 0
+        and not can_be_whole
+        and not is_in_window(rule, start - since, rule.shorten?.to else rule.minimum)
+      if not was_overdue and not is_in_window(rule, start - since, minutes_for(rule, role)) {
+        return false
+      }
+
+      since = end
+      parts = 0
+    } else {
+      if at == roles.size - 1 and not can_be_whole { return false }
+      if role is :part(_) { parts += 1 }
+    }
+  }
+
+  true
+}
+
+fn debts_are_met(world: World, journey: Journey, plan: [Rest]) -> Bool {
+  rules = world.tour.rules
+  var owed = Map<Source, (Int, Int)>(), next_free = 0
+  for debt in world.history.debts { owed[debt.source] = (debt.due, debt.minutes) }
+  for at, rest in plan {
+    (start, end) = journey.rests[at]
+    next_free =
+      start + max(minutes_counted(rules, rest), max(rules.breaks.minimum, rules.repayment_after))
+    for source in if at == plan.size - 1 { rest.repays[..0] } else { rest.repays[..] } {
+      (due, minutes) = owed.swap_remove(source) else return false
+      next_free += minutes
+      if next_free > end or next_free > due { return false }
+    }
+
+    for kind in Kind.all {
+      rule = if kind is :daily { rules.daily_rest } else { rules.weekly_rest }
+      role = if kind is :daily { rest.roles.daily } else { rest.roles.weekly }
+      :shortened(length) = role else continue
+      due = match (rule.shorten else return false).repay_by {
+        :minutes_after(minutes) => end + minutes
+        :weeks_after(count) => (start.floor_div(week) + count + 1) * week
+      }
+
+      owed[:shortened(:stop(at), kind)] = (due, rule.minimum - length)
+    }
+  }
+
+  // What's left has to fit after the tour: by each deadline, all that's due by then.
+  left = owed.values()
+  left.all(
+    ((due, _)) => next_free + left.filter(other => other.0 <= due).sum(other => other.1) <= due
+  )
+}

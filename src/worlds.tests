@@ -1,0 +1,117 @@
+// Makes small random tours, in which every rule is close enough to matter.
+import random { Rng }
+import ./clock { Zone }
+import ./debts { Debt }
+import ./history { History, Period }
+import ./rules { BreakRule, Deadline, DrivingLimits, Level, Parts, RestRule, Rules, Shortening }
+import ./tour { Stop, Tour }
+import ./weeks { Weeks }
+
+// Weeks begin at multiples of this.
+pub const week = 10_080
+
+// Every length in the tour is a multiple of `unit`. The history is some driving and then a rest.
+pub data World { tour: Tour, history: History, unit: Int }
+
+// With a unit of a minute, a week ends during the tour. With one of many hours, several do.
+pub fn world(seed: Int, unit: Int) -> World {
+  var dice = Dice { rng: random.new(seed), unit }
+  zone = Zone { name: "UTC", offset: 0 }
+  rules = Rules {
+    driving: DrivingLimits {
+      continuous: dice.length(3, 5),
+      daily: dice.length(3, 8),
+      weekly: dice.length(3, 12),
+      two_weeks: dice.length(6, 18),
+    },
+    weeks: Weeks { zone, first: 0 },
+    breaks: BreakRule { minimum: dice.length(2, 3), split: dice.split(2) },
+    daily_rest: dice.rest_rule(3, 4),
+    weekly_rest: dice.rest_rule(5, 8),
+    repayment_after: dice.length(0, 4),
+  }
+
+  history = dice.history()
+  stops = dice.stops(history.periods.last()?.until else history.from)
+  World {
+    tour: Tour { rules, zones: [zone], opening: history.replay(rules), stops },
+    history,
+    unit,
+  }
+}
+
+type Dice { rng: Rng, unit: Int }
+
+fn Dice.length(edit self, low: Int, high: Int) -> Int { (low + @rng.below(high - low + 1)) * @unit }
+
+fn Dice.one_in(edit self, count: Int) -> Bool { @rng.below(count) == 0 }
+
+fn Dice.split(edit self, longest: Int) -> Parts {
+  var parts = List<rules.Length>()
+  for _ in 0..[0, 0, 2, 2, 3][@rng.below(5)] { parts.push(@length(1, longest)) }
+  parts
+}
+
+fn Dice.rest_rule(edit self, least: Int, window: Int) -> RestRule {
+  minimum = @length(least, least + 2)
+  repay_by: Deadline = if @one_in(2) {
+    :minutes_after(@length(4, 20))
+  } else {
+    :weeks_after(@rng.below(3))
+  }
+
+  windows = @rng.below(3)
+  RestRule {
+    minimum,
+    start_within: if windows != 0 { @length(window, 2 * window + 2) } else { none },
+    finish_within: if windows != 1 { minimum + @length(window - 1, 2 * window + 2) } else { none },
+    split: @split(least + 1),
+    shorten: if @one_in(3) { none } else { Shortening { to: @length(1, least - 1), repay_by } },
+  }
+}
+
+fn Dice.history(edit self) -> History {
+  from = -@length(0, 16)
+  var periods = List<Period>(), debts = List<Debt>(), now = from
+  if not @one_in(3) {
+    now += @length(1, 6)
+    periods.push(Period { activity: :drive, until: now })
+  }
+
+  if @one_in(2) {
+    now += @length(1, 4)
+    periods.push(Period { activity: :rest(none), until: now })
+  }
+
+  for index in 0..[0, 0, 0, 1, 2][@rng.below(5)] {
+    debts.push(Debt { source: :listed(index), minutes: @length(1, 3), due: now + @length(6, 30) })
+  }
+
+  History { from, periods, debts }
+}
+
+fn Dice.stops(edit self, start: Int) -> List<Stop> {
+  last = 2 + @rng.below(3)
+  levels: [Level; 6] = [:no_rest, :only_break, :daily, :daily, :weekly, :weekly]
+  var stops = List<Stop>(), now = start
+  for at in 0..=last {
+    var stop = Stop { place: "Town", allows: :weekly }
+    if at > 0 {
+      stop.drive = @length(1, 3)
+      now += stop.drive
+      if @one_in(6) or (at == last and not @one_in(4)) { stop.arrive_by = now + @length(0, 6) }
+      if @one_in(4) { stop.work_on_arrival = @length(1, 2) }
+    }
+
+    if 0 < at < last { stop.allows = levels[@rng.below(6)] }
+    if at < last {
+      if @one_in(4) { stop.work_before_leaving = @length(1, 2) }
+      now += stop.work_on_arrival + @length(0, 6) + stop.work_before_leaving
+      if @one_in(4) { stop.depart = now }
+    }
+
+    stops.push(stop)
+  }
+
+  stops
+}

@@ -1,3 +1,7 @@
+import ./brute_force
+import ./driver { Rest }
+import ./model
+import ./worlds
 import ./debts { Debt }
 import ./history { History }
 import ./samples { european, leg, tour_of, utc }
@@ -53,4 +57,59 @@ test "a long tour waits for the two-week total to fall" {
   expect timetable.rows.filter(row => row.activity is :drive).sum(row => row.end - row.start)
     == 8100
   expect timetable.end > european().weeks.end(european().weeks.containing(utc("2027-03-09 00:00")))
+}
+
+fn plan_of(found: Timetable, tour: Tour) -> List<Rest> {
+  var rests = List.filled(tour.stops.size, Rest {})
+  for row in found.rows {
+    :rest(time_off) = row.activity else continue
+    repays = time_off.repaid.map(repayment => repayment.debt.source)
+    rests[row.stop] = Rest { length: row.end - row.start, roles: time_off.roles, repays }
+  }
+
+  rests
+}
+
+// Returns whether a plan was found. With a unit of one minute and a latest arrival, brute force
+// tries every plan there is.
+fn agrees_with_brute_force(seed: Int, unit: Int) -> Bool {
+  world = worlds.world(seed, unit)
+  tour = world.tour
+  deadline = tour.stops[tour.last_stop()].arrive_by
+  best = brute_force.best_plan(world, deadline else tour.start() + 18 * unit)
+  outcome = plan(tour, plenty)
+  if best is some(known) {
+    expect (seed, model.is_legal(world, known.plan)) == (seed, true)
+  }
+
+  if best is not none { expect (seed, outcome is :found(_)) == (seed, true) }
+  if outcome is :found(found) {
+    expect (seed, model.is_legal(world, plan_of(found, tour))) == (seed, true)
+  }
+
+  if unit == 1 and deadline is not none {
+    expect (seed, outcome is :impossible(_)) == (seed, best is none)
+    expect (seed, rank_of_exact_pass(tour)) == (seed, best.map(known => (known.cut, known.end)))
+  }
+
+  outcome is :found(_)
+}
+
+// A pass that leaves nothing out finds the very best plan, unless a position was wrongly covered.
+fn rank_of_exact_pass(tour: Tour) -> (Int, Int)? {
+  var budget = Budget { left: 100 * plenty }
+  settings = Settings { mode: :strict, width: 1_000_000, bands: 100 }
+  :plan(rests) = search.run(tour, settings, edit budget).ending else return none
+  (rests.sum(rest => brute_force.cut_by(tour, rest.roles)), timetable.follow(tour, rests).end)
+}
+
+test "agrees with brute force on small tours" {
+  set_time_limit(300s)
+  (unit, count) = each((1, 200), (1260, 50), (3360, 50))
+  found = List.filled_by(count, seed => agrees_with_brute_force(seed, unit))
+  expect count / 5 < found.count(is_found => is_found) < count * 4 / 5
+}
+
+test "a first part is still tried if it's longer than the whole rest" {
+  expect agrees_with_brute_force(1592, 1)
 }

@@ -109,8 +109,8 @@ pub fn RestRule.allows(self, role: Role, parts_taken: Size) -> Bool {
 // that a full rest does, so only the shorter of the two is listed.
 pub fn RestRule.unshortened_roles(self, parts_taken: Size) -> List<Role> {
   part = next_part(@split, parts_taken) else return [:nothing, :full]
-  if @need(part) >= @minimum { return [:nothing, :full] }
-  if part.completes(@split) { [:nothing, part] } else { [:nothing, part, :full] }
+  if not part.completes(@split) { return [:nothing, part, :full] }
+  if @need(part) < @minimum { [:nothing, part] } else { [:nothing, :full] }
 }
 
 // Returns how many minutes of rest the role takes up.

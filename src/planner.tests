@@ -113,3 +113,16 @@ test "agrees with brute force on small tours" {
 test "a first part is still tried if it's longer than the whole rest" {
   expect agrees_with_brute_force(1592, 1)
 }
+
+test "three weeks of fixed departures, with many short nights, are planned in the first passes" {
+  start = utc("2027-03-01 06:00")
+  nights = [660, 600, 760, 570, 800, 1800, 700, 560, 900, 660, 4400, 620, 700, 590, 1000, 2700]
+  var stops = List<Stop>(), now = start
+  for night in nights {
+    now += 4 * 110 + 45 + 200 + night
+    stops.extend([leg(110, :daily), leg(110, :only_break), leg(110)])
+    stops.push(Stop { ..leg(110, depart: now), work_on_arrival: 200 })
+  }
+
+  expect plan(tour_of(stops + [leg(60)], start), 50_000_000) is :found(_)
+}

@@ -120,6 +120,21 @@ fn is_at_least(margins: [Int], others: [Int]) -> Bool {
   true
 }
 
+// Where the last break and rests were taken, whatever they cost.
+pub type Pattern = [Int; 7]
+
+pub fn Position.pattern(self) -> Pattern {
+  [
+    @week?.number else 0,
+    @continuous,
+    @break_parts_taken,
+    @daily.since.variable,
+    @daily.parts_taken,
+    @weekly.since.variable,
+    @weekly.parts_taken,
+  ]
+}
+
 // Guesses how far behind the driver is: the earliest time now, plus what's owed and a share of each
 // coming rest. This only decides which positions are dropped when there are too many.
 pub fn Position.lateness(self, rules: Rules) -> Int {

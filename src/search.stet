@@ -1,7 +1,7 @@
 // One pass along the tour. At each stop it keeps the positions that no other one covers, up to a
 // limit, and at the end it gives the best one's rests their lengths.
 import ./moves { Budget, Moves, Obstacle, Omissions, Settings }
-import ./position { Outlook, Position }
+import ./position { Outlook, Pattern, Position }
 import ./rules { Kind }
 import ./timetable { Plan }
 import ./tour { Tour }
@@ -63,12 +63,24 @@ fn thin(tour: Tour, edit next: Moves, edit budget: Budget) {
     outlooks[a].margins > outlooks[b].margins
   })
 
-  var kept = List<Int>()
+  // Each pattern first gets an equal share of the places, or else a crowd of positions that differ
+  // only in their debts could push out the one way of dividing the days that works.
+  width = next.settings.width
+  patterns = positions.map(position => position.pattern())
+  share = max(width / max(Set.of(patterns).size, 1), 1)
+  var kept = List<Int>(), taken = Map<Pattern, Int>(), deferred = List<Int>()
   for index in order {
-    rival = kept.find_last_where(other => outlooks[other].covers(outlooks[index]))
-    budget.spend(kept.size - (rival else 0))
-    if rival is not none { continue }
-    if kept.size == next.settings.width {
+    if kept.size == width or (taken.get(patterns[index]) else 0) == share {
+      deferred.push(index)
+    } else if not is_covered(outlooks, kept, index, edit budget) {
+      kept.push(index)
+      taken.increment(patterns[index])
+    }
+  }
+
+  for index in deferred {
+    if is_covered(outlooks, kept, index, edit budget) { continue }
+    if kept.size == width {
       next.omitted.positions = true
       break
     }
@@ -77,6 +89,12 @@ fn thin(tour: Tour, edit next: Moves, edit budget: Budget) {
   }
 
   next.found = kept.map(index => positions[index])
+}
+
+fn is_covered(outlooks: [Outlook], kept: [Int], index: Int, edit budget: Budget) -> Bool {
+  rival = kept.find_last_where(other => outlooks[other].covers(outlooks[index]))
+  budget.spend(kept.size - (rival else 0))
+  rival is not none
 }
 
 // Works back from the earliest end, fixing the end of each rest in turn. Whatever is chosen within

@@ -18,10 +18,9 @@ fn Moves.travel(edit self, tour: Tour, take position: Position, edit budget: Bud
     return
   }
 
-  // There's no end to the weeks that this could wait for, so a lenient search stops counting them.
-  if @settings.mode is :lenient and position.network.latest(sets_off) == unbounded {
-    position.week = none
-  }
+  // If there's no end to the weeks that this could wait for, a lenient search stops counting them.
+  is_endless = position.network.latest(sets_off) == unbounded
+  if @settings.ignores_weeks or (@settings.mode is :lenient and is_endless) { position.week = none }
 
   if position.week is none {
     if @fits_in_two_weeks(tour, next.drive) { @found.push(position) }

@@ -19,8 +19,9 @@ pub type Mode = strict | lenient
 
 // `width` is how many positions are kept at each stop. `bands` is how many ranges the lengths of a
 // shortened rest are divided into. With none, a strict search shortens nothing, and a lenient one
-// forgives the debts.
-pub data Settings { mode: Mode, width: Int, bands: Int = 0 }
+// forgives the debts. Only a lenient one may ignore weeks.
+pub data Settings { mode: Mode, width: Int, bands: Int = 0, ignores_weeks: Bool = false }
+  where mode is :lenient or not ignores_weeks
 
 // The sets of debts that one rest may repay are limited too, as there can be very many.
 fn Settings.most_repayments(self) -> Int { 8 + @width / 8 }

@@ -25,7 +25,10 @@ pub fn plan(tour: Tour, effort: Int) -> Outcome {
     attempts.push(Attempt { settings: Settings { ..first, bands: 1 } })
   }
 
-  attempts.push(Attempt { settings: Settings { ..first, mode: :lenient } })
+  // A tour with months to spare is only quick to rule out if the weeks are ignored.
+  for ignores_weeks in [true, false] {
+    attempts.push(Attempt { settings: Settings { ..first, mode: :lenient, ignores_weeks } })
+  }
 
   var budget = Budget { left: effort }
   while attempts.find_min_by(attempt => attempt.spent) is some(turn) {
@@ -82,12 +85,12 @@ fn next_settings(settings: Settings, pass: Pass) -> Settings? {
   wider = pass.omitted.positions and pass.ending is :dead_end(_)
   finer = pass.omitted.lengths and match settings.mode {
     :strict => settings.bands > 0
-    :lenient => pass.ending is :plan(_)
+    :lenient => pass.ending is :plan(_) and not settings.ignores_weeks
   }
 
   if not wider and not finer { return none }
   Settings {
-    mode: settings.mode,
+    ..settings,
     width: if wider { settings.width * growth } else { settings.width },
     bands: if finer { max(settings.bands * growth, 1) } else { settings.bands },
   }

@@ -52,6 +52,12 @@ test "a tour with no fixed times can be shown to have no plan" {
   expect plan(tour_of(stops), plenty) is :impossible(DeadEnd { stop: 3, .. })
 }
 
+test "a leg that's too long is found out, with a year to spare" {
+  last = Stop { ..leg(271), arrive_by: utc("2028-03-01 00:00") }
+  expect plan(tour_of(List.filled(20, leg(100)) + [last]), plenty)
+    is :impossible(DeadEnd { stop: 20, .. })
+}
+
 test "a long tour waits for the two-week total to fall" {
   timetable = timetable_of(tour_of(List.filled(60, leg(135))))
   expect timetable.rows.filter(row => row.activity is :drive).sum(row => row.end - row.start)

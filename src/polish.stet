@@ -1,5 +1,6 @@
 // Gives the driver credit for time off that a plan didn't need to count. No time is changed, and
 // each change is only kept if the plan stays legal.
+import ./debts { Debt }
 import ./rules { Kind }
 import ./timetable { Plan, Timetable }
 import ./tour { Tour }
@@ -11,8 +12,9 @@ pub fn improved(tour: Tour, take plan: Plan) -> Timetable {
     for kind in Kind.all { lengthen(tour, edit plan, at, kind) }
   }
 
+  var owed = checked(tour, plan).driver.ledger.by_deadline()
   for at in 0..tour.last_stop() {
-    repay(tour, edit plan, at)
+    repay(tour, edit plan, at, edit owed)
     count_in_full(tour, edit plan, at, :weekly)
   }
 
@@ -54,11 +56,11 @@ fn lengthen(tour: Tour, edit plan: Plan, at: Size, kind: Kind) {
 }
 
 // Uses a rest's spare minutes for debts that would otherwise outlast the tour.
-fn repay(tour: Tour, edit plan: Plan, at: Size) {
-  spare = plan[at].length - tour.rules.repayment_start(tour.rules.need(plan[at].roles))
-  if spare <= 0 { return }
-  for debt in checked(tour, plan).driver.ledger.by_deadline() {
-    if debt.minutes > spare { continue }
-    _ = attempt(tour, edit plan, changed => changed[at].repays.push(debt.source))
+fn repay(tour: Tour, edit plan: Plan, at: Size, edit owed: List<Debt>) {
+  var spare = plan[at].length - tour.rules.repayment_start(tour.rules.need(plan[at].roles))
+  for debt in replace(edit owed, []) {
+    is_repaid = debt.minutes <= spare
+      and attempt(tour, edit plan, changed => changed[at].repays.push(debt.source))
+    if is_repaid { spare -= debt.minutes } else { owed.push(debt) }
   }
 }

@@ -23,7 +23,13 @@ fn Moves.repayments(
   var waiting: List<Repaying> = [start_repaying(tour, position)]
   while waiting.pop() is some(partial) {
     if partial.previous is not none { found.push(partial.position) }
-    for index, debt in reverse partial.position.debts {
+    var longer = List<Repaying>()
+    for index, debt in partial.position.debts {
+      if longer.size == @settings.most_repayments() {
+        @omitted.positions = true
+        break
+      }
+
       if debt.source is :shortened(:stop(at), _) and at == @context.at { continue }
       if partial.previous is some((due, place)) {
         if not can_precede(partial.position, due, debt.due, wins_tie: place <= index) { continue }
@@ -33,9 +39,10 @@ fn Moves.repayments(
       if not @check_time(next.position.network.order(next.from, @rest_end())) { continue }
       next.position.rest.repays.push(debt.source)
       next.position.idle += @cost_of_rest(tour, debt.minutes)
-      waiting.push(next)
+      longer.push(next)
     }
 
+    waiting.append(longer.reversed())
     if found.size >= @settings.most_repayments() and not waiting.is_empty() {
       @omitted.positions = true
       break
@@ -59,7 +66,6 @@ fn Moves.with_payable_debts(
     debts = partial.position.debts
     if debts.is_empty() { found.push(partial.position) }
     for index, debt in debts {
-      budget.spend(debts.size)
       if not is_most_urgent(partial.position, index) { continue }
       if partial.repay(index, edit budget) is some(next) {
         waiting.push(next)

@@ -19,3 +19,22 @@ SPEC.md is silent on these. Each has the answer that the program follows today.
 5. All that's cut from a rest is either repaid by its deadline or shown as owed with that deadline,
    and no minute repays two debts.
 6. I'm told that no plan exists only when none does. A search that stopped early says so.
+
+## Other rules
+- A break counts by its length alone. One that's long enough is a whole break, even if it would have
+  been more useful as a first part. A break can be split, but not shortened.
+- A plan may count a long rest as less than it could be, so as to leave minutes to repay a debt.
+- The same minutes count toward a break, a daily rest and a weekly rest at once.
+- Repayment begins after the longest of `repayment_after`, a whole break and what the rest counts as.
+  It has to end by the deadline. A rest can't repay the debt that it creates.
+- With `finish_within`, only the minutes inside the window count, so a long rest that starts late can
+  be a shortened one, in the history too. Of a split rest, it's the last part that has to be in time.
+- A rest that ends the history runs on into the tour. The plan decides what it counts as, whatever
+  its `counts_as` says, and its spare minutes may repay debts.
+- A rest that was overdue before the tour has to be taken before setting off, and is reported as a
+  past breach.
+- If the rest after the tour is only in time when it's shortened, it's in the timetable, with its debt.
+- If the clocks skip the time at which weeks begin, the week begins when they jump. If they show it
+  twice, it begins the first time.
+- A leg has a row for each week that it's in. Debts' times are shown in the zone of `week_starts`.
+- A length is at most a billion minutes, and a leg is at least one.

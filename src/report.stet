@@ -26,7 +26,7 @@ pub fn describe(tour: Tour, outcome: Outcome) -> Text {
     :impossible(dead_end) => [explain(tour, dead_end), past_breaches(tour, tour.opening.breaches)]
     :gave_up(:effort) => ["The search gave up. A plan may still exist: try a larger --effort.\n"]
     :gave_up(:precision) => [
-      "The search gave up. It found no plan, but couldn't rule out one with weeks of waiting.\n",
+      "The search gave up. It found no plan, and couldn't show that none exists.\n",
     ]
   }
 

@@ -40,6 +40,12 @@ pub fn Ledger.repay(edit self, source: Source, from: Instant, until: Instant) ->
       and @repaid == old @repaid + [repayment]
   }
 
+  // A debt that's owed is repaid, if there are enough unused minutes.
+  claim if (old @owed).first_where(debt => debt.source == source) is some(debt) {
+    is_unused = (old @repaid).all(repayment => repayment.end <= from)
+    if is_unused and from + debt.minutes <= until { result is not none }
+  }
+
   // A debt only leaves the list by being repaid.
   claim if result is some(repayment) {
     any at in 0..(old @owed).size {

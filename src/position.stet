@@ -1,7 +1,6 @@
 // A position is where one sequence of choices leaves the driver, on being ready to rest at a stop.
 // The choices say what each rest counts as, and leave its length open: the network has a variable
 // for the end of the rest at each stop, which is named by that stop's index.
-import arrays
 import ./debts { Source }
 import ./driver { Rest }
 import ./network { Network, Point, fixed }
@@ -89,7 +88,7 @@ pub fn Position.outlook(self) -> Outlook {
   }
 
   debts = @debts.map(debt => {
-    gaps = arrays.map(anchors, anchor => @network.most(debt.due, anchor))
+    gaps = anchors.map(anchor => @network.most(debt.due, anchor))
     [-debt.minutes, gaps[0], gaps[1], gaps[2], gaps[3]]
   })
 

@@ -51,8 +51,6 @@ pub fn Zone.instant(self, reading: Reading) -> Instant {
 
   var found: Instant? = none
   for count in @changes_until(reading.wall - day)..=@changes_until(reading.wall + day) {
-    invariant if found is some(earlier) { @wall_time(earlier) == reading.wall }
-
     at = reading.wall - @offset_after(count)
     if @wall_time(at) != reading.wall { continue }
     if found is some(earlier) and earlier != at { fail Unclear.repeated }

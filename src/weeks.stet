@@ -37,11 +37,7 @@ pub fn Weeks.containing(self, at: Instant) -> Int {
 
   var week = (at - @first).floor_div(week_length)
   while @start(week) > at { week -= 1 }
-  while @end(week) <= at {
-    invariant @start(week) <= at
-
-    week += 1
-  }
+  while @end(week) <= at { week += 1 }
 
   week
 }

@@ -1,9 +1,10 @@
 // Judges a plan one minute at a time, from the words of the rules. It calls none of the program's
 // code, so keep it that way.
+import ./clock_model { week_of, week_start }
 import ./debts { Source }
 import ./driver { Rest }
 import ./rules { Kind, RestRule, Role, Rules }
-import ./worlds { World, week }
+import ./worlds { World }
 
 type Minute = driving | working | resting
 
@@ -92,8 +93,14 @@ fn keeps_driving_limits(rules: Rules, journey: Journey, plan: [Rest]) -> Bool {
 
   split = rules.breaks.split
   var by_week = Map<Int, Int>(), continuous = 0, daily = 0, off = 0, parts = 0, has_worked = false
+  var week = week_of(rules.weeks, journey.from), week_end = week_start(rules.weeks, week + 1)
   for index, minute in journey.tape {
     now = journey.from + index
+    if now == week_end {
+      week += 1
+      week_end = week_start(rules.weeks, week + 1)
+    }
+
     if days_begin.has(now) { daily = 0 }
     if minute is :resting {
       if has_worked { off += 1 }
@@ -111,9 +118,9 @@ fn keeps_driving_limits(rules: Rules, journey: Journey, plan: [Rest]) -> Bool {
     if minute is :working { continue }
     continuous += 1
     daily += 1
-    by_week.increment(now.floor_div(week))
-    this_week = by_week.get(now.floor_div(week)) else 0
-    last_week = by_week.get(now.floor_div(week) - 1) else 0
+    by_week.increment(week)
+    this_week = by_week.get(week) else 0
+    last_week = by_week.get(week - 1) else 0
     limits = rules.driving
     is_over = continuous > limits.continuous
       or daily > limits.daily
@@ -188,7 +195,7 @@ fn debts_are_met(world: World, journey: Journey, plan: [Rest]) -> Bool {
       :shortened(length) = role else continue
       due = match (rule.shorten else return false).repay_by {
         :minutes_after(minutes) => end + minutes
-        :weeks_after(count) => (start.floor_div(week) + count + 1) * week
+        :weeks_after(count) => week_start(rules.weeks, week_of(rules.weeks, start) + count + 1)
       }
 
       owed[:shortened(:stop(at), kind)] = (due, rule.minimum - length)

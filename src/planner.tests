@@ -78,8 +78,8 @@ fn plan_of(found: Timetable, tour: Tour) -> List<Rest> {
 
 // Returns whether a plan was found. With a unit of one minute and a latest arrival, brute force
 // tries every plan there is.
-fn agrees_with_brute_force(seed: Int, unit: Int) -> Bool {
-  world = worlds.world(seed, unit)
+fn agrees_with_brute_force(seed: Int, unit: Int, variety: worlds.Variety = :plain) -> Bool {
+  world = worlds.world(seed, unit, variety)
   tour = world.tour
   deadline = tour.stops[tour.last_stop()].arrive_by
   best = brute_force.best_plan(world, deadline else tour.start() + 18 * unit)
@@ -113,6 +113,13 @@ test "agrees with brute force on small tours" {
   set_time_limit(300s)
   (unit, count) = each((1, 200), (1260, 50), (3360, 50))
   found = List.filled_by(count, seed => agrees_with_brute_force(seed, unit))
+  expect count / 5 < found.count(is_found => is_found) < count * 4 / 5
+}
+
+test "agrees with brute force on small tours, while the clocks change" {
+  set_time_limit(300s)
+  (unit, count) = each((1, 150), (1260, 30), (3360, 30))
+  found = List.filled_by(count, seed => agrees_with_brute_force(seed, unit, :varied))
   expect count / 5 < found.count(is_found => is_found) < count * 4 / 5
 }
 

@@ -78,9 +78,10 @@ fn nudge(edit plan: Plan, edit rng: random.Rng, unit: Int) {
 
 test "the model agrees on which plans are legal, around plans that the search proposes" {
   (unit, world_count) = each((1, 600), (1260, 60))
+  variety = each(worlds.Variety.all)
   var rng = random.new(1), legal = 0, illegal = 0
   for seed in 0..world_count {
-    world = worlds.world(seed, unit)
+    world = worlds.world(seed, unit, variety)
     var budget = moves.Budget { left: 100_000_000 }
     settings = moves.Settings { mode: :lenient, width: 16, bands: 1 }
     :plan(proposed) = search.run(world.tour, settings, edit budget).ending else continue

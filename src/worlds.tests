@@ -1,22 +1,28 @@
 // Makes small random tours, in which every rule is close enough to matter.
 import random { Rng }
-import ./clock { Zone }
+import ./clock { Change, Zone }
+import ./clock_model { week }
 import ./debts { Debt }
 import ./history { History, Period }
 import ./rules { BreakRule, Deadline, DrivingLimits, Level, Parts, RestRule, Rules, Shortening }
 import ./tour { Stop, Tour }
 import ./weeks { Weeks }
 
-// Weeks begin at multiples of this.
-pub const week = 10_080
+// A plain world has one zone, whose clocks never change. In a varied one, the stops are in three
+// zones, whose clocks change during the tour, often just as a week begins.
+pub type Variety = plain | varied
 
 // Every length in the tour is a multiple of `unit`. The history is some driving and then a rest.
 pub data World { tour: Tour, history: History, unit: Int }
 
 // With a unit of a minute, a week ends during the tour. With one of many hours, several do.
-pub fn world(seed: Int, unit: Int) -> World {
+pub fn world(seed: Int, unit: Int, variety: Variety = :plain) -> World {
   var dice = Dice { rng: random.new(seed), unit }
-  zone = Zone { name: "UTC", offset: 0 }
+  zones: List<Zone> = match variety {
+    :plain => [Zone { name: "UTC", offset: 0 }]
+    :varied => ["East", "West", "North"].map(name => dice.zone(name))
+  }
+
   rules = Rules {
     driving: DrivingLimits {
       continuous: dice.length(3, 5),
@@ -24,7 +30,7 @@ pub fn world(seed: Int, unit: Int) -> World {
       weekly: dice.length(3, 12),
       two_weeks: dice.length(6, 18),
     },
-    weeks: Weeks { zone, first: 0 },
+    weeks: if variety is :plain { Weeks { zone: zones[0], first: 0 } } else { dice.weeks(zones) },
     breaks: BreakRule { minimum: dice.length(2, 3), split: dice.split(2) },
     daily_rest: dice.rest_rule(3, 4),
     weekly_rest: dice.rest_rule(5, 8),
@@ -32,12 +38,9 @@ pub fn world(seed: Int, unit: Int) -> World {
   }
 
   history = dice.history()
-  stops = dice.stops(history.periods.last()?.until else history.from)
-  World {
-    tour: Tour { rules, zones: [zone], opening: history.replay(rules), stops },
-    history,
-    unit,
-  }
+  var stops = dice.stops(history.periods.last()?.until else history.from)
+  for edit stop in stops { stop.zone = dice.rng.below(zones.size) }
+  World { tour: Tour { rules, zones, opening: history.replay(rules), stops }, history, unit }
 }
 
 type Dice { rng: Rng, unit: Int }
@@ -45,6 +48,29 @@ type Dice { rng: Rng, unit: Int }
 fn Dice.length(edit self, low: Int, high: Int) -> Int { (low + @rng.below(high - low + 1)) * @unit }
 
 fn Dice.one_in(edit self, count: Int) -> Bool { @rng.below(count) == 0 }
+
+fn Dice.zone(edit self, name: Str) -> Zone {
+  offset = [-600, -210, 0, 60, 345, 765][@rng.below(6)]
+  var times = List<Int>()
+  for _ in 0..3 {
+    at = @length(-12, 30)
+    times.push(if @one_in(2) { at } else { at / week * week + @rng.between(-4, 4) })
+  }
+
+  changes = Set.of(times).keys().sorted().map(at => {
+    jump = [1, 3, 30, 60, 600][@rng.below(5)]
+    Change { at, offset: if @one_in(2) { offset + jump } else { offset - jump } }
+  })
+
+  Zone { name, offset, changes }
+}
+
+// By one of the zone's offsets, weeks begin within a few minutes of the multiples of `week`.
+fn Dice.weeks(edit self, zones: [Zone]) -> Weeks {
+  zone = zones[@rng.below(zones.size)]
+  offset = zone.changes.get(@rng.below(5))?.offset else zone.offset
+  Weeks { zone, first: offset + @rng.between(-3, 3) }
+}
 
 fn Dice.split(edit self, longest: Int) -> Parts {
   var parts = List<rules.Length>()

@@ -1,3 +1,6 @@
+import ./clock_model
+import ./history_model
+import ./worlds
 import ./samples { european, utc }
 
 const monday = "2027-03-01 06:00"
@@ -56,4 +59,60 @@ test "a past breach is kept apart, and its minutes still count" {
   opening = replay([(:drive, 300)])
   expect opening.breaches.map(breach => breach.rule) == [:continuous_driving]
   expect opening.driver.breaches == [] and opening.driver.totals.continuous == 300
+}
+
+fn in_order(breaches: [Breach]) -> List<Text> {
+  breaches.map(breach => "{breach.at} {breach.rule}").sorted()
+}
+
+// Returns what's worth counting about the history, to show that the random ones reach every case.
+fn agrees_with_the_model(seed: Int, unit: Int) -> List<Str> {
+  rules = worlds.world(seed, unit, :varied).tour.rules
+  history = worlds.any_history(seed + 1_000_000, unit)
+  past = history_model.judge(rules, history) catch refused {
+    expect history.replay(rules) fails TooShort { period } and period == refused.period
+    return ["refused"]
+  }
+
+  opening = history.replay(rules)
+  driver = opening.driver
+  week = clock_model.week_of(rules.weeks, past.last_worked)
+  expect (seed, driver.now, driver.week) == (seed, past.last_worked, week)
+  expect (seed, opening.rested) == (seed, past.tape.now() - past.last_worked)
+  expect (seed, driver.has_worked) == (seed, past.tape.has_worked_before(driver.now))
+  expect (seed, driver.totals) == (seed, past.tape.totals(rules, driver.now, week))
+  expect (seed, past.cycles) == (seed, Kind.all.map(kind => driver.cycle(kind)))
+  expect (seed, driver.ledger.owed, driver.ledger.repaid) == (seed, past.owed, past.repaid)
+  expect (seed, in_order(opening.breaches)) == (seed, in_order(past.breaches))
+
+  last_break = past.tape.breaks(rules).last_where(each => each.end <= driver.now)
+  parts = if last_break is some(each) and each.role is :part(index) and not each.is_whole {
+    index + 1
+  } else {
+    0
+  }
+
+  expect (seed, Int(driver.break_parts_taken)) == (seed, parts)
+
+  cases: [(Str, Bool); 6] = [
+    ("owed", past.owed.size > history.debts.size),
+    ("repaid", not past.repaid.is_empty()),
+    ("repaid late", past.breaches.any(breach => breach.rule is :repaid_in_time(_))),
+    ("rested late", past.breaches.any(breach => breach.rule is :rest_in_time(_))),
+    ("two weeks", past.breaches.any(breach => breach.rule is :two_week_driving)),
+    ("split", past.cycles.any(cycle => cycle.parts_taken > 0)),
+  ]
+  cases.filter(((_, is_reached)) => is_reached).map(((name, _)) => name)
+}
+
+test "the model agrees on random histories: their totals, rests, debts and breaches" {
+  set_time_limit(120s)
+  var reached = Set<Text>()
+  for (unit, count) in [(1, 4000), (20, 300), (630, 60)] {
+    for seed in 0..count {
+      for name in agrees_with_the_model(seed, unit) { reached.add(name) }
+    }
+  }
+
+  expect reached.size == 7
 }

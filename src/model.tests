@@ -3,36 +3,21 @@
 import ./clock_model { week_of, week_start }
 import ./debts { Source }
 import ./driver { Rest }
-import ./rules { Kind, RestRule, Role, Rules }
+import ./history_model { Past, debt_of, is_in_window, is_whole, minutes_for, rule_for }
+import ./rules { Kind, Role, Rules }
+import ./tape { Tape }
 import ./worlds { World }
 
-type Minute = driving | working | resting
-
-// `tape` has each minute since `from`, and `rests` has the span of time off at each stop.
-data Journey { from: Int, tape: List<Minute> = [], start: Int = 0, rests: List<(Int, Int)> = [] }
-
-fn Journey.now(self) -> Int { @from + @tape.size }
-
-fn Journey.has_worked_before(self, at: Int) -> Bool {
-  @tape[..at - @from].any(minute => minute != :resting)
-}
+// The tape begins with the history, and `rests` has the span of time off at each stop.
+data Journey { past: Past, tape: Tape, rests: List<(Int, Int)> = [] }
 
 pub fn is_legal(world: World, plan: [Rest]) -> Bool {
   journey = travel(world, plan) else return false
   rules = world.tour.rules
-  keeps_driving_limits(rules, journey, plan)
-    and rests_are_in_order(rules.daily_rest, journey, plan.map(rest => rest.roles.daily))
-    and rests_are_in_order(rules.weekly_rest, journey, plan.map(rest => rest.roles.weekly))
+  keeps_driving_limits(rules, journey)
+    and rests_are_in_order(rules, :daily, journey, plan.map(rest => rest.roles.daily))
+    and rests_are_in_order(rules, :weekly, journey, plan.map(rest => rest.roles.weekly))
     and debts_are_met(world, journey, plan)
-}
-
-fn minutes_for(rule: RestRule, role: Role) -> Int {
-  match role {
-    :nothing => 0
-    :part(index) => rule.split.get(index) else 0
-    :full => rule.minimum
-    :shortened(length) => length
-  }
 }
 
 fn minutes_counted(rules: Rules, rest: Rest) -> Int {
@@ -42,66 +27,52 @@ fn minutes_counted(rules: Rules, rest: Rest) -> Int {
   )
 }
 
-fn is_whole(rule: RestRule, role: Role) -> Bool {
-  role is :full | :shortened(_) or (role is :part(index) and index == rule.split.size - 1)
-}
-
 // Returns none if the plan doesn't fit the itinerary.
 fn travel(world: World, plan: [Rest]) -> Journey? {
-  var journey = Journey { from: world.history.from }, rest_start = journey.from
-  for period in world.history.periods {
-    journey.tape.grow_by(
-      period.until - journey.now(),
-      if period.activity is :drive { :driving } else { :resting },
-    )
-    if period.activity is :drive { rest_start = period.until }
-  }
-
-  journey.start = journey.now()
+  var journey = Journey { past: world.past, tape: world.past.tape }
+  var rest_start = world.past.last_worked
   for at, stop in world.tour.stops {
     rest = plan[at]
-    journey.tape.grow_by(stop.drive, :driving)
-    if journey.now() > (stop.arrive_by else journey.now()) { return none }
-    journey.tape.grow_by(stop.work_on_arrival, :working)
-    if at > 0 { rest_start = journey.now() }
+    journey.tape.add(:driving, stop.drive)
+    if journey.tape.now() > (stop.arrive_by else journey.tape.now()) { return none }
+    journey.tape.add(:working, stop.work_on_arrival)
+    if at > 0 { rest_start = journey.tape.now() }
 
     length = if at == plan.size - 1 { minutes_counted(world.tour.rules, rest) } else { rest.length }
-    if rest_start + length < journey.now() { return none }
+    if rest_start + length < journey.tape.now() { return none }
     if stop.allows is :no_rest and length > 0 { return none }
     if rest.roles.daily != :nothing and stop.allows is :no_rest | :only_break { return none }
     if rest.roles.weekly != :nothing and stop.allows != :weekly { return none }
-    journey.tape.grow_by(rest_start + length - journey.now(), :resting)
-    journey.rests.push((rest_start, journey.now()))
-
-    journey.tape.grow_by(stop.work_before_leaving, :working)
-    depart = stop.depart else continue
-    if stop.allows is :no_rest {
-      journey.tape.grow_by(max(depart - journey.now(), 0), :working)
+    journey.tape.add(:resting, rest_start + length - journey.tape.now())
+    journey.rests.push((rest_start, journey.tape.now()))
+    if is_whole(world.tour.rules.daily_rest, rest.roles.daily) {
+      journey.tape.days_begin.push(journey.tape.now())
     }
 
-    if journey.now() != depart { return none }
+    journey.tape.add(:working, stop.work_before_leaving)
+    depart = stop.depart else continue
+    if stop.allows is :no_rest {
+      journey.tape.add(:working, max(depart - journey.tape.now(), 0))
+    }
+
+    if journey.tape.now() != depart { return none }
   }
 
   journey
 }
 
-fn keeps_driving_limits(rules: Rules, journey: Journey, plan: [Rest]) -> Bool {
-  var days_begin = List<Int>()
-  for at, rest in plan {
-    if is_whole(rules.daily_rest, rest.roles.daily) { days_begin.push(journey.rests[at].1) }
-  }
-
+fn keeps_driving_limits(rules: Rules, journey: Journey) -> Bool {
   split = rules.breaks.split
   var by_week = Map<Int, Int>(), continuous = 0, daily = 0, off = 0, parts = 0, has_worked = false
-  var week = week_of(rules.weeks, journey.from), week_end = week_start(rules.weeks, week + 1)
-  for index, minute in journey.tape {
-    now = journey.from + index
+  var week = week_of(rules.weeks, journey.tape.from), week_end = week_start(rules.weeks, week + 1)
+  for index, minute in journey.tape.minutes {
+    now = journey.tape.from + index
     if now == week_end {
       week += 1
       week_end = week_start(rules.weeks, week + 1)
     }
 
-    if days_begin.has(now) { daily = 0 }
+    if journey.tape.days_begin.has(now) { daily = 0 }
     if minute is :resting {
       if has_worked { off += 1 }
       continue
@@ -126,22 +97,19 @@ fn keeps_driving_limits(rules: Rules, journey: Journey, plan: [Rest]) -> Bool {
       or daily > limits.daily
       or this_week > limits.weekly
       or this_week + last_week > limits.two_weeks
-    if is_over and now >= journey.start { return false }
+    if is_over and now >= journey.past.tape.now() { return false }
   }
 
   true
 }
 
-fn is_in_window(rule: RestRule, elapsed: Int, length: Int) -> Bool {
-  elapsed <= (rule.start_within else elapsed)
-    and elapsed + length <= (rule.finish_within else elapsed + length)
-}
-
-fn rests_are_in_order(rule: RestRule, journey: Journey, roles: [Role]) -> Bool {
-  var since = journey.from, parts = 0
+fn rests_are_in_order(rules: Rules, kind: Kind, journey: Journey, roles: [Role]) -> Bool {
+  rule = rule_for(rules, kind)
+  cycle = journey.past.cycles[Int(kind)]
+  var since = cycle.since, parts = Int(cycle.parts_taken)
   for at, role in roles {
     (start, end) = journey.rests[at]
-    if at == 0 and not journey.has_worked_before(start) {
+    if at == 0 and not journey.tape.has_worked_before(start) {
       if role != :nothing { return false }
       since = end
       continue
@@ -178,7 +146,7 @@ fn rests_are_in_order(rule: RestRule, journey: Journey, roles: [Role]) -> Bool {
 fn debts_are_met(world: World, journey: Journey, plan: [Rest]) -> Bool {
   rules = world.tour.rules
   var owed = Map<Source, (Int, Int)>(), next_free = 0
-  for debt in world.history.debts { owed[debt.source] = (debt.due, debt.minutes) }
+  for debt in world.past.owed { owed[debt.source] = (debt.due, debt.minutes) }
   for at, rest in plan {
     (start, end) = journey.rests[at]
     next_free =
@@ -190,15 +158,9 @@ fn debts_are_met(world: World, journey: Journey, plan: [Rest]) -> Bool {
     }
 
     for kind in Kind.all {
-      rule = if kind is :daily { rules.daily_rest } else { rules.weekly_rest }
       role = if kind is :daily { rest.roles.daily } else { rest.roles.weekly }
-      :shortened(length) = role else continue
-      due = match (rule.shorten else return false).repay_by {
-        :minutes_after(minutes) => end + minutes
-        :weeks_after(count) => week_start(rules.weeks, week_of(rules.weeks, start) + count + 1)
-      }
-
-      owed[:shortened(:stop(at), kind)] = (due, rule.minimum - length)
+      debt = debt_of(rules, :shortened(:stop(at), kind), role, start, end) else continue
+      owed[debt.source] = (debt.due, debt.minutes)
     }
   }
 

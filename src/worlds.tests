@@ -3,17 +3,19 @@ import random { Rng }
 import ./clock { Change, Zone }
 import ./clock_model { week }
 import ./debts { Debt }
-import ./history { History, Period }
+import ./history { Activity, History, Period }
+import ./history_model { Past }
 import ./rules { BreakRule, Deadline, DrivingLimits, Level, Parts, RestRule, Rules, Shortening }
 import ./tour { Stop, Tour }
 import ./weeks { Weeks }
 
-// A plain world has one zone, whose clocks never change. In a varied one, the stops are in three
-// zones, whose clocks change during the tour, often just as a week begins.
+// A plain world has one zone, whose clocks never change, and its history is some driving and then a
+// rest. In a varied one, the stops are in three zones, whose clocks change during the tour, often
+// just as a week begins. Its history is longer, and has rests that are marked, short or late.
 pub type Variety = plain | varied
 
-// Every length in the tour is a multiple of `unit`. The history is some driving and then a rest.
-pub data World { tour: Tour, history: History, unit: Int }
+// Every length in the tour is a multiple of `unit`. `past` is how the model judges the history.
+pub data World { tour: Tour, history: History, past: Past, unit: Int }
 
 // With a unit of a minute, a week ends during the tour. With one of many hours, several do.
 pub fn world(seed: Int, unit: Int, variety: Variety = :plain) -> World {
@@ -37,10 +39,21 @@ pub fn world(seed: Int, unit: Int, variety: Variety = :plain) -> World {
     repayment_after: dice.length(0, 4),
   }
 
-  history = dice.history()
+  history = if variety is :plain { dice.history() } else { dice.accepted_history(rules) }
   var stops = dice.stops(history.periods.last()?.until else history.from)
   for edit stop in stops { stop.zone = dice.rng.below(zones.size) }
-  World { tour: Tour { rules, zones, opening: history.replay(rules), stops }, history, unit }
+  World {
+    tour: Tour { rules, zones, opening: history.replay(rules), stops },
+    history,
+    past: history_model.judge(rules, history),
+    unit,
+  }
+}
+
+// Makes a long history, whose marks may be wrong.
+pub fn any_history(seed: Int, unit: Int) -> History {
+  var dice = Dice { rng: random.new(seed), unit }
+  dice.long_history(24)
 }
 
 type Dice { rng: Rng, unit: Int }
@@ -98,7 +111,7 @@ fn Dice.rest_rule(edit self, least: Int, window: Int) -> RestRule {
 
 fn Dice.history(edit self) -> History {
   from = -@length(0, 16)
-  var periods = List<Period>(), debts = List<Debt>(), now = from
+  var periods = List<Period>(), now = from
   if not @one_in(3) {
     now += @length(1, 6)
     periods.push(Period { activity: :drive, until: now })
@@ -109,11 +122,43 @@ fn Dice.history(edit self) -> History {
     periods.push(Period { activity: :rest(none), until: now })
   }
 
+  History { from, periods, debts: @debts(now) }
+}
+
+fn Dice.debts(edit self, now: Int) -> List<Debt> {
+  var debts = List<Debt>()
   for index in 0..[0, 0, 0, 1, 2][@rng.below(5)] {
     debts.push(Debt { source: :listed(index), minutes: @length(1, 3), due: now + @length(6, 30) })
   }
 
-  History { from, periods, debts }
+  debts
+}
+
+// It's made from its end, which is close to the end of a week.
+fn Dice.long_history(edit self, most_periods: Int) -> History {
+  marks: [Level?; 6] = [none, none, :only_break, :daily, :daily, :weekly]
+  var periods = List<Period>(), from = @length(-12, 4), is_rest = @one_in(2)
+  debts = @debts(from)
+  for _ in 0..@rng.between(1, most_periods) {
+    duty: Activity = if @one_in(3) { :work } else { :drive }
+    periods.push(Period {
+      activity: if is_rest { :rest(marks[@rng.below(6)]) } else { duty },
+      until: from,
+    })
+
+    from -= if is_rest { @length(1, 8) } else { @length(1, 4) }
+    if not @one_in(5) { is_rest = not is_rest }
+  }
+
+  History { from, periods: periods.reversed(), debts }
+}
+
+fn Dice.accepted_history(edit self, rules: Rules) -> History {
+  loop {
+    history = @long_history(8)
+    _ = history_model.judge(rules, history) catch _ { continue }
+    return history
+  }
 }
 
 fn Dice.stops(edit self, start: Int) -> List<Stop> {

@@ -1,5 +1,6 @@
 // Local times and weeks, from the words of the rules. It calls none of the program's code, so keep
 // it that way.
+import time
 import ./clock { Zone }
 import ./weeks { Weeks }
 
@@ -26,4 +27,13 @@ pub fn week_of(weeks: Weeks, at: Int) -> Int {
   var number = at.floor_div(week) - 2
   while week_start(weeks, number + 1) <= at { number += 1 }
   number
+}
+
+// Writes an instant in UTC, or a time on a clock, as in "2027-03-28 08:30".
+pub fn time_text(minutes: Int) -> Text {
+  time.format(Moment.from_seconds(minutes * 60))[..16].replace("T", " ")
+}
+
+pub fn offset_text(minutes: Int) -> Text {
+  "{if minutes < 0 { "-" } else { "+" }}{time_text(minutes.abs())[11..]}"
 }

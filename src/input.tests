@@ -1,4 +1,7 @@
+import time
+import ./clock_model { offset_text, time_text }
 import ./samples { utc }
+import ./worlds { World }
 
 const alps: [u8] = embed "../examples/alps.json"
 
@@ -64,4 +67,92 @@ test "damaged input is read or refused, with no panic" (position: u16, byte: u8)
   var damaged = copy alps
   damaged[Int(position) % alps.size] = byte
   _ = read_tour(damaged) catch _ { return }
+}
+
+// Writes a local time as a planner would, with an offset only if the clocks show it twice.
+fn local(zone: Zone, at: Instant) -> Text {
+  offset = clock_model.offset(zone, at)
+  is_repeated = clock_model.instants(zone, at + offset).size > 1
+  time_text(at + offset) + if is_repeated { " {offset_text(offset)}" } else { "" }
+}
+
+fn zone_entry(zone: Zone) -> ZoneEntry {
+  changes = zone.changes.map(change => {
+    ChangeEntry { at: "{time_text(change.at)}Z", offset: offset_text(change.offset) }
+  })
+
+  ZoneEntry { name: zone.name, offset: offset_text(zone.offset), changes }
+}
+
+fn rules_entry(rules: Rules) -> RulesEntry {
+  first = rules.weeks.first
+  day = Weekday.all[time.date(Moment.from_seconds(first * 60)).weekday() - 1]
+  RulesEntry {
+    driving: rules.driving,
+    week_starts: WeekEntry { day, time: time_text(first)[11..], zone: rules.weeks.zone.name },
+    breaks: rules.breaks,
+    daily_rest: rules.daily_rest,
+    weekly_rest: rules.weekly_rest,
+    repayment_after: rules.repayment_after,
+  }
+}
+
+// The history is kept in the last zone, and the driver crosses a border in each period.
+fn history_entry(past: History, zones: [Zone]) -> HistoryEntry {
+  home = zones[zones.size - 1]
+  var periods = List<PeriodEntry>()
+  for index, period in past.periods {
+    zone = zones[index % zones.size]
+    (activity, counts_as): (Doing, Level?) = match period.activity {
+      :drive => (:drive, none)
+      :work => (:work, none)
+      :rest(level) => (:rest, level)
+    }
+
+    periods.push(PeriodEntry {
+      activity,
+      until: local(zone, period.until),
+      zone: if zone == home { none } else { zone.name },
+      counts_as,
+    })
+  }
+
+  debts = past.debts.map(debt => DebtEntry { minutes: debt.minutes, due: local(home, debt.due) })
+  HistoryEntry { from: local(home, past.from), zone: home.name, periods, debts }
+}
+
+fn stop_entry(stop: Stop, zone: Zone) -> StopEntry {
+  StopEntry {
+    place: stop.place,
+    zone: zone.name,
+    drive: Length.of(stop.drive),
+    allows: if stop.allows is :no_rest { none } else { stop.allows },
+    work_on_arrival: if stop.work_on_arrival == 0 { none } else { stop.work_on_arrival },
+    work_before_leaving: if stop.work_before_leaving == 0 {
+      none
+    } else {
+      stop.work_before_leaving
+    },
+    arrive_by: stop.arrive_by.map(at => local(zone, at)),
+    depart: stop.depart.map(at => local(zone, at)),
+  }
+}
+
+fn file_of(world: World) -> File {
+  zones = world.tour.zones
+  File {
+    zones: zones.map(zone => zone_entry(zone)),
+    rules: rules_entry(world.tour.rules),
+    history: history_entry(world.history, zones),
+    start: local(zones[world.tour.stops[0].zone], world.past.tape.now()),
+    stops: world.tour.stops.map(stop => stop_entry(stop, zones[stop.zone])),
+  }
+}
+
+test "a random tour that's written in local times is read back to the minute" {
+  (unit, count) = each((1, 500), (20, 200), (1260, 50))
+  for seed in 0..count {
+    world = worlds.world(seed, unit, :varied)
+    expect (seed, read_tour(json.encode(file_of(world)))) == (seed, world.tour)
+  }
 }

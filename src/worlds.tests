@@ -166,7 +166,7 @@ fn Dice.stops(edit self, start: Int) -> List<Stop> {
   levels: [Level; 6] = [:no_rest, :only_break, :daily, :daily, :weekly, :weekly]
   var stops = List<Stop>(), now = start
   for at in 0..=last {
-    var stop = Stop { place: "Town", allows: :weekly }
+    var stop = Stop { place: "Town {at}", allows: :weekly }
     if at > 0 {
       stop.drive = @length(1, 3)
       now += stop.drive

@@ -1,15 +1,27 @@
 // Judges a plan one minute at a time, from the words of the rules. It calls none of the program's
 // code, so keep it that way.
 import ./clock_model { week_of, week_start }
-import ./debts { Source }
+import ./debts { Debt, Repayment }
 import ./driver { Rest }
 import ./history_model { Past, debt_of, is_in_window, is_whole, minutes_for, rule_for }
 import ./rules { Kind, Role, Rules }
-import ./tape { Tape }
+import ./tape { Minute, Tape }
 import ./worlds { World }
 
+pub type Doing = drive | work | wait | rest
+pub data Span { stop: Int, doing: Doing, start: Int, end: Int }
+
 // The tape begins with the history, and `rests` has the span of time off at each stop.
-data Journey { past: Past, tape: Tape, rests: List<(Int, Int)> = [] }
+pub data Journey { past: Past, tape: Tape, rests: List<(Int, Int)> = [], spans: List<Span> = [] }
+
+fn Journey.spend(edit self, stop: Int, doing: Doing, minutes: Int) {
+  start = @tape.now()
+  minute: Minute = if doing is :drive { :driving } else { :working }
+  @tape.add(minute, minutes)
+  if minutes > 0 {
+    @spans.push(Span { stop, doing, start, end: start + minutes })
+  }
+}
 
 pub fn is_legal(world: World, plan: [Rest]) -> Bool {
   journey = travel(world, plan) else return false
@@ -17,7 +29,7 @@ pub fn is_legal(world: World, plan: [Rest]) -> Bool {
   keeps_driving_limits(rules, journey)
     and rests_are_in_order(rules, :daily, journey, plan.map(rest => rest.roles.daily))
     and rests_are_in_order(rules, :weekly, journey, plan.map(rest => rest.roles.weekly))
-    and debts_are_met(world, journey, plan)
+    and debts_are_met(rules, journey, plan)
 }
 
 fn minutes_counted(rules: Rules, rest: Rest) -> Int {
@@ -28,14 +40,14 @@ fn minutes_counted(rules: Rules, rest: Rest) -> Int {
 }
 
 // Returns none if the plan doesn't fit the itinerary.
-fn travel(world: World, plan: [Rest]) -> Journey? {
+pub fn travel(world: World, plan: [Rest]) -> Journey? {
   var journey = Journey { past: world.past, tape: world.past.tape }
   var rest_start = world.past.last_worked
   for at, stop in world.tour.stops {
     rest = plan[at]
-    journey.tape.add(:driving, stop.drive)
+    journey.spend(at, :drive, stop.drive)
     if journey.tape.now() > (stop.arrive_by else journey.tape.now()) { return none }
-    journey.tape.add(:working, stop.work_on_arrival)
+    journey.spend(at, :work, stop.work_on_arrival)
     if at > 0 { rest_start = journey.tape.now() }
 
     length = if at == plan.size - 1 { minutes_counted(world.tour.rules, rest) } else { rest.length }
@@ -45,17 +57,25 @@ fn travel(world: World, plan: [Rest]) -> Journey? {
     if rest.roles.weekly != :nothing and stop.allows != :weekly { return none }
     journey.tape.add(:resting, rest_start + length - journey.tape.now())
     journey.rests.push((rest_start, journey.tape.now()))
+    if length > 0 {
+      journey.spans.push(Span {
+        stop: at,
+        doing: :rest,
+        start: rest_start,
+        end: rest_start + length,
+      })
+    }
+
     if is_whole(world.tour.rules.daily_rest, rest.roles.daily) {
       journey.tape.days_begin.push(journey.tape.now())
     }
 
-    journey.tape.add(:working, stop.work_before_leaving)
-    depart = stop.depart else continue
-    if stop.allows is :no_rest {
-      journey.tape.add(:working, max(depart - journey.tape.now(), 0))
+    if stop.allows is :no_rest and stop.depart is some(depart) {
+      journey.spend(at, :wait, max(depart - stop.work_before_leaving - journey.tape.now(), 0))
     }
 
-    if journey.tape.now() != depart { return none }
+    journey.spend(at, :work, stop.work_before_leaving)
+    if stop.depart is some(depart) and journey.tape.now() != depart { return none }
   }
 
   journey
@@ -143,30 +163,49 @@ fn rests_are_in_order(rules: Rules, kind: Kind, journey: Journey, roles: [Role])
   true
 }
 
-fn debts_are_met(world: World, journey: Journey, plan: [Rest]) -> Bool {
-  rules = world.tour.rules
-  var owed = Map<Source, (Int, Int)>(), next_free = 0
-  for debt in world.past.owed { owed[debt.source] = (debt.due, debt.minutes) }
+// Every debt of the tour, and the repayments. After the tour, more can begin at `next_free`.
+pub data Books { debts: List<Debt>, repaid: List<Repayment> = [], next_free: Int = 0 }
+
+pub fn Books.owed(self) -> List<Debt> {
+  @debts.filter(debt => not @repaid.any(repayment => repayment.debt == debt))
+}
+
+// Returns none if a repayment isn't owed, doesn't fit or is late.
+pub fn settle(rules: Rules, journey: Journey, plan: [Rest]) -> Books? {
+  var books = Books { debts: journey.past.owed }
   for at, rest in plan {
     (start, end) = journey.rests[at]
-    next_free =
+    books.next_free =
       start + max(minutes_counted(rules, rest), max(rules.breaks.minimum, rules.repayment_after))
     for source in if at == plan.size - 1 { rest.repays[..0] } else { rest.repays[..] } {
-      (due, minutes) = owed.swap_remove(source) else return false
-      next_free += minutes
-      if next_free > end or next_free > due { return false }
+      debt = try books.owed().first_where(debt => debt.source == source)
+      books.repaid.push(Repayment {
+        debt,
+        start: books.next_free,
+        end: books.next_free + debt.minutes,
+      })
+
+      books.next_free += debt.minutes
+      if books.next_free > end or books.next_free > debt.due { return none }
     }
 
     for kind in Kind.all {
       role = if kind is :daily { rest.roles.daily } else { rest.roles.weekly }
       debt = debt_of(rules, :shortened(:stop(at), kind), role, start, end) else continue
-      owed[debt.source] = (debt.due, debt.minutes)
+      books.debts.push(debt)
     }
   }
 
+  books
+}
+
+fn debts_are_met(rules: Rules, journey: Journey, plan: [Rest]) -> Bool {
+  books = settle(rules, journey, plan) else return false
+
   // What's left has to fit after the tour: by each deadline, all that's due by then.
-  left = owed.values()
-  left.all(
-    ((due, _)) => next_free + left.filter(other => other.0 <= due).sum(other => other.1) <= due
-  )
+  left = books.owed()
+  left.all(debt => {
+    due_by_then = left.filter(other => other.due <= debt.due).sum(other => Int(other.minutes))
+    books.next_free + due_by_then <= debt.due
+  })
 }

@@ -1,10 +1,9 @@
 import ./brute_force
-import ./driver { Rest }
 import ./model
 import ./worlds
 import ./debts { Debt }
 import ./history { History }
-import ./samples { european, leg, tour_of, utc }
+import ./samples { european, leg, plan_of, tour_of, utc }
 import ./tour { Stop }
 
 const plenty = 100_000_000
@@ -63,17 +62,6 @@ test "a long tour waits for the two-week total to fall" {
   expect timetable.rows.filter(row => row.activity is :drive).sum(row => row.end - row.start)
     == 8100
   expect timetable.end > european().weeks.end(european().weeks.containing(utc("2027-03-09 00:00")))
-}
-
-fn plan_of(found: Timetable, tour: Tour) -> List<Rest> {
-  var rests = List.filled(tour.stops.size, Rest {})
-  for row in found.rows {
-    :rest(time_off) = row.activity else continue
-    repays = time_off.repaid.map(repayment => repayment.debt.source)
-    rests[row.stop] = Rest { length: row.end - row.start, roles: time_off.roles, repays }
-  }
-
-  rests
 }
 
 // Returns whether a plan was found. With a unit of one minute and a latest arrival, brute force

@@ -54,28 +54,6 @@ test "the history's last rest runs on, and may already be late" {
   expect follow(tour, off([300, 0])) fails :breach(Breach { rule: :rest_in_time(:daily), .. })
 }
 
-fn any_role(edit rng: random.Rng, unit: Int) -> Role {
-  match rng.below(8) {
-    0 => :full
-    1 => :part(rng.below(3))
-    2 => :shortened((1 + rng.below(6)) * unit)
-    else => :nothing
-  }
-}
-
-// Changes one thing about one rest.
-fn nudge(edit plan: Plan, edit rng: random.Rng, unit: Int) {
-  edit rest = plan[rng.below(plan.size)]
-  match rng.below(7) {
-    0 => rest.roles.daily = any_role(edit rng, unit)
-    1 => rest.roles.weekly = any_role(edit rng, unit)
-    2 => rest.repays.push(:listed(rng.below(2)))
-    3 => rest.repays.push(:shortened(:stop(rng.below(3)), Kind.all[rng.below(2)]))
-    4 => _ = rest.repays.pop()
-    else => rest.length = max(rest.length + (rng.below(7) - 3) * unit, 0)
-  }
-}
-
 test "the model agrees on which plans are legal, around plans that the search proposes" {
   (unit, world_count) = each((1, 600), (1260, 60))
   variety = each(worlds.Variety.all)
@@ -88,7 +66,7 @@ test "the model agrees on which plans are legal, around plans that the search pr
     var plan = proposed
     for _ in 0..60 {
       var changed = copy plan
-      nudge(edit changed, edit rng, unit)
+      worlds.nudge(edit changed, edit rng, unit)
       is_legal = (follow(world.tour, changed).rows.size > 0) catch _ { false }
       expect (seed, changed, is_legal) == (seed, changed, model.is_legal(world, changed))
       if is_legal { legal += 1 } else { illegal += 1 }

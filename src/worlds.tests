@@ -5,7 +5,10 @@ import ./clock_model { week }
 import ./debts { Debt }
 import ./history { Activity, History, Period }
 import ./history_model { Past }
-import ./rules { BreakRule, Deadline, DrivingLimits, Level, Parts, RestRule, Rules, Shortening }
+import ./rules {
+  BreakRule, Deadline, DrivingLimits, Kind, Level, Parts, RestRule, Role, Rules, Shortening,
+}
+import ./timetable { Plan }
 import ./tour { Stop, Tour }
 import ./weeks { Weeks }
 
@@ -185,4 +188,26 @@ fn Dice.stops(edit self, start: Int) -> List<Stop> {
   }
 
   stops
+}
+
+fn any_role(edit rng: Rng, unit: Int) -> Role {
+  match rng.below(8) {
+    0 => :full
+    1 => :part(rng.below(3))
+    2 => :shortened((1 + rng.below(6)) * unit)
+    else => :nothing
+  }
+}
+
+// Changes one thing about one rest.
+pub fn nudge(edit plan: Plan, edit rng: Rng, unit: Int) {
+  edit rest = plan[rng.below(plan.size)]
+  match rng.below(7) {
+    0 => rest.roles.daily = any_role(edit rng, unit)
+    1 => rest.roles.weekly = any_role(edit rng, unit)
+    2 => rest.repays.push(:listed(rng.below(2)))
+    3 => rest.repays.push(:shortened(:stop(rng.below(3)), Kind.all[rng.below(2)]))
+    4 => _ = rest.repays.pop()
+    else => rest.length = max(rest.length + (rng.below(7) - 3) * unit, 0)
+  }
 }

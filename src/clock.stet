@@ -28,7 +28,40 @@ pub table Unclear | message: Str {
   wrong_offset    | "has an offset that the zone doesn't have then"
 }
 
+// For claims: the zone's offset is that of the last change that has happened.
+pub spec fn offset_in(zone: Zone, at: Int) -> Int {
+  opaque
+
+  claim -day < result < day
+
+  zone.changes.last_where(change => change.at <= at)?.offset else zone.offset
+}
+
+// For claims: watches the clocks from `from`, a minute at a time, until they've reached `wall`.
+pub spec fn watched_until(zone: Zone, wall: Int, from: Int) -> Int {
+  decreases wall + day - from
+  claim from <= result and result + offset_in(zone, result) >= wall
+  claim every at in from..result { at + offset_in(zone, at) < wall }
+
+  if from + offset_in(zone, from) >= wall { from } else { watched_until(zone, wall, from + 1) }
+}
+
+// Says whether an instant is before the change with this index, if there were one for every index.
+spec fn comes_before(zone: Zone, at: Int, index: Int) -> Bool {
+  index >= zone.changes.size or (index >= 0 and at < zone.changes[index].at)
+}
+
+proof fn offset_between(zone: Zone, at: Int, count: Int) {
+  require comes_before(zone, at, count) and not comes_before(zone, at, count - 1)
+
+  about comes_before(zone, at, count)
+  claim offset_in(zone, at) == if count == 0 { zone.offset } else { zone.changes[count - 1].offset }
+}
+
 fn Zone.changes_until(self, at: Instant) -> Size {
+  claim result <= @changes.size
+  claim every index, change in @changes { (index < result) == (change.at <= at) }
+
   @changes.partition_point(change => change.at <= at)
 }
 
@@ -36,13 +69,25 @@ fn Zone.offset_after(self, change_count: Size) -> Offset {
   if change_count == 0 { @offset } else { @changes[change_count - 1].offset }
 }
 
-pub fn Zone.offset_at(self, at: Instant) -> Offset { @offset_after(@changes_until(at)) }
+pub fn Zone.offset_at(self, at: Instant) -> Offset {
+  claim result == offset_in(self, at)
+
+  @offset_after(@changes_until(at))
+}
 
 pub fn Zone.wall_time(self, at: Instant) -> WallTime { at + @offset_at(at) }
 
 // Returns the one instant at which the zone's clocks show this reading.
 pub fn Zone.instant(self, reading: Reading) -> Instant {
-  claim if succeeds { @wall_time(result) == reading.wall }
+  claim if succeeds { result + offset_in(self, result) == reading.wall }
+
+  // A time is never guessed at: it's the only one that fits, or the one with the given offset.
+  claim if succeeds and reading.offset is some(offset) { offset_in(self, result) == offset }
+  claim if succeeds and reading.offset is none {
+    every at: Int {
+      if at + offset_in(self, at) == reading.wall { at == result }
+    }
+  }
 
   if reading.offset is some(offset) {
     if @offset_at(reading.wall - offset) != offset { fail Unclear.wrong_offset }
@@ -50,7 +95,20 @@ pub fn Zone.instant(self, reading: Reading) -> Instant {
   }
 
   var found: Instant? = none
-  for count in @changes_until(reading.wall - day)..=@changes_until(reading.wall + day) {
+  for count in @changes_until(reading.wall - day)..@changes_until(reading.wall + day) + 1 {
+    invariant every other: Int {
+      fits = other + offset_in(self, other) == reading.wall
+      if fits and comes_before(self, other, count - 1) { found == other }
+    }
+
+    prove every other: Int {
+      if comes_before(self, other, count) and not comes_before(self, other, count - 1) {
+        offset_in(self, other) == @offset_after(count)
+      }
+    } by {
+      offset_between(self, other, count)
+    }
+
     at = reading.wall - @offset_after(count)
     if @wall_time(at) != reading.wall { continue }
     if found is some(earlier) and earlier != at { fail Unclear.repeated }
@@ -62,12 +120,21 @@ pub fn Zone.instant(self, reading: Reading) -> Instant {
 
 // Returns the first instant at which the clocks show `wall`, or have jumped past it.
 pub fn Zone.first_reaches(self, wall: WallTime) -> Instant {
+  claim result == watched_until(self, wall, wall - day)
+
   var count = @changes_until(wall - day), at = wall - @offset_after(count)
   while @changes.get(count) is some(change) and change.at <= at {
+    invariant count <= @changes.size and not comes_before(self, at, count - 1)
+    invariant wall - day < at and at + @offset_after(count) >= wall
+    invariant every earlier in wall - day..at {
+      if comes_before(self, earlier, count) { earlier + offset_in(self, earlier) < wall }
+    }
+
     at = max(change.at, wall - change.offset)
     count += 1
   }
 
+  proof offset_between(self, at, count)
   at
 }
 

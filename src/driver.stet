@@ -2,7 +2,9 @@
 // what the rules mean: it judges the history, and every plan that the search proposes.
 import ./clock { Instant }
 import ./debts { Debt, Ledger, Occasion, Source }
-import ./rules { DrivingLimits, Kind, Role, Roles, Rules }
+import ./rules { Kind, Role, Roles, Rules }
+import ./terms { break_parts_after, is_whole, is_whole_break, is_within }
+import ./weeks { week_of, week_start }
 
 pub type Rule =
   | continuous_driving
@@ -50,7 +52,30 @@ pub fn Driver.cycle(self, kind: Kind) -> edit Cycle {
   }
 }
 
+pub spec fn Driver.has_broken(self, rule: Rule) -> Bool {
+  any breach in @breaches { breach.rule == rule }
+}
+
 fn Driver.note(edit self, rule: Rule) { @breaches.push(Breach { rule, at: @now }) }
+
+// Says whether the weekly totals are the earlier ones, with these minutes added. When the next week
+// begins, this week's total becomes last week's. In any later week, nothing is left of either.
+pub spec fn Driver.has_weeks_of(self, before: Driver, driven: Int) -> Bool {
+  if @week == before.week {
+    @totals.week == before.totals.week + driven and @totals.last_week == before.totals.last_week
+  } else {
+    @totals.week == driven
+      and @totals.last_week == if @week == before.week + 1 { before.totals.week } else { 0 }
+  }
+}
+
+// Says whether nothing has counted as a break or a rest, or changed what's owed.
+pub spec fn Driver.has_rests_of(self, before: Driver) -> Bool {
+  @break_parts_taken == before.break_parts_taken
+    and @daily == before.daily
+    and @weekly == before.weekly
+    and identical(@ledger, before.ledger)
+}
 
 fn Driver.turn_week(edit self, rules: Rules) {
   week = rules.weeks.containing(@now)
@@ -66,25 +91,25 @@ fn Driver.pass(edit self, rules: Rules, minutes: Int) {
 }
 
 pub fn Driver.work(edit self, rules: Rules, minutes: Int) {
+  // Work is neither driving nor rest.
+  claim @now == old @now + minutes and @has_worked
+  claim @totals.continuous == old @totals.continuous and @totals.daily == old @totals.daily
+  claim @week == week_of(rules.weeks, @now) and @has_weeks_of(old self, 0)
+  claim @has_rests_of(old self) and @breaches == old @breaches
+
   @has_worked = true
   @pass(rules, minutes)
-}
-
-spec fn is_within(totals: Totals, limits: DrivingLimits) -> Bool {
-  totals.continuous <= limits.continuous
-    and totals.daily <= limits.daily
-    and totals.week <= limits.weekly
-    and totals.week + totals.last_week <= limits.two_weeks
 }
 
 // Drives for these minutes, or until the week ends if that's sooner. Returns the minutes driven.
 pub fn Driver.drive_in_week(edit self, rules: Rules, minutes: Int) -> Int {
   require minutes > 0
-  claim 0 < result <= minutes and @now == old @now + result
-  claim rules.weeks.start(@week) <= old @now and @now <= rules.weeks.end(@week)
+  claim 0 < result <= minutes and @now == old @now + result and @has_worked
+  claim @week == week_of(rules.weeks, old @now) and @now <= week_start(rules.weeks, @week + 1)
   claim @totals.continuous == old @totals.continuous + result
   claim @totals.daily == old @totals.daily + result
-  claim @totals.week == result + if @week == old @week { old @totals.week } else { 0 }
+  claim @has_weeks_of(old self, result) and @has_rests_of(old self)
+  claim (old @breaches).is_prefix_of(@breaches)
   claim (@breaches.size == old @breaches.size) == is_within(@totals, rules.driving)
 
   @turn_week(rules)
@@ -109,6 +134,23 @@ pub fn Driver.drive(edit self, rules: Rules, minutes: Int) {
 }
 
 pub fn Driver.rest(edit self, rules: Rules, occasion: Occasion, rest: Rest) {
+  // No rest clears a weekly total. Only the turn of the week does.
+  claim @now == old @now + rest.length and @has_worked == old @has_worked
+  claim @week == week_of(rules.weeks, @now) and @has_weeks_of(old self, 0)
+  claim (old @breaches).is_prefix_of(@breaches)
+
+  // Continuous driving starts again after just a whole break, and daily driving after just a whole
+  // daily rest. Time off before any work isn't the first part of anything.
+  claim if not @has_broken(:rest_as_counted) {
+    parts = old @break_parts_taken
+    is_break = is_whole_break(rules.breaks, parts, rest.length)
+    is_new_day = is_whole(rules.daily_rest, rest.roles.daily) or not @has_worked
+    @totals.continuous == (if is_break { 0 } else { old @totals.continuous })
+      and @totals.daily == (if is_new_day { 0 } else { old @totals.daily })
+      and @break_parts_taken
+        == if @has_worked { break_parts_after(rules.breaks, parts, rest.length) } else { parts }
+  }
+
   if not @allows(rules, rest.roles) or rest.length < rules.need(rest.roles) {
     @note(:rest_as_counted)
     return @pass(rules, rest.length)

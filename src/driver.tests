@@ -1,3 +1,4 @@
+import ./rules { DrivingLimits }
 import ./samples { european, utc }
 
 type Step = drive(Int) | work(Int) | off(Int) | daily(Int, Role) | rest(Rest) | finish(Roles)

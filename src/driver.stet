@@ -3,7 +3,10 @@
 import ./clock { Instant }
 import ./debts { Debt, Ledger, Occasion, Source }
 import ./rules { Kind, Role, Roles, Rules }
-import ./terms { break_parts_after, is_whole, is_whole_break, is_within }
+import ./terms {
+  break_parts_after, can_count_as, is_in_time, is_whole, is_whole_break, is_within, minutes_for,
+  parts_after, role_for, rule_for,
+}
 import ./weeks { week_of, week_start }
 
 pub type Rule =
@@ -149,6 +152,36 @@ pub fn Driver.rest(edit self, rules: Rules, occasion: Occasion, rest: Rest) {
       and @totals.daily == (if is_new_day { 0 } else { old @totals.daily })
       and @break_parts_taken
         == if @has_worked { break_parts_after(rules.breaks, parts, rest.length) } else { parts }
+  }
+
+  // A rest is only counted if it's long enough, and has its parts in order. A whole one opens the
+  // next window, and is noted if it's late for its own.
+  claim if not @has_broken(:rest_as_counted) {
+    every kind: Kind {
+      rule = rule_for(rules, kind)
+      role = role_for(rest.roles, kind)
+      before = (old self).cycle(kind)
+      is_late = not is_in_time(rule, old @now - before.since, minutes_for(rule, role))
+      can_count_as(rule, role, before.parts_taken, rest.length)
+        and (@has_worked or role is :nothing)
+        and @cycle(kind).parts_taken == parts_after(rule, role, before.parts_taken)
+        and @cycle(kind).since
+          == (if is_whole(rule, role) or not @has_worked { @now } else { before.since })
+        and if is_whole(rule, role) and is_late { @has_broken(:rest_in_time(kind)) }
+    }
+  }
+
+  // A rest that keeps those rules, and repays nothing, is never noted as a breach.
+  claim if @has_worked and rest.repays.is_empty() and every kind: Kind {
+    rule = rule_for(rules, kind)
+    role = role_for(rest.roles, kind)
+    before = (old self).cycle(kind)
+    can_count_as(rule, role, before.parts_taken, rest.length)
+      and if is_whole(rule, role) {
+        is_in_time(rule, old @now - before.since, minutes_for(rule, role))
+      }
+  } {
+    @breaches == old @breaches
   }
 
   if not @allows(rules, rest.roles) or rest.length < rules.need(rest.roles) {

@@ -26,3 +26,40 @@ pub spec fn break_parts_after(rule: BreakRule, parts_taken: Int, length: Int) ->
 pub spec fn is_whole(rule: RestRule, role: Role) -> Bool {
   role is :full | :shortened(_) or (role is :part(index) and index == rule.split.size - 1)
 }
+
+pub spec fn rule_for(rules: Rules, kind: Kind) -> RestRule {
+  if kind is :daily { rules.daily_rest } else { rules.weekly_rest }
+}
+
+pub spec fn role_for(roles: Roles, kind: Kind) -> Role {
+  if kind is :daily { roles.daily } else { roles.weekly }
+}
+
+pub spec fn minutes_for(rule: RestRule, role: Role) -> Int {
+  match role {
+    :nothing => 0
+    :part(index) => rule.split.get(index) else 0
+    :full => rule.minimum
+    :shortened(length) => length
+  }
+}
+
+// A rest has to be long enough for its role. A part has to be the next one, and a rest can only be
+// shortened as far as the rule says.
+pub spec fn can_count_as(rule: RestRule, role: Role, parts_taken: Int, length: Int) -> Bool {
+  length >= minutes_for(rule, role) and match role {
+    :nothing | :full => true
+    :part(index) => index == parts_taken and index < rule.split.size
+    :shortened(counted) => rule.shorten is some(shorten) and shorten.to <= counted < rule.minimum
+  }
+}
+
+pub spec fn parts_after(rule: RestRule, role: Role, parts_taken: Int) -> Int {
+  if is_whole(rule, role) { 0 } else if role is :part(_) { parts_taken + 1 } else { parts_taken }
+}
+
+// `elapsed` is from the end of the previous rest of this kind to the start of this one.
+pub spec fn is_in_time(rule: RestRule, elapsed: Int, minutes: Int) -> Bool {
+  (if rule.start_within is some(limit) { elapsed <= limit } else { true })
+    and (if rule.finish_within is some(limit) { elapsed + minutes <= limit } else { true })
+}

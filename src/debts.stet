@@ -23,6 +23,11 @@ pub type Ledger { pub readonly owed: List<Debt> = [], pub readonly repaid: List<
 
 pub fn Ledger.new() -> Ledger { Ledger {} }
 
+// How many times the debt is in the ledger, whether it's owed or repaid.
+pub spec fn Ledger.entries(self, debt: Debt) -> Int {
+  @owed.count(each => each == debt) + @repaid.count(repayment => repayment.debt == debt)
+}
+
 pub fn Ledger.incur(edit self, debt: Debt) {
   claim @owed == old @owed + [debt] and @repaid == old @repaid
 
@@ -52,6 +57,8 @@ pub fn Ledger.repay(edit self, source: Source, from: Instant, until: Instant) ->
       (old @owed)[at] == repayment.debt and @owed == (old @owed)[..at] + (old @owed)[at + 1..]
     }
   }
+
+  claim every debt: Debt { @entries(debt) == (old self).entries(debt) }
 
   index = try @owed.find_where(debt => debt.source == source)
   start = max(from, @repaid.last()?.end else from)

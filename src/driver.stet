@@ -4,8 +4,8 @@ import ./clock { Instant }
 import ./debts { Debt, Ledger, Occasion, Source }
 import ./rules { Kind, Role, Roles, Rules }
 import ./terms {
-  break_parts_after, can_count_as, is_in_time, is_whole, is_whole_break, is_within, minutes_for,
-  parts_after, role_for, rule_for,
+  Taken, break_parts_after, can_count_as, is_in_time, is_whole, is_whole_break, is_within,
+  minutes_for, parts_after, role_for, rule_for,
 }
 import ./weeks { week_of, week_start }
 
@@ -169,6 +169,26 @@ pub fn Driver.rest(edit self, rules: Rules, occasion: Occasion, rest: Rest) {
           == (if is_whole(rule, role) or not @has_worked { @now } else { before.since })
         and if is_whole(rule, role) and is_late { @has_broken(:rest_in_time(kind)) }
     }
+  }
+
+  // The ledger gains the debts that the rest leaves, once each. It gains no other, and loses none.
+  claim if not @has_broken(:rest_as_counted) {
+    taken = Taken { occasion, roles: rest.roles, start: old @now, end: @now }
+    every debt: Debt {
+      @ledger.entries(debt)
+        == (old @ledger).entries(debt) + if taken.leaves(rules, debt) { 1 } else { 0 }
+    }
+  }
+
+  // A repayment is made of this rest's spare minutes, for an earlier debt, and is noted if it's
+  // late.
+  claim (old @ledger.repaid).is_prefix_of(@ledger.repaid)
+  claim every repayment in @ledger.repaid[(old @ledger.repaid).size..] {
+    taken = Taken { occasion, roles: rest.roles, start: old @now, end: @now }
+    debt = repayment.debt
+    taken.has_room_for(rules, repayment)
+      and (old @ledger.owed).has(debt)
+      and if repayment.end > debt.due { @has_broken(:repaid_in_time(debt.source)) }
   }
 
   // A rest that keeps those rules, and repays nothing, is never noted as a breach.

@@ -1,7 +1,9 @@
 // The words that the rules are stated in, for claims. None of this runs, and it calls none of the
 // code that it judges, so keep it that way.
+import ./debts { Debt, Occasion, Repayment }
 import ./driver { Totals }
 import ./rules { BreakRule, DrivingLimits, Kind, RestRule, Role, Roles, Rules }
+import ./weeks { week_of, week_start }
 
 pub spec fn is_within(totals: Totals, limits: DrivingLimits) -> Bool {
   totals.continuous <= limits.continuous
@@ -62,4 +64,31 @@ pub spec fn parts_after(rule: RestRule, role: Role, parts_taken: Int) -> Int {
 pub spec fn is_in_time(rule: RestRule, elapsed: Int, minutes: Int) -> Bool {
   (if rule.start_within is some(limit) { elapsed <= limit } else { true })
     and (if rule.finish_within is some(limit) { elapsed + minutes <= limit } else { true })
+}
+
+// A rest as it was taken.
+pub spec data Taken { occasion: Occasion, roles: Roles, start: Int, end: Int }
+
+// Says whether this is a debt that the rest leaves: just the minutes cut, with the rule's deadline.
+pub spec fn Taken.leaves(self, rules: Rules, debt: Debt) -> Bool {
+  :shortened(occasion, kind) = debt.source else return false
+  :shortened(counted) = role_for(@roles, kind) else return false
+  rule = rule_for(rules, kind)
+  shorten = rule.shorten else return false
+  due = match shorten.repay_by {
+    :minutes_after(minutes) => @end + minutes
+    :weeks_after(count) => week_start(rules.weeks, week_of(rules.weeks, @start) + count + 1)
+  }
+
+  occasion == @occasion and debt.minutes == rule.minimum - counted and debt.due == due
+}
+
+// Says whether the repayment is made of minutes of this rest that count as nothing else.
+pub spec fn Taken.has_room_for(self, rules: Rules, repayment: Repayment) -> Bool {
+  into = repayment.start - @start
+  into >= rules.repayment_after
+    and into >= rules.breaks.minimum
+    and into >= minutes_for(rules.daily_rest, @roles.daily)
+    and into >= minutes_for(rules.weekly_rest, @roles.weekly)
+    and repayment.end <= @end
 }

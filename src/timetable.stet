@@ -3,6 +3,7 @@
 import ./clock { Instant }
 import ./debts { Debt, Repayment }
 import ./driver { Breach, Driver, Rest, Totals }
+import ./legality { keeps_itinerary, progress }
 import ./rules { Kind, Role, Roles }
 import ./tour { Tour }
 
@@ -32,25 +33,43 @@ pub type Timetable {
 }
   claim @driver.breaches.is_empty()
 
+pub spec fn Timetable.is_legal(self, tour: Tour) -> Bool {
+  reached = progress(tour, @rows)
+  keeps_itinerary(tour, @rows) and reached.stop == tour.stops.size - 1 and reached.left == 0
+}
+
 pub type Fault = breach(Breach) | no_rest_here(Size) | late_arrival(Size) | wrong_departure(Size)
 
-type Journey { driver: Driver, rows: List<Row> = [] }
+type Journey { driver: Driver, past_breaches: List<Breach>, rows: List<Row> = [] }
+
+// The rows so far are legal, and the driver is in the state that they lead to.
+spec fn Journey.is_sound(self, tour: Tour) -> Bool {
+  keeps_itinerary(tour, @rows) and progress(tour, @rows).now == @driver.now
+}
+
+spec fn Journey.is_at(self, tour: Tour, stop: Int) -> Bool {
+  reached = progress(tour, @rows)
+  @is_sound(tour) and reached.stop == stop and reached.left == 0 and 0 <= stop < tour.stops.size
+}
+
+spec fn Journey.has_rested(self, tour: Tour) -> Bool { progress(tour, @rows).has_rested }
+
+spec fn Journey.has_begun(self, tour: Tour) -> Bool {
+  @driver.now >= tour.opening.driver.now + tour.opening.rested
+}
 
 pub fn follow(tour: Tour, plan: Plan) -> Timetable {
   require plan.size == tour.stops.size
+  claim if succeeds { result.is_legal(tour) }
 
-  var journey = Journey { driver: tour.opening.driver }
+  var journey = Journey { driver: tour.opening.driver, past_breaches: tour.opening.breaches }
   journey.rest(tour, 0, plan[0])
   if journey.driver.now < tour.start() { fail Fault.wrong_departure(0) }
 
-  // If a rest was overdue before the tour, then it's the history that made it late.
-  var past_breaches = tour.opening.breaches
-  for breach in replace(edit journey.driver.breaches, []) {
-    if not was_overdue(tour, breach) { fail Fault.breach(breach) }
-    past_breaches.push(breach)
-  }
-
   for at in 1..tour.stops.size {
+    invariant journey.is_at(tour, at - 1) and journey.has_begun(tour)
+    invariant if at == tour.stops.size { not journey.has_rested(tour) }
+
     journey.leave(tour, at - 1)
     journey.reach(tour, at)
     if at < tour.last_stop() { journey.rest(tour, at, plan[at]) }
@@ -58,8 +77,22 @@ pub fn follow(tour: Tour, plan: Plan) -> Timetable {
 
   end = journey.driver.now
   journey.finish(tour, plan[tour.last_stop()].roles)
-  if journey.driver.breaches.first() is some(breach) { fail Fault.breach(breach) }
-  Timetable { rows: journey.rows, end, driver: journey.driver, past_breaches }
+  Timetable {
+    rows: journey.rows,
+    end,
+    driver: journey.driver,
+    past_breaches: journey.past_breaches,
+  }
+}
+
+fn Journey.check(self) {
+  if @driver.breaches.first() is some(breach) { fail Fault.breach(breach) }
+}
+
+// If a rest was overdue before the tour, then it's the history that made it late.
+fn Journey.excuse_overdue(edit self, tour: Tour) {
+  @past_breaches.append(@driver.breaches.filter(breach => was_overdue(tour, breach)))
+  @driver.breaches.retain(breach => not was_overdue(tour, breach))
 }
 
 fn was_overdue(tour: Tour, breach: Breach) -> Bool {
@@ -74,12 +107,17 @@ fn Journey.record(edit self, stop: Size, take activity: Activity, start: Instant
 }
 
 fn Journey.work(edit self, tour: Tour, at: Size, take activity: Activity, minutes: Int) {
+  proved require activity is :work | :wait and @is_at(tour, at) and @has_begun(tour)
+  claim @is_at(tour, at) and @has_begun(tour) and @has_rested(tour) == (old self).has_rested(tour)
+
   start = @driver.now
   if minutes > 0 { @driver.work(tour.rules, minutes) }
   @record(at, activity, start)
 }
 
 fn Journey.leave(edit self, tour: Tour, at: Size) {
+  proved require @is_at(tour, at) and @has_begun(tour)
+  claim @is_at(tour, at) and @has_begun(tour)
   claim if succeeds and tour.stops[at].depart is some(depart) { @driver.now == depart }
 
   stop = tour.stops[at]
@@ -93,19 +131,39 @@ fn Journey.leave(edit self, tour: Tour, at: Size) {
 
 // A leg has a row for each week that it's in.
 fn Journey.reach(edit self, tour: Tour, at: Size) {
+  proved require at < tour.stops.size and @is_at(tour, at - 1) and @has_begun(tour)
+  proved require if tour.stops[at - 1].depart is some(depart) { @driver.now == depart }
+  claim if succeeds {
+    @is_at(tour, at) and @has_begun(tour) and not @has_rested(tour)
+  }
+
   stop = tour.stops[at]
   arrival = @driver.now + stop.drive
+  if stop.arrive_by is some(latest) and arrival > latest { fail Fault.late_arrival(at) }
   while @driver.now < arrival {
+    invariant @is_sound(tour)
+      and @has_begun(tour)
+      and arrival - stop.drive <= @driver.now <= arrival
+    invariant if @driver.now == arrival - stop.drive {
+      @is_at(tour, at - 1)
+    } else {
+      reached = progress(tour, @rows)
+      reached.stop == at and reached.left == arrival - @driver.now and not reached.has_rested
+    }
+
     start = @driver.now
     _ = @driver.drive_in_week(tour.rules, arrival - start)
+    @check()
     @record(at, :drive, start)
   }
 
-  if stop.arrive_by is some(latest) and arrival > latest { fail Fault.late_arrival(at) }
   @work(tour, at, :work, stop.work_on_arrival)
 }
 
 fn Journey.rest(edit self, tour: Tour, at: Size, rest: Rest) {
+  proved require @is_at(tour, at) and not @has_rested(tour)
+  claim if succeeds { @is_at(tour, at) and @driver.now >= old @driver.now }
+
   allows = tour.stops[at].allows
   is_allowed = Kind.all.all(kind => rest.roles.of(kind) is :nothing or allows.covers(kind))
   if not is_allowed or (allows is :no_rest and rest.length > 0) { fail Fault.no_rest_here(at) }
@@ -113,6 +171,9 @@ fn Journey.rest(edit self, tour: Tour, at: Size, rest: Rest) {
 }
 
 fn Journey.finish(edit self, tour: Tour, roles: Roles) {
+  proved require @is_at(tour, tour.stops.size - 1) and not @has_rested(tour)
+  claim if succeeds { @is_at(tour, tour.stops.size - 1) }
+
   at = tour.last_stop()
   @record_rest(tour, at, roles, driver => driver.finish(tour.rules, :stop(at), roles))
 }
@@ -122,6 +183,8 @@ fn Journey.record_rest(edit self, tour: Tour, at: Size, roles: Roles, take_it: f
   repaid_before = @driver.ledger.repaid.size
   break_parts_before = @driver.break_parts_taken
   take_it(edit @driver)
+  if at == 0 { @excuse_overdue(tour) }
+  @check()
 
   as_break = if @driver.has_worked {
     tour.rules.breaks.role(break_parts_before, @driver.now - start)

@@ -48,6 +48,10 @@ pub fn Driver.rested(rules: Rules, now: Instant) -> Driver {
   Driver { now, week: rules.weeks.containing(now), daily: cycle, weekly: cycle }
 }
 
+pub fn Driver.is_fully_rested(self) -> Bool {
+  @totals.continuous == 0 and @totals.daily == 0 and @daily.since == @now and @weekly.since == @now
+}
+
 pub fn Driver.cycle(self, kind: Kind) -> edit Cycle {
   match kind {
     :daily => @daily
@@ -136,38 +140,55 @@ pub fn Driver.drive(edit self, rules: Rules, minutes: Int) {
   @turn_week(rules)
 }
 
+// Continuous driving starts again after just a whole break, and daily driving after just a whole
+// daily rest. Time off before any work isn't the first part of anything.
+pub spec fn Driver.has_totals_after(self, before: Driver, rules: Rules, roles: Roles) -> Bool {
+  length = @now - before.now
+  parts = before.break_parts_taken
+  is_break = is_whole_break(rules.breaks, parts, length)
+  is_new_day = is_whole(rules.daily_rest, roles.daily) or not @has_worked
+  @totals.continuous == (if is_break { 0 } else { before.totals.continuous })
+    and @totals.daily == (if is_new_day { 0 } else { before.totals.daily })
+    and @break_parts_taken
+      == if @has_worked { break_parts_after(rules.breaks, parts, length) } else { parts }
+}
+
+// A rest is only counted if it's long enough, and has its parts in order. A whole one opens the
+// next window.
+pub spec fn Driver.has_counted(
+  self,
+  before: Driver,
+  rules: Rules,
+  kind: Kind,
+  roles: Roles,
+) -> Bool {
+  rule = rule_for(rules, kind)
+  role = role_for(roles, kind)
+  cycle = before.cycle(kind)
+  can_count_as(rule, role, cycle.parts_taken, @now - before.now)
+    and (@has_worked or role is :nothing)
+    and @cycle(kind).parts_taken == parts_after(rule, role, cycle.parts_taken)
+    and @cycle(kind).since
+      == if is_whole(rule, role) or not @has_worked { @now } else { cycle.since }
+}
+
+// Of a split rest, it's the last part that has to be in time.
+pub spec fn Driver.is_late_for(self, rules: Rules, kind: Kind, roles: Roles) -> Bool {
+  rule = rule_for(rules, kind)
+  role = role_for(roles, kind)
+  is_whole(rule, role) and not is_in_time(rule, @now - @cycle(kind).since, minutes_for(rule, role))
+}
+
 pub fn Driver.rest(edit self, rules: Rules, occasion: Occasion, rest: Rest) {
   // No rest clears a weekly total. Only the turn of the week does.
   claim @now == old @now + rest.length and @has_worked == old @has_worked
   claim @week == week_of(rules.weeks, @now) and @has_weeks_of(old self, 0)
   claim (old @breaches).is_prefix_of(@breaches)
 
-  // Continuous driving starts again after just a whole break, and daily driving after just a whole
-  // daily rest. Time off before any work isn't the first part of anything.
   claim if not @has_broken(:rest_as_counted) {
-    parts = old @break_parts_taken
-    is_break = is_whole_break(rules.breaks, parts, rest.length)
-    is_new_day = is_whole(rules.daily_rest, rest.roles.daily) or not @has_worked
-    @totals.continuous == (if is_break { 0 } else { old @totals.continuous })
-      and @totals.daily == (if is_new_day { 0 } else { old @totals.daily })
-      and @break_parts_taken
-        == if @has_worked { break_parts_after(rules.breaks, parts, rest.length) } else { parts }
-  }
-
-  // A rest is only counted if it's long enough, and has its parts in order. A whole one opens the
-  // next window, and is noted if it's late for its own.
-  claim if not @has_broken(:rest_as_counted) {
-    every kind: Kind {
-      rule = rule_for(rules, kind)
-      role = role_for(rest.roles, kind)
-      before = (old self).cycle(kind)
-      is_late = not is_in_time(rule, old @now - before.since, minutes_for(rule, role))
-      can_count_as(rule, role, before.parts_taken, rest.length)
-        and (@has_worked or role is :nothing)
-        and @cycle(kind).parts_taken == parts_after(rule, role, before.parts_taken)
-        and @cycle(kind).since
-          == (if is_whole(rule, role) or not @has_worked { @now } else { before.since })
-        and if is_whole(rule, role) and is_late { @has_broken(:rest_in_time(kind)) }
+    @has_totals_after(old self, rules, rest.roles) and every kind: Kind {
+      @has_counted(old self, rules, kind, rest.roles)
+        and if (old self).is_late_for(rules, kind, rest.roles) { @has_broken(:rest_in_time(kind)) }
     }
   }
 
@@ -195,11 +216,8 @@ pub fn Driver.rest(edit self, rules: Rules, occasion: Occasion, rest: Rest) {
   claim if @has_worked and rest.repays.is_empty() and every kind: Kind {
     rule = rule_for(rules, kind)
     role = role_for(rest.roles, kind)
-    before = (old self).cycle(kind)
-    can_count_as(rule, role, before.parts_taken, rest.length)
-      and if is_whole(rule, role) {
-        is_in_time(rule, old @now - before.since, minutes_for(rule, role))
-      }
+    can_count_as(rule, role, (old self).cycle(kind).parts_taken, rest.length)
+      and not (old self).is_late_for(rules, kind, rest.roles)
   } {
     @breaches == old @breaches
   }
@@ -212,7 +230,12 @@ pub fn Driver.rest(edit self, rules: Rules, occasion: Occasion, rest: Rest) {
   // Repayments come first, so that a rest can't repay the debt that it creates.
   end = @now + rest.length
   from = @now + rules.repayment_start(rules.need(rest.roles))
-  for source in rest.repays { @repay(source, from, end) }
+  for source in rest.repays {
+    // Repaying a debt only moves it within the ledger.
+    invariant every debt: Debt { @ledger.entries(debt) == (old @ledger).entries(debt) }
+
+    @repay(source, from, end)
+  }
 
   role = rules.breaks.role(@break_parts_taken, rest.length)
   if role.completes(rules.breaks.split) { @totals.continuous = 0 }
@@ -235,6 +258,12 @@ fn Driver.repay(edit self, source: Source, from: Instant, until: Instant) {
 }
 
 fn Driver.count_toward(edit self, rules: Rules, kind: Kind, occasion: Occasion, rest: Rest) {
+  claim every debt: Debt {
+    taken = Taken { occasion, roles: rest.roles, start: @now, end: @now + rest.length }
+    is_left = taken.leaves(rules, debt) and debt.source == :shortened(occasion, kind)
+    @ledger.entries(debt) == (old @ledger).entries(debt) + if is_left { 1 } else { 0 }
+  }
+
   rule = rules.rest(kind)
   role = rest.roles.of(kind)
   end = @now + rest.length

@@ -18,6 +18,7 @@ pub data History { from: Instant, periods: List<Period> = [], debts: List<Debt> 
 // A rest at the end of the history runs on into the tour, so it's the plan that says what it
 // counts as. `driver` stands at the start of that rest, which has lasted `rested` minutes so far.
 pub data Opening { driver: Driver, rested: Int, breaches: List<Breach> }
+  where driver.has_worked or driver.is_fully_rested()
 
 pub data TooShort { period: Size }
 

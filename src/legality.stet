@@ -1,8 +1,10 @@
 // What makes a timetable's rows legal, for claims. It reads only the rows and the tour, and never
 // the Driver that made them. None of this runs, and it calls none of the code that it judges.
 import ./rules { Roles }
+import ./terms { break_parts_after, is_whole, is_whole_break, is_within }
 import ./timetable { Row }
 import ./tour { Tour }
+import ./weeks { week_of, week_start }
 
 // How far some rows have got: to a stop, or to `left` minutes of driving short of it.
 pub spec data Progress { now: Int, stop: Int, left: Int, has_rested: Bool }
@@ -75,4 +77,84 @@ pub spec fn allows(tour: Tour, at: Int, roles: Roles) -> Bool {
 pub spec fn has_reached(tour: Tour, rows: [Row], stop: Int, now: Int) -> Bool {
   after = progress(tour, rows)
   keeps_itinerary(tour, rows) and after.stop == stop and after.left == 0 and after.now == now
+}
+
+// The driving since the last whole break and the last whole daily rest, counting the history.
+pub spec data Tally { continuous: Int, daily: Int, break_parts: Int, has_worked: Bool }
+
+pub spec fn tally(tour: Tour, rows: [Row]) -> Tally {
+  past = tour.opening.driver
+  row = rows.last() else return Tally {
+    continuous: past.totals.continuous,
+    daily: past.totals.daily,
+    break_parts: past.break_parts_taken,
+    has_worked: past.has_worked,
+  }
+
+  before = tally(tour, rows[..rows.size - 1])
+  length = row.end - row.start
+  breaks = tour.rules.breaks
+  match row.activity {
+    :drive => Tally {
+      ..before,
+      continuous: before.continuous + length,
+      daily: before.daily + length,
+      has_worked: true,
+    }
+    :work | :wait => Tally { ..before, has_worked: true }
+    :rest(_) if not before.has_worked => before
+    :rest(time_off) => Tally {
+      continuous: if is_whole_break(breaks, before.break_parts, length) {
+        0
+      } else {
+        before.continuous
+      },
+      daily: if is_whole(tour.rules.daily_rest, time_off.roles.daily) { 0 } else { before.daily },
+      break_parts: break_parts_after(breaks, before.break_parts, length),
+      has_worked: true,
+    }
+  }
+}
+
+// The minutes that the rows drive in a week.
+pub spec fn toured_in(tour: Tour, rows: [Row], week: Int) -> Int {
+  rows.sum(row => {
+    is_counted = row.activity is :drive and week_of(tour.rules.weeks, row.start) == week
+    if is_counted { row.end - row.start } else { 0 }
+  })
+}
+
+// The same, counting the history, of which only its last two weeks can matter.
+pub spec fn driven_in(tour: Tour, rows: [Row], week: Int) -> Int {
+  past = tour.opening.driver
+  toured_in(tour, rows, week)
+    + (if week == past.week { past.totals.week } else { 0 })
+    + (if week == past.week - 1 { past.totals.last_week } else { 0 })
+}
+
+// Each row has the true totals. A row of driving is in one week, and within all four limits.
+pub spec fn keeps_limits(tour: Tour, rows: [Row]) -> Bool {
+  row = rows.last() else return true
+  weeks = tour.rules.weeks
+  week = week_of(weeks, if row.activity is :drive { row.start } else { row.end })
+  keeps_limits(tour, rows[..rows.size - 1])
+    and row.totals.continuous == tally(tour, rows).continuous
+    and row.totals.daily == tally(tour, rows).daily
+    and row.totals.week == driven_in(tour, rows, week)
+    and row.totals.last_week == driven_in(tour, rows, week - 1)
+    and if row.activity is :drive {
+      row.end <= week_start(weeks, week + 1) and is_within(row.totals, tour.rules.driving)
+    }
+}
+
+// The harm, whatever the running totals say: once it's all added up, no week that the tour drives
+// in has too much driving, by itself or with the week before.
+pub spec fn overdrives_no_week(tour: Tour, rows: [Row]) -> Bool {
+  limits = tour.rules.driving
+  every week: Int {
+    if toured_in(tour, rows, week) != 0 {
+      driven_in(tour, rows, week) <= limits.weekly
+        and driven_in(tour, rows, week) + driven_in(tour, rows, week - 1) <= limits.two_weeks
+    }
+  }
 }

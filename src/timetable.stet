@@ -3,9 +3,15 @@
 import ./clock { Instant }
 import ./debts { Debt, Repayment }
 import ./driver { Breach, Driver, Rest, Totals }
-import ./legality { keeps_itinerary, progress }
+import ./legality {
+  driven_in, keeps_itinerary, keeps_limits, overdrives_no_week, progress, tally, toured_in,
+}
 import ./rules { Kind, Role, Roles }
+import ./terms { is_within }
 import ./tour { Tour }
+import ./weeks { week_of, week_start }
+
+part proofs/timetable
 
 // A rest for each stop, which may be empty. The first includes the rest that ends the history, and
 // of the last only the roles matter.
@@ -35,39 +41,28 @@ pub type Timetable {
 
 pub spec fn Timetable.is_legal(self, tour: Tour) -> Bool {
   reached = progress(tour, @rows)
-  keeps_itinerary(tour, @rows) and reached.stop == tour.stops.size - 1 and reached.left == 0
+  keeps_itinerary(tour, @rows)
+    and reached.stop == tour.stops.size - 1
+    and reached.left == 0
+    and keeps_limits(tour, @rows)
+    and overdrives_no_week(tour, @rows)
 }
 
 pub type Fault = breach(Breach) | no_rest_here(Size) | late_arrival(Size) | wrong_departure(Size)
 
 type Journey { driver: Driver, past_breaches: List<Breach>, rows: List<Row> = [] }
 
-// The rows so far are legal, and the driver is in the state that they lead to.
-spec fn Journey.is_sound(self, tour: Tour) -> Bool {
-  keeps_itinerary(tour, @rows) and progress(tour, @rows).now == @driver.now
-}
-
-spec fn Journey.is_at(self, tour: Tour, stop: Int) -> Bool {
-  reached = progress(tour, @rows)
-  @is_sound(tour) and reached.stop == stop and reached.left == 0 and 0 <= stop < tour.stops.size
-}
-
-spec fn Journey.has_rested(self, tour: Tour) -> Bool { progress(tour, @rows).has_rested }
-
-spec fn Journey.has_begun(self, tour: Tour) -> Bool {
-  @driver.now >= tour.opening.driver.now + tour.opening.rested
-}
-
 pub fn follow(tour: Tour, plan: Plan) -> Timetable {
   require plan.size == tour.stops.size
   claim if succeeds { result.is_legal(tour) }
 
   var journey = Journey { driver: tour.opening.driver, past_breaches: tour.opening.breaches }
+  proof begins_sound(tour, journey)
   journey.rest(tour, 0, plan[0])
   if journey.driver.now < tour.start() { fail Fault.wrong_departure(0) }
 
   for at in 1..tour.stops.size {
-    invariant journey.is_at(tour, at - 1) and journey.has_begun(tour)
+    invariant journey.is_at(tour, at - 1) and journey.has_begun(tour) and journey.is_sound(tour)
     invariant if at == tour.stops.size { not journey.has_rested(tour) }
 
     journey.leave(tour, at - 1)
@@ -109,15 +104,19 @@ fn Journey.record(edit self, stop: Size, take activity: Activity, start: Instant
 fn Journey.work(edit self, tour: Tour, at: Size, take activity: Activity, minutes: Int) {
   proved require activity is :work | :wait and @is_at(tour, at) and @has_begun(tour)
   claim @is_at(tour, at) and @has_begun(tour) and @has_rested(tour) == (old self).has_rested(tour)
+  proved require @is_sound(tour)
+  claim @is_sound(tour)
 
+  if minutes <= 0 { return }
   start = @driver.now
-  if minutes > 0 { @driver.work(tour.rules, minutes) }
+  @driver.work(tour.rules, minutes)
   @record(at, activity, start)
+  proof stays_sound(tour, old self, self)
 }
 
 fn Journey.leave(edit self, tour: Tour, at: Size) {
-  proved require @is_at(tour, at) and @has_begun(tour)
-  claim @is_at(tour, at) and @has_begun(tour)
+  proved require @is_at(tour, at) and @has_begun(tour) and @is_sound(tour)
+  claim @is_at(tour, at) and @has_begun(tour) and @is_sound(tour)
   claim if succeeds and tour.stops[at].depart is some(depart) { @driver.now == depart }
 
   stop = tour.stops[at]
@@ -131,10 +130,13 @@ fn Journey.leave(edit self, tour: Tour, at: Size) {
 
 // A leg has a row for each week that it's in.
 fn Journey.reach(edit self, tour: Tour, at: Size) {
-  proved require at < tour.stops.size and @is_at(tour, at - 1) and @has_begun(tour)
+  proved require at < tour.stops.size
+    and @is_at(tour, at - 1)
+    and @has_begun(tour)
+    and @is_sound(tour)
   proved require if tour.stops[at - 1].depart is some(depart) { @driver.now == depart }
   claim if succeeds {
-    @is_at(tour, at) and @has_begun(tour) and not @has_rested(tour)
+    @is_at(tour, at) and @has_begun(tour) and not @has_rested(tour) and @is_sound(tour)
   }
 
   stop = tour.stops[at]
@@ -142,6 +144,7 @@ fn Journey.reach(edit self, tour: Tour, at: Size) {
   if stop.arrive_by is some(latest) and arrival > latest { fail Fault.late_arrival(at) }
   while @driver.now < arrival {
     invariant @is_sound(tour)
+      and @is_on_course(tour)
       and @has_begun(tour)
       and arrival - stop.drive <= @driver.now <= arrival
     invariant if @driver.now == arrival - stop.drive {
@@ -151,31 +154,38 @@ fn Journey.reach(edit self, tour: Tour, at: Size) {
       reached.stop == at and reached.left == arrival - @driver.now and not reached.has_rested
     }
 
+    spec before = self
     start = @driver.now
     _ = @driver.drive_in_week(tour.rules, arrival - start)
     @check()
     @record(at, :drive, start)
+    proof stays_sound(tour, before, self)
   }
 
   @work(tour, at, :work, stop.work_on_arrival)
 }
 
 fn Journey.rest(edit self, tour: Tour, at: Size, rest: Rest) {
-  proved require @is_at(tour, at) and not @has_rested(tour)
-  claim if succeeds { @is_at(tour, at) and @driver.now >= old @driver.now }
+  proved require @is_at(tour, at) and not @has_rested(tour) and @is_sound(tour)
+  claim if succeeds {
+    @is_at(tour, at) and @is_sound(tour) and @driver.now >= old @driver.now
+  }
 
   allows = tour.stops[at].allows
   is_allowed = Kind.all.all(kind => rest.roles.of(kind) is :nothing or allows.covers(kind))
   if not is_allowed or (allows is :no_rest and rest.length > 0) { fail Fault.no_rest_here(at) }
   @record_rest(tour, at, rest.roles, driver => driver.rest(tour.rules, :stop(at), rest))
+  proof stays_sound_after_rest(tour, old self, rest.roles, self)
 }
 
 fn Journey.finish(edit self, tour: Tour, roles: Roles) {
-  proved require @is_at(tour, tour.stops.size - 1) and not @has_rested(tour)
-  claim if succeeds { @is_at(tour, tour.stops.size - 1) }
+  proved require @is_at(tour, tour.stops.size - 1) and not @has_rested(tour) and @is_sound(tour)
+  claim if succeeds { @is_at(tour, tour.stops.size - 1) and @is_sound(tour) }
+  claim if succeeds { @driver.breaches.is_empty() }
 
   at = tour.last_stop()
   @record_rest(tour, at, roles, driver => driver.finish(tour.rules, :stop(at), roles))
+  proof stays_sound_after_rest(tour, old self, roles, self)
 }
 
 fn Journey.record_rest(edit self, tour: Tour, at: Size, roles: Roles, take_it: fn(edit Driver)) {

@@ -18,7 +18,9 @@ pub data Stop {
 
 // The driver is off duty before and after a tour, so its first and last stops allow any rest.
 pub data Tour { rules: Rules, zones: List<Zone>, opening: Opening, stops: List<Stop> }
-  where stops.size >= 2, every i in 1..stops.size { stops[i].drive > 0 }
+  where stops.size >= 2,
+    every i in 1..stops.size { stops[i].drive > 0 },
+    opening.driver.week == rules.weeks.containing(opening.driver.now)
 
 pub fn Tour.start(self) -> Instant { @opening.driver.now + @opening.rested }
 

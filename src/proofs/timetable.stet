@@ -1,0 +1,147 @@
+// Why following a plan gives legal rows: at each step, the driver is in just the state that the
+// rows so far lead to.
+part of timetable
+
+spec fn Journey.is_on_course(self, tour: Tour) -> Bool {
+  keeps_itinerary(tour, @rows) and progress(tour, @rows).now == @driver.now
+}
+
+spec fn Journey.is_at(self, tour: Tour, stop: Int) -> Bool {
+  reached = progress(tour, @rows)
+  @is_on_course(tour) and reached.stop == stop and reached.left == 0 and 0 <= stop < tour.stops.size
+}
+
+spec fn Journey.has_rested(self, tour: Tour) -> Bool { progress(tour, @rows).has_rested }
+
+spec fn Journey.has_begun(self, tour: Tour) -> Bool {
+  @driver.now >= tour.opening.driver.now + tour.opening.rested
+}
+
+// The rows so far keep the rules, and the driver agrees with them.
+spec fn Journey.is_sound(self, tour: Tour) -> Bool {
+  opaque
+
+  keeps_limits(tour, @rows)
+    and overdrives_no_week(tour, @rows)
+    and has_tally(tour, @rows, @driver)
+    and has_weekly_totals(tour, @rows, @driver)
+}
+
+spec fn has_tally(tour: Tour, rows: [Row], driver: Driver) -> Bool {
+  counted = tally(tour, rows)
+  driver.totals.continuous == counted.continuous
+    and driver.totals.daily == counted.daily
+    and driver.break_parts_taken == counted.break_parts
+    and driver.has_worked == counted.has_worked
+    and (driver.has_worked or driver.is_fully_rested())
+}
+
+spec fn has_weekly_totals(tour: Tour, rows: [Row], driver: Driver) -> Bool {
+  tour.opening.driver.week <= driver.week <= week_of(tour.rules.weeks, driver.now)
+    and driver.totals.week == driven_in(tour, rows, driver.week)
+    and driver.totals.last_week == driven_in(tour, rows, driver.week - 1)
+    and every later: Int {
+      if later > driver.week { toured_in(tour, rows, later) == 0 }
+    }
+}
+
+// What the Driver's claims say of the step that a row records.
+spec fn is_step(tour: Tour, before: Driver, row: Row, after: Driver) -> Bool {
+  rules = tour.rules
+  driven = if row.activity is :drive { row.end - row.start } else { 0 }
+  row.start == before.now
+    and row.end == after.now
+    and row.start < row.end
+    and row.totals == after.totals
+    and after.week == week_of(rules.weeks, if row.activity is :drive { row.start } else { row.end })
+    and after.has_weeks_of(before, driven)
+    and (if row.activity is :drive {
+      row.end <= week_start(rules.weeks, after.week + 1) and is_within(after.totals, rules.driving)
+    })
+    and if row.activity is :rest(time_off) {
+      has_rested(tour, before, time_off.roles, after)
+    } else {
+      after.has_worked
+        and after.has_rests_of(before)
+        and after.totals.continuous == before.totals.continuous + driven
+        and after.totals.daily == before.totals.daily + driven
+    }
+}
+
+spec fn has_rested(tour: Tour, before: Driver, roles: Roles, after: Driver) -> Bool {
+  after.has_worked == before.has_worked
+    and after.has_totals_after(before, tour.rules, roles)
+    and after.has_counted(before, tour.rules, :daily, roles)
+    and after.has_counted(before, tour.rules, :weekly, roles)
+}
+
+proof fn begins_sound(tour: Tour, journey: Journey) {
+  require journey.rows.is_empty() and identical(journey.driver, tour.opening.driver)
+  claim journey.is_sound(tour)
+}
+
+proof fn stays_sound(tour: Tour, before: Journey, after: Journey) {
+  require before.is_sound(tour)
+  require after.rows.last() is some(row)
+    and after.rows == before.rows + [row]
+    and is_step(tour, before.driver, row, after.driver)
+  claim after.is_sound(tour)
+
+  row = after.rows[after.rows.size - 1]
+  keeps_tally(tour, before.rows, before.driver, row, after.driver)
+  keeps_weekly_totals(tour, before.rows, before.driver, row, after.driver)
+}
+
+// A rest of no length has no row, and can only turn the week.
+proof fn stays_sound_without_a_row(tour: Tour, before: Journey, roles: Roles, after: Journey) {
+  require before.is_sound(tour) and after.rows == before.rows
+  require after.driver.now == before.driver.now
+    and has_rested(tour, before.driver, roles, after.driver)
+  require after.driver.week == week_of(tour.rules.weeks, after.driver.now)
+  require after.driver.has_weeks_of(before.driver, 0)
+  claim after.is_sound(tour)
+}
+
+proof fn keeps_tally(tour: Tour, rows: [Row], before: Driver, row: Row, after: Driver) {
+  require has_tally(tour, rows, before) and is_step(tour, before, row, after)
+  claim has_tally(tour, rows + [row], after)
+}
+
+proof fn keeps_weekly_totals(tour: Tour, rows: [Row], before: Driver, row: Row, after: Driver) {
+  require has_weekly_totals(tour, rows, before) and overdrives_no_week(tour, rows)
+  require is_step(tour, before, row, after)
+  claim has_weekly_totals(tour, rows + [row], after)
+  claim overdrives_no_week(tour, rows + [row])
+
+  prove before.week <= after.week <= week_of(tour.rules.weeks, after.now)
+  prove every week: Int {
+    toured_in(tour, rows + [row], week)
+      == toured_in(tour, rows, week)
+        + if row.activity is :drive and week == after.week { row.end - row.start } else { 0 }
+  }
+}
+
+proof fn stays_sound_after_rest(tour: Tour, before: Journey, roles: Roles, after: Journey) {
+  require before.is_sound(tour) and has_rested(tour, before.driver, roles, after.driver)
+  require after.driver.week == week_of(tour.rules.weeks, after.driver.now)
+  require after.driver.has_weeks_of(before.driver, 0)
+  require if after.driver.now == before.driver.now {
+    after.rows == before.rows
+  } else {
+    after.rows.last() is some(row)
+      and after.rows == before.rows + [row]
+      and row.start == before.driver.now
+      and row.end == after.driver.now
+      and row.totals == after.driver.totals
+      and row.activity is :rest(time_off)
+      and time_off.roles == roles
+  }
+
+  claim after.is_sound(tour)
+
+  if after.driver.now == before.driver.now {
+    stays_sound_without_a_row(tour, before, roles, after)
+  } else {
+    stays_sound(tour, before, after)
+  }
+}

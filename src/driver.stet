@@ -4,8 +4,8 @@ import ./clock { Instant }
 import ./debts { Debt, Ledger, Occasion, Source }
 import ./rules { Kind, Role, Roles, Rules }
 import ./terms {
-  Taken, break_parts_after, can_count_as, is_in_time, is_whole, is_whole_break, is_within,
-  minutes_for, parts_after, role_for, rule_for,
+  Taken, break_parts_after, can_count_as, can_rest_in_full, is_in_time, is_whole, is_whole_break,
+  is_within, minutes_for, parts_after, role_for, rule_for,
 }
 import ./weeks { week_of, week_start }
 
@@ -296,6 +296,13 @@ pub fn Driver.is_overdue(self, rules: Rules, kind: Kind) -> Bool {
 // Ends the tour, which mustn't leave the driver with a rest or a debt that's bound to be late.
 // `roles` is for a rest on arrival, which is needed if it's only in time when it's shortened.
 pub fn Driver.finish(edit self, rules: Rules, occasion: Occasion, roles: Roles) {
+  claim if @breaches.is_empty() {
+    every kind: Kind {
+      cycle = @cycle(kind)
+      can_rest_in_full(rule_for(rules, kind), old @now - cycle.since, cycle.parts_taken)
+    }
+  }
+
   if not @allows(rules, roles) { return @note(:rest_as_counted) }
   for kind in Kind.all {
     is_taken = roles.of(kind).completes(rules.rest(kind).split)

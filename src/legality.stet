@@ -1,7 +1,10 @@
 // What makes a timetable's rows legal, for claims. It reads only the rows and the tour, and never
 // the Driver that made them. None of this runs, and it calls none of the code that it judges.
-import ./rules { Roles }
-import ./terms { break_parts_after, is_whole, is_whole_break, is_within }
+import ./rules { Kind, Roles }
+import ./terms {
+  break_parts_after, can_count_as, can_rest_in_full, is_in_time, is_too_late, is_whole,
+  is_whole_break, is_within, minutes_for, parts_after, role_for, rule_for,
+}
 import ./timetable { Row }
 import ./tour { Tour }
 import ./weeks { week_of, week_start }
@@ -157,4 +160,55 @@ pub spec fn overdrives_no_week(tour: Tour, rows: [Row]) -> Bool {
         and driven_in(tour, rows, week) + driven_in(tour, rows, week - 1) <= limits.two_weeks
     }
   }
+}
+
+// When the last whole rest of one kind ended, and how many parts of the next have been taken.
+pub spec data Window { since: Int, parts_taken: Int }
+
+pub spec fn window(tour: Tour, kind: Kind, rows: [Row]) -> Window {
+  past = if kind is :daily { tour.opening.driver.daily } else { tour.opening.driver.weekly }
+  row = rows.last() else return Window { since: past.since, parts_taken: past.parts_taken }
+  earlier = rows[..rows.size - 1]
+  before = window(tour, kind, earlier)
+  :rest(time_off) = row.activity else return before
+  rule = rule_for(tour.rules, kind)
+  role = role_for(time_off.roles, kind)
+  is_renewed = is_whole(rule, role) or not tally(tour, earlier).has_worked
+  Window {
+    since: if is_renewed { row.end } else { before.since },
+    parts_taken: parts_after(rule, role, before.parts_taken),
+  }
+}
+
+// Each rest is long enough for what it counts as, has its parts in order, and is in time. Only the
+// one that the tour begins with may be late, if the history left no way for it to be in time.
+pub spec fn keeps_rests(tour: Tour, kind: Kind, rows: [Row]) -> Bool {
+  row = rows.last() else return true
+  earlier = rows[..rows.size - 1]
+  keeps_rests(tour, kind, earlier)
+    and if row.activity is :rest(time_off) {
+      rule = rule_for(tour.rules, kind)
+      role = role_for(time_off.roles, kind)
+      before = window(tour, kind, earlier)
+      elapsed = row.start - before.since
+      is_excused =
+        row.start == tour.opening.driver.now and is_too_late(rule, elapsed, before.parts_taken)
+      can_count_as(rule, role, before.parts_taken, row.end - row.start)
+        and if is_whole(rule, role) {
+          is_in_time(rule, elapsed, minutes_for(rule, role)) or is_excused
+        }
+    }
+}
+
+// A tour with no rests would have no late ones. So when its work ends, the next rest of each kind
+// has to be in the rows already, or still be possible in full.
+pub spec fn leaves_time_to_rest(tour: Tour, kind: Kind, rows: [Row], end: Int) -> Bool {
+  last = window(tour, kind, rows)
+  can_rest_in_full(rule_for(tour.rules, kind), end - last.since, last.parts_taken)
+}
+
+// When the last work is done. Only a rest can come after it.
+pub spec fn end_of_work(rows: [Row]) -> Int {
+  last = rows.last() else return 0
+  if last.activity is :rest(_) { last.start } else { last.end }
 }

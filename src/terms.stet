@@ -66,6 +66,19 @@ pub spec fn is_in_time(rule: RestRule, elapsed: Int, minutes: Int) -> Bool {
     and (if rule.finish_within is some(limit) { elapsed + minutes <= limit } else { true })
 }
 
+// Says whether a whole rest that begins now can be in time, without being shortened.
+pub spec fn can_rest_in_full(rule: RestRule, elapsed: Int, parts_taken: Int) -> Bool {
+  is_in_time(rule, elapsed, rule.minimum)
+    or (0 <= parts_taken == rule.split.size - 1
+      and is_in_time(rule, elapsed, rule.split[parts_taken]))
+}
+
+// Says whether no whole rest can be in time any more, however it's shortened.
+pub spec fn is_too_late(rule: RestRule, elapsed: Int, parts_taken: Int) -> Bool {
+  not can_rest_in_full(rule, elapsed, parts_taken)
+    and not (rule.shorten is some(shorten) and is_in_time(rule, elapsed, shorten.to))
+}
+
 // A rest as it was taken.
 pub spec data Taken { occasion: Occasion, roles: Roles, start: Int, end: Int }
 

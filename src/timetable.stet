@@ -4,10 +4,11 @@ import ./clock { Instant }
 import ./debts { Debt, Repayment }
 import ./driver { Breach, Driver, Rest, Totals }
 import ./legality {
-  driven_in, keeps_itinerary, keeps_limits, overdrives_no_week, progress, tally, toured_in,
+  driven_in, end_of_work, keeps_itinerary, keeps_limits, keeps_rests, leaves_time_to_rest,
+  overdrives_no_week, progress, tally, toured_in, window,
 }
 import ./rules { Kind, Role, Roles }
-import ./terms { is_within }
+import ./terms { is_too_late, is_within, rule_for }
 import ./tour { Tour }
 import ./weeks { week_of, week_start }
 
@@ -46,6 +47,10 @@ pub spec fn Timetable.is_legal(self, tour: Tour) -> Bool {
     and reached.left == 0
     and keeps_limits(tour, @rows)
     and overdrives_no_week(tour, @rows)
+    and @end == end_of_work(@rows)
+    and every kind: Kind {
+      keeps_rests(tour, kind, @rows) and leaves_time_to_rest(tour, kind, @rows, @end)
+    }
 }
 
 pub type Fault = breach(Breach) | no_rest_here(Size) | late_arrival(Size) | wrong_departure(Size)
@@ -167,6 +172,7 @@ fn Journey.reach(edit self, tour: Tour, at: Size) {
 
 fn Journey.rest(edit self, tour: Tour, at: Size, rest: Rest) {
   proved require @is_at(tour, at) and not @has_rested(tour) and @is_sound(tour)
+  proved require if at == 0 { identical(@driver, tour.opening.driver) }
   claim if succeeds {
     @is_at(tour, at) and @is_sound(tour) and @driver.now >= old @driver.now
   }
@@ -181,7 +187,13 @@ fn Journey.rest(edit self, tour: Tour, at: Size, rest: Rest) {
 fn Journey.finish(edit self, tour: Tour, roles: Roles) {
   proved require @is_at(tour, tour.stops.size - 1) and not @has_rested(tour) and @is_sound(tour)
   claim if succeeds { @is_at(tour, tour.stops.size - 1) and @is_sound(tour) }
-  claim if succeeds { @driver.breaches.is_empty() }
+  claim if succeeds {
+    @driver.breaches.is_empty() and end_of_work(@rows) == old @driver.now
+  }
+
+  claim if succeeds {
+    every kind: Kind { leaves_time_to_rest(tour, kind, @rows, old @driver.now) }
+  }
 
   at = tour.last_stop()
   @record_rest(tour, at, roles, driver => driver.finish(tour.rules, :stop(at), roles))

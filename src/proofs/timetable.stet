@@ -25,6 +25,9 @@ spec fn Journey.is_sound(self, tour: Tour) -> Bool {
     and overdrives_no_week(tour, @rows)
     and has_tally(tour, @rows, @driver)
     and has_weekly_totals(tour, @rows, @driver)
+    and every kind: Kind {
+      keeps_rests(tour, kind, @rows) and has_window(tour, kind, @rows, @driver)
+    }
 }
 
 spec fn has_tally(tour: Tour, rows: [Row], driver: Driver) -> Bool {
@@ -43,6 +46,11 @@ spec fn has_weekly_totals(tour: Tour, rows: [Row], driver: Driver) -> Bool {
     and every later: Int {
       if later > driver.week { toured_in(tour, rows, later) == 0 }
     }
+}
+
+spec fn has_window(tour: Tour, kind: Kind, rows: [Row], driver: Driver) -> Bool {
+  open = window(tour, kind, rows)
+  driver.cycle(kind).since == open.since and driver.cycle(kind).parts_taken == open.parts_taken
 }
 
 // What the Driver's claims say of the step that a row records.
@@ -71,8 +79,14 @@ spec fn is_step(tour: Tour, before: Driver, row: Row, after: Driver) -> Bool {
 spec fn has_rested(tour: Tour, before: Driver, roles: Roles, after: Driver) -> Bool {
   after.has_worked == before.has_worked
     and after.has_totals_after(before, tour.rules, roles)
-    and after.has_counted(before, tour.rules, :daily, roles)
-    and after.has_counted(before, tour.rules, :weekly, roles)
+    and every kind: Kind {
+      cycle = before.cycle(kind)
+      after.has_counted(before, tour.rules, kind, roles)
+        and if before.is_late_for(tour.rules, kind, roles) {
+          before.now == tour.opening.driver.now
+            and is_too_late(rule_for(tour.rules, kind), before.now - cycle.since, cycle.parts_taken)
+        }
+    }
 }
 
 proof fn begins_sound(tour: Tour, journey: Journey) {
@@ -90,6 +104,8 @@ proof fn stays_sound(tour: Tour, before: Journey, after: Journey) {
   row = after.rows[after.rows.size - 1]
   keeps_tally(tour, before.rows, before.driver, row, after.driver)
   keeps_weekly_totals(tour, before.rows, before.driver, row, after.driver)
+  keeps_window(tour, :daily, before.rows, before.driver, row, after.driver)
+  keeps_window(tour, :weekly, before.rows, before.driver, row, after.driver)
 }
 
 // A rest of no length has no row, and can only turn the week.
@@ -119,6 +135,19 @@ proof fn keeps_weekly_totals(tour: Tour, rows: [Row], before: Driver, row: Row, 
       == toured_in(tour, rows, week)
         + if row.activity is :drive and week == after.week { row.end - row.start } else { 0 }
   }
+}
+
+proof fn keeps_window(
+  tour: Tour,
+  kind: Kind,
+  rows: [Row],
+  before: Driver,
+  row: Row,
+  after: Driver,
+) {
+  require keeps_rests(tour, kind, rows) and has_window(tour, kind, rows, before)
+  require has_tally(tour, rows, before) and is_step(tour, before, row, after)
+  claim keeps_rests(tour, kind, rows + [row]) and has_window(tour, kind, rows + [row], after)
 }
 
 proof fn stays_sound_after_rest(tour: Tour, before: Journey, roles: Roles, after: Journey) {

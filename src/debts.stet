@@ -75,6 +75,10 @@ pub fn Ledger.by_deadline(self) -> List<Debt> { @owed.sorted_by(debt => debt.due
 
 // Returns a debt that would be late even if the driver did nothing but repay from this instant on.
 pub fn Ledger.first_unpayable(self, from: Instant) -> Debt? {
+  claim if result is none {
+    every debt in @owed { from + debt.minutes <= debt.due }
+  }
+
   var end = from
   for debt in @by_deadline() {
     end += debt.minutes

@@ -1,8 +1,9 @@
 // What makes a timetable's rows legal, for claims. It reads only the rows and the tour, and never
 // the Driver that made them. None of this runs, and it calls none of the code that it judges.
+import ./debts { Debt, Ledger }
 import ./rules { Kind, Roles }
 import ./terms {
-  break_parts_after, can_count_as, can_rest_in_full, is_in_time, is_too_late, is_whole,
+  Taken, break_parts_after, can_count_as, can_rest_in_full, is_in_time, is_too_late, is_whole,
   is_whole_break, is_within, minutes_for, parts_after, role_for, rule_for,
 }
 import ./timetable { Row }
@@ -211,4 +212,34 @@ pub spec fn leaves_time_to_rest(tour: Tour, kind: Kind, rows: [Row], end: Int) -
 pub spec fn end_of_work(rows: [Row]) -> Int {
   last = rows.last() else return 0
   if last.activity is :rest(_) { last.start } else { last.end }
+}
+
+pub spec fn rest_in(row: Row) -> Taken? {
+  :rest(time_off) = row.activity else return none
+  Taken { occasion: :stop(row.stop), roles: time_off.roles, start: row.start, end: row.end }
+}
+
+// The ledger has the history's debts and those that the rows leave, once each, and no others.
+pub spec fn has_every_debt(tour: Tour, rows: [Row], ledger: Ledger) -> Bool {
+  every debt: Debt {
+    left = rows.count(row => rest_in(row) is some(rest) and rest.leaves(tour.rules, debt))
+    ledger.entries(debt) == tour.opening.driver.ledger.entries(debt) + left
+  }
+}
+
+// Each repayment after the history's is in time, and is made of the spare minutes of a row of rest.
+pub spec fn repays_fairly(tour: Tour, rows: [Row], ledger: Ledger) -> Bool {
+  earlier = tour.opening.driver.ledger.repaid
+  earlier.is_prefix_of(ledger.repaid) and every index in earlier.size..ledger.repaid.size {
+    repayment = ledger.repaid[index]
+    repayment.end <= repayment.debt.due and any row in rows {
+      rest_in(row) is some(rest) and rest.has_room_for(tour.rules, repayment)
+    }
+  }
+}
+
+// Nothing that's still owed when the work ends is too late to repay, if it's taken by itself.
+pub spec fn leaves_time_to_repay(tour: Tour, ledger: Ledger, end: Int) -> Bool {
+  wait = max(tour.rules.repayment_after, tour.rules.breaks.minimum)
+  every debt in ledger.owed { end + wait + debt.minutes <= debt.due }
 }

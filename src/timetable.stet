@@ -1,14 +1,15 @@
 // Turns a plan into a timetable, by following it. This is the only way to make a Timetable, so a
 // mistake in the search can't reach the output as an illegal one.
 import ./clock { Instant }
-import ./debts { Debt, Repayment }
+import ./debts { Debt, Ledger, Repayment }
 import ./driver { Breach, Driver, Rest, Totals }
 import ./legality {
-  driven_in, end_of_work, keeps_itinerary, keeps_limits, keeps_rests, leaves_time_to_rest,
-  overdrives_no_week, progress, tally, toured_in, window,
+  driven_in, end_of_work, has_every_debt, leaves_time_to_repay, repays_fairly, rest_in,
+  keeps_itinerary, keeps_limits, keeps_rests, leaves_time_to_rest, overdrives_no_week, progress,
+  tally, toured_in, window,
 }
 import ./rules { Kind, Role, Roles }
-import ./terms { is_too_late, is_within, rule_for }
+import ./terms { Taken, is_too_late, is_within, rule_for }
 import ./tour { Tour }
 import ./weeks { week_of, week_start }
 
@@ -47,7 +48,10 @@ pub spec fn Timetable.is_legal(self, tour: Tour) -> Bool {
     and reached.left == 0
     and keeps_limits(tour, @rows)
     and overdrives_no_week(tour, @rows)
+    and has_every_debt(tour, @rows, @driver.ledger)
+    and repays_fairly(tour, @rows, @driver.ledger)
     and @end == end_of_work(@rows)
+    and leaves_time_to_repay(tour, @driver.ledger, @end)
     and every kind: Kind {
       keeps_rests(tour, kind, @rows) and leaves_time_to_rest(tour, kind, @rows, @end)
     }
@@ -181,7 +185,7 @@ fn Journey.rest(edit self, tour: Tour, at: Size, rest: Rest) {
   is_allowed = Kind.all.all(kind => rest.roles.of(kind) is :nothing or allows.covers(kind))
   if not is_allowed or (allows is :no_rest and rest.length > 0) { fail Fault.no_rest_here(at) }
   @record_rest(tour, at, rest.roles, driver => driver.rest(tour.rules, :stop(at), rest))
-  proof stays_sound_after_rest(tour, old self, rest.roles, self)
+  proof stays_sound_after_rest(tour, old self, at, rest.roles, self)
 }
 
 fn Journey.finish(edit self, tour: Tour, roles: Roles) {
@@ -195,9 +199,11 @@ fn Journey.finish(edit self, tour: Tour, roles: Roles) {
     every kind: Kind { leaves_time_to_rest(tour, kind, @rows, old @driver.now) }
   }
 
+  claim if succeeds { leaves_time_to_repay(tour, @driver.ledger, old @driver.now) }
+
   at = tour.last_stop()
   @record_rest(tour, at, roles, driver => driver.finish(tour.rules, :stop(at), roles))
-  proof stays_sound_after_rest(tour, old self, roles, self)
+  proof stays_sound_after_rest(tour, old self, at, roles, self)
 }
 
 fn Journey.record_rest(edit self, tour: Tour, at: Size, roles: Roles, take_it: fn(edit Driver)) {

@@ -25,6 +25,8 @@ spec fn Journey.is_sound(self, tour: Tour) -> Bool {
     and overdrives_no_week(tour, @rows)
     and has_tally(tour, @rows, @driver)
     and has_weekly_totals(tour, @rows, @driver)
+    and has_every_debt(tour, @rows, @driver.ledger)
+    and repays_fairly(tour, @rows, @driver.ledger)
     and every kind: Kind {
       keeps_rests(tour, kind, @rows) and has_window(tour, kind, @rows, @driver)
     }
@@ -67,7 +69,7 @@ spec fn is_step(tour: Tour, before: Driver, row: Row, after: Driver) -> Bool {
       row.end <= week_start(rules.weeks, after.week + 1) and is_within(after.totals, rules.driving)
     })
     and if row.activity is :rest(time_off) {
-      has_rested(tour, before, time_off.roles, after)
+      has_rested(tour, before, row.stop, time_off.roles, after)
     } else {
       after.has_worked
         and after.has_rests_of(before)
@@ -76,8 +78,10 @@ spec fn is_step(tour: Tour, before: Driver, row: Row, after: Driver) -> Bool {
     }
 }
 
-spec fn has_rested(tour: Tour, before: Driver, roles: Roles, after: Driver) -> Bool {
+spec fn has_rested(tour: Tour, before: Driver, at: Size, roles: Roles, after: Driver) -> Bool {
+  taken = Taken { occasion: :stop(at), roles, start: before.now, end: after.now }
   after.has_worked == before.has_worked
+    and has_settled(tour, before.ledger, taken, after.ledger)
     and after.has_totals_after(before, tour.rules, roles)
     and every kind: Kind {
       cycle = before.cycle(kind)
@@ -86,6 +90,18 @@ spec fn has_rested(tour: Tour, before: Driver, roles: Roles, after: Driver) -> B
           before.now == tour.opening.driver.now
             and is_too_late(rule_for(tour.rules, kind), before.now - cycle.since, cycle.parts_taken)
         }
+    }
+}
+
+spec fn has_settled(tour: Tour, before: Ledger, rest: Taken, after: Ledger) -> Bool {
+  before.repaid.is_prefix_of(after.repaid)
+    and every index in before.repaid.size..after.repaid.size {
+      repayment = after.repaid[index]
+      rest.has_room_for(tour.rules, repayment) and repayment.end <= repayment.debt.due
+    }
+    and every debt: Debt {
+      after.entries(debt)
+        == before.entries(debt) + if rest.leaves(tour.rules, debt) { 1 } else { 0 }
     }
 }
 
@@ -104,15 +120,22 @@ proof fn stays_sound(tour: Tour, before: Journey, after: Journey) {
   row = after.rows[after.rows.size - 1]
   keeps_tally(tour, before.rows, before.driver, row, after.driver)
   keeps_weekly_totals(tour, before.rows, before.driver, row, after.driver)
+  keeps_ledger(tour, before.rows, before.driver.ledger, row, after.driver.ledger)
   keeps_window(tour, :daily, before.rows, before.driver, row, after.driver)
   keeps_window(tour, :weekly, before.rows, before.driver, row, after.driver)
 }
 
 // A rest of no length has no row, and can only turn the week.
-proof fn stays_sound_without_a_row(tour: Tour, before: Journey, roles: Roles, after: Journey) {
+proof fn stays_sound_without_a_row(
+  tour: Tour,
+  before: Journey,
+  at: Size,
+  roles: Roles,
+  after: Journey,
+) {
   require before.is_sound(tour) and after.rows == before.rows
   require after.driver.now == before.driver.now
-    and has_rested(tour, before.driver, roles, after.driver)
+    and has_rested(tour, before.driver, at, roles, after.driver)
   require after.driver.week == week_of(tour.rules.weeks, after.driver.now)
   require after.driver.has_weeks_of(before.driver, 0)
   claim after.is_sound(tour)
@@ -150,8 +173,26 @@ proof fn keeps_window(
   claim keeps_rests(tour, kind, rows + [row]) and has_window(tour, kind, rows + [row], after)
 }
 
-proof fn stays_sound_after_rest(tour: Tour, before: Journey, roles: Roles, after: Journey) {
-  require before.is_sound(tour) and has_rested(tour, before.driver, roles, after.driver)
+proof fn keeps_ledger(tour: Tour, rows: [Row], before: Ledger, row: Row, after: Ledger) {
+  require has_every_debt(tour, rows, before) and repays_fairly(tour, rows, before)
+  require if rest_in(row) is some(rest) {
+    has_settled(tour, before, rest, after)
+  } else {
+    identical(before, after)
+  }
+
+  claim has_every_debt(tour, rows + [row], after)
+  claim repays_fairly(tour, rows + [row], after)
+}
+
+proof fn stays_sound_after_rest(
+  tour: Tour,
+  before: Journey,
+  at: Size,
+  roles: Roles,
+  after: Journey,
+) {
+  require before.is_sound(tour) and has_rested(tour, before.driver, at, roles, after.driver)
   require after.driver.week == week_of(tour.rules.weeks, after.driver.now)
   require after.driver.has_weeks_of(before.driver, 0)
   require if after.driver.now == before.driver.now {
@@ -159,6 +200,7 @@ proof fn stays_sound_after_rest(tour: Tour, before: Journey, roles: Roles, after
   } else {
     after.rows.last() is some(row)
       and after.rows == before.rows + [row]
+      and row.stop == at
       and row.start == before.driver.now
       and row.end == after.driver.now
       and row.totals == after.driver.totals
@@ -169,7 +211,7 @@ proof fn stays_sound_after_rest(tour: Tour, before: Journey, roles: Roles, after
   claim after.is_sound(tour)
 
   if after.driver.now == before.driver.now {
-    stays_sound_without_a_row(tour, before, roles, after)
+    stays_sound_without_a_row(tour, before, at, roles, after)
   } else {
     stays_sound(tour, before, after)
   }

@@ -37,7 +37,8 @@ fn main() -> u8 {
   }
 
   outcome = planner.plan(tour, options.effort * 1_000_000)
-  io.with_stdout(print => print(report.describe(tour, outcome))) catch e {
+  text = report.describe(tour, outcome)
+  io.with_stdout(print => print(text)) catch e {
     return complain(4, "the output is incomplete: {e}")
   }
 

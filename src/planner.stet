@@ -18,6 +18,11 @@ const growth = 4
 data Attempt { settings: Settings, spent: Int = 0 }
 
 pub fn plan(tour: Tour, effort: Int) -> Outcome {
+  claim if result is :found(found) { found.is_legal(tour) }
+
+  // Running out of effort, or of passes to try, is never taken to mean that there's no plan.
+  claim if result is :impossible(_) { last conclusion returned some(:impossible(_)) }
+
   // These first run in order, so rests are only shortened if a pass without that has failed.
   first = Settings { mode: :strict, width: first_width }
   var attempts: List<Attempt> = [Attempt { settings: first }]
@@ -51,6 +56,8 @@ pub fn plan(tour: Tour, effort: Int) -> Outcome {
 }
 
 fn conclusion(tour: Tour, settings: Settings, pass: Pass) -> Outcome? {
+  claim if result is some(:found(found)) { found.is_legal(tour) }
+
   // A pass that dropped a position, or a legal move, never counts as showing that there's no plan.
   claim if result is some(:impossible(_)) {
     pass.ending is :dead_end(_)

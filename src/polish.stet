@@ -7,6 +7,8 @@ import ./tour { Tour }
 
 // The plan has to be legal.
 pub fn improved(tour: Tour, take plan: Plan) -> Timetable {
+  claim result.is_legal(tour)
+
   for at in 0..plan.size {
     count_in_full(tour, edit plan, at, :daily)
     for kind in Kind.all { lengthen(tour, edit plan, at, kind) }

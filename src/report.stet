@@ -12,6 +12,9 @@ import ./timetable { Row, TimeOff, Timetable }
 import ./tour { Tour }
 
 pub fn describe(tour: Tour, outcome: Outcome) -> Text {
+  // No timetable is shown unless it's legal for this very tour.
+  proved require if outcome is :found(timetable) { timetable.is_legal(tour) }
+
   sections: List<Text> = match outcome {
     :found(timetable) => {
       accounts = accounts_of(tour, timetable)

@@ -4,8 +4,8 @@ import ./clock { Instant }
 import ./debts { Debt, Ledger, Repayment }
 import ./driver { Breach, Driver, Rest, Totals }
 import ./legality {
-  driven_in, end_of_work, has_every_debt, leaves_time_to_repay, repays_fairly, rest_in,
-  keeps_itinerary, keeps_limits, keeps_rests, leaves_time_to_rest, overdrives_no_week, progress,
+  driven_in, end_of_work, has_every_debt, keeps_itinerary, keeps_limits, keeps_rests,
+  leaves_time_to_repay, leaves_time_to_rest, overdrives_no_week, progress, repays_fairly, rest_in,
   tally, toured_in, window,
 }
 import ./rules { Kind, Role, Roles }
@@ -41,7 +41,10 @@ pub type Timetable {
 }
   claim @driver.breaches.is_empty()
 
+// All that's proved of a timetable. legality.stet defines each part.
 pub spec fn Timetable.is_legal(self, tour: Tour) -> Bool {
+  opaque
+
   reached = progress(tour, @rows)
   keeps_itinerary(tour, @rows)
     and reached.stop == tour.stops.size - 1
@@ -112,9 +115,9 @@ fn Journey.record(edit self, stop: Size, take activity: Activity, start: Instant
 
 fn Journey.work(edit self, tour: Tour, at: Size, take activity: Activity, minutes: Int) {
   proved require activity is :work | :wait and @is_at(tour, at) and @has_begun(tour)
-  claim @is_at(tour, at) and @has_begun(tour) and @has_rested(tour) == (old self).has_rested(tour)
   proved require @is_sound(tour)
-  claim @is_sound(tour)
+  claim @is_at(tour, at) and @has_begun(tour) and @is_sound(tour)
+  claim @has_rested(tour) == (old self).has_rested(tour)
 
   if minutes <= 0 { return }
   start = @driver.now

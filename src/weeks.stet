@@ -63,8 +63,17 @@ pub fn Weeks.containing(self, at: Instant) -> Int {
   claim result == week_of(self, at)
 
   var week = (at - @first).floor_div(week_length)
-  while @start(week) > at { week -= 1 }
-  while @end(week) <= at { week += 1 }
+  while @start(week) > at {
+    decreases @first + week * week_length + day - at
+
+    week -= 1
+  }
+
+  while @end(week) <= at {
+    decreases at - @first - week * week_length
+
+    week += 1
+  }
 
   week
 }

@@ -127,3 +127,61 @@ test "three weeks of fixed departures, with many short nights, are planned in th
 
   expect plan(tour_of(stops + [leg(60)], start), 50_000_000) is :found(_)
 }
+
+// The planner's own passes have room for all of a small tour's choices, so these are narrower.
+test "a pass that's too narrow or too coarse to find the plan doesn't say that there's none" {
+  set_time_limit(120s)
+  var missed = 0
+  for (unit, count) in [(1, 1500), (1260, 100)] {
+    for seed in 0..count {
+      world = worlds.world(seed, unit, worlds.Variety.all[seed % 2])
+      tour = world.tour
+      var effort = Budget { left: 100 * plenty }
+      fine = Settings { mode: :strict, width: 64, bands: 8 }
+      :plan(known) = search.run(tour, fine, edit effort).ending else continue
+      expect (seed, model.is_legal(world, known)) == (seed, true)
+      for settings in narrow_settings() {
+        var budget = Budget { left: plenty }
+        pass = search.run(tour, settings, edit budget)
+        if pass.ending is :plan(_) { continue }
+        missed += 1
+        expect (seed, settings, conclusion(tour, settings, pass) is none) == (seed, settings, true)
+      }
+    }
+  }
+
+  expect missed > 100
+}
+
+fn narrow_settings() -> List<Settings> {
+  var all = List<Settings>()
+  for mode in moves.Mode.all {
+    for width in [1, 3, 64] {
+      for bands in 0..3 { all.push(Settings { mode, width, bands }) }
+    }
+  }
+
+  all + [Settings { mode: :lenient, width: 64, ignores_weeks: true }]
+}
+
+// A pass of this width tries ten sets. The first rest has time for any one of 12 debts, or for any
+// two of 5, and all that it tries fit in the width.
+test "a pass that tries only some sets of debts says so" {
+  start = utc("2027-03-01 06:00")
+  (count, spare) = each((12, 10), (5, 20))
+  debts = List.filled_by(count, index => {
+    Debt { source: :listed(index), minutes: 10, due: utc("2027-05-01 00:00") + index }
+  })
+
+  var budget = Budget { left: plenty }
+  tour = tour_of([leg(60)], start + 540 + spare, History { from: start, debts })
+  expect search.run(tour, Settings { mode: :lenient, width: 16 }, edit budget).omitted.positions
+}
+
+test "a pass that stops waiting for later weeks says so" {
+  var budget = Budget { left: plenty }
+  settings = Settings { mode: :strict, width: 64 }
+  fixed = tour_of([leg(60)], utc("2027-03-01 06:00"))
+  expect not search.run(fixed, settings, edit budget).omitted.weeks
+  expect search.run(tour_of([leg(60)]), settings, edit budget).omitted.weeks
+}

@@ -296,6 +296,27 @@ pub fn Driver.is_overdue(self, rules: Rules, kind: Kind) -> Bool {
 // Ends the tour, which mustn't leave the driver with a rest or a debt that's bound to be late.
 // `roles` is for a rest on arrival, which is needed if it's only in time when it's shortened.
 pub fn Driver.finish(edit self, rules: Rules, occasion: Occasion, roles: Roles) {
+  // The rest on arrival is judged like any other.
+  claim if @breaches.is_empty() {
+    @week == week_of(rules.weeks, @now) and @has_weeks_of(old self, 0)
+  }
+
+  claim if @breaches.is_empty() {
+    @has_totals_after(old self, rules, roles) and every kind: Kind {
+      @has_counted(old self, rules, kind, roles) and not (old self).is_late_for(rules, kind, roles)
+    }
+  }
+
+  // It may leave debts, but repays none.
+  claim if @breaches.is_empty() {
+    taken = Taken { occasion, roles, start: old @now, end: @now }
+    @ledger.repaid == old @ledger.repaid and every debt: Debt {
+      @ledger.entries(debt)
+        == (old @ledger).entries(debt) + if taken.leaves(rules, debt) { 1 } else { 0 }
+    }
+  }
+
+  // A rest that isn't taken on arrival can still be taken in full.
   claim if @breaches.is_empty() {
     every kind: Kind {
       cycle = @cycle(kind)

@@ -35,11 +35,23 @@ pub spec fn progress(tour: Tour, rows: [Row]) -> Progress {
 }
 
 // Each row begins as the one before it ends. A leg is driven whole, in its turn and within its
-// fixed times, and a stop has at most one rest, of a kind that it allows.
+// fixed times, and a stop has its work and at most one rest, of a kind that it allows.
 pub spec fn keeps_itinerary(tour: Tour, rows: [Row]) -> Bool {
   row = rows.last() else return true
   earlier = rows[..rows.size - 1]
-  keeps_itinerary(tour, earlier) and can_come_next(tour, progress(tour, earlier), row)
+  before = progress(tour, earlier)
+  keeps_itinerary(tour, earlier)
+    and can_come_next(tour, before, row)
+    and follows_its_work(tour, before, worked(earlier), row)
+}
+
+// No work passes for rest: a rest comes after just the work on arrival, and a leg after all of it.
+pub spec fn follows_its_work(tour: Tour, before: Progress, minutes_worked: Int, row: Row) -> Bool {
+  match row.activity {
+    :rest(_) => minutes_worked == work_on_arrival(tour, before.stop)
+    :drive => before.left > 0 or minutes_worked == all_work(tour, before.stop)
+    :work | :wait => true
+  }
 }
 
 pub spec fn can_come_next(tour: Tour, before: Progress, row: Row) -> Bool {
@@ -77,10 +89,19 @@ pub spec fn allows(tour: Tour, at: Int, roles: Roles) -> Bool {
   }
 }
 
-// Says whether the rows keep the itinerary as far as this stop, and end there at `now`.
-pub spec fn has_reached(tour: Tour, rows: [Row], stop: Int, now: Int) -> Bool {
-  after = progress(tour, rows)
-  keeps_itinerary(tour, rows) and after.stop == stop and after.left == 0 and after.now == now
+// The minutes of work since the last driving. Waiting isn't work.
+pub spec fn worked(rows: [Row]) -> Int {
+  row = rows.last() else return 0
+  if row.activity is :drive { return 0 }
+  worked(rows[..rows.size - 1]) + if row.activity is :work { row.end - row.start } else { 0 }
+}
+
+pub spec fn work_on_arrival(tour: Tour, at: Int) -> Int {
+  if at == 0 { 0 } else { tour.stops.get(at)?.work_on_arrival else 0 }
+}
+
+pub spec fn all_work(tour: Tour, at: Int) -> Int {
+  work_on_arrival(tour, at) + (tour.stops.get(at)?.work_before_leaving else 0)
 }
 
 // The driving since the last whole break and the last whole daily rest, counting the history.

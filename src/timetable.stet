@@ -4,9 +4,9 @@ import ./clock { Instant }
 import ./debts { Debt, Ledger, Repayment }
 import ./driver { Breach, Driver, Rest, Totals }
 import ./legality {
-  driven_in, end_of_work, has_every_debt, keeps_itinerary, keeps_limits, keeps_rests,
+  all_work, driven_in, end_of_work, has_every_debt, keeps_itinerary, keeps_limits, keeps_rests,
   leaves_time_to_repay, leaves_time_to_rest, overdrives_no_week, progress, repays_fairly, rest_in,
-  tally, toured_in, window,
+  tally, toured_in, window, work_on_arrival, worked,
 }
 import ./rules { Kind, Role, Roles }
 import ./terms { Taken, is_too_late, is_within, rule_for }
@@ -49,6 +49,7 @@ pub spec fn Timetable.is_legal(self, tour: Tour) -> Bool {
   keeps_itinerary(tour, @rows)
     and reached.stop == tour.stops.size - 1
     and reached.left == 0
+    and worked(@rows) == work_on_arrival(tour, reached.stop)
     and keeps_limits(tour, @rows)
     and overdrives_no_week(tour, @rows)
     and has_every_debt(tour, @rows, @driver.ledger)
@@ -75,6 +76,7 @@ pub fn follow(tour: Tour, plan: Plan) -> Timetable {
 
   for at in 1..tour.stops.size {
     invariant journey.is_at(tour, at - 1) and journey.has_begun(tour) and journey.is_sound(tour)
+    invariant worked(journey.rows) == work_on_arrival(tour, at - 1)
     invariant if at == tour.stops.size { not journey.has_rested(tour) }
 
     journey.leave(tour, at - 1)
@@ -118,6 +120,7 @@ fn Journey.work(edit self, tour: Tour, at: Size, take activity: Activity, minute
   proved require @is_sound(tour)
   claim @is_at(tour, at) and @has_begun(tour) and @is_sound(tour)
   claim @has_rested(tour) == (old self).has_rested(tour)
+  claim worked(@rows) == worked(old @rows) + if old activity is :work { max(minutes, 0) } else { 0 }
 
   if minutes <= 0 { return }
   start = @driver.now
@@ -128,7 +131,9 @@ fn Journey.work(edit self, tour: Tour, at: Size, take activity: Activity, minute
 
 fn Journey.leave(edit self, tour: Tour, at: Size) {
   proved require @is_at(tour, at) and @has_begun(tour) and @is_sound(tour)
+  proved require worked(@rows) == work_on_arrival(tour, at)
   claim @is_at(tour, at) and @has_begun(tour) and @is_sound(tour)
+  claim worked(@rows) == all_work(tour, at)
   claim if succeeds and tour.stops[at].depart is some(depart) { @driver.now == depart }
 
   stop = tour.stops[at]
@@ -147,6 +152,8 @@ fn Journey.reach(edit self, tour: Tour, at: Size) {
     and @has_begun(tour)
     and @is_sound(tour)
   proved require if tour.stops[at - 1].depart is some(depart) { @driver.now == depart }
+  proved require worked(@rows) == all_work(tour, at - 1)
+  claim if succeeds { worked(@rows) == work_on_arrival(tour, at) }
   claim if succeeds {
     @is_at(tour, at) and @has_begun(tour) and not @has_rested(tour) and @is_sound(tour)
   }
@@ -160,10 +167,13 @@ fn Journey.reach(edit self, tour: Tour, at: Size) {
       and @has_begun(tour)
       and arrival - stop.drive <= @driver.now <= arrival
     invariant if @driver.now == arrival - stop.drive {
-      @is_at(tour, at - 1)
+      @is_at(tour, at - 1) and worked(@rows) == all_work(tour, at - 1)
     } else {
       reached = progress(tour, @rows)
-      reached.stop == at and reached.left == arrival - @driver.now and not reached.has_rested
+      reached.stop == at
+        and reached.left == arrival - @driver.now
+        and not reached.has_rested
+        and worked(@rows) == 0
     }
 
     spec before = self
@@ -180,6 +190,8 @@ fn Journey.reach(edit self, tour: Tour, at: Size) {
 fn Journey.rest(edit self, tour: Tour, at: Size, rest: Rest) {
   proved require @is_at(tour, at) and not @has_rested(tour) and @is_sound(tour)
   proved require if at == 0 { identical(@driver, tour.opening.driver) }
+  proved require worked(@rows) == work_on_arrival(tour, at)
+  claim if succeeds { worked(@rows) == worked(old @rows) }
   claim if succeeds {
     @is_at(tour, at) and @is_sound(tour) and @driver.now >= old @driver.now
   }
@@ -193,6 +205,8 @@ fn Journey.rest(edit self, tour: Tour, at: Size, rest: Rest) {
 
 fn Journey.finish(edit self, tour: Tour, roles: Roles) {
   proved require @is_at(tour, tour.stops.size - 1) and not @has_rested(tour) and @is_sound(tour)
+  proved require worked(@rows) == work_on_arrival(tour, tour.stops.size - 1)
+  claim if succeeds { worked(@rows) == worked(old @rows) }
   claim if succeeds { @is_at(tour, tour.stops.size - 1) and @is_sound(tour) }
   claim if succeeds {
     @driver.breaches.is_empty() and end_of_work(@rows) == old @driver.now

@@ -42,12 +42,15 @@ test "a history has no gaps, and its rests are what they say" {
     == "history.periods[2].until: must be after the period begins"
   expect complaint(`03-24 08:00"`, `03-24 08:00", "counts_as": "weekly"`)
     == "history.periods[1].counts_as: the rest is too short to count as that under these rules"
+  expect complaint(`03-24 12:30"`, `03-24 12:30", "counts_as": "daily"`)
+    == "history.periods[2].counts_as: is for a rest, and must be break, daily or weekly"
 }
 
 test "a rule that's missing, misspelled or absurd is refused" {
   expect complaint(`, "two_weeks": 5400`, "").starts_with("rules.driving.two_weeks:")
   expect complaint(`"repayment_after"`, `"repayment"`).starts_with("rules.repayment:")
   expect complaint(`"daily": 540`, `"daily": -1`).starts_with("rules.driving.daily:")
+  expect complaint(`"00:00"`, `"0:00"`) == "rules.week_starts.time: must be a time such as 00:00"
   expect complaint("[15, 30]", "[15]") == "rules.breaks.split: needs at least two parts"
   expect complaint(`"to": 1440`, `"to": 2700`)
     == "rules.weekly_rest: shorten.to must be less than the minimum"
@@ -61,6 +64,31 @@ test "a stop only has the fields that apply to it" {
     == "stops[0].drive: doesn't apply to the first stop"
   expect complaint(`"Milan",`, `"Milan", "depart": "2027-04-01 00:00",`)
     == "stops[8].depart: doesn't apply to the last stop"
+}
+
+test "work or a fixed time that the plan would leave out is refused" {
+  expect complaint(`"London",`, `"London", "work_on_arrival": 5,`)
+    == "stops[0].work_on_arrival: doesn't apply to the first stop"
+  expect complaint(`"London",`, `"London", "arrive_by": "2027-03-27 06:00",`)
+    == "stops[0].arrive_by: doesn't apply to the first stop"
+  expect complaint(`"Milan",`, `"Milan", "work_before_leaving": 5,`)
+    == "stops[8].work_before_leaving: doesn't apply to the last stop"
+  expect complaint(`"Milan",`, `"Milan", "allows": "daily",`)
+    == "stops[8].allows: the first and last stops allow every rest"
+}
+
+test "a tour needs two stops, and with no history its driver is fully rested" {
+  var file = json.decode_strict<File>(alps)
+  file.history = none
+  tour = read_tour(json.encode(file))
+  expect tour.start() == utc("2027-03-27 06:00") and not tour.opening.driver.has_worked
+  expect tour.opening.driver.totals.two_weeks() == 0 and tour.opening.driver.ledger.owed == []
+
+  file.stops.truncate(each(0, 1))
+  expect read_tour(json.encode(file)) fails Invalid {
+    path: "stops",
+    reason: "needs at least two stops",
+  }
 }
 
 test "damaged input is read or refused, with no panic" (position: u16, byte: u8) {

@@ -1,5 +1,5 @@
 #!/bin/sh
-# Runs the built program, $PROGRAM, on the example and on a file that's missing.
+# Runs the built program, $PROGRAM, on the example, a file that's missing and a full disk.
 set -eu
 examples="$(dirname "$0")/../examples"
 
@@ -12,3 +12,11 @@ code=0
 "$PROGRAM" missing 2> err || code=$?
 [ "$code" = 2 ]
 grep -q 'no such file or folder' err
+
+# A timetable that was lost mustn't look like one that was found.
+if [ -w /dev/full ]; then
+  code=0
+  "$PROGRAM" "$examples/alps.json" > /dev/full 2> err || code=$?
+  [ "$code" = 4 ]
+  grep -q 'the output is incomplete' err
+fi

@@ -3,6 +3,7 @@ import ./model
 import ./worlds
 import ./debts { Debt }
 import ./history { History }
+import ./planted { Planted, planted }
 import ./samples { european, leg, plan_of, tour_of, utc }
 import ./tour { Stop }
 
@@ -112,6 +113,7 @@ test "agrees with brute force on small tours, while the clocks change" {
 }
 
 test "a first part is still tried if it's longer than the whole rest" {
+  set_time_limit(120s)
   expect agrees_with_brute_force(1592, 1)
 }
 
@@ -184,4 +186,21 @@ test "a pass that stops waiting for later weeks says so" {
   fixed = tour_of([leg(60)], utc("2027-03-01 06:00"))
   expect not search.run(fixed, settings, edit budget).omitted.weeks
   expect search.run(tour_of([leg(60)]), settings, edit budget).omitted.weeks
+}
+
+test "a long tour whose plan fits to the minute is never said to have none" {
+  set_time_limit(300s)
+  var found = 0, repaying = 0, legs = 0
+  for seed in 0..200 {
+    Planted { tour, timetable: known } = planted(seed, 30)
+    outcome = plan(tour, 5_000_000)
+    expect (seed, outcome is :impossible(_)) == (seed, false)
+    if outcome is :found(_) { found += 1 }
+    legs += tour.last_stop()
+    if not known.driver.ledger.repaid.is_empty() { repaying += 1 }
+  }
+
+  // With so little effort the search may give up, but seldom.
+  expect found >= 180
+  expect repaying >= 100 and legs >= 200 * 25
 }

@@ -30,6 +30,41 @@ test "no plan exists" with scenarios {
   })
 }
 
+test "a fixed time that's too early even with no rests is named" with scenarios {
+  with_tool(() => {
+    departure = """
+      No plan exists. However the rests are placed, the driver can't go on from London (stops[0]) to Folkestone without breaking:
+      - the fixed departure from London, Sat 2027-03-27 06:29 +00:00
+
+      """
+    expect run_changed("03-27 07:00", "03-27 06:30").exit_code == 0
+    expect run_changed("03-27 07:00", "03-27 06:29")
+      == CommandResult { exit_code: 1, stdout: departure }
+
+    arrival = """
+      No plan exists. However the rests are placed, the driver can't go on from Folkestone (stops[1]) to Calais without breaking:
+      - the latest arrival at Calais, Sat 2027-03-27 10:34 +01:00
+
+      """
+    expect run_changed(`"Calais",`, `"Calais", "arrive_by": "2027-03-27 10:35",`).exit_code == 0
+    expect run_changed(`"Calais",`, `"Calais", "arrive_by": "2027-03-27 10:34",`)
+      == CommandResult { exit_code: 1, stdout: arrival }
+  })
+}
+
+test "a tour can't end too late for the next daily rest" with scenarios {
+  with_tool(() => {
+    stdout = """
+      No plan exists. However the rests are placed, the driver can't end the tour at Milan (stops[8]) without breaking:
+      - the time by which a daily rest is due
+
+      """
+    expect run_changed(`"work_on_arrival": 20}`, `"work_on_arrival": 580}`).exit_code == 0
+    expect run_changed(`"work_on_arrival": 20}`, `"work_on_arrival": 581}`)
+      == CommandResult { exit_code: 1, stdout }
+  })
+}
+
 test "the hour that the clocks skip isn't rest" with scenarios {
   with_tool(() => {
     // Troyes is reached at 15:15, and has to be left 2:20 before this, after 11 hours of rest.

@@ -7,7 +7,7 @@ import ./driver { Rest }
 import ./history_model { is_in_window, is_whole, rule_for }
 import ./model { Books, Journey, Span }
 import ./rules { RestRule }
-import ./samples { plan_of }
+import ./samples { leg, plan_of, tour_of }
 import ./worlds { World }
 
 type Line = List<Text>
@@ -268,4 +268,9 @@ test "each printed time, total and debt of a random tour is the model's" {
   // The tours have to reach the parts of the report that are easiest to get wrong.
   parts = ["repays debt", "leaves debt", "still owed", "history.periods", "wait on", "Warning"]
   expect parts.filter(words => not printed.any(text => text.contains(words))) == []
+}
+
+test "a search with no passes left doesn't say that there's no plan" {
+  expect describe(tour_of([leg(60)]), :gave_up(:precision))
+    == "The search gave up. It found no plan, and couldn't show that none exists.\n"
 }

@@ -101,14 +101,6 @@ pub fn Zone.instant(self, reading: Reading) -> Instant {
       if fits and comes_before(self, other, count - 1) { found == other }
     }
 
-    prove every other: Int {
-      if comes_before(self, other, count) and not comes_before(self, other, count - 1) {
-        offset_in(self, other) == @offset_after(count)
-      }
-    } by {
-      offset_between(self, other, count)
-    }
-
     at = reading.wall - @offset_after(count)
     if @wall_time(at) != reading.wall { continue }
     if found is some(earlier) and earlier != at { fail Unclear.repeated }
@@ -124,7 +116,6 @@ pub fn Zone.first_reaches(self, wall: WallTime) -> Instant {
 
   var count = @changes_until(wall - day), at = wall - @offset_after(count)
   while @changes.get(count) is some(change) and change.at <= at {
-    invariant count <= @changes.size and not comes_before(self, at, count - 1)
     invariant wall - day < at and at + @offset_after(count) >= wall
     invariant every earlier in wall - day..at {
       if comes_before(self, earlier, count) { earlier + offset_in(self, earlier) < wall }

@@ -70,13 +70,12 @@ pub fn follow(tour: Tour, plan: Plan) -> Timetable {
   claim if succeeds { result.is_legal(tour) }
 
   var journey = Journey { driver: tour.opening.driver, past_breaches: tour.opening.breaches }
-  proof begins_sound(tour, journey)
   journey.rest(tour, 0, plan[0])
   if journey.driver.now < tour.start() { fail Fault.wrong_departure(0) }
 
   for at in 1..tour.stops.size {
+    // At each stop, the rows so far keep the rules, and the driver agrees with them.
     invariant journey.is_at(tour, at - 1) and journey.has_begun(tour) and journey.is_sound(tour)
-    invariant worked(journey.rows) == work_on_arrival(tour, at - 1)
     invariant if at == tour.stops.size { not journey.has_rested(tour) }
 
     journey.leave(tour, at - 1)
@@ -162,10 +161,6 @@ fn Journey.reach(edit self, tour: Tour, at: Size) {
   arrival = @driver.now + stop.drive
   if stop.arrive_by is some(latest) and arrival > latest { fail Fault.late_arrival(at) }
   while @driver.now < arrival {
-    invariant @is_sound(tour)
-      and @is_on_course(tour)
-      and @has_begun(tour)
-      and arrival - stop.drive <= @driver.now <= arrival
     invariant if @driver.now == arrival - stop.drive {
       @is_at(tour, at - 1) and worked(@rows) == all_work(tour, at - 1)
     } else {

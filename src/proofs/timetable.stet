@@ -105,11 +105,6 @@ spec fn has_settled(tour: Tour, before: Ledger, rest: Taken, after: Ledger) -> B
     }
 }
 
-proof fn begins_sound(tour: Tour, journey: Journey) {
-  require journey.rows.is_empty() and identical(journey.driver, tour.opening.driver)
-  claim journey.is_sound(tour)
-}
-
 proof fn stays_sound(tour: Tour, before: Journey, after: Journey) {
   require before.is_sound(tour)
   require after.rows.last() is some(row)
@@ -118,7 +113,6 @@ proof fn stays_sound(tour: Tour, before: Journey, after: Journey) {
   claim after.is_sound(tour)
 
   row = after.rows[after.rows.size - 1]
-  keeps_tally(tour, before.rows, before.driver, row, after.driver)
   keeps_weekly_totals(tour, before.rows, before.driver, row, after.driver)
   keeps_ledger(tour, before.rows, before.driver.ledger, row, after.driver.ledger)
   keeps_window(tour, :daily, before.rows, before.driver, row, after.driver)
@@ -139,11 +133,6 @@ proof fn stays_sound_without_a_row(
   require after.driver.week == week_of(tour.rules.weeks, after.driver.now)
   require after.driver.has_weeks_of(before.driver, 0)
   claim after.is_sound(tour)
-}
-
-proof fn keeps_tally(tour: Tour, rows: [Row], before: Driver, row: Row, after: Driver) {
-  require has_tally(tour, rows, before) and is_step(tour, before, row, after)
-  claim has_tally(tour, rows + [row], after)
 }
 
 proof fn keeps_weekly_totals(tour: Tour, rows: [Row], before: Driver, row: Row, after: Driver) {

@@ -29,6 +29,10 @@ SPEC.md is silent on these. Each has the answer that the program follows today.
   It has to end by the deadline. A rest can't repay the debt that it creates.
 - With `finish_within`, only the minutes inside the window count, so a long rest that starts late can
   be a shortened one, in the history too. Of a split rest, it's the last part that has to be in time.
+- Rests that touch in the history are one, and the last `counts_as` among them applies. A marked
+  rest counts as no longer kind than its mark.
+- A past rest's spare minutes repay each earlier debt that fits, the most urgent first. They never
+  repay one that's listed in `debts`.
 - A rest that ends the history runs on into the tour. The plan decides what it counts as, whatever
   its `counts_as` says, and its spare minutes may repay debts.
 - A rest that was overdue before the tour has to be taken before setting off, and is reported as a

@@ -71,21 +71,38 @@ plan is legal but may not be the best. "No plan exists" only comes from a pass t
 A month's tour usually takes under a second. The default effort covers a few thousand stops.
 
 ## What's proved, and what's tested
-**Proved**
-- A local time that's accepted becomes an instant at which that zone's clocks show it.
-- Each minute of driving is added to the continuous and daily totals and to the week that it falls
-  in, and is flagged exactly when a total is then over its limit. When totals start again is only
-  tested.
-- A debt only leaves the ledger by being repaid in full, and no minute repays two debts. A debt's
-  size and deadline are only tested.
-- A pass that reports dropping a choice never leads to "No plan exists". That it reports every one
-  that it drops is only tested.
+**Checked on every run.** The search isn't proved. Each plan that it proposes is followed from start
+to finish by a separate check, and the timetable is made by that check.
 
-**Checked on every run.** Each plan is followed from start to finish, apart from the search, against
-the limits, rests, places, fixed times and deadlines. The timetable is made by that check.
+**Proved of every timetable that passes the check,** and no other reaches the report. The terms are
+in [src/legality.stet](src/legality.stet).
+- Its rows follow one another without a gap, drive every leg, have each stop's work on the right
+  side of its rest, and keep every fixed departure and latest arrival.
+- Each row has the true driving totals, and no driving goes past any of the four limits. A total
+  starts again only after a whole break, after a whole daily rest, or when the week turns.
+- Each rest is at a place that allows it, is long enough for what it counts as, and has its parts
+  in order. Each daily and weekly rest is in time, unless it was already overdue before the tour.
+  On arrival, the next ones can still be in time.
+- A shortened rest leaves one debt, of just the minutes cut, with the rule's deadline.
+- Each debt is either still owed, or repaid in full by its deadline from minutes of rest that count
+  as nothing else. No minute repays two debts. Each that's owed at the end can still be repaid in
+  time, taken by itself.
 
-**Only tested**
-- That check is compared with a minute-by-minute model, on small random tours.
-- The search, and its verdict that no plan exists, are compared with brute force on the same tours.
-- Clock changes are compared with reading the clock every minute.
-- Reading the input, judging the history and writing the output are tested by examples.
+**Also proved**
+- A local time that's accepted becomes an instant at which that zone's clocks show it. That's the
+  only such instant, or the one with the offset that was given.
+- A week begins when its zone's clocks first reach the time for it, and every minute is in a week.
+- "No plan exists" never comes of running out of effort, or from a pass that reports dropping a
+  legal choice.
+
+**Where the proofs stop.** These are only tested. The random tours cross borders and clock changes.
+
+| Job | Test |
+|-|-|
+| Reading the input, including the day and time at which weeks begin | Random tours are written in local times and read back. Refusals have examples. |
+| Accepting every valid local time | It's compared with reading the clock every minute. |
+| Judging the history. The proofs start from the totals, rests and debts that it leaves. | It's compared with a model, on long random histories with marked, short and late rests. |
+| That the check accepts every legal plan, and that the debts left at the end can all be repaid together | It's compared with a minute-by-minute model, on small random tours. |
+| Finding and ranking plans, and that "No plan exists" is true | They're compared with brute force, on tours of up to five stops. Tours of 30 legs are built around a known plan. Passes that are too narrow have to report what they dropped. |
+| All that's printed for a plan, including the Owed column, the debts that each row names, the next rests and the warnings | Every cell and line is compared with the model's, on random tours. |
+| The reasons given when there's no plan, and the exit codes | They have examples. |

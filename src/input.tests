@@ -46,6 +46,30 @@ test "a history has no gaps, and its rests are what they say" {
     == "history.periods[2].counts_as: is for a rest, and must be break, daily or weekly"
 }
 
+// The example's history, with a rest put before its first work, or in place of all its periods.
+fn with_first_rest(from: Str, counts_as: Level?, is_alone: Bool) -> Text {
+  var file = json.decode_strict<File>(alps) catch _ { panic("the example is valid") }
+  edit past = file.history else panic("the example has a history")
+  past.periods.insert(0, PeriodEntry { activity: :rest, until: past.from, counts_as })
+  if is_alone {
+    past.periods.truncate(1)
+    file.start = past.from
+  }
+
+  past.from = from
+  _ = read_tour(json.encode(file)) catch e { return "{e.path}: {e.reason}" }
+  "accepted"
+}
+
+test "a history can't begin with a shortened rest, whose debt would be lost" {
+  is_alone = each(false, true)
+  expect with_first_rest("2027-03-21 11:00", :weekly, is_alone) == "accepted"
+  expect with_first_rest("2027-03-21 11:01", none, is_alone) == "accepted"
+  expect with_first_rest("2027-03-21 11:01", :weekly, is_alone)
+    == "history.periods[0].counts_as: a short rest can't come first, since the driver is taken to "
+      + "be fully rested. Begin the history earlier, or list the debt in history.debts"
+}
+
 test "a rule that's missing, misspelled or absurd is refused" {
   expect complaint(`, "two_weeks": 5400`, "").starts_with("rules.driving.two_weeks:")
   expect complaint(`"repayment_after"`, `"repayment"`).starts_with("rules.repayment:")

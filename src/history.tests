@@ -116,3 +116,39 @@ test "the model agrees on random histories: their totals, rests, debts and breac
 
   expect reached.size == 7
 }
+
+// Returns how many of the history's rests are marked as a kind that they're too short for. Unless
+// the history is refused, each has left a debt of all that's missing, or is the plan's to judge.
+fn keeps_every_shortfall(seed: Int) -> Int {
+  var rules = worlds.world(seed, 1, :varied).tour.rules
+  rules.daily_rest.split = []
+  rules.weekly_rest.split = []
+  history = worlds.any_history(seed + 1_000_000, 1)
+  opening = history.replay(rules) catch _ { return 0 }
+  ledger = opening.driver.ledger
+  debts = ledger.owed + ledger.repaid.map(repayment => repayment.debt)
+
+  var short = 0, count = 0, now = history.from
+  for run in history.periods.chunks_by(period => period.activity is :rest(_)) {
+    start = replace(edit now, run[run.size - 1].until)
+    count += run.size
+    marks = run.filter_map(period => if period.activity is :rest(mark) { mark } else { none })
+    kind = Kind.all.first_where(each => marks.last() == each.level()) else continue
+    missing = rules.rest(kind).minimum - (now - start)
+    if missing <= 0 { continue }
+
+    short += 1
+    is_left_to_plan = start > history.from and count == history.periods.size
+    is_owed = debts.any(debt => {
+      debt.source == :shortened(:history(count - 1), kind) and debt.minutes >= missing
+    })
+
+    expect (seed, is_owed or is_left_to_plan) == (seed, true)
+  }
+
+  short
+}
+
+test "what's missing from a marked rest is never forgotten" {
+  expect List.filled_by(4000, seed => keeps_every_shortfall(seed)).sum() > 200
+}

@@ -47,6 +47,7 @@ later than the start of last week.
   own `zone`? if that differs.
 - A rest is judged by its length, unless `counts_as`? says `break`, `daily` or `weekly`. **Mark a
   shortened rest that way.** Its debt is then worked out, and later rests' spare minutes repay it.
+  A history can't begin with one, since the driver starts it fully rested.
 - `debts` lists anything else that's still owed, each with `minutes` and the time it's `due`.
 
 **`start`** is the earliest that work may begin, in the first stop's zone. The history ends then.

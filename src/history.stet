@@ -20,9 +20,12 @@ pub data History { from: Instant, periods: List<Period> = [], debts: List<Debt> 
 pub data Opening { driver: Driver, rested: Int, breaches: List<Breach> }
   where driver.has_worked or driver.is_fully_rested()
 
-pub data TooShort { period: Size }
+// The rest that ends with this period is too short for what it was recorded as. One that comes
+// before any work can't even be a shortened rest or a part, since the driver starts fully rested.
+pub data TooShort { period: Size, is_before_work: Bool = false }
 
 pub fn History.replay(self, rules: Rules) -> Opening {
+  @check_first_rest(rules)
   var driver = Driver.rested(rules, @from), rested = 0, recorded: Level? = none
   for index, period in @periods {
     if period.activity is :rest(level) {
@@ -49,6 +52,21 @@ pub fn History.replay(self, rules: Rules) -> Opening {
   for debt in @debts { driver.ledger.incur(debt) }
   breaches = replace(edit driver.breaches, [])
   Opening { driver, rested, breaches }
+}
+
+// Time off before any work leaves the driver fully rested, so it mustn't be recorded as less.
+fn History.check_first_rest(self, rules: Rules) {
+  var recorded: Level? = none, count = 0
+  for period in @periods {
+    :rest(level) = period.activity else break
+    recorded = level else recorded
+    count += 1
+  }
+
+  kind = Kind.all.first_where(each => recorded == each.level()) else return
+  if @periods[count - 1].until - @from < rules.rest(kind).minimum {
+    fail TooShort { period: count - 1, is_before_work: true }
+  }
 }
 
 // The rest's spare minutes repay each debt that fits, the most urgent first.

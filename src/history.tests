@@ -35,7 +35,10 @@ test "a short rest counts as shortened only if it was recorded so" {
   expect replay([(:drive, 200), (:rest(:daily), 600), (:work, 1)]).driver.totals.daily == 0
   expect owed([(:drive, 200), (:rest(:daily), 600), (:work, 1)]) == [60]
   expect owed([(:drive, 200), (:rest(:weekly), 1500), (:work, 1)]) == [1200]
-  expect replay([(:drive, 200), (:rest(:weekly), 1439), (:work, 1)]) fails TooShort { period: 1 }
+  expect replay([(:drive, 200), (:rest(:weekly), 1439), (:work, 1)]) fails TooShort {
+    period: 1,
+    is_before_work: false,
+  }
 }
 
 test "only the part of a rest that's in its window counts" {
@@ -70,7 +73,7 @@ fn agrees_with_the_model(seed: Int, unit: Int) -> List<Str> {
   rules = worlds.world(seed, unit, :varied).tour.rules
   history = worlds.any_history(seed + 1_000_000, unit)
   past = history_model.judge(rules, history) catch refused {
-    expect history.replay(rules) fails TooShort { period } and period == refused.period
+    expect history.replay(rules) fails TooShort { period, .. } and period == refused.period
     return ["refused"]
   }
 

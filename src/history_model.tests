@@ -23,6 +23,10 @@ pub fn rule_for(rules: Rules, kind: Kind) -> RestRule {
   if kind is :daily { rules.daily_rest } else { rules.weekly_rest }
 }
 
+fn mark_for(kind: Kind) -> Level {
+  if kind is :daily { :daily } else { :weekly }
+}
+
 pub fn minutes_for(rule: RestRule, role: Role) -> Int {
   match role {
     :nothing => 0
@@ -62,6 +66,14 @@ pub fn judge(rules: Rules, history: History) -> Past {
     if period.activity is :rest(level) {
       past.tape.add(:resting, period.until - start)
       if level is not none { mark = level }
+      is_over = history.periods.get(index + 1)?.activity is not some(:rest(_))
+      if is_over and not past.tape.has_worked_before(start) {
+        for kind in Kind.all {
+          is_short = period.until - history.from < rule_for(rules, kind).minimum
+          if mark == mark_for(kind) and is_short { fail Refused { period: index } }
+        }
+      }
+
       continue
     }
 
@@ -105,7 +117,7 @@ fn Past.judge_rest(edit self, rules: Rules, period: Int, mark: Level?) {
   var counted = max(rules.breaks.minimum, rules.repayment_after), left = List<Debt>()
   for kind in Kind.all {
     if mark == :only_break or (mark == :daily and kind is :weekly) { continue }
-    is_marked = mark == if kind is :daily { Level.daily } else { Level.weekly }
+    is_marked = mark == mark_for(kind)
     rule = rule_for(rules, kind)
     cycle = copy @cycles[Int(kind)]
     role = role_of(rule, cycle.parts_taken, start - cycle.since, end - start, is_marked)

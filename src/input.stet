@@ -81,10 +81,14 @@ pub fn read_tour(source: [u8]) -> Tour {
   }
 
   opening = past.replay(rules) catch e {
-    fail Invalid {
-      path: "history.periods[{e.period}].counts_as",
-      reason: "the rest is too short to count as that under these rules",
+    reason: Text = if e.is_before_work {
+      "a short rest can't come first, since the driver is taken to be fully rested. "
+        + "Begin the history earlier, or list the debt in history.debts"
+    } else {
+      "the rest is too short to count as that under these rules"
     }
+
+    fail Invalid { path: "history.periods[{e.period}].counts_as", reason }
   }
 
   Tour { rules, zones, opening, stops }

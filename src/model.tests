@@ -1,8 +1,9 @@
 // Judges a plan one minute at a time, from the words of the rules. It calls none of the program's
 // code, so keep it that way.
+import ./aftermath_model { Ahead, can_recover }
 import ./clock_model { week_of, week_start }
 import ./debts { Debt, Repayment }
-import ./driver { Rest }
+import ./driver { Cycle, Rest }
 import ./history_model { Past, debt_of, is_in_window, is_whole, minutes_for, rule_for }
 import ./rules { Kind, Role, Rules }
 import ./tape { Minute, Tape }
@@ -26,10 +27,16 @@ fn Journey.spend(edit self, stop: Int, doing: Doing, minutes: Int) {
 pub fn is_legal(world: World, plan: [Rest]) -> Bool {
   journey = travel(world, plan) else return false
   rules = world.tour.rules
+  daily = cycle_after(rules, :daily, journey, plan.map(rest => rest.roles.daily)) else return false
+  weekly =
+    cycle_after(rules, :weekly, journey, plan.map(rest => rest.roles.weekly)) else return false
+  books = settle(rules, journey, plan) else return false
+
+  // If there's a rest on arrival, the next one can begin a minute after it.
+  (arrival, end) = journey.rests[plan.size - 1]
+  now = if end > arrival { end + 1 } else { end }
   keeps_driving_limits(rules, journey)
-    and rests_are_in_order(rules, :daily, journey, plan.map(rest => rest.roles.daily))
-    and rests_are_in_order(rules, :weekly, journey, plan.map(rest => rest.roles.weekly))
-    and debts_are_met(rules, journey, plan)
+    and can_recover(rules, Ahead { now, cycles: [daily, weekly], owed: books.owed() })
 }
 
 fn minutes_counted(rules: Rules, rest: Rest) -> Int {
@@ -123,23 +130,24 @@ fn keeps_driving_limits(rules: Rules, journey: Journey) -> Bool {
   true
 }
 
-fn rests_are_in_order(rules: Rules, kind: Kind, journey: Journey, roles: [Role]) -> Bool {
+// Returns none unless each rest of this kind is long enough, in order and in time.
+fn cycle_after(rules: Rules, kind: Kind, journey: Journey, roles: [Role]) -> Cycle? {
   rule = rule_for(rules, kind)
   cycle = journey.past.cycles[Int(kind)]
   var since = cycle.since, parts = Int(cycle.parts_taken)
   for at, role in roles {
     (start, end) = journey.rests[at]
     if at == 0 and not journey.tape.has_worked_before(start) {
-      if role != :nothing { return false }
+      if role != :nothing { return none }
       since = end
       continue
     }
 
-    if end - start < minutes_for(rule, role) { return false }
-    if role is :part(index) and (index != parts or index >= rule.split.size) { return false }
+    if end - start < minutes_for(rule, role) { return none }
+    if role is :part(index) and (index != parts or index >= rule.split.size) { return none }
     if role is :shortened(length)
         and not (rule.shorten?.to else rule.minimum) <= length < rule.minimum {
-      return false
+      return none
     }
 
     can_be_whole = is_in_window(rule, start - since, rule.minimum)
@@ -149,22 +157,22 @@ fn rests_are_in_order(rules: Rules, kind: Kind, journey: Journey, roles: [Role])
         and not can_be_whole
         and not is_in_window(rule, start - since, rule.shorten?.to else rule.minimum)
       if not was_overdue and not is_in_window(rule, start - since, minutes_for(rule, role)) {
-        return false
+        return none
       }
 
       since = end
       parts = 0
     } else {
-      if at == roles.size - 1 and not can_be_whole { return false }
+      if at == roles.size - 1 and not can_be_whole { return none }
       if role is :part(_) { parts += 1 }
     }
   }
 
-  true
+  Cycle { since, parts_taken: parts }
 }
 
-// Every debt of the tour, and the repayments. After the tour, more can begin at `next_free`.
-pub data Books { debts: List<Debt>, repaid: List<Repayment> = [], next_free: Int = 0 }
+// Every debt of the tour, and the repayments.
+pub data Books { debts: List<Debt>, repaid: List<Repayment> = [] }
 
 pub fn Books.owed(self) -> List<Debt> {
   @debts.filter(debt => not @repaid.any(repayment => repayment.debt == debt))
@@ -175,18 +183,13 @@ pub fn settle(rules: Rules, journey: Journey, plan: [Rest]) -> Books? {
   var books = Books { debts: journey.past.owed }
   for at, rest in plan {
     (start, end) = journey.rests[at]
-    books.next_free =
+    var free =
       start + max(minutes_counted(rules, rest), max(rules.breaks.minimum, rules.repayment_after))
     for source in if at == plan.size - 1 { rest.repays[..0] } else { rest.repays[..] } {
       debt = try books.owed().first_where(debt => debt.source == source)
-      books.repaid.push(Repayment {
-        debt,
-        start: books.next_free,
-        end: books.next_free + debt.minutes,
-      })
-
-      books.next_free += debt.minutes
-      if books.next_free > end or books.next_free > debt.due { return none }
+      books.repaid.push(Repayment { debt, start: free, end: free + debt.minutes })
+      free += debt.minutes
+      if free > end or free > debt.due { return none }
     }
 
     for kind in Kind.all {
@@ -197,15 +200,4 @@ pub fn settle(rules: Rules, journey: Journey, plan: [Rest]) -> Books? {
   }
 
   books
-}
-
-fn debts_are_met(rules: Rules, journey: Journey, plan: [Rest]) -> Bool {
-  books = settle(rules, journey, plan) else return false
-
-  // What's left has to fit after the tour: by each deadline, all that's due by then.
-  left = books.owed()
-  left.all(debt => {
-    due_by_then = left.filter(other => other.due <= debt.due).sum(other => Int(other.minutes))
-    books.next_free + due_by_then <= debt.due
-  })
 }

@@ -6,8 +6,11 @@ SPEC.md is silent on these. Each has the answer that the program follows today.
   the European rules. "No plan exists" means that none exists with debts repaid that way.
 - **Does a breach in the history rule out the tour?** Not if it's over. It's reported, and its
   minutes still count. A debt that can no longer be repaid in time does rule the tour out.
-- **May a tour end with a rest or a debt that can't be met in time?** No. On arrival, the next daily
-  and weekly rests must still be possible, and so must the repayment of all that's owed.
+- **May a tour end with a rest or a debt that can't be met in time?** No. The next daily and
+  weekly rests and the repayment of all that's owed must still be possible, all together. The rest
+  on arrival may be of any kind. Those after it aren't shortened or newly split, each counts as all
+  that the one before it did and more, and a minute of work parts them. "No plan exists" means that
+  none exists that ends so.
 
 ## Rules that must always hold
 1. A timetable never has me drive past the continuous, daily, weekly or two-week limit, counting
@@ -37,7 +40,8 @@ SPEC.md is silent on these. Each has the answer that the program follows today.
   its `counts_as` says, and its spare minutes may repay debts.
 - A rest that was overdue before the tour has to be taken before setting off, and is reported as a
   past breach.
-- If the rest after the tour is only in time when it's shortened, it's in the timetable, with its debt.
+- The rest on arrival is only in the timetable if the tour can't end without it, as when it has to be
+  shortened. It's shown with the debts that it repays and leaves.
 - If the clocks skip the time at which weeks begin, the week begins when they jump. If they show it
   twice, it begins the first time.
 - A leg has a row for each week that it's in. Debts' times are shown in the zone of `week_starts`.

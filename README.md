@@ -83,11 +83,11 @@ in [src/legality.stet](src/legality.stet).
   starts again only after a whole break, after a whole daily rest, or when the week turns.
 - Each rest is at a place that allows it, is long enough for what it counts as, and has its parts
   in order. Each daily and weekly rest is in time, unless it was already overdue before the tour.
-  On arrival, the next ones can still be in time.
+  When the timetable ends, the next one of each kind can still be in time.
 - A shortened rest leaves one debt, of just the minutes cut, with the rule's deadline.
 - Each debt is either still owed, or repaid in full by its deadline from minutes of rest that count
   as nothing else. No minute repays two debts. Each that's owed at the end can still be repaid in
-  time, taken by itself.
+  time by a later rest, taken by itself.
 
 **Also proved**
 - A local time that's accepted becomes an instant at which that zone's clocks show it. That's the
@@ -103,7 +103,8 @@ in [src/legality.stet](src/legality.stet).
 | Reading the input, including the day and time at which weeks begin | Random tours are written in local times and read back. Refusals have examples. |
 | Accepting every valid local time | It's compared with reading the clock every minute. |
 | Judging the history. The proofs start from the totals, rests and debts that it leaves. | It's compared with a model, on long random histories with marked, short and late rests. |
-| That the check accepts every legal plan, and that the debts left at the end can all be repaid together | It's compared with a minute-by-minute model, on small random tours. |
+| That the check accepts every legal plan | It's compared with a minute-by-minute model, on small random tours. |
+| That the next rests and the debts left at the end can all be in time together, which is checked on every run | The check and the search are compared with trying every set of debts in every later rest. |
 | Finding and ranking plans, and that "No plan exists" is true | They're compared with brute force, on tours of up to five stops. Tours of 30 legs are built around a known plan. Passes that are too narrow have to report what they dropped. |
 | All that's printed for a plan, including the Owed column, the debts that each row names, the next rests and the warnings | Every cell and line is compared with the model's, on random tours. |
 | The reasons given when there's no plan, and the exit codes | They have examples. |

@@ -1,5 +1,6 @@
 // Finds the best plan by trying every length, role and repayment at every stop. It shares nothing
 // with the search, and uses a Driver only to drop plans that have already broken a rule.
+import ./aftermath
 import ./debts { Source }
 import ./driver { Driver, Rest }
 import ./rules { Kind, RestRule, Role, Roles }
@@ -30,18 +31,41 @@ pub fn best_plan(world: World, horizon: Int) -> Best? {
     partials = next.values()
   }
 
-  var endings = List<Best>()
-  for partial in partials {
+  var best: Best? = none
+  for partial in partials.sorted_by(each => (each.cut, each.driver.now)) {
+    end = partial.driver.now
     for roles in roles_to_try(world, tour.last_stop(), partial.driver) {
-      var driver = copy partial.driver
-      driver.finish(tour.rules, :stop(tour.last_stop()), roles)
-      if not driver.breaches.is_empty() { continue }
       cut = partial.cut + cut_by(tour, roles)
-      endings.push(Best { cut, end: partial.driver.now, plan: partial.plan + [Rest { roles }] })
+      if best is some(known) and (known.cut, known.end) <= (cut, end) { continue }
+      rest = closing_rest(tour, partial.driver, roles) else continue
+      best = Best { cut, end, plan: partial.plan + [rest] }
     }
   }
 
-  endings.min_by(ending => (ending.cut, ending.end))
+  best
+}
+
+// Returns a rest on arrival that lets the tour end. One that's longer than it needs never helps.
+fn closing_rest(tour: Tour, before: Driver, roles: Roles) -> Rest? {
+  rules = tour.rules
+  need = rules.need(roles)
+  owed = before.ledger.owed
+  for repays in sequences(owed.map(debt => debt.source)) {
+    repaid = owed.filter(debt => repays.has(debt.source)).sum(debt => Int(debt.minutes))
+    length = if repaid > 0 { rules.repayment_start(need) + repaid } else { need }
+    rest = Rest { length, roles, repays }
+    var driver = copy before
+    driver.rest(rules, :stop(tour.last_stop()), rest)
+    if not driver.breaches.is_empty() {
+      if repays.is_empty() { return none }
+      continue
+    }
+
+    start = if length > 0 { driver.now + 1 } else { driver.now }
+    if aftermath.obstacle(rules, driver, start) is none { return rest }
+  }
+
+  none
 }
 
 pub fn cut_by(tour: Tour, roles: Roles) -> Int {

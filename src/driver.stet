@@ -4,8 +4,8 @@ import ./clock { Instant }
 import ./debts { Debt, Ledger, Occasion, Source }
 import ./rules { Kind, Role, Roles, Rules }
 import ./terms {
-  Taken, break_parts_after, can_count_as, can_rest_in_full, is_in_time, is_whole, is_whole_break,
-  is_within, minutes_for, parts_after, role_for, rule_for,
+  Taken, break_parts_after, can_count_as, is_in_time, is_whole, is_whole_break, is_within,
+  minutes_for, parts_after, role_for, rule_for,
 }
 import ./weeks { week_of, week_start }
 
@@ -291,47 +291,4 @@ pub fn Driver.rest_due(self, rules: Rules, kind: Kind) -> Instant {
 pub fn Driver.is_overdue(self, rules: Rules, kind: Kind) -> Bool {
   cycle = @cycle(kind)
   @has_worked and @now > cycle.since + rules.rest(kind).widest_window(cycle.parts_taken)
-}
-
-// Ends the tour, which mustn't leave the driver with a rest or a debt that's bound to be late.
-// `roles` is for a rest on arrival, which is needed if it's only in time when it's shortened.
-pub fn Driver.finish(edit self, rules: Rules, occasion: Occasion, roles: Roles) {
-  // The rest on arrival is judged like any other.
-  claim if @breaches.is_empty() {
-    @week == week_of(rules.weeks, @now) and @has_weeks_of(old self, 0)
-  }
-
-  claim if @breaches.is_empty() {
-    @has_totals_after(old self, rules, roles) and every kind: Kind {
-      @has_counted(old self, rules, kind, roles) and not (old self).is_late_for(rules, kind, roles)
-    }
-  }
-
-  // It may leave debts, but repays none.
-  claim if @breaches.is_empty() {
-    taken = Taken { occasion, roles, start: old @now, end: @now }
-    @ledger.repaid == old @ledger.repaid and every debt: Debt {
-      @ledger.entries(debt)
-        == (old @ledger).entries(debt) + if taken.leaves(rules, debt) { 1 } else { 0 }
-    }
-  }
-
-  // A rest that isn't taken on arrival can still be taken in full.
-  claim if @breaches.is_empty() {
-    every kind: Kind {
-      cycle = @cycle(kind)
-      can_rest_in_full(rule_for(rules, kind), old @now - cycle.since, cycle.parts_taken)
-    }
-  }
-
-  if not @allows(rules, roles) { return @note(:rest_as_counted) }
-  for kind in Kind.all {
-    is_taken = roles.of(kind).completes(rules.rest(kind).split)
-    if not is_taken and @now > @rest_due(rules, kind) { @note(:rest_in_time(kind)) }
-  }
-
-  length = rules.need(roles)
-  from = @now + rules.repayment_start(length)
-  @rest(rules, occasion, Rest { length, roles })
-  if @ledger.first_unpayable(from) is some(debt) { @note(:repaid_in_time(debt.source)) }
 }

@@ -1,7 +1,8 @@
+import ./aftermath
 import ./rules { DrivingLimits }
 import ./samples { european, utc }
 
-type Step = drive(Int) | work(Int) | off(Int) | daily(Int, Role) | rest(Rest) | finish(Roles)
+type Step = drive(Int) | work(Int) | off(Int) | daily(Int, Role) | rest(Rest)
 
 // Starts on a Monday morning, unless it's told otherwise.
 fn after(steps: [Step], start: Str = "2027-03-01 06:00", rules: Rules = european()) -> Driver {
@@ -14,7 +15,6 @@ fn after(steps: [Step], start: Str = "2027-03-01 06:00", rules: Rules = european
       :daily(length, daily) =>
         driver.rest(rules, :stop(index), Rest { length, roles: Roles { daily } })
       :rest(rest) => driver.rest(rules, :stop(index), rest)
-      :finish(roles) => driver.finish(rules, :stop(index), roles)
     }
   }
 
@@ -22,6 +22,13 @@ fn after(steps: [Step], start: Str = "2027-03-01 06:00", rules: Rules = european
 }
 
 fn broken(steps: [Step]) -> List<Rule> { after(steps).breaches.map(breach => breach.rule) }
+
+// Returns what's in the way of the rests after a tour that ends with these steps.
+fn left_facing(steps: [Step]) -> Rule? {
+  driver = after(steps)
+  expect driver.breaches == []
+  aftermath.obstacle(european(), driver, driver.now)
+}
 
 test "continuous driving ends with a break, or with its parts in order" {
   expect broken([:drive(270), :off(45), :drive(270)]) == []
@@ -43,9 +50,9 @@ test "daily driving ends with a daily rest, or with its last part" {
 test "a daily rest has to fit in its window" {
   expect broken([:work(780), :daily(660, :full)]) == []
   expect broken([:work(781), :daily(2000, :full)]) == [:rest_in_time(:daily)]
-  expect broken([:off(5000), :work(780), :finish(Roles {})]) == []
-  expect broken([:work(781), :finish(Roles {})]) == [:rest_in_time(:daily)]
-  expect broken([:work(781), :finish(Roles { daily: :shortened(659) })]) == []
+  expect left_facing([:off(5000), :work(780)]) is none
+  expect left_facing([:work(781)]) == :rest_in_time(:daily)
+  expect left_facing([:work(781), :daily(659, :shortened(659)), :work(1)]) is none
 }
 
 test "driving is divided where the week ends" {
@@ -71,8 +78,7 @@ test "a debt is repaid on top of a later rest, by its deadline" {
   expect broken(short + [:daily(3480, :full), :work(60), :rest(repaying)]) == []
   late = short + [:daily(3481, :full), :work(60), :rest(repaying)]
   expect broken(late) == [:repaid_in_time(source)]
-  expect broken(short + [:daily(3601, :full), :work(60), :finish(Roles {})])
-    == [:repaid_in_time(source)]
+  expect left_facing(short + [:daily(3601, :full), :work(60)]) == :repaid_in_time(source)
 }
 
 test "a rest can't repay its own debt" {

@@ -78,10 +78,9 @@ pub spec fn can_come_next(tour: Tour, before: Progress, row: Row) -> Bool {
   }
 }
 
-// The driver is off duty after the tour, so the last stop allows any rest.
 pub spec fn allows(tour: Tour, at: Int, roles: Roles) -> Bool {
   level = tour.stops.get(at)?.allows else return false
-  at == tour.stops.size - 1 or match level {
+  match level {
     :no_rest => false
     :only_break => roles.daily is :nothing and roles.weekly is :nothing
     :daily => roles.weekly is :nothing
@@ -222,11 +221,17 @@ pub spec fn keeps_rests(tour: Tour, kind: Kind, rows: [Row]) -> Bool {
     }
 }
 
-// A tour with no rests would have no late ones. So when its work ends, the next rest of each kind
-// has to be in the rows already, or still be possible in full.
-pub spec fn leaves_time_to_rest(tour: Tour, kind: Kind, rows: [Row], end: Int) -> Bool {
+// When a rest after the rows could begin. One that touched the last would be the same rest.
+pub spec fn next_free(rows: [Row]) -> Int {
+  last = rows.last() else return 0
+  if last.activity is :rest(_) { last.end + 1 } else { last.end }
+}
+
+// A tour with no rests would have no late ones. So after its rows, the next rest of each kind has
+// to be still possible in full.
+pub spec fn leaves_time_to_rest(tour: Tour, kind: Kind, rows: [Row]) -> Bool {
   last = window(tour, kind, rows)
-  can_rest_in_full(rule_for(tour.rules, kind), end - last.since, last.parts_taken)
+  can_rest_in_full(rule_for(tour.rules, kind), next_free(rows) - last.since, last.parts_taken)
 }
 
 // When the last work is done. Only a rest can come after it.
@@ -259,8 +264,8 @@ pub spec fn repays_fairly(tour: Tour, rows: [Row], ledger: Ledger) -> Bool {
   }
 }
 
-// Nothing that's still owed when the work ends is too late to repay, if it's taken by itself.
-pub spec fn leaves_time_to_repay(tour: Tour, ledger: Ledger, end: Int) -> Bool {
+// Nothing that's still owed is too late for a later rest to repay, if it's taken by itself.
+pub spec fn leaves_time_to_repay(tour: Tour, rows: [Row], ledger: Ledger) -> Bool {
   wait = max(tour.rules.repayment_after, tour.rules.breaks.minimum)
-  every debt in ledger.owed { end + wait + debt.minutes <= debt.due }
+  every debt in ledger.owed { next_free(rows) + wait + debt.minutes <= debt.due }
 }

@@ -57,7 +57,7 @@ pub fn travel(world: World, plan: [Rest]) -> Journey? {
     journey.spend(at, :work, stop.work_on_arrival)
     if at > 0 { rest_start = journey.tape.now() }
 
-    length = if at == plan.size - 1 { minutes_counted(world.tour.rules, rest) } else { rest.length }
+    length = rest.length
     if rest_start + length < journey.tape.now() { return none }
     if stop.allows is :no_rest and length > 0 { return none }
     if rest.roles.daily != :nothing and stop.allows is :no_rest | :only_break { return none }
@@ -162,9 +162,8 @@ fn cycle_after(rules: Rules, kind: Kind, journey: Journey, roles: [Role]) -> Cyc
 
       since = end
       parts = 0
-    } else {
-      if at == roles.size - 1 and not can_be_whole { return none }
-      if role is :part(_) { parts += 1 }
+    } else if role is :part(_) {
+      parts += 1
     }
   }
 
@@ -185,7 +184,7 @@ pub fn settle(rules: Rules, journey: Journey, plan: [Rest]) -> Books? {
     (start, end) = journey.rests[at]
     var free =
       start + max(minutes_counted(rules, rest), max(rules.breaks.minimum, rules.repayment_after))
-    for source in if at == plan.size - 1 { rest.repays[..0] } else { rest.repays[..] } {
+    for source in rest.repays {
       debt = try books.owed().first_where(debt => debt.source == source)
       books.repaid.push(Repayment { debt, start: free, end: free + debt.minutes })
       free += debt.minutes

@@ -1,5 +1,6 @@
 // Every way of getting from one position to the next: a rest, and then the leg that follows it.
 // "No plan exists" relies on this leaving out no legal way without saying so.
+import ./aftermath
 import ./clock { Instant }
 import ./driver { Rule }
 import ./network { Point, fixed, unbounded }
@@ -8,7 +9,7 @@ import ./rules { Kind, Role }
 import ./tour { Tour }
 import ./weeks
 
-part rests, shortening, repaying, legs
+part rests, shortening, repaying, legs, ending
 
 // Something that ruled a move out. A size is the index of a stop.
 pub type Obstacle = rule(Rule) | departure(Size) | arrival(Size)
@@ -96,13 +97,13 @@ pub data Moves {
   omitted: Omissions,
 }
 
-// At the last stop, this adds the ways to end the tour.
+// At the last stop, this keeps the best way to end the tour.
 pub fn Moves.add_from(edit self, tour: Tour, from: Frozen<Position>, edit budget: Budget) {
   var position = position.continued(from, @context.at)
   if not @keep_fixed_times(tour, edit position) { return }
   for rested in take @rests(tour, position, edit budget) {
     if @context.at == tour.last_stop() {
-      @found.append(@with_payable_debts(tour, rested, edit budget))
+      @end_tour(tour, rested, edit budget)
     } else {
       @travel(tour, rested, edit budget)
     }

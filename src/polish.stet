@@ -1,5 +1,5 @@
-// Gives the driver credit for time off that a plan didn't need to count. No time is changed, and
-// each change is only kept if the plan stays legal.
+// Gives the driver credit for time off that a plan didn't need to count. Only the rest on
+// arrival may grow, and each change is only kept if the plan stays legal.
 import ./debts { Debt }
 import ./rules { Kind }
 import ./timetable { Plan, Timetable }
@@ -11,7 +11,10 @@ pub fn improved(tour: Tour, take plan: Plan) -> Timetable {
 
   for at in 0..plan.size {
     count_in_full(tour, edit plan, at, :daily)
-    for kind in Kind.all { lengthen(tour, edit plan, at, kind) }
+    for kind in Kind.all {
+      lengthen(tour, edit plan, at, kind, may_grow: false)
+      if at == tour.last_stop() { lengthen(tour, edit plan, at, kind, may_grow: true) }
+    }
   }
 
   var owed = checked(tour, plan).driver.ledger.by_deadline()
@@ -46,13 +49,18 @@ fn count_in_full(tour: Tour, edit plan: Plan, at: Size, kind: Kind) {
   })
 }
 
-// Counts as much of a shortened rest as possible, so that its debt is the least.
-fn lengthen(tour: Tour, edit plan: Plan, at: Size, kind: Kind) {
+// Counts as much of a shortened rest as possible, so that its debt is the least. The minutes are
+// either ones that the rest has to spare, or ones that it grows by.
+fn lengthen(tour: Tour, edit plan: Plan, at: Size, kind: Kind, may_grow: Bool) {
   :shortened(counted) = plan[at].roles.of(kind) else return
   var legal = Int(counted), too_long = Int(tour.rules.rest(kind).minimum)
   while legal + 1 < too_long {
     middle = (legal + too_long) / 2
-    is_legal = attempt(tour, edit plan, changed => changed[at].roles.of(kind) = :shortened(middle))
+    is_legal = attempt(tour, edit plan, changed => {
+      changed[at].roles.of(kind) = :shortened(middle)
+      if may_grow { changed[at].length += middle - legal }
+    })
+
     if is_legal { legal = middle } else { too_long = middle }
   }
 }

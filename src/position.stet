@@ -73,6 +73,9 @@ pub fn continued(position: Frozen<Position>, stop: Size) -> Position {
   Position { ..position, before: position, rest: Rest {}, network }
 }
 
+// Plans are ranked by how little rest they cut, then how early they end, then how little they stop.
+pub fn Position.rank(self) -> (Int, Int, Int) { (@shortened, @network.earliest(@now), @idle) }
+
 // All that matters about a position from here on. A larger margin is always at least as good.
 pub data Outlook { week: Int?, break_parts_taken: Size, margins: List<Int>, debts: List<[Int; 5]> }
 

@@ -52,43 +52,8 @@ fn Moves.repayments(
   found
 }
 
-// Returns the position if its debts can all be repaid in time, one after another, once the tour is
-// over. Which of two deadlines comes first may still be open, so there may be several orders to
-// try.
-fn Moves.with_payable_debts(
-  edit self,
-  tour: Tour,
-  position: Position,
-  edit budget: Budget,
-) -> List<Position> {
-  var found = List<Position>(), waiting: List<Repaying> = [start_repaying(tour, position)]
-  while waiting.pop() is some(partial) {
-    debts = partial.position.debts
-    if debts.is_empty() { found.push(partial.position) }
-    for index, debt in debts {
-      if not is_most_urgent(partial.position, index) { continue }
-      if partial.repay(index, edit budget) is some(next) {
-        waiting.push(next)
-      } else {
-        @obstacles.push_unique(:rule(:repaid_in_time(debt.source)))
-      }
-    }
-  }
-
-  found
-}
-
 fn can_precede(position: Position, due: Point, other_due: Point, wins_tie: Bool) -> Bool {
   position.network.most(other_due, due) >= if wins_tie { 0 } else { 1 }
-}
-
-fn is_most_urgent(position: Position, index: Size) -> Bool {
-  due = position.debts[index].due
-  for place, other in position.debts {
-    if not can_precede(position, due, other.due, wins_tie: index <= place) { return false }
-  }
-
-  true
 }
 
 // Repays one more debt, or returns none if that would be after its deadline.

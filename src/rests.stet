@@ -70,18 +70,12 @@ fn Moves.count_toward(
 }
 
 fn Moves.keep_window(self, tour: Tour, edit position: Position, kind: Kind, role: Role) -> Bool {
-  if @is_excused(tour, kind) { return true }
   rule = tour.rules.rest(kind)
-  cycle = position.cycle(kind)
-  window = if role.completes(rule.split) {
-    rule.window(rule.need(role))
-  } else if @context.at == tour.last_stop() {
-    rule.unshortened_window(cycle.parts_taken)
-  } else {
-    return true
-  }
-
-  position.network.order(position.now, cycle.since.plus(window))
+  if @is_excused(tour, kind) or not role.completes(rule.split) { return true }
+  position.network.order(
+    position.now,
+    position.cycle(kind).since.plus(rule.window(rule.need(role))),
+  )
 }
 
 // A rest that the history has already made late can still be taken before the tour sets off.
@@ -107,9 +101,8 @@ fn Moves.count_as_break(
   position: Position,
   edit budget: Budget,
 ) -> List<Position> {
+  if @context.at == tour.last_stop() { return [position] }
   need = tour.rules.need(position.rest.roles)
-  if @context.at == tour.last_stop() { return [@with_closing_rest(tour, position, need)] }
-
   split = tour.rules.breaks.split
   var counted = List<Position>()
   for class in break_classes(tour.rules.breaks, position.break_parts_taken) {

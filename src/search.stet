@@ -1,6 +1,7 @@
 // One pass along the tour. At each stop it keeps the positions that no other one covers, up to a
 // limit, and at the end it gives the best one's rests their lengths.
 import ./moves { Budget, Moves, Obstacle, Omissions, Settings }
+import ./network { Point }
 import ./position { Outlook, Pattern, Position }
 import ./rules { Kind }
 import ./timetable { Plan }
@@ -18,17 +19,12 @@ pub fn run(tour: Tour, settings: Settings, edit budget: Budget) -> Pass {
   var omitted = Omissions {}
   for context in moves.contexts(tour) {
     var next = Moves { context, settings, omitted }
-    is_last = context.at == tour.last_stop()
     for from in frontier {
       next.add_from(tour, from, edit budget)
-      if is_last {
-        keep_best_ending(edit next.found)
-      } else if next.found.size > 16 * settings.width {
-        thin(tour, edit next, edit budget)
-      }
+      if next.found.size > 16 * settings.width { thin(tour, edit next, edit budget) }
     }
 
-    if not is_last { thin(tour, edit next, edit budget) }
+    if context.at < tour.last_stop() { thin(tour, edit next, edit budget) }
 
     omitted = next.omitted
     if next.found.is_empty() {
@@ -42,12 +38,6 @@ pub fn run(tour: Tour, settings: Settings, edit budget: Budget) -> Pass {
   }
 
   Pass { ending: :plan(choose_lengths(tour, frontier[0])), omitted }
-}
-
-// Plans are ranked by how little rest they cut, then how early they end, then how little they stop.
-fn keep_best_ending(edit endings: List<Position>) {
-  endings.sort_by(ending => (ending.shortened, ending.network.earliest(ending.now), ending.idle))
-  endings.truncate(1)
 }
 
 // Keeps the most promising positions that no other covers.
@@ -115,10 +105,14 @@ fn choose_lengths(tour: Tour, last: Frozen<Position>) -> Plan {
     start = if is_early { network.earliest(arrival) } else { network.latest(arrival) }
     if not network.pin(arrival, start) { panic("a network's bounds can be reached") }
 
-    if at < tour.last_stop() and tour.stops[at].allows is not :no_rest {
-      plan[at].length = rest_end - start
+    if at == tour.last_stop() {
+      rest_end = network.earliest(Point { variable: at })
+      if not network.pin(Point { variable: at }, rest_end) {
+        panic("a network's bounds can be reached")
+      }
     }
 
+    if tour.stops[at].allows is not :no_rest { plan[at].length = rest_end - start }
     rest_end = start - arrival.offset
     later = network
   }

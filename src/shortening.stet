@@ -58,21 +58,3 @@ fn Moves.incur(self, tour: Tour, edit position: Position, kind: Kind, minutes: I
   position.debts.push(Owed { source: :shortened(:stop(@context.at), kind), minutes, due })
   if @settings.mode is :strict { position.shortened += minutes }
 }
-
-// The rest on arrival lasts just as long as its roles need, which fixes the deadlines that are
-// counted from its end. In a lenient search, that may be as long as its band's longest.
-fn Moves.with_closing_rest(self, tour: Tour, take position: Position, need: Int) -> Position {
-  var length = need
-  for debt in position.debts {
-    if debt.source is :shortened(:stop(at), kind) and at == @context.at {
-      length = max(length, tour.rules.rest(kind).minimum - debt.minutes)
-    }
-  }
-
-  if not position.network.order(@rest_end(), position.now.plus(length)) {
-    panic("the rest only has to last as long as it needs")
-  }
-
-  position.idle += need
-  position
-}

@@ -1,5 +1,6 @@
 // Turns a plan into a timetable, by following it. This is the only way to make a Timetable, so a
 // mistake in the search can't reach the output as an illegal one.
+import ./aftermath
 import ./clock { Instant }
 import ./debts { Debt, Ledger, Repayment }
 import ./driver { Breach, Driver, Rest, Totals }
@@ -15,8 +16,7 @@ import ./weeks { week_of, week_start }
 
 part proofs/timetable
 
-// A rest for each stop, which may be empty. The first includes the rest that ends the history, and
-// of the last only the roles matter.
+// A rest for each stop, which may be empty. The first includes the rest that ends the history.
 pub type Plan = List<Rest>
 
 pub data TimeOff { roles: Roles, as_break: Role, incurred: List<Debt>, repaid: List<Repayment> }
@@ -55,9 +55,9 @@ pub spec fn Timetable.is_legal(self, tour: Tour) -> Bool {
     and has_every_debt(tour, @rows, @driver.ledger)
     and repays_fairly(tour, @rows, @driver.ledger)
     and @end == end_of_work(@rows)
-    and leaves_time_to_repay(tour, @driver.ledger, @end)
+    and leaves_time_to_repay(tour, @rows, @driver.ledger)
     and every kind: Kind {
-      keeps_rests(tour, kind, @rows) and leaves_time_to_rest(tour, kind, @rows, @end)
+      keeps_rests(tour, kind, @rows) and leaves_time_to_rest(tour, kind, @rows)
     }
 }
 
@@ -84,7 +84,7 @@ pub fn follow(tour: Tour, plan: Plan) -> Timetable {
   }
 
   end = journey.driver.now
-  journey.finish(tour, plan[tour.last_stop()].roles)
+  journey.finish(tour, plan[tour.last_stop()])
   Timetable {
     rows: journey.rows,
     end,
@@ -187,6 +187,8 @@ fn Journey.rest(edit self, tour: Tour, at: Size, rest: Rest) {
   proved require if at == 0 { identical(@driver, tour.opening.driver) }
   proved require worked(@rows) == work_on_arrival(tour, at)
   claim if succeeds { worked(@rows) == worked(old @rows) }
+  claim if succeeds { @driver.breaches.is_empty() }
+  claim if succeeds and at > 0 { end_of_work(@rows) == old @driver.now }
   claim if succeeds {
     @is_at(tour, at) and @is_sound(tour) and @driver.now >= old @driver.now
   }
@@ -194,11 +196,12 @@ fn Journey.rest(edit self, tour: Tour, at: Size, rest: Rest) {
   allows = tour.stops[at].allows
   is_allowed = Kind.all.all(kind => rest.roles.of(kind) is :nothing or allows.covers(kind))
   if not is_allowed or (allows is :no_rest and rest.length > 0) { fail Fault.no_rest_here(at) }
-  @record_rest(tour, at, rest.roles, driver => driver.rest(tour.rules, :stop(at), rest))
+  @record_rest(tour, at, rest)
   proof stays_sound_after_rest(tour, old self, at, rest.roles, self)
 }
 
-fn Journey.finish(edit self, tour: Tour, roles: Roles) {
+// The tour mustn't leave the driver with a rest or a debt that's bound to be late.
+fn Journey.finish(edit self, tour: Tour, rest: Rest) {
   proved require @is_at(tour, tour.stops.size - 1) and not @has_rested(tour) and @is_sound(tour)
   proved require worked(@rows) == work_on_arrival(tour, tour.stops.size - 1)
   claim if succeeds { worked(@rows) == worked(old @rows) }
@@ -208,21 +211,27 @@ fn Journey.finish(edit self, tour: Tour, roles: Roles) {
   }
 
   claim if succeeds {
-    every kind: Kind { leaves_time_to_rest(tour, kind, @rows, old @driver.now) }
+    every kind: Kind { leaves_time_to_rest(tour, kind, @rows) }
   }
 
-  claim if succeeds { leaves_time_to_repay(tour, @driver.ledger, old @driver.now) }
+  claim if succeeds { leaves_time_to_repay(tour, @rows, @driver.ledger) }
 
-  at = tour.last_stop()
-  @record_rest(tour, at, roles, driver => driver.finish(tour.rules, :stop(at), roles))
-  proof stays_sound_after_rest(tour, old self, at, roles, self)
+  end = @driver.now
+  @rest(tour, tour.last_stop(), rest)
+  start = if @driver.now > end { @driver.now + aftermath.changeover } else { end }
+  if aftermath.obstacle(tour.rules, @driver, start) is some(rule) {
+    fail Fault.breach(Breach { rule, at: end })
+  }
 }
 
-fn Journey.record_rest(edit self, tour: Tour, at: Size, roles: Roles, take_it: fn(edit Driver)) {
+fn Journey.record_rest(edit self, tour: Tour, at: Size, rest: Rest) {
+  proved require if at == 0 { identical(@driver, tour.opening.driver) }
+  claim if succeeds { has_rested(tour, old @driver, at, rest.roles, @driver) }
+
   start = @driver.now
   repaid_before = @driver.ledger.repaid.size
   break_parts_before = @driver.break_parts_taken
-  take_it(edit @driver)
+  @driver.rest(tour.rules, :stop(at), rest)
   if at == 0 { @excuse_overdue(tour) }
   @check()
 
@@ -235,5 +244,5 @@ fn Journey.record_rest(edit self, tour: Tour, at: Size, roles: Roles, take_it: f
   incurred =
     @driver.ledger.owed.filter(debt => debt.source is :shortened(:stop(stop), _) and stop == at)
   repaid = copy @driver.ledger.repaid[repaid_before..]
-  @record(at, :rest(TimeOff { roles, as_break, incurred, repaid }), start)
+  @record(at, :rest(TimeOff { roles: rest.roles, as_break, incurred, repaid }), start)
 }

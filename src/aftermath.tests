@@ -1,0 +1,79 @@
+import random
+import ./aftermath_model { Ahead, can_recover }
+import ./driver { Cycle }
+import ./history { Opening }
+import ./planner
+import ./rules { BreakRule, RestRule }
+import ./samples { european, leg, paris }
+import ./tour { Stop, Tour }
+import ./worlds
+
+// Makes a tour that ends at 0.
+fn one_minute(rules: Rules, driver: Driver) -> Tour {
+  stops: List<Stop> = [leg(0, depart: -1), leg(1)]
+  Tour { rules, zones: [paris()], opening: Opening { driver, rested: 0, breaches: [] }, stops }
+}
+
+// The driver's rests and debts are all due soon.
+fn last_minute(seed: Int) -> Tour {
+  rules = worlds.world(seed, 1).tour.rules
+  var rng = random.new(seed), driver = Driver.rested(rules, -1)
+  driver.has_worked = true
+  for kind in Kind.all {
+    rule = rules.rest(kind)
+    parts_taken = rng.below(max(rule.split.size, 1))
+    window = rule.unshortened_window(parts_taken)
+    since = -rng.between(1, if rng.below(2) == 0 { window } else { 3 })
+    driver.cycle(kind) = Cycle { since, parts_taken }
+  }
+
+  var due = 2
+  for index in 0..rng.below(6) {
+    minutes = rng.between(1, 2)
+    due += minutes + rng.below(7)
+    driver.ledger.incur(Debt { source: :listed(index), minutes, due })
+  }
+
+  one_minute(rules, driver)
+}
+
+// Returns the index of the first schedule that works.
+fn agrees_with_the_model(seed: Int, tour: Tour) -> Int? {
+  rules = tour.rules
+  driver = tour.opening.driver
+  ahead = Ahead { now: 0, cycles: [driver.daily, driver.weekly], owed: driver.ledger.owed }
+  is_possible = can_recover(rules, ahead)
+  expect (seed, obstacle(rules, driver, 0) is none) == (seed, is_possible)
+
+  // The search has its own way of trying the schedules, and needs no rest on arrival if one works.
+  just_drives = planner.plan(tour, 100_000_000) is :found(found) and found.rows.size == 1
+  expect (seed, just_drives) == (seed, is_possible)
+
+  schedules(rules, driver.daily.parts_taken, driver.weekly.parts_taken)
+    .find_where(schedule => is_in_time(rules, driver, schedule, 0, driver.ledger.by_deadline()))
+}
+
+test "the check, the search and the model agree on whether the next rests and the debts fit" {
+  set_time_limit(120s)
+  needed = List.filled_by(10_000, seed => agrees_with_the_model(seed, last_minute(seed)))
+
+  // Sometimes no schedule works. Each has to be needed but the last, which is too rare to draw.
+  expect Set.of(needed.map(index => index else -1)).keys().sorted() == [-1, 0, 1, 2, 3, 4]
+}
+
+test "the last part of a weekly rest comes before a daily one, if that's sooner over" {
+  rules = Rules {
+    ..european(),
+    breaks: BreakRule { minimum: 2 },
+    daily_rest: RestRule { minimum: 6, start_within: 20 },
+    weekly_rest: RestRule { minimum: 7, start_within: 5, split: [4, 3] },
+    repayment_after: 0,
+  }
+
+  (due, schedule) = each((8, some(5)), (7, none))
+  var driver = Driver { ..Driver.rested(rules, -1), has_worked: true }
+  driver.weekly.parts_taken = 1
+  driver.ledger.incur(Debt { source: :listed(0), minutes: 1, due: 3 })
+  driver.ledger.incur(Debt { source: :listed(1), minutes: 1, due })
+  expect agrees_with_the_model(0, one_minute(rules, driver)) == schedule
+}

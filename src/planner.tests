@@ -89,6 +89,17 @@ test "a tour with no fixed times can be shown to have no plan" {
   expect plan(tour_of(stops), plenty) is :impossible(DeadEnd { stop: 3, .. })
 }
 
+test "a later fixed time is named, if it's why there was no time for a night's rest" {
+  start = utc("2027-03-01 06:00")
+  stops: List<Stop> = [leg(270, :daily), leg(100, :only_break), leg(171, :only_break), leg(10)]
+  expect plan(tour_of(stops, start), plenty) is :found(_)
+
+  hurried = stops[..3] + [Stop { ..leg(10), arrive_by: start + 1000 }]
+  expect plan(tour_of(hurried, start), plenty) is :impossible(DeadEnd { stop: 2, obstacles })
+    and obstacles.has(:rule(:daily_driving))
+    and obstacles.has(:arrival(4))
+}
+
 test "a leg that's too long is found out, with a year to spare" {
   last = Stop { ..leg(271), arrive_by: utc("2028-03-01 00:00") }
   expect plan(tour_of(List.filled(20, leg(100)) + [last]), plenty)

@@ -252,3 +252,37 @@ test "a long tour whose plan fits to the minute is never said to have none" {
   expect found >= 180
   expect repaying >= 100 and legs >= 200 * 25
 }
+
+// Keeps only the fixed times that are behind the dead end, or that it names.
+fn with_named_times(tour: Tour, dead_end: DeadEnd) -> Tour {
+  var stops = copy tour.stops
+  for at in dead_end.stop..stops.size {
+    if not dead_end.obstacles.has(:departure(at)) { stops[at].depart = none }
+    if at > dead_end.stop and not dead_end.obstacles.has(:arrival(at)) {
+      stops[at].arrive_by = none
+    }
+  }
+
+  Tour { ..tour, stops }
+}
+
+test "a dead end is still one without the fixed times that it doesn't name" {
+  set_time_limit(120s)
+  var unnamed = 0
+  for (unit, count) in [(1, 3000), (1260, 200)] {
+    for seed in 0..count {
+      tour = worlds.world(seed, unit, worlds.Variety.all[seed % 2]).tour
+      :impossible(dead_end) = plan(tour, plenty) else continue
+      freer = with_named_times(tour, dead_end)
+      if freer == tour { continue }
+      unnamed += 1
+      var budget = Budget { left: plenty }
+      pass = search.run(freer, Settings { mode: :strict, width: 64, bands: 2 }, edit budget)
+      is_stuck = pass.ending is :dead_end(other) and other.stop <= dead_end.stop
+      expect (seed, is_stuck) == (seed, true)
+    }
+  }
+
+  // Naming every fixed time would pass too, and tell the planner nothing.
+  expect unnamed > 500
+}

@@ -42,6 +42,8 @@ SPEC.md is silent on these. Each has the answer that the program follows today.
   past breach.
 - The rest on arrival is only in the timetable if the tour can't end without it, as when it has to be
   shortened. It's shown with the debts that it repays and leaves.
+- When there's no plan, the reasons are what's in the way at one stop, for a driver who keeps every
+  other rule. A fixed time there or beyond is named unless it's shown to make no difference.
 - If the clocks skip the time at which weeks begin, the week begins when they jump. If they show it
   twice, it begins the first time.
 - A leg has a row for each week that it's in. Debts' times are shown in the zone of `week_starts`.

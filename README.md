@@ -107,4 +107,5 @@ in [src/legality.stet](src/legality.stet).
 | That the next rests and the debts left at the end can all be in time together, which is checked on every run | The check and the search are compared with trying every set of debts in every later rest. |
 | Finding and ranking plans, and that "No plan exists" is true | They're compared with brute force, on tours of up to five stops. Tours of 30 legs are built around a known plan. Passes that are too narrow have to report what they dropped. |
 | All that's printed for a plan, including the Owed column, the debts that each row names, the next rests and the warnings | Every cell and line is compared with the model's, on random tours. |
-| The reasons given when there's no plan, and the exit codes | They have examples. |
+| The reasons given when there's no plan | On random tours, the driver is still stuck without the later fixed times that aren't named. The rules that are named have only examples. |
+| The exit codes | They have examples. |

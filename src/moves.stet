@@ -31,7 +31,7 @@ fn Settings.most_repayments(self) -> Int { 8 + @width / 8 }
 pub data Omissions { positions: Bool = false, lengths: Bool = false, weeks: Bool = false }
 
 // The latest time to leave a stop, given the fixed times there and beyond it.
-data Cutoff { leave_by: Instant, cause: Obstacle }
+pub data Cutoff { leave_by: Instant, cause: Obstacle }
 
 // What's known about a stop before the search.
 pub data Context {

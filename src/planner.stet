@@ -1,5 +1,6 @@
 // Runs passes of the search, each wider or finer than the last, until one finds a timetable, one
 // shows that there's none, or the effort is spent.
+import ./blame
 import ./moves { Budget, Settings }
 import ./polish
 import ./search { DeadEnd, Pass }
@@ -40,7 +41,13 @@ pub fn plan(tour: Tour, effort: Int) -> Outcome {
     settings = attempts[turn].settings
     before = budget.left
     pass = search.run(tour, settings, edit budget) catch _ { return :gave_up(:effort) }
-    if conclusion(tour, settings, pass) is some(outcome) { return outcome }
+    match conclusion(tour, settings, pass) {
+      some(:impossible(dead_end)) => {
+        return :impossible(blame.with_fixed_times(tour, dead_end, edit budget))
+      }
+      some(outcome) => return outcome
+      none => {}
+    }
 
     if next_settings(settings, pass) is some(next) {
       attempts[turn] = Attempt {

@@ -4,8 +4,9 @@ import ./worlds
 import ./debts { Debt }
 import ./history { History }
 import ./planted { Planted, planted }
-import ./rules { RestRule, Rules, Shortening }
+import ./rules { Kind, RestRule, Rules, Shortening }
 import ./samples { european, leg, plan_of, tour_of, utc }
+import ./timetable { Plan }
 import ./tour { Stop }
 
 const plenty = 100_000_000
@@ -292,4 +293,41 @@ test "a dead end is still one without the fixed times that it doesn't name" {
 
   // Naming every fixed time would pass too, and tell the planner nothing.
   expect unnamed > 500
+}
+
+// The rest counts for a minute more toward this kind, and lasts `more` minutes longer.
+fn with_minute_more(tour: Tour, take rests: Plan, at: Size, kind: Kind, more: Int) -> Plan? {
+  :shortened(counted) = rests[at].roles.of(kind) else return none
+  rests[at].length += more
+  if counted + 1 < tour.rules.rest(kind).minimum {
+    rests[at].roles.of(kind) = :shortened(counted + 1)
+  } else {
+    rests[at].roles.of(kind) = :full
+    for edit rest in rests {
+      rest.repays.retain(source => source != :shortened(:stop(at), kind))
+    }
+  }
+
+  rests
+}
+
+test "no shortened rest could be a minute longer, with the rest of the plan as it is" {
+  set_time_limit(120s)
+  var shortened = 0
+  for (unit, count) in [(1, 3000), (20, 1000)] {
+    for seed in 0..count {
+      world = worlds.world(seed, unit, worlds.Variety.all[seed % 2])
+      :found(found) = plan(world.tour, plenty) else continue
+      rests = plan_of(found, world.tour)
+      for at in 0..rests.size {
+        for (kind, more) in [(Kind.daily, 0), (:daily, 1), (:weekly, 0), (:weekly, 1)] {
+          better = with_minute_more(world.tour, rests, at, kind, more) else continue
+          shortened += 1
+          expect (seed, at, model.is_legal(world, better)) == (seed, at, false)
+        }
+      }
+    }
+  }
+
+  expect shortened > 500
 }

@@ -66,8 +66,10 @@ later than the start of last week.
 ## The search
 It goes stop by stop, choosing what each rest counts as. Rests' lengths stay open as constraints
 until the end, so every minute is considered without being tried. It prefers the least shortening,
-then the earliest end, then the least stopping. On a large tour it drops unpromising choices, so its
-plan is legal but may not be the best. "No plan exists" only comes from a pass that dropped nothing.
+then the earliest end, then the least stopping. On a large tour it drops unpromising choices. On any
+tour, it first tries only a few lengths for a shortened rest, and lengthens that afterward as far as
+the rest of the plan allows. So its plan is legal but may not be the best. "No plan exists" only
+comes from a pass that dropped nothing.
 
 A month's tour usually takes under a second. The default effort covers a few thousand stops.
 
@@ -105,7 +107,8 @@ in [src/legality.stet](src/legality.stet).
 | Judging the history. The proofs start from the totals, rests and debts that it leaves. | It's compared with a model, on long random histories with marked, short and late rests. |
 | That the check accepts every legal plan | It's compared with a minute-by-minute model, on small random tours. |
 | That the next rests and the debts left at the end can all be in time together, which is checked on every run | The check and the search are compared with trying every set of debts in every later rest. |
-| Finding and ranking plans, and that "No plan exists" is true | They're compared with brute force, on tours of up to five stops. Tours of 30 legs are built around a known plan. Passes that are too narrow have to report what they dropped. |
+| Finding plans, and that "No plan exists" is true | They're compared with brute force, on tours of up to five stops. Tours of 30 legs are built around a known plan. Passes that are too narrow have to report what they dropped. |
+| Ranking plans | A pass that drops nothing is compared with brute force. Of the plan that's printed, it's only tested that no shortened rest could be a minute longer. |
 | All that's printed for a plan, including the Owed column, the debts that each row names, the next rests and the warnings | Every cell and line is compared with the model's, on random tours. |
 | The reasons given when there's no plan | On random tours, the driver is still stuck without the later fixed times that aren't named. The rules that are named have only examples. |
 | The exit codes | They have examples. |

@@ -1,19 +1,32 @@
-// Gives the driver credit for time off that a plan didn't need to count. Only the rest on
-// arrival may grow, and each change is only kept if the plan stays legal.
+// Gives the driver credit for time off that a plan didn't need to count, and gives a shortened rest
+// back the minutes that the tour can spare. Each change is only kept if the plan stays legal.
 import ./debts { Debt }
-import ./rules { Kind }
+import ./rules { Kind, Length }
 import ./timetable { Plan, Timetable }
 import ./tour { Tour }
+
+// A smaller debt may leave room to lengthen another rest. Two rests could take turns at that, a
+// minute at a time, so the rounds are limited.
+const most_rounds = 8
 
 // The plan has to be legal.
 pub fn improved(tour: Tour, take plan: Plan) -> Timetable {
   claim result.is_legal(tour)
 
+  for _ in 0..most_rounds {
+    before = copy plan
+    improve_each_rest(tour, edit plan)
+    if plan == before or not plan.any(rest => rest.roles.shortens_any()) { break }
+  }
+
+  checked(tour, plan)
+}
+
+fn improve_each_rest(tour: Tour, edit plan: Plan) {
   for at in 0..plan.size {
     count_in_full(tour, edit plan, at, :daily)
-    for kind in Kind.all {
-      lengthen(tour, edit plan, at, kind, may_grow: false)
-      if at == tour.last_stop() { lengthen(tour, edit plan, at, kind, may_grow: true) }
+    for may_grow in [false, true] {
+      for kind in Kind.all { lengthen(tour, edit plan, at, kind, may_grow) }
     }
   }
 
@@ -22,8 +35,6 @@ pub fn improved(tour: Tour, take plan: Plan) -> Timetable {
     repay(tour, edit plan, at, edit owed)
     count_in_full(tour, edit plan, at, :weekly)
   }
-
-  checked(tour, plan)
 }
 
 fn checked(tour: Tour, plan: Plan) -> Timetable {
@@ -39,25 +50,34 @@ fn attempt(tour: Tour, edit plan: Plan, change: fn(edit Plan)) -> Bool {
   true
 }
 
+// A rest that's no longer shortened leaves nothing to repay.
+fn count_as(tour: Tour, edit plan: Plan, at: Size, kind: Kind, minutes: Length) {
+  if minutes < tour.rules.rest(kind).minimum {
+    plan[at].roles.of(kind) = :shortened(minutes)
+    return
+  }
+
+  plan[at].roles.of(kind) = :full
+  for edit rest in plan {
+    rest.repays.retain(source => source != :shortened(:stop(at), kind))
+  }
+}
+
 fn count_in_full(tour: Tour, edit plan: Plan, at: Size, kind: Kind) {
-  if plan[at].length < tour.rules.rest(kind).minimum or plan[at].roles.of(kind) is :full { return }
-  _ = attempt(tour, edit plan, changed => {
-    changed[at].roles.of(kind) = :full
-    for edit rest in changed {
-      rest.repays.retain(source => source != :shortened(:stop(at), kind))
-    }
-  })
+  minimum = tour.rules.rest(kind).minimum
+  if plan[at].length < minimum or plan[at].roles.of(kind) is :full { return }
+  _ = attempt(tour, edit plan, changed => count_as(tour, edit changed, at, kind, minimum))
 }
 
 // Counts as much of a shortened rest as possible, so that its debt is the least. The minutes are
 // either ones that the rest has to spare, or ones that it grows by.
 fn lengthen(tour: Tour, edit plan: Plan, at: Size, kind: Kind, may_grow: Bool) {
   :shortened(counted) = plan[at].roles.of(kind) else return
-  var legal = Int(counted), too_long = Int(tour.rules.rest(kind).minimum)
+  var legal = Int(counted), too_long = tour.rules.rest(kind).minimum + 1
   while legal + 1 < too_long {
     middle = (legal + too_long) / 2
     is_legal = attempt(tour, edit plan, changed => {
-      changed[at].roles.of(kind) = :shortened(middle)
+      count_as(tour, edit changed, at, kind, middle)
       if may_grow { changed[at].length += middle - legal }
     })
 

@@ -48,7 +48,8 @@ later than the start of last week.
 - A rest is judged by its length, unless `counts_as`? says `break`, `daily` or `weekly`. **Mark a
   shortened rest that way.** Its debt is then worked out, and later rests' spare minutes repay it.
   A history can't begin with one, since the driver starts it fully rested.
-- `debts` lists anything else that's still owed, each with `minutes` and the time it's `due`.
+- `debts` lists anything else that was still owed when the driver last worked, each with `minutes`
+  and the time it's `due`.
 
 **`start`** is the earliest that work may begin, in the first stop's zone. The history ends then.
 

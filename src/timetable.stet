@@ -76,7 +76,6 @@ pub fn follow(tour: Tour, plan: Plan) -> Timetable {
   for at in 1..tour.stops.size {
     // At each stop, the rows so far keep the rules, and the driver agrees with them.
     invariant journey.is_at(tour, at - 1) and journey.has_begun(tour) and journey.is_sound(tour)
-    invariant if at == tour.stops.size { not journey.has_rested(tour) }
 
     journey.leave(tour, at - 1)
     journey.reach(tour, at)

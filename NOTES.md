@@ -13,9 +13,9 @@ SPEC.md is silent on these. Each has the answer that the program follows today.
   none exists that ends so.
 - **May a debt be repaid at a stop that only allows breaks?** Yes, so a "break" there may last many
   hours. The alternative is to repay only where a daily rest is allowed.
-- **May a listed debt be repaid by minutes before `start`?** Yes, if they're in the rest that ends the
-  history. If those minutes have already repaid a debt that was left off the list, they count twice,
-  so list all that was owed when that rest began. The alternative is to repay only from `start` on.
+- **May a listed debt be repaid by minutes before `start`?** Yes, if they're in the rest that ends
+  the history. If they've already repaid a debt that was left off the list, they count twice, so
+  list all that was owed when that rest began. The alternative is to repay only from `start` on.
 
 ## Rules that must always hold
 1. A timetable never has me drive past the continuous, daily, weekly or two-week limit, counting
@@ -46,8 +46,8 @@ SPEC.md is silent on these. Each has the answer that the program follows today.
 - A rest that was overdue before the tour has to be taken before setting off, and is reported as a
   past breach. It's overdue if no whole rest, however shortened, was in time when the history's last
   work ended. That's so even if parts that add up to less than the minimum could still have been.
-- The rest on arrival is only in the timetable if the tour can't end without it, as when it has to be
-  shortened. It's shown with the debts that it repays and leaves.
+- The rest on arrival is only in the timetable if the plan can't end without it, as when it has to
+  be shortened. It's shown with the debts that it repays and leaves.
 - When there's no plan, the reasons are what's in the way at one stop, for a driver who keeps every
   other rule. A fixed time there or beyond is named unless it's shown to make no difference.
 - If the clocks skip the time at which weeks begin, the week begins when they jump. If they show it

@@ -38,7 +38,8 @@ which it happens, with an offset or `Z`, and the new `offset`.
 | their `shorten`? | The least length that it may be cut `to`, and `repay_by`. That's `{"minutes_after": N}`, from the rest's end, or `{"weeks_after": N}`, the end of the Nth week after the one in which it began. |
 | `repayment_after`? | How long a rest lasts before it can begin to repay a debt. |
 
-A debt is repaid in one block, from minutes of a later rest that count as nothing else.
+A debt is repaid in one block, from minutes of a later rest that count as nothing else. That may be
+at any stop that allows a break.
 
 **`history`**? has a `zone`, a time `from` which it runs, `periods`? and `debts`?. The driver is taken
 to be fully rested at `from`, with no earlier driving, so go back to the end of a weekly rest, no

@@ -1,21 +1,7 @@
 # Notes
 
 ## Open questions
-SPEC.md is silent on these. Each has the answer that the program follows today.
-- **May a debt be repaid in pieces?** No. Each is repaid in one block, added to a later rest, as in
-  the European rules. "No plan exists" means that none exists with debts repaid that way.
-- **Does a breach in the history rule out the tour?** Not if it's over. It's reported, and its
-  minutes still count. A debt that can no longer be repaid in time does rule the tour out.
-- **May a tour end with a rest or a debt that can't be met in time?** No. The next daily and
-  weekly rests and the repayment of all that's owed must still be possible, all together. The rest
-  on arrival may be of any kind. Those after it aren't shortened or newly split, each counts as all
-  that the one before it did and more, and a minute of work parts them. "No plan exists" means that
-  none exists that ends so.
-- **May a debt be repaid at a stop that only allows breaks?** Yes, so a "break" there may last many
-  hours. The alternative is to repay only where a daily rest is allowed.
-- **May a listed debt be repaid by minutes before `start`?** Yes, if they're in the rest that ends
-  the history. If they've already repaid a debt that was left off the list, they count twice, so
-  list all that was owed when that rest began. The alternative is to repay only from `start` on.
+None.
 
 ## Rules that must always hold
 1. A timetable never has me drive past the continuous, daily, weekly or two-week limit, counting
@@ -25,14 +11,21 @@ SPEC.md is silent on these. Each has the answer that the program follows today.
 3. A timetable drives every leg, and keeps every fixed departure to the minute.
 4. A clock change or a border never gives me rest that I didn't have, or hides driving that I did.
 5. All that's cut from a rest is either repaid by its deadline or shown as owed with that deadline,
-   and no minute repays two debts.
-6. I'm told that no plan exists only when none does. A search that stopped early says so.
+   and no minute repays two debts. A debt that a stop can't repay is never lost.
+6. I'm told that no plan exists only when none does under the rules on this page. A search that
+   stopped early says so.
+7. No timetable repays a debt at a stop that doesn't allow a daily rest.
 
 ## Other rules
 - A break counts by its length alone. One that's long enough is a whole break, even if it would have
   been more useful as a first part. A break can be split, but not shortened.
 - A plan may count a long rest as less than it could be, so as to leave minutes to repay a debt.
 - The same minutes count toward a break, a daily rest and a weekly rest at once.
+- A debt is repaid in one block, added to a later rest.
+- In the tour, any debt is repaid only at a stop that allows `daily` or `weekly`. The place decides,
+  so time off there may repay even if it counts only as a break. A stay at a `break` stop may be
+  long, as for a fixed departure, but repays nothing.
+- Rests in the history and after the tour have no place, so any of them may repay.
 - Repayment begins after the longest of `repayment_after`, a whole break and what the rest counts as.
   It has to end by the deadline. A rest can't repay the debt that it creates.
 - With `finish_within`, only the minutes inside the window count, so a long rest that starts late can
@@ -42,10 +35,16 @@ SPEC.md is silent on these. Each has the answer that the program follows today.
 - A past rest's spare minutes repay each earlier debt that fits, the most urgent first. They never
   repay one that's listed in `debts`.
 - A rest that ends the history runs on into the tour. The plan decides what it counts as, whatever
-  its `counts_as` says, and its spare minutes may repay debts.
+  its `counts_as` says, and its spare minutes may repay debts, even listed ones and with minutes
+  before `start`. So `debts` has to list all that was owed when the driver last worked.
+- A past breach that's over is a warning, and its minutes still count. A debt that can no longer be
+  repaid in time rules the tour out.
 - A rest that was overdue before the tour has to be taken before setting off, and is reported as a
   past breach. It's overdue if no whole rest, however shortened, was in time when the history's last
   work ended. That's so even if parts that add up to less than the minimum could still have been.
+- A tour may end only where the next daily and weekly rests and the repayment of all that's owed fit
+  together. The rest on arrival may be of any kind. Those after it aren't shortened or newly split,
+  each counts as all that the one before it did and more, and a minute of work parts them.
 - The rest on arrival is only in the timetable if the plan can't end without it, as when it has to
   be shortened. It's shown with the debts that it repays and leaves.
 - When there's no plan, the reasons are what's in the way at one stop, for a driver who keeps every

@@ -128,7 +128,11 @@ fn rests_to_try(world: World, at: Size, driver: Driver, horizon: Int) -> List<Re
   stop = tour.stops[at]
   if stop.allows is :no_rest { return [Rest {}] }
   driving_left = tour.stops[at + 1..].sum(later => Int(later.drive))
-  repayments = sequences(driver.ledger.owed.map(debt => debt.source))
+  var repayments: List<List<Source>> = [[]]
+  if stop.allows is :daily | :weekly {
+    repayments = sequences(driver.ledger.owed.map(debt => debt.source))
+  }
+
   all_roles = roles_to_try(world, at, driver)
 
   var rests = List<Rest>()

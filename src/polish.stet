@@ -32,7 +32,7 @@ fn improve_each_rest(tour: Tour, edit plan: Plan) {
 
   var owed = checked(tour, plan).driver.ledger.by_deadline()
   for at in 0..tour.last_stop() {
-    repay(tour, edit plan, at, edit owed)
+    if tour.stops[at].allows_repayment() { repay(tour, edit plan, at, edit owed) }
     count_in_full(tour, edit plan, at, :weekly)
   }
 }

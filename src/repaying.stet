@@ -19,7 +19,7 @@ fn Moves.repayments(
   edit budget: Budget,
 ) -> List<Position> {
   var found = List<Position>()
-  if position.debts.is_empty() { return found }
+  if position.debts.is_empty() or not tour.stops[@context.at].allows_repayment() { return found }
   var waiting: List<Repaying> = [start_repaying(tour, position)]
   while waiting.pop() is some(partial) {
     if partial.previous is not none { found.push(partial.position) }

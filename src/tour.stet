@@ -16,6 +16,9 @@ pub data Stop {
   depart: Instant? = none,
 }
 
+// A debt is only repaid where the driver may sleep, whatever the rest there counts as.
+pub fn Stop.allows_repayment(self) -> Bool { @allows.covers(:daily) }
+
 // The driver is off duty before and after a tour, so its first and last stops allow any rest.
 pub data Tour { rules: Rules, zones: List<Zone>, opening: Opening, stops: List<Stop> }
   where stops.size >= 2,

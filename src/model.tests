@@ -62,6 +62,7 @@ pub fn travel(world: World, plan: [Rest]) -> Journey? {
     if stop.allows is :no_rest and length > 0 { return none }
     if rest.roles.daily != :nothing and stop.allows is :no_rest | :only_break { return none }
     if rest.roles.weekly != :nothing and stop.allows != :weekly { return none }
+    if not rest.repays.is_empty() and stop.allows is :no_rest | :only_break { return none }
     journey.tape.add(:resting, rest_start + length - journey.tape.now())
     journey.rests.push((rest_start, journey.tape.now()))
     if length > 0 {

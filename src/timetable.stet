@@ -61,7 +61,12 @@ pub spec fn Timetable.is_legal(self, tour: Tour) -> Bool {
     }
 }
 
-pub type Fault = breach(Breach) | no_rest_here(Size) | late_arrival(Size) | wrong_departure(Size)
+pub type Fault =
+  | breach(Breach)
+  | no_rest_here(Size)
+  | no_repayment_here(Size)
+  | late_arrival(Size)
+  | wrong_departure(Size)
 
 type Journey { driver: Driver, past_breaches: List<Breach>, rows: List<Row> = [] }
 
@@ -195,6 +200,10 @@ fn Journey.rest(edit self, tour: Tour, at: Size, rest: Rest) {
   allows = tour.stops[at].allows
   is_allowed = Kind.all.all(kind => rest.roles.of(kind) is :nothing or allows.covers(kind))
   if not is_allowed or (allows is :no_rest and rest.length > 0) { fail Fault.no_rest_here(at) }
+  if not rest.repays.is_empty() and not tour.stops[at].allows_repayment() {
+    fail Fault.no_repayment_here(at)
+  }
+
   @record_rest(tour, at, rest)
   proof stays_sound_after_rest(tour, old self, at, rest.roles, self)
 }

@@ -41,6 +41,19 @@ test "a place for breaks isn't a place for the night" {
   expect follow(tour, [Rest {}, daily_rest(), Rest {}]) fails :no_rest_here(1)
 }
 
+test "the place decides whether a break may repay a debt" {
+  debts = [Debt { source: :listed(0), minutes: 30, due: utc("2027-05-01 00:00") }]
+  history = History { from: utc("2027-03-01 06:00"), debts }
+  repaying: Plan = [Rest {}, Rest { length: 570, repays: [:listed(0)] }, Rest {}]
+
+  hotel = tour_of([leg(60, each(:daily, :weekly)), leg(60)], history: history)
+  expect follow(hotel, repaying).driver.ledger.owed == []
+
+  services = tour_of([leg(60, :only_break), leg(60)], history: history)
+  expect follow(services, repaying) fails :no_repayment_here(1)
+  expect follow(services, off([0, 570, 0])).driver.ledger.owed == debts
+}
+
 test "the history's last rest runs on, and may already be late" {
   periods = [
     Period { activity: :work, until: utc("2027-03-01 22:00") },

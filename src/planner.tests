@@ -2,7 +2,7 @@ import ./brute_force
 import ./model
 import ./worlds
 import ./debts { Debt }
-import ./history { History }
+import ./history { History, Period }
 import ./planted { Planted, planted }
 import ./rules { Kind, RestRule, Rules, Shortening }
 import ./samples { european, leg, plan_of, tour_of, utc }
@@ -50,6 +50,20 @@ test "spare minutes repay a debt that isn't due yet" {
   history = History { from: utc("2027-03-01 06:00"), debts }
   expect owed_after(with_night(750, history)) == []
   expect owed_after(with_night(629, history)) == [90, 31]
+}
+
+test "a debt that's worked out from the history isn't repaid at a stop for breaks" {
+  start = utc("2027-03-02 06:00")
+  periods = [
+    Period { activity: :work, until: start - 660 },
+    Period { activity: :rest(:daily), until: start - 60 },
+    Period { activity: :work, until: start },
+  ]
+  history = History { from: start - 900, periods }
+  services = tour_of([leg(30, :only_break, start + 630), leg(30)], start, history)
+  hotel = tour_of([leg(30, :daily, start + 630), leg(30)], start, history)
+  expect owed_after(services) == [60]
+  expect owed_after(hotel) == []
 }
 
 // A day's duty that can't be moved. The driver owes `minutes`, which are due some time after it.
@@ -121,11 +135,15 @@ test "a long tour waits for the two-week total to fall" {
   expect timetable.end > european().weeks.end(european().weeks.containing(utc("2027-03-09 00:00")))
 }
 
+fn agrees_with_brute_force(seed: Int, unit: Int, variety: worlds.Variety = :plain) -> Bool {
+  agrees_in(worlds.world(seed, unit, variety), seed)
+}
+
 // Returns whether a plan was found. With a unit of one minute and a latest arrival, brute force
 // tries every plan there is.
-fn agrees_with_brute_force(seed: Int, unit: Int, variety: worlds.Variety = :plain) -> Bool {
-  world = worlds.world(seed, unit, variety)
+fn agrees_in(world: worlds.World, seed: Int) -> Bool {
   tour = world.tour
+  unit = world.unit
   deadline = tour.stops[tour.last_stop()].arrive_by
   best = brute_force.best_plan(world, deadline else tour.start() + 18 * unit)
   outcome = plan(tour, plenty)
@@ -166,6 +184,41 @@ test "agrees with brute force on small tours, while the clocks change" {
   (unit, count) = each((1, 150), (1260, 30), (3360, 30))
   found = List.filled_by(count, seed => agrees_with_brute_force(seed, unit, :varied))
   expect count / 5 < found.count(is_found => is_found) < count * 4 / 5
+}
+
+// The same tour, with a bed at each stop for breaks.
+fn with_beds(tour: Tour) -> Tour {
+  var stops = copy tour.stops
+  for edit stop in stops {
+    if stop.allows is :only_break { stop.allows = :daily }
+  }
+
+  Tour { ..tour, stops }
+}
+
+// Returns the plan for the tour with beds, if it repays a debt at one of the stops for breaks.
+fn plan_that_needs_a_bed(tour: Tour) -> Plan? {
+  :found(found) = plan(with_beds(tour), plenty) else return none
+  rests = plan_of(found, tour)
+  for at, rest in rests {
+    if tour.stops[at].allows is :only_break and not rest.repays.is_empty() { return rests }
+  }
+
+  none
+}
+
+test "agrees with brute force where a debt could be repaid, but for the lack of a bed" {
+  set_time_limit(300s)
+  var found = 0, ruled_out = 0
+  for seed in 0..6000 {
+    world = worlds.short_of_beds(seed)
+    tempting = plan_that_needs_a_bed(world.tour) else continue
+    is_accepted = (timetable.follow(world.tour, tempting).rows.size > 0) catch _ { false }
+    expect (seed, is_accepted, model.is_legal(world, tempting)) == (seed, false, false)
+    if agrees_in(world, seed) { found += 1 } else { ruled_out += 1 }
+  }
+
+  expect found > 50 and ruled_out > 50
 }
 
 test "a first part is still tried if it's longer than the whole rest" {

@@ -53,6 +53,28 @@ pub fn world(seed: Int, unit: Int, variety: Variety = :plain) -> World {
   }
 }
 
+// A plain world whose driver has to set off at once, with a debt that's soon due. Most of its stops
+// only allow breaks.
+pub fn short_of_beds(seed: Int) -> World {
+  plain = world(seed, 1)
+  rules = plain.tour.rules
+  start = plain.tour.start()
+  var dice = Dice { rng: random.new(seed + 1), unit: 1 }, stops = copy plain.tour.stops
+  stops[0].depart = start + stops[0].work_before_leaving
+  for at in 1..stops.size - 1 {
+    if dice.one_in(2) { stops[at].allows = :only_break }
+  }
+
+  debt = Debt { source: :listed(0), minutes: dice.length(1, 3), due: start + dice.length(6, 20) }
+  history = History { from: start, debts: [debt] }
+  World {
+    tour: Tour { ..plain.tour, opening: history.replay(rules), stops },
+    history,
+    past: history_model.judge(rules, history),
+    unit: 1,
+  }
+}
+
 // Makes a long history, whose marks may be wrong.
 pub fn any_history(seed: Int, unit: Int) -> History {
   var dice = Dice { rng: random.new(seed), unit }

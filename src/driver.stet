@@ -212,6 +212,9 @@ pub fn Driver.rest(edit self, rules: Rules, occasion: Occasion, rest: Rest) {
       and if repayment.end > debt.due { @has_broken(:repaid_in_time(debt.source)) }
   }
 
+  // Spare minutes repay nothing unless the rest says so.
+  claim if rest.repays.is_empty() { @ledger.repaid == old @ledger.repaid }
+
   // A rest that keeps those rules, and repays nothing, is never noted as a breach.
   claim if @has_worked and rest.repays.is_empty() and every kind: Kind {
     rule = rule_for(rules, kind)

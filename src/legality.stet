@@ -35,7 +35,8 @@ pub spec fn progress(tour: Tour, rows: [Row]) -> Progress {
 }
 
 // Each row begins as the one before it ends. A leg is driven whole, in its turn and within its
-// fixed times, and a stop has its work and at most one rest, of a kind that it allows.
+// fixed times, and a stop has its work and at most one rest, of a kind that it allows. A row only
+// shows a repayment where there's a bed.
 pub spec fn keeps_itinerary(tour: Tour, rows: [Row]) -> Bool {
   row = rows.last() else return true
   earlier = rows[..rows.size - 1]
@@ -73,8 +74,10 @@ pub spec fn can_come_next(tour: Tour, before: Progress, row: Row) -> Bool {
         }
     }
     :work | :wait => is_at_stop and is_after_history
-    :rest(time_off) =>
-      is_at_stop and not before.has_rested and allows(tour, row.stop, time_off.roles)
+    :rest(time_off) => is_at_stop
+      and not before.has_rested
+      and allows(tour, row.stop, time_off.roles)
+      and (time_off.repaid.is_empty() or has_bed(tour, row.stop))
   }
 }
 
@@ -86,6 +89,10 @@ pub spec fn allows(tour: Tour, at: Int, roles: Roles) -> Bool {
     :daily => roles.weekly is :nothing
     :weekly => true
   }
+}
+
+pub spec fn has_bed(tour: Tour, at: Int) -> Bool {
+  tour.stops.get(at) is some(stop) and stop.allows is :daily | :weekly
 }
 
 // The minutes of work since the last driving. Waiting isn't work.
@@ -253,13 +260,16 @@ pub spec fn has_every_debt(tour: Tour, rows: [Row], ledger: Ledger) -> Bool {
   }
 }
 
-// Each repayment after the history's is in time, and is made of the spare minutes of a row of rest.
+// Each repayment after the history's is in time, and is made of the spare minutes of a row of rest
+// at a stop with a bed.
 pub spec fn repays_fairly(tour: Tour, rows: [Row], ledger: Ledger) -> Bool {
   earlier = tour.opening.driver.ledger.repaid
   earlier.is_prefix_of(ledger.repaid) and every index in earlier.size..ledger.repaid.size {
     repayment = ledger.repaid[index]
     repayment.end <= repayment.debt.due and any row in rows {
-      rest_in(row) is some(rest) and rest.has_room_for(tour.rules, repayment)
+      rest_in(row) is some(rest)
+        and rest.has_room_for(tour.rules, repayment)
+        and has_bed(tour, row.stop)
     }
   }
 }

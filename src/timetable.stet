@@ -5,9 +5,9 @@ import ./clock { Instant }
 import ./debts { Debt, Ledger, Repayment }
 import ./driver { Breach, Driver, Rest, Totals }
 import ./legality {
-  all_work, driven_in, end_of_work, has_every_debt, keeps_itinerary, keeps_limits, keeps_rests,
-  leaves_time_to_repay, leaves_time_to_rest, overdrives_no_week, progress, repays_fairly, rest_in,
-  tally, toured_in, window, work_on_arrival, worked,
+  all_work, driven_in, end_of_work, has_bed, has_every_debt, keeps_itinerary, keeps_limits,
+  keeps_rests, leaves_time_to_repay, leaves_time_to_rest, overdrives_no_week, progress,
+  repays_fairly, rest_in, tally, toured_in, window, work_on_arrival, worked,
 }
 import ./rules { Kind, Role, Roles }
 import ./terms { Taken, is_too_late, is_within, rule_for }
@@ -234,6 +234,7 @@ fn Journey.finish(edit self, tour: Tour, rest: Rest) {
 
 fn Journey.record_rest(edit self, tour: Tour, at: Size, rest: Rest) {
   proved require if at == 0 { identical(@driver, tour.opening.driver) }
+  proved require rest.repays.is_empty() or has_bed(tour, at)
   claim if succeeds { has_rested(tour, old @driver, at, rest.roles, @driver) }
 
   start = @driver.now

@@ -97,7 +97,10 @@ spec fn has_settled(tour: Tour, before: Ledger, rest: Taken, after: Ledger) -> B
   before.repaid.is_prefix_of(after.repaid)
     and every index in before.repaid.size..after.repaid.size {
       repayment = after.repaid[index]
-      rest.has_room_for(tour.rules, repayment) and repayment.end <= repayment.debt.due
+      rest.has_room_for(tour.rules, repayment)
+        and repayment.end <= repayment.debt.due
+        and rest.occasion is :stop(at)
+        and has_bed(tour, at)
     }
     and every debt: Debt {
       after.entries(debt)

@@ -38,8 +38,9 @@ which it happens, with an offset or `Z`, and the new `offset`.
 | their `shorten`? | The least length that it may be cut `to`, and `repay_by`. That's `{"minutes_after": N}`, from the rest's end, or `{"weeks_after": N}`, the end of the Nth week after the one in which it began. |
 | `repayment_after`? | How long a rest lasts before it can begin to repay a debt. |
 
-A debt is repaid in one block, from minutes of a later rest that count as nothing else. That may be
-at any stop that allows a break.
+A debt is repaid in one block, from minutes of a later rest that count as nothing else. In the tour,
+that's only at a stop that allows `daily` or `weekly`, where even time off that counts only as a
+break may repay. Rests in the history and after the tour have no place, so any of them may.
 
 **`history`**? has a `zone`, a time `from` which it runs, `periods`? and `debts`?. The driver is taken
 to be fully rested at `from`, with no earlier driving, so go back to the end of a weekly rest, no
@@ -60,7 +61,7 @@ later than the start of last week.
 |-|-|
 | `place`, `zone` | Its name, and the zone of its times. |
 | `drive` | The leg from the stop before. The first stop has none. |
-| `allows`? | The longest time off that counts there: `none` (the default), `break`, `daily` or `weekly`. The first and last stops allow all. |
+| `allows`? | The longest time off that counts there: `none` (the default), `break`, `daily` or `weekly`. The first and last stops allow all. Debts are only repaid at `daily` and `weekly` stops. |
 | `work_on_arrival`?, `work_before_leaving`? | Duty other than driving. |
 | `depart`? | A fixed departure. Where no rest is allowed, waiting for it is duty. |
 | `arrive_by`? | The latest arrival. |
@@ -92,6 +93,8 @@ in [src/legality.stet](src/legality.stet).
 - Each debt is either still owed, or repaid in full by its deadline from minutes of rest that count
   as nothing else. No minute repays two debts. Each that's owed at the end can still be repaid in
   time by a later rest, taken by itself.
+- Each repayment in the tour is at a stop that allows a daily rest, and no row at any other stop has
+  one.
 
 **Also proved**
 - A local time that's accepted becomes an instant at which that zone's clocks show it. That's the
@@ -109,7 +112,7 @@ in [src/legality.stet](src/legality.stet).
 | Judging the history. The proofs start from the totals, rests and debts that it leaves. | It's compared with a model, on long random histories with marked, short and late rests. |
 | That the check accepts every legal plan | It's compared with a minute-by-minute model, on small random tours. |
 | That the next rests and the debts left at the end can all be in time together, which is checked on every run | The check and the search are compared with trying every set of debts in every later rest. |
-| Finding plans, and that "No plan exists" is true | They're compared with brute force, on tours of up to five stops. Tours of 30 legs are built around a known plan. Passes that are too narrow have to report what they dropped. |
+| Finding plans, and that "No plan exists" is true | They're compared with brute force, on tours of up to five stops, including ones where a debt could be repaid but for the lack of a bed. Tours of 30 legs are built around a known plan. Passes that are too narrow have to report what they dropped. |
 | Ranking plans | A pass that drops nothing is compared with brute force. Of the plan that's printed, it's only tested that no shortened rest could be a minute longer. |
 | All that's printed for a plan, including the Owed column, the debts that each row names, the next rests and the warnings | Every cell and line is compared with the model's, on random tours. |
 | The reasons given when there's no plan | On random tours, the driver is still stuck without the later fixed times that aren't named. The rules that are named have only examples. |

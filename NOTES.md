@@ -5,16 +5,18 @@ None.
 
 ## Rules that must always hold
 1. A timetable never has me drive past the continuous, daily, weekly or two-week limit, counting
-   what I drove before the tour.
+   what I drove before the tour. Only an extended day passes `daily`, and it never passes `extend.to`.
 2. Every rest that a timetable counts is long enough, in time, at a place that allows it, and has
    its parts in order.
 3. A timetable drives every leg, and keeps every fixed departure to the minute.
 4. A clock change or a border never gives me rest that I didn't have, or hides driving that I did.
 5. All that's cut from a rest is either repaid by its deadline or shown as owed with that deadline,
    and no minute repays two debts. A debt that a stop can't repay is never lost.
-6. I'm told that no plan exists only when none does under the rules on this page. A search that
-   stopped early says so.
+6. I'm told that no plan exists only when none does under the rules on this page, however the
+   allowances are spent. A search that stopped early says so.
 7. No timetable repays a debt at a stop that doesn't allow a daily rest.
+8. No timetable takes more extended days in a week, or reduced rests between weekly rests, than I
+   allow, counting the history.
 
 ## Other rules
 - A break counts by its length alone. One that's long enough is a whole break, even if it would have
@@ -41,14 +43,27 @@ None.
   repaid in time rules the tour out.
 - A rest that was overdue before the tour has to be taken before setting off, and is reported as a
   past breach. It's overdue if no whole rest, however shortened, was in time when the history's last
-  work ended. That's so even if parts that add up to less than the minimum could still have been.
+  work ended, nor a reduced one if one was left. That's so even if parts that add up to less than
+  the minimum could still have been. An overdue rest may itself be reduced, if one is left.
 - A tour may end only where the next daily and weekly rests and the repayment of all that's owed fit
-  together. The rest on arrival may be of any kind. Those after it aren't shortened or newly split,
-  each counts as all that the one before it did and more, and a minute of work parts them.
+  together. The rest on arrival may be of any kind. Those after it aren't shortened, reduced or
+  newly split, each counts as all that the one before it did and more, and a minute of work parts
+  them.
 - The rest on arrival is only in the timetable if the plan can't end without it, as when it has to
-  be shortened. It's shown with the debts that it repays and leaves.
+  be shortened or reduced. It's shown with the debts that it repays and leaves.
 - When there's no plan, the reasons are what's in the way at one stop, for a driver who keeps every
   other rule. A fixed time there or beyond is named unless it's shown to make no difference.
+- A past day that passed `daily` with no extended day left uses none, and doesn't become extended
+  when the week turns. One that passed `extend.to` with one left still uses it.
+- A past rest is reduced if it's no full rest or last part that was in time, but is long enough and
+  in time as a reduced one, one is left, and it isn't marked `break`. That comes before counting it
+  as an earlier part or as shortened.
+- Time off before the history's first work is never a reduced rest. Marked `daily`, it's refused if
+  it's less than the minimum.
+- A reduced rest is a whole one, so any parts taken before it are used up.
+- A day with no extended day left is held to `daily`, and that's the limit named, even if the day
+  passes `extend.to` too.
+- If the last row ends just as a week begins, the extended days left are the new week's.
 - If the clocks skip the time at which weeks begin, the week begins when they jump. If they show it
   twice, it begins the first time.
 - A leg has a row for each week that it's in. Debts' times are shown in the zone of `week_starts`.

@@ -12,11 +12,16 @@ import ./weeks { week_of, week_start }
 pub type Rule =
   | continuous_driving
   | daily_driving
+  | extended_driving  // the limit on an extended day
   | weekly_driving
   | two_week_driving
   | rest_in_time(Kind)
   | rest_as_counted  // a rest is too short for what it's counted as, or can't be counted so
   | repaid_in_time(Source)
+
+pub fn daily_limit(is_extended: Bool) -> Rule {
+  if is_extended { :extended_driving } else { :daily_driving }
+}
 
 pub data Breach { rule: Rule, at: Instant }
 
@@ -35,6 +40,8 @@ pub data Driver {
   now: Instant,
   week: Int,  // the week that `totals.week` is for
   totals: Totals = Totals {},
+  extended_days: Int = 0,  // charged to `week`
+  is_day_extended: Bool = false,
   break_parts_taken: Size = 0,
   daily: Cycle,
   weekly: Cycle,
@@ -89,6 +96,7 @@ fn Driver.turn_week(edit self, rules: Rules) {
   if week == @week { return }
   @totals.last_week = if week == @week + 1 { @totals.week } else { 0 }
   @totals.week = 0
+  @extended_days = 0
   @week = week
 }
 
@@ -121,6 +129,12 @@ pub fn Driver.drive_in_week(edit self, rules: Rules, minutes: Int) -> Int {
 
   @turn_week(rules)
   driven = min(minutes, rules.weeks.end(@week) - @now)
+  passes_daily = @totals.daily <= rules.driving.daily < @totals.daily + driven
+  if passes_daily and rules.driving.can_extend(@extended_days) {
+    @extended_days += 1
+    @is_day_extended = true
+  }
+
   @has_worked = true
   @now += driven
   @totals.continuous += driven
@@ -128,7 +142,10 @@ pub fn Driver.drive_in_week(edit self, rules: Rules, minutes: Int) -> Int {
   @totals.week += driven
 
   if @totals.continuous > rules.driving.continuous { @note(:continuous_driving) }
-  if @totals.daily > rules.driving.daily { @note(:daily_driving) }
+  if @totals.daily > rules.driving.for_day(@is_day_extended) {
+    @note(daily_limit(@is_day_extended))
+  }
+
   if @totals.week > rules.driving.weekly { @note(:weekly_driving) }
   if @totals.two_weeks() > rules.driving.two_weeks { @note(:two_week_driving) }
   driven
@@ -276,7 +293,10 @@ fn Driver.count_toward(edit self, rules: Rules, kind: Kind, occasion: Occasion, 
   is_late = @now > @cycle(kind).since + rule.window(rule.need(role))
   if @has_worked and is_late { @note(:rest_in_time(kind)) }
   @cycle(kind).since = end
-  if kind is :daily { @totals.daily = 0 }
+  if kind is :daily {
+    @totals.daily = 0
+    @is_day_extended = false
+  }
 
   if role is :shortened(length) and rule.shorten is some(shorten) {
     due = shorten.repay_by.for_rest(rules.weeks, @now, end)

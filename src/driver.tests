@@ -1,6 +1,6 @@
 import ./aftermath
 import ./rules { DrivingLimits }
-import ./samples { european, utc }
+import ./samples { european, utc, with_allowances }
 
 type Step = drive(Int) | work(Int) | off(Int) | daily(Int, Role) | rest(Rest)
 
@@ -85,4 +85,32 @@ test "a rest can't repay its own debt" {
   own = Source.shortened(:stop(1), :daily)
   rest = Rest { length: 660, roles: Roles { daily: :shortened(540) }, repays: [own] }
   expect broken([:work(60), :rest(rest)]) == [:rest_as_counted]
+}
+
+fn broken_with_allowances(steps: [Step], start: Str = "2027-03-01 06:00") -> List<Rule> {
+  after(steps, start, with_allowances()).breaches.map(breach => breach.rule)
+}
+
+// It takes 630 minutes, and ends with the driver ready to drive on.
+const nine_hours: List<Step> = [:drive(270), :off(45), :drive(270), :off(45)]
+
+// It takes 24 hours.
+fn ten_hour_day() -> List<Step> { nine_hours + [:drive(30), :drive(30), :daily(750, :full)] }
+
+test "a day may be extended twice in a week, and only so far" {
+  two_days = ten_hour_day() + ten_hour_day()
+  expect broken_with_allowances(two_days + nine_hours) == []
+  expect broken_with_allowances(two_days + nine_hours + [:drive(each(1, 61))]) == [:daily_driving]
+  expect broken_with_allowances(nine_hours + [:drive(61)]) == [:extended_driving]
+}
+
+test "an extended day is charged to the week of its first minute over the limit" {
+  // The week ends on Sunday at 23:00 UTC.
+  steps = ten_hour_day() + ten_hour_day() + nine_hours + [:drive(30)]
+  expect broken_with_allowances(steps, "2027-03-05 12:30") == []
+  expect after(steps, "2027-03-05 12:30", with_allowances()).extended_days == 1
+  expect broken_with_allowances(steps, "2027-03-05 12:29") == [:daily_driving, :daily_driving]
+
+  driver = after(ten_hour_day(), "2027-03-07 12:29", with_allowances())
+  expect driver.breaches == [] and driver.extended_days == 0
 }

@@ -1,5 +1,6 @@
 import ./clock_model
 import ./history_model
+import ./tape
 import ./worlds
 import ./samples { european, utc }
 
@@ -69,8 +70,8 @@ fn in_order(breaches: [Breach]) -> List<Text> {
 }
 
 // Returns what's worth counting about the history, to show that the random ones reach every case.
-fn agrees_with_the_model(seed: Int, unit: Int) -> List<Str> {
-  rules = worlds.world(seed, unit, :varied).tour.rules
+fn agrees_with_the_model(seed: Int, unit: Int, variety: worlds.Variety) -> List<Str> {
+  rules = worlds.world(seed, unit, variety).tour.rules
   history = worlds.any_history(seed + 1_000_000, unit)
   past = history_model.judge(rules, history) catch refused {
     expect history.replay(rules) fails TooShort { period, .. } and period == refused.period
@@ -88,6 +89,10 @@ fn agrees_with_the_model(seed: Int, unit: Int) -> List<Str> {
   expect (seed, driver.ledger.owed, driver.ledger.repaid) == (seed, past.owed, past.repaid)
   expect (seed, in_order(opening.breaches)) == (seed, in_order(past.breaches))
 
+  extensions = past.tape.extensions(rules)
+  expect (seed, driver.extended_days) == (seed, tape.in_same_week(rules, extensions, driver.now))
+  expect (seed, driver.is_day_extended) == (seed, past.tape.is_extended(extensions, driver.now))
+
   last_break = past.tape.breaks(rules).last_where(each => each.end <= driver.now)
   parts = if last_break is some(each) and each.role is :part(index) and not each.is_whole {
     index + 1
@@ -97,27 +102,30 @@ fn agrees_with_the_model(seed: Int, unit: Int) -> List<Str> {
 
   expect (seed, Int(driver.break_parts_taken)) == (seed, parts)
 
-  cases: [(Str, Bool); 6] = [
+  cases: [(Str, Bool); 8] = [
     ("owed", past.owed.size > history.debts.size),
     ("repaid", not past.repaid.is_empty()),
     ("repaid late", past.breaches.any(breach => breach.rule is :repaid_in_time(_))),
     ("rested late", past.breaches.any(breach => breach.rule is :rest_in_time(_))),
     ("two weeks", past.breaches.any(breach => breach.rule is :two_week_driving)),
     ("split", past.cycles.any(cycle => cycle.parts_taken > 0)),
+    ("extended", driver.is_day_extended),
+    ("extended too far", past.breaches.any(breach => breach.rule is :extended_driving)),
   ]
   cases.filter(((_, is_reached)) => is_reached).map(((name, _)) => name)
 }
 
 test "the model agrees on random histories: their totals, rests, debts and breaches" {
   set_time_limit(120s)
+  (variety, cases) = each((worlds.Variety.varied, 7), (worlds.Variety.with_allowances, 9))
   var reached = Set<Text>()
   for (unit, count) in [(1, 4000), (20, 300), (630, 60)] {
     for seed in 0..count {
-      for name in agrees_with_the_model(seed, unit) { reached.add(name) }
+      for name in agrees_with_the_model(seed, unit, variety) { reached.add(name) }
     }
   }
 
-  expect reached.size == 7
+  expect reached.size == cases
 }
 
 // Returns how many of the history's rests are marked as a kind that they're too short for. Unless

@@ -94,9 +94,11 @@ fn Past.judge_driving(edit self, rules: Rules, start: Int, end: Int) {
   for week in week_of(rules.weeks, start)..=week_of(rules.weeks, end - 1) {
     at = min(end, week_start(rules.weeks, week + 1))
     totals = @tape.totals(rules, at, week)
-    findings: [(Rule, Bool); 4] = [
+    is_extended = @tape.is_extended(@tape.extensions(rules), at - 1)
+    findings: [(Rule, Bool); 5] = [
       (:continuous_driving, totals.continuous > limits.continuous),
-      (:daily_driving, totals.daily > limits.daily),
+      (:daily_driving, not is_extended and totals.daily > limits.daily),
+      (:extended_driving, is_extended and totals.daily > (limits.extend?.to else 0)),
       (:weekly_driving, totals.week > limits.weekly),
       (:two_week_driving, totals.week + totals.last_week > limits.two_weeks),
     ]

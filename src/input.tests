@@ -82,6 +82,18 @@ test "a rule that's missing, misspelled or absurd is refused" {
     == "rules.weekly_rest: needs start_within or finish_within"
 }
 
+fn with_extend(fields: Str) -> Text {
+  complaint(`"daily": 540`, `"daily": 540, "extend": {` + fields + "}")
+}
+
+test "an extended day is longer than the others, and is allowed a whole number of times" {
+  expect with_extend(`"to": 541, "times": ` + each("0", "9000000000")) == "accepted"
+  expect with_extend(`"to": 540, "times": 2`) == "rules.driving: extend.to must be more than daily"
+  expect with_extend(`"times": 2`).starts_with("rules.driving.extend.to:")
+  expect with_extend(`"to": 600` + each("", `, "times": -1`, `, "times": 1.5`, `, "times": "2"`))
+    .starts_with("rules.driving.extend.times:")
+}
+
 test "a stop only has the fields that apply to it" {
   expect complaint(`"drive": 35, `, "") == "stops[2].drive: is needed"
   expect complaint(`"London",`, `"London", "drive": 5,`)
@@ -203,8 +215,9 @@ fn file_of(world: World) -> File {
 
 test "a random tour that's written in local times is read back to the minute" {
   (unit, count) = each((1, 500), (20, 200), (1260, 50))
+  variety = each(worlds.Variety.varied, worlds.Variety.with_allowances)
   for seed in 0..count {
-    world = worlds.world(seed, unit, :varied)
+    world = worlds.world(seed, unit, variety)
     expect (seed, read_tour(json.encode(file_of(world)))) == (seed, world.tour)
   }
 }

@@ -91,6 +91,7 @@ pub fn travel(world: World, plan: [Rest]) -> Journey? {
 
 fn keeps_driving_limits(rules: Rules, journey: Journey) -> Bool {
   split = rules.breaks.split
+  extensions = journey.tape.extensions(rules)
   var by_week = Map<Int, Int>(), continuous = 0, daily = 0, off = 0, parts = 0, has_worked = false
   var week = week_of(rules.weeks, journey.tape.from), week_end = week_start(rules.weeks, week + 1)
   for index, minute in journey.tape.minutes {
@@ -122,7 +123,8 @@ fn keeps_driving_limits(rules: Rules, journey: Journey) -> Bool {
     last_week = by_week.get(week - 1) else 0
     limits = rules.driving
     is_over = continuous > limits.continuous
-      or daily > limits.daily
+      or (daily > limits.daily and not journey.tape.is_extended(extensions, now))
+      or daily > (limits.extend?.to else daily)
       or this_week > limits.weekly
       or this_week + last_week > limits.two_weeks
     if is_over and now >= journey.past.tape.now() { return false }

@@ -6,7 +6,7 @@ import ./debts { Debt, Repayment, Source }
 import ./driver { Breach, Rule }
 import ./moves { Obstacle }
 import ./planner { Outcome }
-import ./rules { Kind, Role }
+import ./rules { Allowance, Kind, Role }
 import ./search { DeadEnd }
 import ./timetable { Row, TimeOff, Timetable }
 import ./tour { Tour }
@@ -22,7 +22,7 @@ pub fn describe(tour: Tour, outcome: Outcome) -> Text {
         "Plan found. The tour ends {local(tour, tour.last_stop(), timetable.end)}.\n",
         rows_table(tour, timetable, accounts),
         debts_table(tour, accounts),
-        next_rests(tour, timetable),
+        next_rests(tour, timetable) + allowances_left(tour, timetable),
         past_breaches(tour, timetable.past_breaches),
       ]
     }
@@ -84,7 +84,10 @@ fn rows_table(tour: Tour, timetable: Timetable, accounts: [Account]) -> Text {
 fn activity(tour: Tour, row: Row, accounts: [Account]) -> Text {
   here = place(tour, row.stop)
   match row.activity {
-    :drive => "drive {place(tour, row.stop - 1)} to {here}"
+    :drive => {
+      mark = if row.totals.daily > tour.rules.driving.daily { " (extended day)" } else { "" }
+      "drive {place(tour, row.stop - 1)} to {here}{mark}"
+    }
     :work => "work at {here}"
     :wait => "wait on duty at {here}"
     :rest(time_off) => {
@@ -165,11 +168,24 @@ fn next_rests(tour: Tour, timetable: Timetable) -> Text {
   text
 }
 
+fn allowances_left(tour: Tour, timetable: Timetable) -> Text {
+  var text = ""
+  if tour.rules.driving.extend is some(Allowance { times, .. }) {
+    text += "Extended days left this week: {times - timetable.driver.extended_days} of {times}.\n"
+  }
+
+  text
+}
+
 fn rule_name(tour: Tour, rule: Rule) -> Text {
   limits = tour.rules.driving
   match rule {
     :continuous_driving => "the limit of {hours(limits.continuous)} on continuous driving"
-    :daily_driving => "the limit of {hours(limits.daily)} on daily driving"
+    :daily_driving => {
+      why = if limits.extend is none { "" } else { ", with no extended day left" }
+      "the limit of {hours(limits.daily)} on daily driving{why}"
+    }
+    :extended_driving => "the limit of {hours(limits.for_day(is_extended: true))} on daily driving"
     :weekly_driving => "the limit of {hours(limits.weekly)} on weekly driving"
     :two_week_driving => "the limit of {hours(limits.two_weeks)} on driving in two weeks"
     :rest_in_time(kind) => "the time by which a {kind} rest is due"

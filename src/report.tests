@@ -8,6 +8,7 @@ import ./history_model { is_in_window, is_whole, rule_for }
 import ./model { Books, Journey, Span }
 import ./rules { RestRule }
 import ./samples { leg, plan_of, tour_of }
+import ./tape
 import ./worlds { World }
 
 type Line = List<Text>
@@ -100,6 +101,8 @@ fn Expected.row(self, span: Span, week: Int) -> Line {
     span_text(totals.week + totals.last_week),
     span_text(@owed_at(span.end)),
     match span.doing {
+      :drive if totals.daily > @tour.rules.driving.daily =>
+        "drive Town {from} to Town {span.stop} (extended day)"
       :drive => "drive Town {from} to Town {span.stop}"
       :work => "work at Town {span.stop}"
       :wait => "wait on duty at Town {span.stop}"
@@ -183,6 +186,12 @@ fn Expected.lines(self) -> List<Line> {
 
   for debt in @debts() { lines.push(@debt_row(debt)) }
   for kind in Kind.all { lines.push([@next_rest(kind)]) }
+  rules = @tour.rules
+  if rules.driving.extend is some(extend) {
+    taken = tape.in_same_week(rules, @journey.tape.extensions(rules), @journey.tape.now())
+    lines.push(["Extended days left this week: {extend.times - taken} of {extend.times}."])
+  }
+
   lines
 }
 
@@ -216,6 +225,9 @@ fn Expected.rule_text(self, rule: Rule) -> Text {
   limits = @tour.rules.driving
   match rule {
     :continuous_driving => "the limit of {span_text(limits.continuous)} on continuous driving"
+    :extended_driving => "the limit of {span_text(limits.extend?.to else 0)} on daily driving"
+    :daily_driving if limits.extend is not none =>
+      "the limit of {span_text(limits.daily)} on daily driving, with no extended day left"
     :daily_driving => "the limit of {span_text(limits.daily)} on daily driving"
     :weekly_driving => "the limit of {span_text(limits.weekly)} on weekly driving"
     :two_week_driving => "the limit of {span_text(limits.two_weeks)} on driving in two weeks"

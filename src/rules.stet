@@ -10,7 +10,27 @@ pub type Length = Int where 1 <= it <= 1_000_000_000
 // The least length of each part of a split rest, in order. It's empty if there's no splitting.
 pub type Parts = List<Length> where it.size != 1, "needs at least two parts"
 
-pub data DrivingLimits { continuous: Minutes, daily: Minutes, weekly: Minutes, two_weeks: Minutes }
+pub type Count = Int where it >= 0
+
+// A limit may be moved `to` another length, this many `times`, and nothing is owed for it.
+pub data Allowance { to: Length, times: Count }
+
+pub data DrivingLimits {
+  continuous: Minutes,
+  daily: Minutes,
+  weekly: Minutes,
+  two_weeks: Minutes,
+  extend: Allowance? = none,  // for daily driving, in each week
+} where (extend?.to else daily + 1) > daily, "extend.to must be more than daily"
+
+// Says whether a week that has had this many extended days may have another.
+pub fn DrivingLimits.can_extend(self, taken: Int) -> Bool {
+  @extend is some(extend) and taken < extend.times
+}
+
+pub fn DrivingLimits.for_day(self, is_extended: Bool) -> Minutes {
+  if is_extended and @extend is some(extend) { extend.to } else { @daily }
+}
 
 pub data BreakRule { minimum: Length, split: Parts = [] }
 

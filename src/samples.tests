@@ -1,7 +1,7 @@
 // Values that several modules' tests share.
 import ./clock { Change, Instant, Zone }
 import ./driver { Rest }
-import ./rules { BreakRule, DrivingLimits, Level, Minutes, RestRule, Rules, Shortening }
+import ./rules { Allowance, BreakRule, DrivingLimits, Level, Minutes, RestRule, Rules, Shortening }
 import ./history { History }
 import ./timetable { Timetable }
 import ./tour { Stop, Tour }
@@ -50,6 +50,14 @@ pub fn european() -> Rules {
     },
     repayment_after: 540,
   }
+}
+
+// The European rules with their allowances, in which a daily rest can't be shortened.
+pub fn with_allowances() -> Rules {
+  var rules = european()
+  rules.driving.extend = Allowance { to: 600, times: 2 }
+  rules.daily_rest.shorten = none
+  rules
 }
 
 // Makes a tour in Paris time. It adds the first stop, and lets both ends allow any rest.

@@ -1,6 +1,6 @@
 // What a driver did in each minute, and the totals that come of counting them. It calls none of the
 // program's code, so keep it that way.
-import ./clock_model { week_start }
+import ./clock_model { week_of, week_start }
 import ./driver { Totals }
 import ./rules { Role, Rules }
 
@@ -51,4 +51,31 @@ pub fn Tape.totals(self, rules: Rules, at: Int, week: Int) -> Totals {
     week: @driven(week_start(rules.weeks, week), at),
     last_week: @driven(week_start(rules.weeks, week - 1), week_start(rules.weeks, week)),
   }
+}
+
+// Returns each day's first minute of driving over `daily`, if its week had an extended day left.
+pub fn Tape.extensions(self, rules: Rules) -> List<Int> {
+  extend = rules.driving.extend else return []
+  var found = List<Int>(), daily = 0
+  for index, minute in @minutes {
+    now = @from + index
+    if @days_begin.has(now) { daily = 0 }
+    if minute is not :driving { continue }
+    daily += 1
+    if daily == rules.driving.daily + 1 and in_same_week(rules, found, now) < extend.times {
+      found.push(now)
+    }
+  }
+
+  found
+}
+
+pub fn in_same_week(rules: Rules, minutes: [Int], at: Int) -> Int {
+  minutes.count(minute => week_of(rules.weeks, minute) == week_of(rules.weeks, at))
+}
+
+// Says whether this minute's day has been extended by then.
+pub fn Tape.is_extended(self, extensions: [Int], minute: Int) -> Bool {
+  day_began = @days_begin.last_where(begins => begins <= minute) else @from
+  extensions.any(first_over => day_began <= first_over <= minute)
 }

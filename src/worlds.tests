@@ -6,7 +6,8 @@ import ./debts { Debt }
 import ./history { Activity, History, Period }
 import ./history_model { Past }
 import ./rules {
-  BreakRule, Deadline, DrivingLimits, Kind, Level, Parts, RestRule, Role, Rules, Shortening,
+  Allowance, BreakRule, Deadline, DrivingLimits, Kind, Level, Parts, RestRule, Role, Rules,
+  Shortening,
 }
 import ./timetable { Plan }
 import ./tour { Stop, Tour }
@@ -15,7 +16,8 @@ import ./weeks { Weeks }
 // A plain world has one zone, whose clocks never change, and its history is some driving and then a
 // rest. In a varied one, the stops are in three zones, whose clocks change during the tour, often
 // just as a week begins. Its history is longer, and has rests that are marked, short or late.
-pub type Variety = plain | varied
+// One with allowances is a varied one whose rules may also have those.
+pub type Variety = plain | varied | with_allowances
 
 // Every length in the tour is a multiple of `unit`. `past` is how the model judges the history.
 pub data World { tour: Tour, history: History, past: Past, unit: Int }
@@ -25,10 +27,10 @@ pub fn world(seed: Int, unit: Int, variety: Variety = :plain) -> World {
   var dice = Dice { rng: random.new(seed), unit }
   zones: List<Zone> = match variety {
     :plain => [Zone { name: "UTC", offset: 0 }]
-    :varied => ["East", "West", "North"].map(name => dice.zone(name))
+    :varied | :with_allowances => ["East", "West", "North"].map(name => dice.zone(name))
   }
 
-  rules = Rules {
+  var rules = Rules {
     driving: DrivingLimits {
       continuous: dice.length(3, 5),
       daily: dice.length(3, 8),
@@ -42,6 +44,7 @@ pub fn world(seed: Int, unit: Int, variety: Variety = :plain) -> World {
     repayment_after: dice.length(0, 4),
   }
 
+  if variety is :with_allowances { dice.add_allowances(edit rules) }
   history = if variety is :plain { dice.history() } else { dice.accepted_history(rules) }
   var stops = dice.stops(history.periods.last()?.until else history.from)
   for edit stop in stops { stop.zone = dice.rng.below(zones.size) }
@@ -132,6 +135,18 @@ fn Dice.rest_rule(edit self, least: Int, window: Int) -> RestRule {
     split: @split(least + 1),
     shorten: if @one_in(3) { none } else { Shortening { to: @length(1, least - 1), repay_by } },
   }
+}
+
+fn Dice.add_allowances(edit self, edit rules: Rules) {
+  if not @one_in(4) {
+    daily = @length(2, 5)
+    extend = @allowance(daily + @length(1, 4))
+    rules.driving = DrivingLimits { ..rules.driving, daily, extend }
+  }
+}
+
+fn Dice.allowance(edit self, to: rules.Length) -> Allowance {
+  Allowance { to, times: [0, 1, 1, 1, 2][@rng.below(5)] }
 }
 
 fn Dice.history(edit self) -> History {

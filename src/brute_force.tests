@@ -7,10 +7,10 @@ import ./rules { Kind, RestRule, Role, Roles }
 import ./tour { Tour }
 import ./worlds { World }
 
-// `cut` is how many minutes the plan's rests are shortened by.
-pub data Best { cut: Int, end: Int, plan: List<Rest> }
+// `cut` is how many minutes the plan's rests are shortened by, and `used` is its allowances.
+pub data Best { cut: Int, used: Int, end: Int, plan: List<Rest> }
 
-data Partial { driver: Driver, cut: Int = 0, plan: List<Rest> = [] }
+data Partial { driver: Driver, cut: Int = 0, used: Int = 0, plan: List<Rest> = [] }
 
 // Only tries multiples of the world's unit, and tours that are over by `horizon`.
 pub fn best_plan(world: World, horizon: Int) -> Best? {
@@ -21,10 +21,12 @@ pub fn best_plan(world: World, horizon: Int) -> Best? {
     for partial in partials {
       for rest in rests_to_try(world, at, partial.driver, horizon) {
         driver = after_leg(tour, at, partial.driver, rest) else continue
+        over = driver.totals.daily - tour.rules.driving.daily
+        used = partial.used + if 0 < over <= tour.stops[at + 1].drive { 1 } else { 0 }
         cut = partial.cut + cut_by(tour, rest.roles)
         key = state_of(driver)
-        if next.get(key) is some(known) and known.cut <= cut { continue }
-        next[key] = Partial { driver, cut, plan: partial.plan + [rest] }
+        if next.get(key) is some(known) and (known.cut, known.used) <= (cut, used) { continue }
+        next[key] = Partial { driver, cut, used, plan: partial.plan + [rest] }
       }
     }
 
@@ -32,13 +34,14 @@ pub fn best_plan(world: World, horizon: Int) -> Best? {
   }
 
   var best: Best? = none
-  for partial in partials.sorted_by(each => (each.cut, each.driver.now)) {
+  for partial in partials.sorted_by(each => (each.cut, each.used, each.driver.now)) {
     end = partial.driver.now
     for roles in roles_to_try(world, tour.last_stop(), partial.driver) {
       cut = partial.cut + cut_by(tour, roles)
-      if best is some(known) and (known.cut, known.end) <= (cut, end) { continue }
+      used = partial.used
+      if best is some(known) and (known.cut, known.used, known.end) <= (cut, used, end) { continue }
       rest = closing_rest(tour, partial.driver, roles) else continue
-      best = Best { cut, end, plan: partial.plan + [rest] }
+      best = Best { cut, used, end, plan: partial.plan + [rest] }
     }
   }
 
@@ -80,6 +83,7 @@ fn state_of(driver: Driver) -> List<Int> {
   totals = driver.totals
   var state: List<Int> = [driver.now, driver.week, driver.break_parts_taken]
   state.extend([totals.continuous, totals.daily, totals.week, totals.last_week])
+  state.push(driver.extended_days)
   for kind in Kind.all {
     state.extend([driver.cycle(kind).since, driver.cycle(kind).parts_taken])
   }

@@ -13,22 +13,32 @@ fn Moves.travel(edit self, tour: Tour, take position: Position, edit budget: Bud
   position.continuous += next.drive
   position.daily_driving += next.drive
   if not @check(position.continuous <= limits.continuous, :rule(:continuous_driving)) { return }
-  if not @check(position.daily_driving <= limits.daily, :rule(:daily_driving)) { return }
-  if not @can_still_rest(tour, edit position) or not @can_still_repay(tour, edit position) {
-    return
-  }
+
+  // The daily limit is named first, but it's the rests that say whether a new week is within reach.
+  late_rest = keep_time_to_rest(tour, edit position)
+  if not @can_keep_daily_limit(tour, position, sets_off) { return }
+  if late_rest is some(kind) { return @obstacles.push_unique(:rule(:rest_in_time(kind))) }
+  if not @can_still_repay(tour, edit position) { return }
 
   // If there's no end to the weeks that this could wait for, a lenient search stops counting them.
   is_endless = position.network.latest(sets_off) == unbounded
   if @settings.ignores_weeks or (@settings.mode is :lenient and is_endless) { position.week = none }
 
   if position.week is none {
-    if @fits_in_two_weeks(tour, next.drive) { @found.push(position) }
+    if @fits_in_two_weeks(tour, next.drive) {
+      @found.append(@extend_day(tour, position, sets_off, edit budget))
+    }
+
     return
   }
 
   driven = @context.driven + next.drive
-  for leaving in take @turn_weeks(tour, position, sets_off, :waiting, edit budget) {
+  var departures = List<Position>()
+  for waited in take @turn_weeks(tour, position, sets_off, :waiting, edit budget) {
+    departures.append(@extend_day(tour, waited, sets_off, edit budget))
+  }
+
+  for leaving in take departures {
     last_minute = sets_off.plus(next.drive - 1)
     var arrivals = @turn_weeks(tour, leaving, last_minute, :driving(sets_off), edit budget)
     for edit arriving in arrivals {
@@ -38,16 +48,17 @@ fn Moves.travel(edit self, tour: Tour, take position: Position, edit budget: Bud
   }
 }
 
-// Drops the times from which the next daily or weekly rest is bound to be late.
-fn Moves.can_still_rest(edit self, tour: Tour, edit position: Position) -> Bool {
+// Drops the times from which the next daily or weekly rest is bound to be late. If that would be
+// all of them, it returns the kind of that rest.
+fn keep_time_to_rest(tour: Tour, edit position: Position) -> Kind? {
   for kind in Kind.all {
     rule = tour.rules.rest(kind)
     window = rule.widest_window(max(rule.split.size - 1, 0))
     is_in_time = position.network.order(position.now, position.cycle(kind).since.plus(window))
-    if not @check(is_in_time, :rule(:rest_in_time(kind))) { return false }
+    if not is_in_time { return kind }
   }
 
-  true
+  none
 }
 
 // Tests what the weekly limits say about one leg, whichever weeks it's in.

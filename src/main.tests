@@ -356,3 +356,108 @@ test "a break in the history repays a debt, since it has no place" with scenario
     """
   with_tool(() => expect run_in_uk(short_nights, itinerary) == CommandResult { stdout })
 }
+
+const two_long_days = `, "extend": {"to": 600, "times": 2}`
+
+// Runs a tour under the European rules. `extend` and `reduce` are those fields, or are empty.
+fn run_allowing(extend: Str, reduce: Str, itinerary: Str) -> CommandResult {
+  input = """
+    \{"zones": [
+       \{"name": "UK", "offset": "+00:00", "changes": [
+         \{"at": "2027-03-28 01:00Z", "offset": "+01:00"},
+         \{"at": "2027-10-31 01:00Z", "offset": "+00:00"}]},
+       \{"name": "CET", "offset": "+01:00", "changes": [
+         \{"at": "2027-03-28 01:00Z", "offset": "+02:00"},
+         \{"at": "2027-10-31 01:00Z", "offset": "+01:00"}]}],
+     "rules": \{
+       "driving": \{"continuous": 270, "daily": 540, "weekly": 3360, "two_weeks": 5400{extend}},
+       "week_starts": \{"day": "monday", "time": "00:00", "zone": "UK"},
+       "breaks": \{"minimum": 45, "split": [15, 30]},
+       "daily_rest": \{"minimum": 660, "finish_within": 1440, "split": [180, 540]{reduce}},
+       "weekly_rest": \{"minimum": 2700, "start_within": 8640,
+                       "shorten": \{"to": 1440, "repay_by": \{"weeks_after": 3}}},
+       "repayment_after": 540},
+     {itinerary}}
+    """
+  run_command("-", input: input)
+}
+
+test "a day is extended, and the history's long day counts too" with scenarios {
+  itinerary = """
+    "history": \{"zone": "UK", "from": "2027-05-04 06:00",
+      "periods": [
+        \{"activity": "drive", "until": "2027-05-04 10:30"},
+        \{"activity": "rest", "until": "2027-05-04 11:15"},
+        \{"activity": "drive", "until": "2027-05-04 15:45"},
+        \{"activity": "rest", "until": "2027-05-04 16:30"},
+        \{"activity": "drive", "until": "2027-05-04 17:00"},
+        \{"activity": "rest", "until": "2027-05-05 07:00"}]},
+    "start": "2027-05-05 07:00",
+    "stops": [
+      \{"place": "London", "zone": "UK", "depart": "2027-05-05 07:00"},
+      \{"place": "Lancaster", "zone": "UK", "drive": 260, "allows": "break",
+       "depart": "2027-05-05 12:05"},
+      \{"place": "Stirling", "zone": "UK", "drive": 190, "allows": "break",
+       "depart": "2027-05-05 16:00"},
+      \{"place": "Pitlochry", "zone": "UK", "drive": 80},
+      \{"place": "Newtonmore", "zone": "UK", "drive": 50},
+      \{"place": "Aviemore", "zone": "UK", "drive": 20}]
+    """
+  stdout = """
+    Plan found. The tour ends Wed 2027-05-05 18:30 +01:00.
+
+    From                         To                           Length  Cont.    Day   Week  2 weeks  Owed  Activity
+    Tue 2027-05-04 17:00 +01:00  Wed 2027-05-05 07:00 +01:00   14:00   0:00   0:00   9:30     9:30  0:00  daily rest at London
+    Wed 2027-05-05 07:00 +01:00  Wed 2027-05-05 11:20 +01:00    4:20   4:20   4:20  13:50    13:50  0:00  drive London to Lancaster
+    Wed 2027-05-05 11:20 +01:00  Wed 2027-05-05 12:05 +01:00    0:45   0:00   4:20  13:50    13:50  0:00  break at Lancaster
+    Wed 2027-05-05 12:05 +01:00  Wed 2027-05-05 15:15 +01:00    3:10   3:10   7:30  17:00    17:00  0:00  drive Lancaster to Stirling
+    Wed 2027-05-05 15:15 +01:00  Wed 2027-05-05 16:00 +01:00    0:45   0:00   7:30  17:00    17:00  0:00  break at Stirling
+    Wed 2027-05-05 16:00 +01:00  Wed 2027-05-05 17:20 +01:00    1:20   1:20   8:50  18:20    18:20  0:00  drive Stirling to Pitlochry
+    Wed 2027-05-05 17:20 +01:00  Wed 2027-05-05 18:10 +01:00    0:50   2:10   9:40  19:10    19:10  0:00  drive Pitlochry to Newtonmore (extended day)
+    Wed 2027-05-05 18:10 +01:00  Wed 2027-05-05 18:30 +01:00    0:20   2:30  10:00  19:30    19:30  0:00  drive Newtonmore to Aviemore (extended day)
+
+    The next daily rest, of 11:00, has to begin by Wed 2027-05-05 20:00 +01:00.
+    The next weekly rest, of 45:00, has to begin by Mon 2027-05-10 06:00 +01:00.
+    Extended days left this week: 0 of 2.
+
+    """
+  with_tool(() => expect run_allowing(two_long_days, "", itinerary) == CommandResult { stdout })
+}
+
+test "no plan exists if the history has used the week's extended days" with scenarios {
+  itinerary = """
+    "history": \{"zone": "UK", "from": "2027-05-03 06:00",
+      "periods": [
+        \{"activity": "drive", "until": "2027-05-03 10:30"},
+        \{"activity": "rest", "until": "2027-05-03 11:15"},
+        \{"activity": "drive", "until": "2027-05-03 15:45"},
+        \{"activity": "rest", "until": "2027-05-03 16:30"},
+        \{"activity": "drive", "until": "2027-05-03 17:00"},
+        \{"activity": "rest", "until": "2027-05-04 06:00"},
+        \{"activity": "drive", "until": "2027-05-04 10:30"},
+        \{"activity": "rest", "until": "2027-05-04 11:15"},
+        \{"activity": "drive", "until": "2027-05-04 15:45"},
+        \{"activity": "rest", "until": "2027-05-04 16:30"},
+        \{"activity": "drive", "until": "2027-05-04 17:00"},
+        \{"activity": "rest", "until": "2027-05-05 07:00"}]},
+    "start": "2027-05-05 07:00",
+    "stops": [
+      \{"place": "London", "zone": "UK", "depart": "2027-05-05 07:00"},
+      \{"place": "Lancaster", "zone": "UK", "drive": 260, "allows": "break",
+       "depart": "2027-05-05 12:05"},
+      \{"place": "Stirling", "zone": "UK", "drive": 190, "allows": "break",
+       "depart": "2027-05-05 16:00"},
+      \{"place": "Pitlochry", "zone": "UK", "drive": 80},
+      \{"place": "Newtonmore", "zone": "UK", "drive": 50},
+      \{"place": "Aviemore", "zone": "UK", "drive": 20}]
+    """
+  stdout = """
+    No plan exists. However the rests are placed, the driver can't go on from Pitlochry (stops[3]) to Newtonmore without breaking:
+    - the limit of 9:00 on daily driving, with no extended day left
+
+    """
+  with_tool(
+    () => expect run_allowing(two_long_days, "", itinerary)
+      == CommandResult { exit_code: 1, stdout }
+  )
+}

@@ -39,6 +39,11 @@ pub fn is_legal(world: World, plan: [Rest]) -> Bool {
     and can_recover(rules, Ahead { now, cycles: [daily, weekly], owed: books.owed() })
 }
 
+pub fn allowances_used(world: World, plan: [Rest]) -> Int {
+  journey = travel(world, plan) else panic("the plan fits the itinerary")
+  journey.tape.extensions(world.tour.rules).count(minute => minute >= world.past.last_worked)
+}
+
 fn minutes_counted(rules: Rules, rest: Rest) -> Int {
   max(
     minutes_for(rules.daily_rest, rest.roles.daily),

@@ -2,14 +2,14 @@
 // "No plan exists" relies on this leaving out no legal way without saying so.
 import ./aftermath
 import ./clock { Instant }
-import ./driver { Rule }
+import ./driver { Rule, daily_limit }
 import ./network { Point, fixed, unbounded }
-import ./position { Owed, Position, Week }
+import ./position { ExtendedDays, Owed, Position, Week }
 import ./rules { Kind, Role }
 import ./tour { Tour }
 import ./weeks
 
-part rests, shortening, repaying, legs, ending
+part rests, shortening, repaying, legs, extending, ending
 
 // Something that ruled a move out. A size is the index of a stop.
 pub type Obstacle = rule(Rule) | departure(Size) | arrival(Size)
@@ -121,6 +121,10 @@ fn Moves.check(edit self, holds: Bool, obstacle: Obstacle) -> Bool {
 // The same, for something that can only fail for lack of time.
 fn Moves.check_time(edit self, holds: Bool) -> Bool {
   if @context.cutoff is some(cutoff) { @check(holds, cutoff.cause) } else { holds }
+}
+
+fn Moves.spend_allowance(self, edit position: Position) {
+  if @settings.mode is :strict { position.allowances += 1 }
 }
 
 fn Moves.keep_fixed_times(edit self, tour: Tour, edit position: Position) -> Bool {

@@ -5,7 +5,7 @@ import ./debts { Debt }
 import ./history { History, Period }
 import ./planted { Planted, planted }
 import ./rules { Kind, RestRule, Rules, Shortening }
-import ./samples { european, leg, plan_of, tour_of, utc }
+import ./samples { european, leg, plan_of, tour_of, utc, with_allowances }
 import ./timetable { Plan }
 import ./tour { Stop }
 
@@ -158,18 +158,24 @@ fn agrees_in(world: worlds.World, seed: Int) -> Bool {
 
   if unit == 1 and deadline is not none {
     expect (seed, outcome is :impossible(_)) == (seed, best is none)
-    expect (seed, rank_of_exact_pass(tour)) == (seed, best.map(known => (known.cut, known.end)))
+    expect (seed, rank_of_exact_pass(world))
+      == (seed, best.map(known => (known.cut, known.used, known.end)))
   }
 
   outcome is :found(_)
 }
 
 // A pass that leaves nothing out finds the very best plan, unless a position was wrongly covered.
-fn rank_of_exact_pass(tour: Tour) -> (Int, Int)? {
+fn rank_of_exact_pass(world: worlds.World) -> (Int, Int, Int)? {
   var budget = Budget { left: 100 * plenty }
   settings = Settings { mode: :strict, width: 1_000_000, bands: 100 }
-  :plan(rests) = search.run(tour, settings, edit budget).ending else return none
-  (rests.sum(rest => brute_force.cut_by(tour, rest.roles)), timetable.follow(tour, rests).end)
+  :plan(rests) = search.run(world.tour, settings, edit budget).ending else return none
+  rank_of(world, rests)
+}
+
+fn rank_of(world: worlds.World, rests: Plan) -> (Int, Int, Int) {
+  cut = rests.sum(rest => brute_force.cut_by(world.tour, rest.roles))
+  (cut, model.allowances_used(world, rests), timetable.follow(world.tour, rests).end)
 }
 
 test "agrees with brute force on small tours" {
@@ -184,6 +190,49 @@ test "agrees with brute force on small tours, while the clocks change" {
   (unit, count) = each((1, 150), (1260, 30), (3360, 30))
   found = List.filled_by(count, seed => agrees_with_brute_force(seed, unit, :varied))
   expect count / 5 < found.count(is_found => is_found) < count * 4 / 5
+}
+
+test "agrees with brute force on small tours with allowances" {
+  set_time_limit(300s)
+  (unit, count) = each((1, 200), (1260, 30), (3360, 30))
+  found = List.filled_by(count, seed => agrees_with_brute_force(seed, unit, :with_allowances))
+  expect count / 10 < found.count(is_found => is_found) < count * 4 / 5
+}
+
+test "agrees with brute force where there are barely enough allowances" {
+  set_time_limit(300s)
+  var spending = 0, ruled_out = 0
+  for seed in 0..2500 {
+    world = worlds.short_of_allowances(seed)
+    if not agrees_in(world, seed) {
+      ruled_out += 1
+    } else if model.allowances_used(world, plan_of(timetable_of(world.tour), world.tour)) > 1 {
+      spending += 1
+    }
+  }
+
+  expect spending > 100 and ruled_out > 100
+}
+
+// Sunday's driving runs into the new week, both of whose extended days are needed later.
+test "a night is taken early, so that a long day is charged to the week that's ending" {
+  sunday = utc("2027-03-07 00:00")
+  long_day: List<Stop> = [leg(270, :only_break), leg(270, :only_break), leg(30, :daily)]
+  stops: List<Stop> = [
+    leg(100, :daily),
+    leg(30, :daily, sunday + 760),
+    leg(240, :only_break),
+    leg(270, :only_break, sunday + 1360),
+    leg(60, :daily),
+  ]
+  tour = tour_of(
+    stops + long_day + long_day,
+    sunday - 60,
+    History { from: sunday - 60 },
+    with_allowances(),
+  )
+  rests = plan_of(timetable_of(tour), tour)
+  expect rests[1].roles.daily == :full and rests[2].roles.daily == :nothing
 }
 
 // The same tour, with a bed at each stop for breaks.

@@ -1,6 +1,7 @@
 // A position is where one sequence of choices leaves the driver, on being ready to rest at a stop.
 // The choices say what each rest counts as, and leave its length open: the network has a variable
 // for the end of the rest at each stop, which is named by that stop's index.
+import ./clock { Instant }
 import ./debts { Source }
 import ./driver { Rest }
 import ./network { Network, Point, fixed }
@@ -13,6 +14,13 @@ pub data Cycle { since: Point, parts_taken: Size }
 // base is a point, since it depends on the time of departure if the week turned during a leg.
 pub data Week { number: Int, base: Point, two_week_base: Point }
 
+// How many days have been extended in the week that ends at `until`. No later week has had any.
+pub data ExtendedDays { count: Int, until: Instant }
+
+pub fn ExtendedDays.in_week_of(self, at: Instant) -> Int {
+  if at < @until { @count } else { 0 }
+}
+
 pub data Owed { source: Source, minutes: Int, due: Point }
 
 pub data Position {
@@ -22,13 +30,16 @@ pub data Position {
   now: Point,
   continuous: Int,
   daily_driving: Int,
+  is_day_extended: Bool,
+  extended_days: ExtendedDays,
   break_parts_taken: Size,
   daily: Cycle,
   weekly: Cycle,
   debts: List<Owed>,
-  week: Week?,         // none if the search has stopped counting weeks
-  shortened: Int = 0,  // minutes cut from the tour's rests, for ranking
-  idle: Int = 0,       // what the rests have cost, for ranking
+  week: Week?,          // none if the search has stopped counting weeks
+  shortened: Int = 0,   // minutes cut from the tour's rests, for ranking
+  allowances: Int = 0,  // how many the tour has used, for ranking
+  idle: Int = 0,        // what the rests have cost, for ranking
 }
 
 pub fn Position.at_start(tour: Tour) -> Position {
@@ -38,6 +49,11 @@ pub fn Position.at_start(tour: Tour) -> Position {
     now: fixed(driver.now),
     continuous: driver.totals.continuous,
     daily_driving: driver.totals.daily,
+    is_day_extended: driver.is_day_extended,
+    extended_days: ExtendedDays {
+      count: driver.extended_days,
+      until: tour.rules.weeks.end(driver.week),
+    },
     break_parts_taken: driver.break_parts_taken,
     daily: Cycle { since: fixed(driver.daily.since), parts_taken: driver.daily.parts_taken },
     weekly: Cycle { since: fixed(driver.weekly.since), parts_taken: driver.weekly.parts_taken },
@@ -73,15 +89,29 @@ pub fn continued(position: Frozen<Position>, stop: Size) -> Position {
   Position { ..position, before: position, rest: Rest {}, network }
 }
 
-// Plans are ranked by how little rest they cut, then how early they end, then how little they stop.
-pub fn Position.rank(self) -> (Int, Int, Int) { (@shortened, @network.earliest(@now), @idle) }
+// Plans are ranked by how little rest they cut, then how few allowances they use, then how early
+// they end, then how little they stop.
+pub fn Position.rank(self) -> (Int, Int, Int, Int) {
+  (@shortened, @allowances, @network.earliest(@now), @idle)
+}
 
 // All that matters about a position from here on. A larger margin is always at least as good.
-pub data Outlook { week: Int?, break_parts_taken: Size, margins: List<Int>, debts: List<[Int; 5]> }
+pub data Outlook {
+  week: Int?,
+  break_parts_taken: Size,
+  daily_driving: Int,
+  has_choice_of_weeks: Bool,
+  margins: List<Int>,
+  debts: List<[Int; 5]>,
+}
 
-pub fn Position.outlook(self) -> Outlook {
-  var margins: List<Int> = [-@continuous, -@daily_driving, -@shortened, -@idle]
+pub fn Position.outlook(self, rules: Rules) -> Outlook {
+  var margins: List<Int> = [-@continuous, -@daily_driving, -@shortened, -@allowances, -@idle]
   margins.extend([@daily.parts_taken, @weekly.parts_taken])
+
+  // A day that's already extended may have more driving left, at no cost, than a shorter one.
+  margins.push(rules.driving.for_day(@is_day_extended) - @daily_driving)
+  margins.push(-@extended_days.in_week_of(@network.earliest(@now)))
 
   // A rest that ended later, a later deadline or a lower base never rules a plan out. So the gaps
   // that would stop them from being worse are left out.
@@ -95,13 +125,30 @@ pub fn Position.outlook(self) -> Outlook {
     [-debt.minutes, gaps[0], gaps[1], gaps[2], gaps[3]]
   })
 
-  Outlook { week: @week?.number, break_parts_taken: @break_parts_taken, margins, debts }
+  Outlook {
+    week: @week?.number,
+    break_parts_taken: @break_parts_taken,
+    daily_driving: @daily_driving,
+    has_choice_of_weeks: @has_choice_of_weeks(rules),
+    margins,
+    debts,
+  }
+}
+
+// Says whether the day could yet be extended, and a week could end before it does.
+fn Position.has_choice_of_weeks(self, rules: Rules) -> Bool {
+  if @is_day_extended or not rules.driving.can_extend(0) { return false }
+  week_end = rules.weeks.end(rules.weeks.containing(@network.earliest(@now)))
+  @network.latest(@daily.since.plus(rules.daily_rest.window(0))) > week_end
 }
 
 // Says whether every way of finishing the tour from the other position works from this one too.
 // Having taken more of a break isn't always better, since it changes what the next stop counts as.
 pub fn Outlook.covers(self, other: Outlook) -> Bool {
   if @week != other.week or @break_parts_taken != other.break_parts_taken { return false }
+
+  // With less driving, a day passes `daily` later, which may use up one of next week's extensions.
+  if other.has_choice_of_weeks and @daily_driving != other.daily_driving { return false }
   if @debts.size > other.debts.size or not is_at_least(@margins, other.margins) { return false }
 
   // Each debt needs one of its own in the other list that's at least as large and as urgent.

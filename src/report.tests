@@ -256,8 +256,8 @@ fn checked_report(seed: Int, world: World, found: Timetable) -> Text {
 
 // Checks the planner's timetable, if there is one, and then another legal one. That may have rows
 // that the planner avoids, such as waiting on duty.
-fn checked_reports(seed: Int, unit: Int) -> List<Text> {
-  world = worlds.world(seed, unit, :varied)
+fn checked_reports(seed: Int, unit: Int, variety: worlds.Variety = :varied) -> List<Text> {
+  world = worlds.world(seed, unit, variety)
   :found(found) = planner.plan(world.tour, 100_000_000) else return []
   var rng = random.new(seed), plan = plan_of(found, world.tour)
   for _ in 0..40 {
@@ -279,6 +279,17 @@ test "each printed time, total and debt of a random tour is the model's" {
 
   // The tours have to reach the parts of the report that are easiest to get wrong.
   parts = ["repays debt", "leaves debt", "still owed", "history.periods", "wait on", "Warning"]
+  expect parts.filter(words => not printed.any(text => text.contains(words))) == []
+}
+
+test "all that's printed about allowances is the model's" {
+  set_time_limit(120s)
+  var printed = List<Text>()
+  for (unit, count) in [(1, 1500), (20, 300), (1260, 100)] {
+    for seed in 0..count { printed += checked_reports(seed, unit, :with_allowances) }
+  }
+
+  parts = ["(extended day)", "this week: 1 of 2", "no extended day left", "daily driving, by"]
   expect parts.filter(words => not printed.any(text => text.contains(words))) == []
 }
 

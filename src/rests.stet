@@ -58,7 +58,10 @@ fn Moves.count_toward(
     next.cycle(kind).parts_taken = role.parts_after(rule.split, cycle.parts_taken)
     if role.completes(rule.split) {
       next.cycle(kind).since = @rest_end()
-      if kind is :daily { next.daily_driving = 0 }
+      if kind is :daily {
+        next.daily_driving = 0
+        next.is_day_extended = false
+      }
     }
 
     if choice.owed > 0 { @incur(tour, edit next, kind, choice.owed) }

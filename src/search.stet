@@ -43,7 +43,7 @@ pub fn run(tour: Tour, settings: Settings, edit budget: Budget) -> Pass {
 // Keeps the most promising positions that no other covers.
 fn thin(tour: Tour, edit next: Moves, edit budget: Budget) {
   positions = replace(edit next.found, [])
-  outlooks = positions.map(position => position.outlook())
+  outlooks = positions.map(position => position.outlook(tour.rules))
 
   // On a tie, the margins put a position before those that it covers.
   lateness = positions.map(position => position.lateness(tour.rules))

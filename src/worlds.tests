@@ -78,6 +78,44 @@ pub fn short_of_beds(seed: Int) -> World {
   }
 }
 
+// A hurried tour of several short days, during which a week ends. The daily limit and the nights
+// are all that's tight, and no rest can be shortened.
+pub fn short_of_allowances(seed: Int) -> World {
+  var dice = Dice { rng: random.new(seed), unit: 1 }
+  zone = Zone { name: "UTC", offset: 0 }
+  var rules = Rules {
+    driving: DrivingLimits { continuous: 99, daily: 5, weekly: 99, two_weeks: 99 },
+    weeks: Weeks { zone, first: 0 },
+    breaks: BreakRule { minimum: 1 },
+    daily_rest: RestRule { ..dice.rest_rule(2, 7), shorten: none },
+    weekly_rest: RestRule { ..dice.rest_rule(3, 14), shorten: none },
+  }
+
+  dice.add_allowances(edit rules)
+  history = History { from: -dice.length(0, 20) }
+  var stops: List<Stop> = [Stop { place: "Town 0", allows: :weekly, depart: history.from }]
+  var now = history.from
+  for at in 1..=dice.length(4, 8) {
+    allows = [Level.only_break, :daily, :daily, :weekly][dice.rng.below(4)]
+    drive = dice.length(1, 3)
+    now += drive + dice.length(0, 3)
+    stops.push(Stop {
+      place: "Town {at}",
+      drive,
+      allows,
+      depart: if dice.one_in(5) { now } else { none },
+    })
+  }
+
+  stops.push(Stop { place: "Town {stops.size}", drive: 1, allows: :weekly, arrive_by: now + 1 })
+  World {
+    tour: Tour { rules, zones: [zone], opening: history.replay(rules), stops },
+    history,
+    past: history_model.judge(rules, history),
+    unit: 1,
+  }
+}
+
 // Makes a long history, whose marks may be wrong.
 pub fn any_history(seed: Int, unit: Int) -> History {
   var dice = Dice { rng: random.new(seed), unit }

@@ -45,6 +45,7 @@ pub data Driver {
   break_parts_taken: Size = 0,
   daily: Cycle,
   weekly: Cycle,
+  reduced_rests: Int = 0,    // since the last whole weekly rest
   has_worked: Bool = false,  // until then, the driver is fully rested
   ledger: Ledger = Ledger(),
   breaches: List<Breach> = [],
@@ -264,12 +265,15 @@ pub fn Driver.rest(edit self, rules: Rules, occasion: Occasion, rest: Rest) {
   }
 
   for kind in Kind.all { @count_toward(rules, kind, occasion, rest) }
+  @reduced_rests = rules.reduced_after(rest.roles, @reduced_rests)
   @pass(rules, rest.length)
 }
 
 fn Driver.allows(self, rules: Rules, roles: Roles) -> Bool {
   if not @has_worked { return roles == Roles {} }
-  Kind.all.all(kind => rules.rest(kind).allows(roles.of(kind), @cycle(kind).parts_taken))
+  Kind.all.all(
+    kind => rules.rest(kind).allows(roles.of(kind), @cycle(kind).parts_taken, @reduced_rests)
+  )
 }
 
 fn Driver.repay(edit self, source: Source, from: Instant, until: Instant) {
@@ -304,14 +308,15 @@ fn Driver.count_toward(edit self, rules: Rules, kind: Kind, occasion: Occasion, 
   }
 }
 
-// Returns the last instant at which a rest of this kind can begin without being shortened.
+// Returns the last instant at which a rest of this kind can begin, unshortened and unreduced.
 pub fn Driver.rest_due(self, rules: Rules, kind: Kind) -> Instant {
   cycle = @cycle(kind)
   cycle.since + rules.rest(kind).unshortened_window(cycle.parts_taken)
 }
 
-// Says whether it's already too late to complete a rest of this kind, even a shortened one.
+// Says whether it's too late to complete a rest of this kind, even a shortened or reduced one.
 pub fn Driver.is_overdue(self, rules: Rules, kind: Kind) -> Bool {
   cycle = @cycle(kind)
-  @has_worked and @now > cycle.since + rules.rest(kind).widest_window(cycle.parts_taken)
+  @has_worked
+    and @now > cycle.since + rules.rest(kind).widest_window(cycle.parts_taken, @reduced_rests)
 }

@@ -114,3 +114,25 @@ test "an extended day is charged to the week of its first minute over the limit"
   driver = after(ten_hour_day(), "2027-03-07 12:29", with_allowances())
   expect driver.breaches == [] and driver.extended_days == 0
 }
+
+test "three rests may be reduced, and a weekly rest can't be the fourth" {
+  night: List<Step> = [:work(900), :daily(540, :reduced)]
+  weekly: List<Step> = [
+    :work(900),
+    :rest(Rest { length: 2700, roles: Roles { daily: :reduced, weekly: :full } }),
+  ]
+  expect broken_with_allowances(night + night + weekly + night + night + night) == []
+  expect broken_with_allowances(night + night + night + night) == [:rest_as_counted]
+  expect broken_with_allowances(night + night + night + weekly) == [:rest_as_counted]
+  expect broken_with_allowances([:work(901), :daily(540, :reduced)]) == [:rest_in_time(:daily)]
+  expect broken_with_allowances([:work(900), :daily(539, :reduced)]) == [:rest_as_counted]
+  expect broken(night) == [:rest_as_counted]
+}
+
+test "a rest isn't overdue while a reduced one is left and would be in time" {
+  night: List<Step> = [:work(900), :daily(540, :reduced)]
+  rules = with_allowances()
+  expect not after(night + night + [:work(900)], rules: rules).is_overdue(rules, :daily)
+  expect after(night + night + [:work(901)], rules: rules).is_overdue(rules, :daily)
+  expect after(night + night + night + [:work(781)], rules: rules).is_overdue(rules, :daily)
+}

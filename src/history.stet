@@ -95,8 +95,8 @@ fn roles_of(driver: Driver, rules: Rules, length: Int, recorded: Level?) -> Role
   roles
 }
 
-// A rest is taken as shortened if it was recorded as this kind and is too short, or if it's long
-// enough but runs past the end of its window.
+// A rest that's too short or too late is taken as reduced if it can be. Failing that, it's taken as
+// shortened if it was recorded as this kind, or if it's long enough but runs past its window.
 fn role_of(driver: Driver, rules: Rules, kind: Kind, length: Int, is_recorded: Bool) -> Role {
   rule = rules.rest(kind)
   cycle = driver.cycle(kind)
@@ -105,6 +105,11 @@ fn role_of(driver: Driver, rules: Rules, kind: Kind, length: Int, is_recorded: B
     else Role.nothing
   is_complete = best.completes(rule.split)
   if is_complete and elapsed <= rule.window(rule.need(best)) { return best }
+  if rule.can_reduce(driver.reduced_rests) {
+    need = rule.need(:reduced)
+    if need <= length and elapsed <= rule.window(need) { return :reduced }
+  }
+
   shorten = rule.shorten else return best
 
   longest = min(length, rule.minimum - 1)

@@ -6,14 +6,14 @@ import ./samples { european, utc }
 
 const monday = "2027-03-01 06:00"
 
-fn replay(steps: [(Activity, Int)], debts: List<Debt> = []) -> Opening {
+fn replay(steps: [(Activity, Int)], debts: List<Debt> = [], rules: Rules = european()) -> Opening {
   var periods = List<Period>(), until = utc(monday)
   for (activity, minutes) in steps {
     until += minutes
     periods.push(Period { activity, until })
   }
 
-  History { from: utc(monday), periods, debts }.replay(european())
+  History { from: utc(monday), periods, debts }.replay(rules)
 }
 
 fn owed(steps: [(Activity, Int)]) -> List<Int> {
@@ -65,6 +65,34 @@ test "a past breach is kept apart, and its minutes still count" {
   expect opening.driver.breaches == [] and opening.driver.totals.continuous == 300
 }
 
+// Returns the rests reduced, the parts taken and the minutes owed, if one rest may be reduced.
+fn with_one_reduction(steps: [(Activity, Int)]) -> (Int, Int, Int) {
+  var allowing = european()
+  allowing.daily_rest.reduce = rules.Allowance { to: 540, times: 1 }
+  driver = replay(steps + [(:work, 1)], [], allowing).driver
+  (
+    driver.reduced_rests,
+    driver.daily.parts_taken,
+    driver.ledger.owed.sum(debt => Int(debt.minutes)),
+  )
+}
+
+test "a short or late rest is reduced while one is left, rather than split or shortened" {
+  expect with_one_reduction([(:work, 60), (:rest(each(none, :daily)), 540)]) == (1, 0, 0)
+  expect with_one_reduction([(:work, each(781, 900)), (:rest(none), 700)]) == (1, 0, 0)
+  expect with_one_reduction([(:work, each(780, 901)), (:rest(none), 700)]) == (0, 0, 0)
+  expect with_one_reduction([(:work, 60), (:rest(:only_break), 540)]) == (0, 0, 0)
+  expect with_one_reduction([(:work, 60), (:rest(none), 539)]) == (0, 1, 0)
+
+  split: List<(Activity, Int)> = [(:work, 60), (:rest(none), 180), (:work, 60)]
+  expect with_one_reduction(split + [(:rest(none), 540)]) == (0, 0, 0)
+
+  spent: List<(Activity, Int)> = [(:work, 60), (:rest(none), 540), (:work, 60)]
+  expect with_one_reduction(spent + [(:rest(none), 600)]) == (1, 1, 0)
+  expect with_one_reduction(spent + [(:rest(:daily), 600)]) == (1, 0, 60)
+  expect with_one_reduction(spent + [(:rest(:weekly), 1440)]) == (0, 0, 1260)
+}
+
 fn in_order(breaches: [Breach]) -> List<Text> {
   breaches.map(breach => "{breach.at} {breach.rule}").sorted()
 }
@@ -92,6 +120,8 @@ fn agrees_with_the_model(seed: Int, unit: Int, variety: worlds.Variety) -> List<
   extensions = past.tape.extensions(rules)
   expect (seed, driver.extended_days) == (seed, tape.in_same_week(rules, extensions, driver.now))
   expect (seed, driver.is_day_extended) == (seed, past.tape.is_extended(extensions, driver.now))
+  left = (rules.daily_rest.reduce?.times else 0) - driver.reduced_rests
+  expect (seed, left) == (seed, history_model.reductions_left(rules, :daily, past.rests))
 
   last_break = past.tape.breaks(rules).last_where(each => each.end <= driver.now)
   parts = if last_break is some(each) and each.role is :part(index) and not each.is_whole {
@@ -102,13 +132,15 @@ fn agrees_with_the_model(seed: Int, unit: Int, variety: worlds.Variety) -> List<
 
   expect (seed, Int(driver.break_parts_taken)) == (seed, parts)
 
-  cases: [(Str, Bool); 8] = [
+  cases: [(Str, Bool); 10] = [
     ("owed", past.owed.size > history.debts.size),
     ("repaid", not past.repaid.is_empty()),
     ("repaid late", past.breaches.any(breach => breach.rule is :repaid_in_time(_))),
     ("rested late", past.breaches.any(breach => breach.rule is :rest_in_time(_))),
     ("two weeks", past.breaches.any(breach => breach.rule is :two_week_driving)),
     ("split", past.cycles.any(cycle => cycle.parts_taken > 0)),
+    ("reduced", driver.reduced_rests > 1),
+    ("reduced weekly", past.rests.has(Roles { daily: :reduced, weekly: :full })),
     ("extended", driver.is_day_extended),
     ("extended too far", past.breaches.any(breach => breach.rule is :extended_driving)),
   ]
@@ -117,7 +149,7 @@ fn agrees_with_the_model(seed: Int, unit: Int, variety: worlds.Variety) -> List<
 
 test "the model agrees on random histories: their totals, rests, debts and breaches" {
   set_time_limit(120s)
-  (variety, cases) = each((worlds.Variety.varied, 7), (worlds.Variety.with_allowances, 9))
+  (variety, cases) = each((worlds.Variety.varied, 7), (worlds.Variety.with_allowances, 11))
   var reached = Set<Text>()
   for (unit, count) in [(1, 4000), (20, 300), (630, 60)] {
     for seed in 0..count {

@@ -4,13 +4,14 @@ import ./clock_model { week_of, week_start }
 import ./debts { Debt, Repayment, Source }
 import ./driver { Breach, Cycle, Rule }
 import ./history { History }
-import ./rules { Kind, Level, RestRule, Role, Rules }
+import ./rules { Kind, Level, RestRule, Role, Roles, Rules }
 import ./tape { Tape }
 
 pub data Past {
   tape: Tape,
   last_worked: Int,     // a rest after this runs on into the tour
   cycles: List<Cycle>,  // one for each Kind
+  rests: List<Roles> = [],
   owed: List<Debt> = [],
   repaid: List<Repayment> = [],
   breaches: List<Breach> = [],
@@ -32,17 +33,26 @@ pub fn minutes_for(rule: RestRule, role: Role) -> Int {
     :nothing => 0
     :part(index) => rule.split.get(index) else 0
     :full => rule.minimum
+    :reduced => rule.reduce?.to else 0
     :shortened(length) => length
   }
 }
 
 pub fn is_whole(rule: RestRule, role: Role) -> Bool {
-  role is :full | :shortened(_) or (role is :part(index) and index == rule.split.size - 1)
+  role is :full | :reduced | :shortened(_)
+    or (role is :part(index) and index == rule.split.size - 1)
 }
 
 pub fn is_in_window(rule: RestRule, elapsed: Int, length: Int) -> Bool {
   elapsed <= (rule.start_within else elapsed)
     and elapsed + length <= (rule.finish_within else elapsed + length)
+}
+
+// Returns how many more rests of this kind may be reduced, after these.
+pub fn reductions_left(rules: Rules, kind: Kind, rests: [Roles]) -> Int {
+  last_weekly = rests.find_last_where(roles => is_whole(rules.weekly_rest, roles.weekly)) else -1
+  taken = rests[last_weekly + 1..].count(roles => roles.daily is :reduced)
+  (rule_for(rules, kind).reduce?.times else 0) - taken
 }
 
 // Returns the debt that a rest leaves, if it's shortened.
@@ -117,12 +127,15 @@ fn Past.judge_rest(edit self, rules: Rules, period: Int, mark: Level?) {
   }
 
   var counted = max(rules.breaks.minimum, rules.repayment_after), left = List<Debt>()
+  var roles = Roles {}
   for kind in Kind.all {
     if mark == :only_break or (mark == :daily and kind is :weekly) { continue }
     is_marked = mark == mark_for(kind)
     rule = rule_for(rules, kind)
     cycle = copy @cycles[Int(kind)]
-    role = role_of(rule, cycle.parts_taken, start - cycle.since, end - start, is_marked)
+    may_reduce = reductions_left(rules, kind, @rests) > 0
+    role = role_of(rule, cycle.parts_taken, start - cycle.since, end - start, is_marked, may_reduce)
+    if kind is :daily { roles.daily = role } else { roles.weekly = role }
     if is_marked and role is :nothing { fail Refused { period } }
 
     counted = max(counted, minutes_for(rule, role))
@@ -141,6 +154,7 @@ fn Past.judge_rest(edit self, rules: Rules, period: Int, mark: Level?) {
     if debt_of(rules, source, role, start, end) is some(debt) { left.push(debt) }
   }
 
+  @rests.push(roles)
   var free = start + counted
   for debt in @owed.sorted_by(debt => debt.due) {
     if free + debt.minutes > end { continue }
@@ -157,12 +171,24 @@ fn Past.judge_rest(edit self, rules: Rules, period: Int, mark: Level?) {
 
 // Lists all that the rest is long enough to be, from the best to the worst. It's the first of them
 // that's in time, or else the first.
-fn role_of(rule: RestRule, parts_taken: Int, elapsed: Int, length: Int, is_marked: Bool) -> Role {
+fn role_of(
+  rule: RestRule,
+  parts_taken: Int,
+  elapsed: Int,
+  length: Int,
+  is_marked: Bool,
+  may_reduce: Bool,
+) -> Role {
   var whole = List<Role>()
   if length >= rule.minimum { whole.push(:full) }
   has_part = parts_taken < rule.split.size and length >= rule.split[parts_taken]
   if has_part and parts_taken == rule.split.size - 1 { whole.push(:part(parts_taken)) }
   whole.sort_by(role => minutes_for(rule, role))
+
+  reduced = minutes_for(rule, :reduced)
+  if may_reduce and length >= reduced and is_in_window(rule, elapsed, reduced) {
+    whole.push(:reduced)
+  }
 
   if rule.shorten is some(shorten) and (is_marked or not whole.is_empty()) {
     for counted in reverse Int(shorten.to)..min(length + 1, rule.minimum) {

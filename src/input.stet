@@ -152,6 +152,10 @@ fn read_rules(entry: RulesEntry, zones: [Zone]) -> Rules {
   zone = zones[find_zone(zones, entry.week_starts.zone, "rules.week_starts.zone")]
   time = clock.parse_time_of_day(entry.week_starts.time)
     else fail Invalid { path: "rules.week_starts.time", reason: "must be a time such as 00:00" }
+  if entry.weekly_rest.reduce is not none {
+    fail Invalid { path: "rules.weekly_rest.reduce", reason: "only applies to daily_rest" }
+  }
+
   Rules {
     driving: entry.driving,
     weeks: Weeks(zone, entry.week_starts.day, time),

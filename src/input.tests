@@ -94,6 +94,20 @@ test "an extended day is longer than the others, and is allowed a whole number o
     .starts_with("rules.driving.extend.times:")
 }
 
+fn with_reduce(fields: Str, after: Str = `"minimum": 660`) -> Text {
+  complaint(after, after + `, "reduce": {` + fields + "}")
+}
+
+test "only a daily rest may be reduced, and to less than its minimum" {
+  expect with_reduce(`"times": 0, "to": ` + each("1", "659")) == "accepted"
+  expect with_reduce(`"to": 660, "times": 3`)
+    == "rules.daily_rest: reduce.to must be less than the minimum"
+  expect with_reduce(`"to": 0, "times": 3`).starts_with("rules.daily_rest.reduce.to:")
+  expect with_reduce(`"to": 540, "times": -1`).starts_with("rules.daily_rest.reduce.times:")
+  expect with_reduce(`"to": 540, "times": 3`, `"minimum": 2700`)
+    == "rules.weekly_rest.reduce: only applies to daily_rest"
+}
+
 test "a stop only has the fields that apply to it" {
   expect complaint(`"drive": 35, `, "") == "stops[2].drive: is needed"
   expect complaint(`"London",`, `"London", "drive": 5,`)

@@ -53,7 +53,7 @@ fn Moves.travel(edit self, tour: Tour, take position: Position, edit budget: Bud
 fn keep_time_to_rest(tour: Tour, edit position: Position) -> Kind? {
   for kind in Kind.all {
     rule = tour.rules.rest(kind)
-    window = rule.widest_window(max(rule.split.size - 1, 0))
+    window = rule.widest_window(max(rule.split.size - 1, 0), reduced_rests: 0)
     is_in_time = position.network.order(position.now, position.cycle(kind).since.plus(window))
     if not is_in_time { return kind }
   }

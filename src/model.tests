@@ -4,8 +4,10 @@ import ./aftermath_model { Ahead, can_recover }
 import ./clock_model { week_of, week_start }
 import ./debts { Debt, Repayment }
 import ./driver { Cycle, Rest }
-import ./history_model { Past, debt_of, is_in_window, is_whole, minutes_for, rule_for }
-import ./rules { Kind, Role, Rules }
+import ./history_model {
+  Past, debt_of, is_in_window, is_whole, minutes_for, reductions_left, rule_for,
+}
+import ./rules { Kind, Rules }
 import ./tape { Minute, Tape }
 import ./worlds { World }
 
@@ -27,9 +29,8 @@ fn Journey.spend(edit self, stop: Int, doing: Doing, minutes: Int) {
 pub fn is_legal(world: World, plan: [Rest]) -> Bool {
   journey = travel(world, plan) else return false
   rules = world.tour.rules
-  daily = cycle_after(rules, :daily, journey, plan.map(rest => rest.roles.daily)) else return false
-  weekly =
-    cycle_after(rules, :weekly, journey, plan.map(rest => rest.roles.weekly)) else return false
+  daily = cycle_after(rules, :daily, journey, plan) else return false
+  weekly = cycle_after(rules, :weekly, journey, plan) else return false
   books = settle(rules, journey, plan) else return false
 
   // If there's a rest on arrival, the next one can begin a minute after it.
@@ -42,6 +43,7 @@ pub fn is_legal(world: World, plan: [Rest]) -> Bool {
 pub fn allowances_used(world: World, plan: [Rest]) -> Int {
   journey = travel(world, plan) else panic("the plan fits the itinerary")
   journey.tape.extensions(world.tour.rules).count(minute => minute >= world.past.last_worked)
+    + plan.count(rest => rest.roles.daily is :reduced)
 }
 
 fn minutes_counted(rules: Rules, rest: Rest) -> Int {
@@ -139,11 +141,12 @@ fn keeps_driving_limits(rules: Rules, journey: Journey) -> Bool {
 }
 
 // Returns none unless each rest of this kind is long enough, in order and in time.
-fn cycle_after(rules: Rules, kind: Kind, journey: Journey, roles: [Role]) -> Cycle? {
+fn cycle_after(rules: Rules, kind: Kind, journey: Journey, plan: [Rest]) -> Cycle? {
   rule = rule_for(rules, kind)
   cycle = journey.past.cycles[Int(kind)]
   var since = cycle.since, parts = Int(cycle.parts_taken)
-  for at, role in roles {
+  for at, rest in plan {
+    role = if kind is :daily { rest.roles.daily } else { rest.roles.weekly }
     (start, end) = journey.rests[at]
     if at == 0 and not journey.tape.has_worked_before(start) {
       if role != :nothing { return none }
@@ -158,7 +161,12 @@ fn cycle_after(rules: Rules, kind: Kind, journey: Journey, roles: [Role]) -> Cyc
       return none
     }
 
+    earlier = journey.past.rests + plan[..at].map(each => each.roles)
+    may_reduce = reductions_left(rules, kind, earlier) > 0
+    if role is :reduced and not may_reduce { return none }
+
     can_be_whole = is_in_window(rule, start - since, rule.minimum)
+      or (may_reduce and is_in_window(rule, start - since, minutes_for(rule, :reduced)))
       or (parts == rule.split.size - 1 and is_in_window(rule, start - since, rule.split[parts]))
     if is_whole(rule, role) {
       was_overdue = at == 0

@@ -220,7 +220,7 @@ test "a night is taken early, so that a long day is charged to the week that's e
   long_day: List<Stop> = [leg(270, :only_break), leg(270, :only_break), leg(30, :daily)]
   stops: List<Stop> = [
     leg(100, :daily),
-    leg(30, :daily, sunday + 760),
+    leg(30, :daily, sunday + 730),
     leg(240, :only_break),
     leg(270, :only_break, sunday + 1360),
     leg(60, :daily),

@@ -121,6 +121,7 @@ fn role_name(noun: Str, role: Role, split: [rules.Length]) -> Text? {
     :nothing => none
     :part(index) => "{noun} (part {index + 1} of {split.size})"
     :full => "{noun}"
+    :reduced => "{noun} (reduced)"
     :shortened(length) => "{noun} (shortened to {hours(length)})"
   }
 }
@@ -172,6 +173,10 @@ fn allowances_left(tour: Tour, timetable: Timetable) -> Text {
   var text = ""
   if tour.rules.driving.extend is some(Allowance { times, .. }) {
     text += "Extended days left this week: {times - timetable.driver.extended_days} of {times}.\n"
+  }
+
+  if tour.rules.daily_rest.reduce is some(Allowance { times, .. }) {
+    text += "Reduced daily rests left: {times - timetable.driver.reduced_rests} of {times}.\n"
   }
 
   text

@@ -4,7 +4,7 @@ import time
 import ./clock { Zone }
 import ./clock_model { offset_text, time_text, week_of, week_start }
 import ./driver { Rest }
-import ./history_model { is_in_window, is_whole, rule_for }
+import ./history_model { is_in_window, is_whole, reductions_left, rule_for }
 import ./model { Books, Journey, Span }
 import ./rules { RestRule }
 import ./samples { leg, plan_of, tour_of }
@@ -59,6 +59,7 @@ fn named(noun: Str, role: Role, parts: Int) -> List<Text> {
   match role {
     :nothing => []
     :full => ["{noun}"]
+    :reduced => ["{noun} (reduced)"]
     :part(index) => ["{noun} (part {index + 1} of {parts})"]
     :shortened(length) => ["{noun} (shortened to {span_text(length)})"]
   }
@@ -192,6 +193,11 @@ fn Expected.lines(self) -> List<Line> {
     lines.push(["Extended days left this week: {extend.times - taken} of {extend.times}."])
   }
 
+  if rules.daily_rest.reduce is some(reduce) {
+    left = reductions_left(rules, :daily, @journey.past.rests + @plan.map(rest => rest.roles))
+    lines.push(["Reduced daily rests left: {left} of {reduce.times}."])
+  }
+
   lines
 }
 
@@ -289,7 +295,14 @@ test "all that's printed about allowances is the model's" {
     for seed in 0..count { printed += checked_reports(seed, unit, :with_allowances) }
   }
 
-  parts = ["(extended day)", "this week: 1 of 2", "no extended day left", "daily driving, by"]
+  parts = [
+    "(extended day)",
+    "(reduced)",
+    "rests left: 1 of 2",
+    "this week: 1 of 2",
+    "no extended day left",
+    "daily driving, by",
+  ]
   expect parts.filter(words => not printed.any(text => text.contains(words))) == []
 }
 

@@ -47,11 +47,13 @@ pub data RestRule {
   finish_within: Minutes? = none,
   split: Parts = [],
   shorten: Shortening? = none,
+  reduce: Allowance? = none,  // for daily rests, between two weekly ones
 }
   where start_within is not none or finish_within is not none,
     "needs start_within or finish_within",
     (finish_within else minimum) >= minimum, "finish_within is less than the minimum",
-    (shorten?.to else 0) < minimum, "shorten.to must be less than the minimum"
+    (shorten?.to else 0) < minimum, "shorten.to must be less than the minimum",
+    (reduce?.to else 0) < minimum, "reduce.to must be less than the minimum"
 
 pub data Rules {
   driving: DrivingLimits,
@@ -60,7 +62,7 @@ pub data Rules {
   daily_rest: RestRule,
   weekly_rest: RestRule,
   repayment_after: Minutes = 0,  // how long a rest lasts before it can begin to repay a debt
-}
+} where weekly_rest.reduce is none
 
 pub DrivingLimits is Json
 pub BreakRule is Json
@@ -90,7 +92,7 @@ pub fn Rules.rest(self, kind: Kind) -> read RestRule {
 }
 
 // What time off counts as, toward one kind of rest. Parts are numbered from 0.
-pub type Role = nothing | part(Size) | full | shortened(Length)
+pub type Role = nothing | part(Size) | full | reduced | shortened(Length)
 
 // Returns the role of the next part, after `parts_taken` of them.
 fn next_part(split: Parts, parts_taken: Size) -> Role? {
@@ -109,7 +111,7 @@ pub fn Role.completes(self, split: Parts) -> Bool {
   match self {
     :nothing => false
     :part(index) => index + 1 == split.size
-    :full | :shortened(_) => true
+    :full | :reduced | :shortened(_) => true
   }
 }
 
@@ -117,16 +119,22 @@ pub fn Role.parts_after(self, split: Parts, parts_taken: Size) -> Size {
   if @completes(split) { 0 } else if self is :part(_) { parts_taken + 1 } else { parts_taken }
 }
 
-pub fn RestRule.allows(self, role: Role, parts_taken: Size) -> Bool {
+// Says whether another rest may be reduced, after this many since the last weekly rest.
+pub fn RestRule.can_reduce(self, reduced_rests: Int) -> Bool {
+  @reduce is some(reduce) and reduced_rests < reduce.times
+}
+
+pub fn RestRule.allows(self, role: Role, parts_taken: Size, reduced_rests: Int) -> Bool {
   match role {
     :nothing | :full => true
+    :reduced => @can_reduce(reduced_rests)
     :part(_) => role == next_part(@split, parts_taken)
     :shortened(length) => @shorten is some(shorten) and shorten.to <= length < @minimum
   }
 }
 
-// Returns the roles that leave no debt, from the least useful to the most. A last part does all
-// that a full rest does, so only the shorter of the two is listed.
+// Returns the roles that leave no debt and use no allowance, from the least useful to the most. A
+// last part does all that a full rest does, so only the shorter of the two is listed.
 pub fn RestRule.unshortened_roles(self, parts_taken: Size) -> List<Role> {
   part = next_part(@split, parts_taken) else return [:nothing, :full]
   if not part.completes(@split) { return [:nothing, part, :full] }
@@ -139,6 +147,7 @@ pub fn RestRule.need(self, role: Role) -> Minutes {
     :nothing => 0
     :part(index) => @split[index]
     :full => @minimum
+    :reduced => @reduce?.to else panic("the rest may be reduced")
     :shortened(length) => length
   }
 }
@@ -149,7 +158,7 @@ pub fn RestRule.window(self, need: Int) -> Int {
   min(finish - need, @start_within else finish)
 }
 
-// The same, for the least rest that's complete and leaves no debt.
+// The same, for the least rest that's complete, and neither shortened nor reduced.
 pub fn RestRule.unshortened_window(self, parts_taken: Size) -> Int {
   @window(@unshortened_need(parts_taken))
 }
@@ -158,9 +167,14 @@ pub fn RestRule.unshortened_need(self, parts_taken: Size) -> Minutes {
   if parts_taken + 1 == @split.size { min(@split[parts_taken], @minimum) } else { @minimum }
 }
 
-// The same, for the least rest that's complete, shortened or not.
-pub fn RestRule.widest_window(self, parts_taken: Size) -> Int {
-  max(@unshortened_window(parts_taken), @window(@shorten?.to else @minimum))
+// The same, for the least rest that's complete, even if it's shortened or reduced.
+pub fn RestRule.widest_window(self, parts_taken: Size, reduced_rests: Int) -> Int {
+  @window(@least_need(parts_taken, reduced_rests))
+}
+
+pub fn RestRule.least_need(self, parts_taken: Size, reduced_rests: Int) -> Minutes {
+  need = min(@unshortened_need(parts_taken), @shorten?.to else @minimum)
+  if @can_reduce(reduced_rests) { min(need, @need(:reduced)) } else { need }
 }
 
 pub fn Deadline.for_rest(self, weeks: Weeks, start: Instant, end: Instant) -> Instant {
@@ -184,6 +198,12 @@ pub fn Roles.shortens_any(self) -> Bool { @daily is :shortened(_) or @weekly is 
 
 pub fn Rules.need(self, roles: Roles) -> Minutes {
   max(@daily_rest.need(roles.daily), @weekly_rest.need(roles.weekly))
+}
+
+// Returns the count of reduced rests after this rest. It starts again as a whole weekly rest ends.
+pub fn Rules.reduced_after(self, roles: Roles, reduced_rests: Int) -> Int {
+  if roles.weekly.completes(@weekly_rest.split) { return 0 }
+  if roles.daily is :reduced { reduced_rests + 1 } else { reduced_rests }
 }
 
 // Returns how far into a rest its repayments begin, given the minutes that its roles take up. No

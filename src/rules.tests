@@ -12,18 +12,18 @@ test "a break's parts count only in order" {
 
 test "a rest can be split or shortened only as the rules say" {
   rules = european()
-  expect rules.daily_rest.allows(:part(0), 0) and not rules.daily_rest.allows(:part(1), 0)
-  expect not rules.weekly_rest.allows(:part(0), 0)
-  expect rules.weekly_rest.allows(:shortened(1440), 0)
-  expect not rules.weekly_rest.allows(:shortened(each(1439, 2700)), 0)
+  expect rules.daily_rest.allows(:part(0), 0, 0) and not rules.daily_rest.allows(:part(1), 0, 0)
+  expect not rules.weekly_rest.allows(:part(0), 0, 0)
+  expect rules.weekly_rest.allows(:shortened(1440), 0, 0)
+  expect not rules.weekly_rest.allows(:shortened(each(1439, 2700)), 0, 0)
 }
 
 test "a shorter rest may begin later, if it's the finish that's limited" {
   rules = european()
   expect rules.daily_rest.unshortened_window(0) == 13 * 60
   expect rules.daily_rest.unshortened_window(1) == 15 * 60
-  expect rules.daily_rest.widest_window(0) == 15 * 60
-  expect rules.weekly_rest.widest_window(0) == 8640
+  expect rules.daily_rest.widest_window(0, 0) == 15 * 60
+  expect rules.weekly_rest.widest_window(0, 0) == 8640
   both = RestRule { minimum: 600, start_within: 700, finish_within: 1200 }
   expect both.window(600) == 600 and both.window(400) == 700
 }

@@ -57,6 +57,7 @@ pub fn with_allowances() -> Rules {
   var rules = european()
   rules.driving.extend = Allowance { to: 600, times: 2 }
   rules.daily_rest.shorten = none
+  rules.daily_rest.reduce = Allowance { to: 540, times: 3 }
   rules
 }
 

@@ -26,7 +26,8 @@ pub spec fn break_parts_after(rule: BreakRule, parts_taken: Int, length: Int) ->
 
 // Says whether a rest in this role is a whole one, or the last part of one.
 pub spec fn is_whole(rule: RestRule, role: Role) -> Bool {
-  role is :full | :shortened(_) or (role is :part(index) and index == rule.split.size - 1)
+  role is :full | :reduced | :shortened(_)
+    or (role is :part(index) and index == rule.split.size - 1)
 }
 
 pub spec fn rule_for(rules: Rules, kind: Kind) -> RestRule {
@@ -42,6 +43,7 @@ pub spec fn minutes_for(rule: RestRule, role: Role) -> Int {
     :nothing => 0
     :part(index) => rule.split.get(index) else 0
     :full => rule.minimum
+    :reduced => rule.reduce?.to else 0
     :shortened(length) => length
   }
 }
@@ -51,6 +53,7 @@ pub spec fn minutes_for(rule: RestRule, role: Role) -> Int {
 pub spec fn can_count_as(rule: RestRule, role: Role, parts_taken: Int, length: Int) -> Bool {
   length >= minutes_for(rule, role) and match role {
     :nothing | :full => true
+    :reduced => rule.reduce is not none
     :part(index) => index == parts_taken and index < rule.split.size
     :shortened(counted) => rule.shorten is some(shorten) and shorten.to <= counted < rule.minimum
   }

@@ -181,6 +181,10 @@ fn Dice.add_allowances(edit self, edit rules: Rules) {
     extend = @allowance(daily + @length(1, 4))
     rules.driving = DrivingLimits { ..rules.driving, daily, extend }
   }
+
+  if not @one_in(4) {
+    rules.daily_rest.reduce = @allowance(@length(1, rules.daily_rest.minimum / @unit - 1))
+  }
 }
 
 fn Dice.allowance(edit self, to: rules.Length) -> Allowance {
@@ -270,6 +274,7 @@ fn any_role(edit rng: Rng, unit: Int) -> Role {
     0 => :full
     1 => :part(rng.below(3))
     2 => :shortened((1 + rng.below(6)) * unit)
+    3 => :reduced
     else => :nothing
   }
 }

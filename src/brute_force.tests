@@ -22,7 +22,9 @@ pub fn best_plan(world: World, horizon: Int) -> Best? {
       for rest in rests_to_try(world, at, partial.driver, horizon) {
         driver = after_leg(tour, at, partial.driver, rest) else continue
         over = driver.totals.daily - tour.rules.driving.daily
-        used = partial.used + if 0 < over <= tour.stops[at + 1].drive { 1 } else { 0 }
+        used = partial.used
+          + reductions(rest.roles)
+          + if 0 < over <= tour.stops[at + 1].drive { 1 } else { 0 }
         cut = partial.cut + cut_by(tour, rest.roles)
         key = state_of(driver)
         if next.get(key) is some(known) and (known.cut, known.used) <= (cut, used) { continue }
@@ -38,7 +40,7 @@ pub fn best_plan(world: World, horizon: Int) -> Best? {
     end = partial.driver.now
     for roles in roles_to_try(world, tour.last_stop(), partial.driver) {
       cut = partial.cut + cut_by(tour, roles)
-      used = partial.used
+      used = partial.used + reductions(roles)
       if best is some(known) and (known.cut, known.used, known.end) <= (cut, used, end) { continue }
       rest = closing_rest(tour, partial.driver, roles) else continue
       best = Best { cut, used, end, plan: partial.plan + [rest] }
@@ -79,11 +81,15 @@ pub fn cut_by(tour: Tour, roles: Roles) -> Int {
   })
 }
 
+fn reductions(roles: Roles) -> Int {
+  if roles.daily is :reduced { 1 } else { 0 }
+}
+
 fn state_of(driver: Driver) -> List<Int> {
   totals = driver.totals
   var state: List<Int> = [driver.now, driver.week, driver.break_parts_taken]
   state.extend([totals.continuous, totals.daily, totals.week, totals.last_week])
-  state.push(driver.extended_days)
+  state.extend([driver.extended_days, driver.reduced_rests])
   for kind in Kind.all {
     state.extend([driver.cycle(kind).since, driver.cycle(kind).parts_taken])
   }
@@ -95,6 +101,7 @@ fn state_of(driver: Driver) -> List<Int> {
 fn roles_of(rule: RestRule, parts_taken: Size, unit: Int) -> List<Role> {
   var roles: List<Role> = [:nothing, :full]
   if parts_taken < rule.split.size { roles.push(:part(parts_taken)) }
+  if rule.reduce is not none { roles.push(:reduced) }
   if rule.shorten is some(shorten) {
     for length in Int(shorten.to)..Int(rule.minimum) by unit { roles.push(:shortened(length)) }
   }

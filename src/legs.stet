@@ -52,13 +52,24 @@ fn Moves.travel(edit self, tour: Tour, take position: Position, edit budget: Bud
 // all of them, it returns the kind of that rest.
 fn keep_time_to_rest(tour: Tour, edit position: Position) -> Kind? {
   for kind in Kind.all {
-    rule = tour.rules.rest(kind)
-    window = rule.widest_window(max(rule.split.size - 1, 0), reduced_rests: 0)
+    window = widest_window(tour, kind, position.reduced_rests)
     is_in_time = position.network.order(position.now, position.cycle(kind).since.plus(window))
     if not is_in_time { return kind }
   }
 
   none
+}
+
+// Returns the longest that the next whole rest can be put off, whatever is taken before it.
+fn widest_window(tour: Tour, kind: Kind, reduced_rests: Int) -> Int {
+  rule = tour.rules.rest(kind)
+  window = rule.widest_window(rule.most_parts(), reduced_rests)
+  if reduced_rests == 0 { return window }
+
+  // A weekly rest that isn't a daily one could come first, and make a reduced rest possible again.
+  weekly = tour.rules.weekly_rest
+  renewed = rule.widest_window(rule.most_parts(), reduced_rests: 0)
+  max(window, renewed - weekly.least_need(weekly.most_parts(), reduced_rests))
 }
 
 // Tests what the weekly limits say about one leg, whichever weeks it's in.

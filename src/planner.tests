@@ -4,7 +4,7 @@ import ./worlds
 import ./debts { Debt }
 import ./history { History, Period }
 import ./planted { Planted, planted }
-import ./rules { Kind, RestRule, Rules, Shortening }
+import ./rules { Allowance, Kind, RestRule, Rules, Shortening }
 import ./samples { european, leg, plan_of, tour_of, utc, with_allowances }
 import ./timetable { Plan }
 import ./tour { Stop }
@@ -233,6 +233,26 @@ test "a night is taken early, so that a long day is charged to the week that's e
   )
   rests = plan_of(timetable_of(tour), tour)
   expect rests[1].roles.daily == :full and rests[2].roles.daily == :nothing
+}
+
+test "a weekly rest that's too short to be a daily one still renews the reduced rests" {
+  start = utc("2027-03-01 06:00")
+  var rules = with_allowances()
+  rules.daily_rest = RestRule {
+    minimum: 660,
+    finish_within: 1440,
+    reduce: Allowance { to: 540, times: 1 },
+  }
+
+  rules.weekly_rest = RestRule { minimum: 60, start_within: 8640 }
+  stops: List<Stop> = [
+    Stop { ..leg(60, :daily), work_on_arrival: 840 },
+    Stop { ..leg(60, :weekly, start + 1440 + 890), work_on_arrival: 770 },
+    leg(10),
+  ]
+  tour = tour_of(stops, start, rules: rules)
+  expect plan_of(timetable_of(tour), tour).map(rest => rest.roles.daily)
+    == [:nothing, :reduced, :nothing, :reduced]
 }
 
 // The same tour, with a bed at each stop for breaks.

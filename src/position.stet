@@ -35,6 +35,7 @@ pub data Position {
   break_parts_taken: Size,
   daily: Cycle,
   weekly: Cycle,
+  reduced_rests: Int,
   debts: List<Owed>,
   week: Week?,          // none if the search has stopped counting weeks
   shortened: Int = 0,   // minutes cut from the tour's rests, for ranking
@@ -57,6 +58,7 @@ pub fn Position.at_start(tour: Tour) -> Position {
     break_parts_taken: driver.break_parts_taken,
     daily: Cycle { since: fixed(driver.daily.since), parts_taken: driver.daily.parts_taken },
     weekly: Cycle { since: fixed(driver.weekly.since), parts_taken: driver.weekly.parts_taken },
+    reduced_rests: driver.reduced_rests,
     debts: driver.ledger.by_deadline().map(debt => {
       Owed { source: debt.source, minutes: debt.minutes, due: fixed(debt.due) }
     }),
@@ -107,7 +109,7 @@ pub data Outlook {
 
 pub fn Position.outlook(self, rules: Rules) -> Outlook {
   var margins: List<Int> = [-@continuous, -@daily_driving, -@shortened, -@allowances, -@idle]
-  margins.extend([@daily.parts_taken, @weekly.parts_taken])
+  margins.extend([@daily.parts_taken, @weekly.parts_taken, -@reduced_rests])
 
   // A day that's already extended may have more driving left, at no cost, than a shorter one.
   margins.push(rules.driving.for_day(@is_day_extended) - @daily_driving)

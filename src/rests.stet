@@ -21,7 +21,10 @@ fn Moves.rests(
 
   var rested = List<Position>()
   for with_daily in take @count_toward(tour, position, :daily, edit budget) {
-    for with_both in take @count_toward(tour, with_daily, :weekly, edit budget) {
+    var counted = @count_toward(tour, with_daily, :weekly, edit budget)
+    for edit with_both in counted {
+      with_both.reduced_rests =
+        tour.rules.reduced_after(with_both.rest.roles, position.reduced_rests)
       rested.append(@count_as_break(tour, with_both, edit budget))
     }
   }
@@ -43,7 +46,12 @@ fn Moves.count_toward(
   longest = position.network.most(@rest_end(), position.now)
 
   var counted = List<Position>()
-  unshortened = rule.unshortened_roles(cycle.parts_taken).map(role => Choice { role })
+  var unshortened = rule.unshortened_roles(cycle.parts_taken).map(role => Choice { role })
+  if rule.can_reduce(position.reduced_rests)
+      and rule.need(:reduced) < rule.unshortened_need(cycle.parts_taken) {
+    unshortened.push(Choice { role: :reduced })
+  }
+
   for choice in unshortened + @shortened_choices(tour, position, kind, longest) {
     role = choice.role
     need = rule.need(role)
@@ -64,6 +72,7 @@ fn Moves.count_toward(
       }
     }
 
+    if role is :reduced { @spend_allowance(edit next) }
     if choice.owed > 0 { @incur(tour, edit next, kind, choice.owed) }
 
     counted.push(next)

@@ -119,6 +119,9 @@ pub fn Role.parts_after(self, split: Parts, parts_taken: Size) -> Size {
   if @completes(split) { 0 } else if self is :part(_) { parts_taken + 1 } else { parts_taken }
 }
 
+// How many parts can have been taken of a rest that isn't over.
+pub fn RestRule.most_parts(self) -> Size { max(@split.size - 1, 0) }
+
 // Says whether another rest may be reduced, after this many since the last weekly rest.
 pub fn RestRule.can_reduce(self, reduced_rests: Int) -> Bool {
   @reduce is some(reduce) and reduced_rests < reduce.times

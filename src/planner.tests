@@ -193,7 +193,7 @@ test "agrees with brute force on small tours, while the clocks change" {
 }
 
 test "agrees with brute force on small tours with allowances" {
-  set_time_limit(300s)
+  set_time_limit(600s)
   (unit, count) = each((1, 200), (1260, 30), (3360, 30))
   found = List.filled_by(count, seed => agrees_with_brute_force(seed, unit, :with_allowances))
   expect count / 10 < found.count(is_found => is_found) < count * 4 / 5
@@ -253,6 +253,20 @@ test "a weekly rest that's too short to be a daily one still renews the reduced 
   tour = tour_of(stops, start, rules: rules)
   expect plan_of(timetable_of(tour), tour).map(rest => rest.roles.daily)
     == [:nothing, :reduced, :nothing, :reduced]
+}
+
+fn rows_with_allowances(tour: Tour) -> Int {
+  timetable_of(tour).rows.count(row => match row.activity {
+    :drive => row.totals.daily > tour.rules.driving.daily
+    :rest(time_off) => time_off.roles.daily is :reduced
+    :work | :wait => false
+  })
+}
+
+test "a large tour that needs one extended day spends no other allowance" {
+  long_day: List<Stop> = [leg(270, :only_break), leg(270, :only_break), leg(30)]
+  stops = List.filled(12, leg(115)) + long_day + List.filled(12, leg(115))
+  expect rows_with_allowances(tour_of(stops, rules: with_allowances())) == 1
 }
 
 // The same tour, with a bed at each stop for breaks.

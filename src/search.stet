@@ -40,6 +40,8 @@ pub fn run(tour: Tour, settings: Settings, edit budget: Budget) -> Pass {
   Pass { ending: :plan(choose_lengths(tour, frontier[0])), omitted }
 }
 
+const widths_for_spenders = 4
+
 // Keeps the most promising positions that no other covers.
 fn thin(tour: Tour, edit next: Moves, edit budget: Budget) {
   positions = replace(edit next.found, [])
@@ -53,14 +55,39 @@ fn thin(tour: Tour, edit next: Moves, edit budget: Budget) {
     outlooks[a].margins > outlooks[b].margins
   })
 
+  // Spending an allowance puts a position ahead, so it only competes with those that have spent as
+  // many. Those that have spent the fewest get the whole width, and the others share some more.
+  order.sort_by_int(index => positions[index].allowances)
+  tiers = order.chunks_by(index => positions[index].allowances).list()
+  patterns = positions.map(position => position.pattern())
+  width = next.settings.width
+  var kept = List<Int>()
+  for number, tier in tiers {
+    places = if number == 0 { width } else { (widths_for_spenders * width).ceil_div(tiers.size) }
+    if not keep_best(outlooks, patterns, tier, places, edit kept, edit budget) {
+      next.omitted.positions = true
+    }
+  }
+
+  next.found = kept.map(index => positions[index])
+}
+
+// Keeps the first positions in `order` that none covers. Returns false if there were too many.
+fn keep_best(
+  outlooks: [Outlook],
+  patterns: [Pattern],
+  order: [Int],
+  places: Int,
+  edit kept: List<Int>,
+  edit budget: Budget,
+) -> Bool {
   // Each pattern first gets an equal share of the places, or else a crowd of positions that differ
   // only in their debts could push out the one way of dividing the days that works.
-  width = next.settings.width
-  patterns = positions.map(position => position.pattern())
-  share = max(width / max(Set.of(patterns).size, 1), 1)
-  var kept = List<Int>(), taken = Map<Pattern, Int>(), deferred = List<Int>()
+  share = max(places / Set.of(order.map(index => patterns[index])).size, 1)
+  full = kept.size + places
+  var taken = Map<Pattern, Int>(), deferred = List<Int>()
   for index in order {
-    if kept.size == width or (taken.get(patterns[index]) else 0) == share {
+    if kept.size == full or (taken.get(patterns[index]) else 0) == share {
       deferred.push(index)
     } else if not is_covered(outlooks, kept, index, edit budget) {
       kept.push(index)
@@ -70,15 +97,11 @@ fn thin(tour: Tour, edit next: Moves, edit budget: Budget) {
 
   for index in deferred {
     if is_covered(outlooks, kept, index, edit budget) { continue }
-    if kept.size == width {
-      next.omitted.positions = true
-      break
-    }
-
+    if kept.size == full { return false }
     kept.push(index)
   }
 
-  next.found = kept.map(index => positions[index])
+  true
 }
 
 fn is_covered(outlooks: [Outlook], kept: [Int], index: Int, edit budget: Budget) -> Bool {

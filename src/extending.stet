@@ -32,8 +32,8 @@ fn Moves.extend_day(
   edit budget: Budget,
 ) -> List<Position> {
   minute = @first_minute_over(tour, position, sets_off) else return [position]
+  if not @spend_allowance(edit position) { return [] }
   position.is_day_extended = true
-  @spend_allowance(edit position)
   placed: List<Position> = if position.week is none {
     [position]
   } else {

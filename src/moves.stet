@@ -21,14 +21,25 @@ pub type Mode = strict | lenient
 // `width` is how many positions are kept at each stop. `bands` is how many ranges the lengths of a
 // shortened rest are divided into. With none, a strict search shortens nothing, and a lenient one
 // forgives the debts. Only a lenient one may ignore weeks.
-pub data Settings { mode: Mode, width: Int, bands: Int = 0, ignores_weeks: Bool = false }
-  where mode is :lenient or not ignores_weeks
+pub data Settings {
+  mode: Mode,
+  width: Int,
+  bands: Int = 0,
+  ignores_weeks: Bool = false,
+  spends_allowances: Bool = true,
+} where mode is :lenient or not ignores_weeks
 
 // The sets of debts that one rest may repay are limited too, as there can be very many.
 fn Settings.most_repayments(self) -> Int { 8 + @width / 8 }
 
-// What a search left out: positions beyond its width, lengths within a band, and very long waits.
-pub data Omissions { positions: Bool = false, lengths: Bool = false, weeks: Bool = false }
+// What a search left out: positions beyond its width, lengths within a band, very long waits, and
+// moves that would have spent an allowance.
+pub data Omissions {
+  positions: Bool = false,
+  lengths: Bool = false,
+  weeks: Bool = false,
+  allowances: Bool = false,
+}
 
 // The latest time to leave a stop, given the fixed times there and beyond it.
 pub data Cutoff { leave_by: Instant, cause: Obstacle }
@@ -123,8 +134,15 @@ fn Moves.check_time(edit self, holds: Bool) -> Bool {
   if @context.cutoff is some(cutoff) { @check(holds, cutoff.cause) } else { holds }
 }
 
-fn Moves.spend_allowance(self, edit position: Position) {
+// Returns false if this search doesn't spend any.
+fn Moves.spend_allowance(edit self, edit position: Position) -> Bool {
+  if not @settings.spends_allowances {
+    @omitted.allowances = true
+    return false
+  }
+
   if @settings.mode is :strict { position.allowances += 1 }
+  true
 }
 
 fn Moves.keep_fixed_times(edit self, tour: Tour, edit position: Position) -> Bool {

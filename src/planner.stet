@@ -31,6 +31,11 @@ pub fn plan(tour: Tour, effort: Int) -> Outcome {
     attempts.push(Attempt { settings: Settings { ..first, bands: 1 } })
   }
 
+  // Many tours need no allowance, and a pass that spends none is much quicker.
+  if tour.rules.driving.can_extend(0) or tour.rules.daily_rest.can_reduce(0) {
+    attempts.insert(0, Attempt { settings: Settings { ..first, spends_allowances: false } })
+  }
+
   // A tour with months to spare is only quick to rule out if the weeks are ignored.
   for ignores_weeks in [true, false] {
     attempts.push(Attempt { settings: Settings { ..first, mode: :lenient, ignores_weeks } })
@@ -70,6 +75,7 @@ fn conclusion(tour: Tour, settings: Settings, pass: Pass) -> Outcome? {
     pass.ending is :dead_end(_)
       and not pass.omitted.positions
       and not pass.omitted.weeks
+      and not pass.omitted.allowances
       and (settings.mode is :lenient or not pass.omitted.lengths)
   }
 
@@ -85,7 +91,7 @@ fn conclusion(tour: Tour, settings: Settings, pass: Pass) -> Outcome? {
     :dead_end(dead_end) => {
       omitted = pass.omitted
       skipped_lengths = omitted.lengths and settings.mode is :strict
-      if omitted.positions or omitted.weeks or skipped_lengths {
+      if omitted.positions or omitted.weeks or omitted.allowances or skipped_lengths {
         none
       } else {
         :impossible(dead_end)
@@ -94,8 +100,10 @@ fn conclusion(tour: Tour, settings: Settings, pass: Pass) -> Outcome? {
   }
 }
 
-// Returns none if another pass would only repeat this one.
+// Returns none if another pass would only repeat this one, or a part of those that spend
+// allowances.
 fn next_settings(settings: Settings, pass: Pass) -> Settings? {
+  if not settings.spends_allowances { return none }
   wider = pass.omitted.positions and pass.ending is :dead_end(_)
   finer = pass.omitted.lengths and match settings.mode {
     :strict => settings.bands > 0

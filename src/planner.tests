@@ -269,6 +269,14 @@ test "a large tour that needs one extended day spends no other allowance" {
   expect rows_with_allowances(tour_of(stops, rules: with_allowances())) == 1
 }
 
+test "a tour that needs no allowance has the timetable that it has without them" {
+  var plain = european()
+  plain.daily_rest.shorten = none
+  stops = List.filled(60, leg(115))
+  expect timetable_of(tour_of(stops, rules: with_allowances())).rows
+    == timetable_of(tour_of(stops, rules: plain)).rows
+}
+
 // The same tour, with a bed at each stop for breaks.
 fn with_beds(tour: Tour) -> Tour {
   var stops = copy tour.stops
@@ -322,13 +330,18 @@ test "three weeks of fixed departures, with many short nights, are planned in th
   expect plan(tour_of(stops + [leg(60)], start), 50_000_000) is :found(_)
 }
 
+fn variety_for(seed: Int, has_allowances: Bool) -> worlds.Variety {
+  if has_allowances { :with_allowances } else { worlds.Variety.all[seed % 2] }
+}
+
 // The planner's own passes have room for all of a small tour's choices, so these are narrower.
 test "a pass that's too narrow or too coarse to find the plan doesn't say that there's none" {
   set_time_limit(120s)
+  has_allowances = each(false, true)
   var missed = 0
   for (unit, count) in [(1, 1500), (1260, 100)] {
     for seed in 0..count {
-      world = worlds.world(seed, unit, worlds.Variety.all[seed % 2])
+      world = worlds.world(seed, unit, variety_for(seed, has_allowances))
       tour = world.tour
       var effort = Budget { left: 100 * plenty }
       fine = Settings { mode: :strict, width: 64, bands: 8 }
@@ -355,6 +368,7 @@ fn narrow_settings() -> List<Settings> {
     }
   }
 
+  all.push(Settings { mode: :strict, width: 64, spends_allowances: false })
   all + [Settings { mode: :lenient, width: 64, ignores_weeks: true }]
 }
 
@@ -412,10 +426,11 @@ fn with_named_times(tour: Tour, dead_end: DeadEnd) -> Tour {
 
 test "a dead end is still one without the fixed times that it doesn't name" {
   set_time_limit(120s)
+  has_allowances = each(false, true)
   var unnamed = 0
   for (unit, count) in [(1, 3000), (1260, 200)] {
     for seed in 0..count {
-      tour = worlds.world(seed, unit, worlds.Variety.all[seed % 2]).tour
+      tour = worlds.world(seed, unit, variety_for(seed, has_allowances)).tour
       :impossible(dead_end) = plan(tour, plenty) else continue
       freer = with_named_times(tour, dead_end)
       if freer == tour { continue }

@@ -107,7 +107,7 @@ pub data Outlook {
   debts: List<[Int; 5]>,
 }
 
-pub fn Position.outlook(self, rules: Rules) -> Outlook {
+pub fn Position.outlook(self, rules: Rules, spends_allowances: Bool) -> Outlook {
   var margins: List<Int> = [-@continuous, -@daily_driving, -@shortened, -@allowances, -@idle]
   margins.extend([@daily.parts_taken, @weekly.parts_taken, -@reduced_rests])
 
@@ -131,7 +131,7 @@ pub fn Position.outlook(self, rules: Rules) -> Outlook {
     week: @week?.number,
     break_parts_taken: @break_parts_taken,
     daily_driving: @daily_driving,
-    has_choice_of_weeks: @has_choice_of_weeks(rules),
+    has_choice_of_weeks: spends_allowances and @has_choice_of_weeks(rules),
     margins,
     debts,
   }

@@ -72,7 +72,7 @@ fn Moves.count_toward(
       }
     }
 
-    if role is :reduced { @spend_allowance(edit next) }
+    if role is :reduced and not @spend_allowance(edit next) { continue }
     if choice.owed > 0 { @incur(tour, edit next, kind, choice.owed) }
 
     counted.push(next)

@@ -45,7 +45,8 @@ const widths_for_spenders = 4
 // Keeps the most promising positions that no other covers.
 fn thin(tour: Tour, edit next: Moves, edit budget: Budget) {
   positions = replace(edit next.found, [])
-  outlooks = positions.map(position => position.outlook(tour.rules))
+  outlooks =
+    positions.map(position => position.outlook(tour.rules, next.settings.spends_allowances))
 
   // On a tie, the margins put a position before those that it covers.
   lateness = positions.map(position => position.lateness(tour.rules))

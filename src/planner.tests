@@ -206,9 +206,13 @@ test "agrees with brute force where there are barely enough allowances" {
     world = worlds.short_of_allowances(seed)
     if not agrees_in(world, seed) {
       ruled_out += 1
-    } else if model.allowances_used(world, plan_of(timetable_of(world.tour), world.tour)) > 1 {
-      spending += 1
+      continue
     }
+
+    // With nothing to shorten, the plan that's printed is the very best.
+    rank = rank_of(world, plan_of(timetable_of(world.tour), world.tour))
+    expect (seed, rank_of_exact_pass(world)) == (seed, some(rank))
+    if rank.1 > 1 { spending += 1 }
   }
 
   expect spending > 100 and ruled_out > 100
@@ -275,6 +279,15 @@ test "a tour that needs no allowance has the timetable that it has without them"
   stops = List.filled(60, leg(115))
   expect timetable_of(tour_of(stops, rules: with_allowances())).rows
     == timetable_of(tour_of(stops, rules: plain)).rows
+}
+
+test "a long wait isn't counted as a night if that would take another extended day" {
+  start = utc("2027-03-01 06:00")
+  var rules = with_allowances()
+  rules.driving.daily = 200
+  rules.daily_rest = RestRule { minimum: 660, start_within: 1440 }
+  tour = tour_of([leg(270, depart: start + 1000), leg(270)], start, rules: rules)
+  expect timetable_of(tour).driver.extended_days == 1
 }
 
 // The same tour, with a bed at each stop for breaks.

@@ -66,7 +66,23 @@ fn count_as(tour: Tour, edit plan: Plan, at: Size, kind: Kind, minutes: Length) 
 fn count_in_full(tour: Tour, edit plan: Plan, at: Size, kind: Kind) {
   minimum = tour.rules.rest(kind).minimum
   if plan[at].length < minimum or plan[at].roles.of(kind) is :full { return }
-  _ = attempt(tour, edit plan, changed => count_as(tour, edit changed, at, kind, minimum))
+  before = copy plan
+  is_legal = attempt(tour, edit plan, changed => count_as(tour, edit changed, at, kind, minimum))
+
+  // One more night could cut a very long day into two that are both extended.
+  if is_legal and extended_days(tour, plan) > extended_days(tour, before) { plan = before }
+}
+
+// Returns how many times the plan passes the daily limit.
+fn extended_days(tour: Tour, plan: Plan) -> Int {
+  var driven = tour.opening.driver.totals.daily, count = 0
+  for at, stop in tour.stops {
+    if driven <= tour.rules.driving.daily < driven + stop.drive { count += 1 }
+    driven += stop.drive
+    if plan[at].roles.daily.completes(tour.rules.daily_rest.split) { driven = 0 }
+  }
+
+  count
 }
 
 // Counts as much of a shortened rest as possible, so that its debt is the least. The minutes are

@@ -2,10 +2,10 @@
 // what the rules mean: it judges the history, and every plan that the search proposes.
 import ./clock { Instant }
 import ./debts { Debt, Ledger, Occasion, Source }
-import ./rules { Kind, Role, Roles, Rules }
+import ./rules { Count, Kind, RestRule, Role, Roles, Rules }
 import ./terms {
   Taken, break_parts_after, can_count_as, is_in_time, is_whole, is_whole_break, is_within,
-  minutes_for, parts_after, role_for, rule_for,
+  minutes_for, parts_after, passes_daily, reductions_after, role_for, rule_for, times_allowed,
 }
 import ./weeks { week_of, week_start }
 
@@ -40,12 +40,12 @@ pub data Driver {
   now: Instant,
   week: Int,  // the week that `totals.week` is for
   totals: Totals = Totals {},
-  extended_days: Int = 0,  // charged to `week`
+  extended_days: Count = 0,  // charged to `week`
   is_day_extended: Bool = false,
   break_parts_taken: Size = 0,
   daily: Cycle,
   weekly: Cycle,
-  reduced_rests: Int = 0,    // since the last whole weekly rest
+  reduced_rests: Count = 0,  // since the last whole weekly rest
   has_worked: Bool = false,  // until then, the driver is fully rested
   ledger: Ledger = Ledger(),
   breaches: List<Breach> = [],
@@ -57,7 +57,11 @@ pub fn Driver.rested(rules: Rules, now: Instant) -> Driver {
 }
 
 pub fn Driver.is_fully_rested(self) -> Bool {
-  @totals.continuous == 0 and @totals.daily == 0 and @daily.since == @now and @weekly.since == @now
+  @totals.continuous == 0
+    and @totals.daily == 0
+    and not @is_day_extended
+    and @daily.since == @now
+    and @weekly.since == @now
 }
 
 pub fn Driver.cycle(self, kind: Kind) -> edit Cycle {
@@ -84,11 +88,26 @@ pub spec fn Driver.has_weeks_of(self, before: Driver, driven: Int) -> Bool {
   }
 }
 
+// How many extended days have been charged to this week or a later one.
+pub spec fn Driver.extended_in(self, week: Int) -> Int {
+  if week == @week { @extended_days } else { 0 }
+}
+
+// The driving that passes `daily` extends the day and is charged to its week, if that has one left.
+pub spec fn Driver.has_extensions_after(self, before: Driver, rules: Rules, driven: Int) -> Bool {
+  taken = before.extended_in(@week)
+  is_charged = passes_daily(rules.driving, @totals.daily, driven)
+    and taken < times_allowed(rules.driving.extend)
+  @extended_days == taken + (if is_charged { 1 } else { 0 })
+    and @is_day_extended == (before.is_day_extended or is_charged)
+}
+
 // Says whether nothing has counted as a break or a rest, or changed what's owed.
 pub spec fn Driver.has_rests_of(self, before: Driver) -> Bool {
   @break_parts_taken == before.break_parts_taken
     and @daily == before.daily
     and @weekly == before.weekly
+    and @reduced_rests == before.reduced_rests
     and identical(@ledger, before.ledger)
 }
 
@@ -111,6 +130,7 @@ pub fn Driver.work(edit self, rules: Rules, minutes: Int) {
   claim @now == old @now + minutes and @has_worked
   claim @totals.continuous == old @totals.continuous and @totals.daily == old @totals.daily
   claim @week == week_of(rules.weeks, @now) and @has_weeks_of(old self, 0)
+  claim @has_extensions_after(old self, rules, 0)
   claim @has_rests_of(old self) and @breaches == old @breaches
 
   @has_worked = true
@@ -125,13 +145,15 @@ pub fn Driver.drive_in_week(edit self, rules: Rules, minutes: Int) -> Int {
   claim @totals.continuous == old @totals.continuous + result
   claim @totals.daily == old @totals.daily + result
   claim @has_weeks_of(old self, result) and @has_rests_of(old self)
+  claim @has_extensions_after(old self, rules, result)
   claim (old @breaches).is_prefix_of(@breaches)
-  claim (@breaches.size == old @breaches.size) == is_within(@totals, rules.driving)
+  claim (@breaches.size == old @breaches.size)
+    == is_within(@totals, rules.driving, @is_day_extended)
 
   @turn_week(rules)
   driven = min(minutes, rules.weeks.end(@week) - @now)
-  passes_daily = @totals.daily <= rules.driving.daily < @totals.daily + driven
-  if passes_daily and rules.driving.can_extend(@extended_days) {
+  goes_over = @totals.daily <= rules.driving.daily < @totals.daily + driven
+  if goes_over and rules.driving.can_extend(@extended_days) {
     @extended_days += 1
     @is_day_extended = true
   }
@@ -167,8 +189,15 @@ pub spec fn Driver.has_totals_after(self, before: Driver, rules: Rules, roles: R
   is_new_day = is_whole(rules.daily_rest, roles.daily) or not @has_worked
   @totals.continuous == (if is_break { 0 } else { before.totals.continuous })
     and @totals.daily == (if is_new_day { 0 } else { before.totals.daily })
+    and @is_day_extended == (before.is_day_extended and not is_new_day)
+    and @extended_days == before.extended_in(@week)
+    and @reduced_rests == reductions_after(rules, roles, before.reduced_rests)
     and @break_parts_taken
       == if @has_worked { break_parts_after(rules.breaks, parts, length) } else { parts }
+}
+
+pub spec fn Driver.has_allowance_for(self, rule: RestRule, role: Role) -> Bool {
+  role is not :reduced or @reduced_rests < times_allowed(rule.reduce)
 }
 
 // A rest is only counted if it's long enough, and has its parts in order. A whole one opens the
@@ -184,6 +213,7 @@ pub spec fn Driver.has_counted(
   role = role_for(roles, kind)
   cycle = before.cycle(kind)
   can_count_as(rule, role, cycle.parts_taken, @now - before.now)
+    and before.has_allowance_for(rule, role)
     and (@has_worked or role is :nothing)
     and @cycle(kind).parts_taken == parts_after(rule, role, cycle.parts_taken)
     and @cycle(kind).since
@@ -238,6 +268,7 @@ pub fn Driver.rest(edit self, rules: Rules, occasion: Occasion, rest: Rest) {
     rule = rule_for(rules, kind)
     role = role_for(rest.roles, kind)
     can_count_as(rule, role, (old self).cycle(kind).parts_taken, rest.length)
+      and (old self).has_allowance_for(rule, role)
       and not (old self).is_late_for(rules, kind, rest.roles)
   } {
     @breaches == old @breaches

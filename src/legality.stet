@@ -4,7 +4,8 @@ import ./debts { Debt, Ledger }
 import ./rules { Kind, Roles }
 import ./terms {
   Taken, break_parts_after, can_count_as, can_rest_in_full, is_in_time, is_too_late, is_whole,
-  is_whole_break, is_within, minutes_for, parts_after, role_for, rule_for,
+  is_whole_break, is_within, minutes_for, parts_after, passes_daily, reductions_after, role_for,
+  rule_for, times_allowed,
 }
 import ./timetable { Row }
 import ./tour { Tour }
@@ -111,13 +112,20 @@ pub spec fn all_work(tour: Tour, at: Int) -> Int {
 }
 
 // The driving since the last whole break and the last whole daily rest, counting the history.
-pub spec data Tally { continuous: Int, daily: Int, break_parts: Int, has_worked: Bool }
+pub spec data Tally {
+  continuous: Int,
+  daily: Int,
+  is_extended: Bool,
+  break_parts: Int,
+  has_worked: Bool,
+}
 
 pub spec fn tally(tour: Tour, rows: [Row]) -> Tally {
   past = tour.opening.driver
   row = rows.last() else return Tally {
     continuous: past.totals.continuous,
     daily: past.totals.daily,
+    is_extended: past.is_day_extended,
     break_parts: past.break_parts_taken,
     has_worked: past.has_worked,
   }
@@ -130,6 +138,8 @@ pub spec fn tally(tour: Tour, rows: [Row]) -> Tally {
       ..before,
       continuous: before.continuous + length,
       daily: before.daily + length,
+      is_extended: before.is_extended
+        or passes_daily(tour.rules.driving, before.daily + length, length),
       has_worked: true,
     }
     :work | :wait => Tally { ..before, has_worked: true }
@@ -141,6 +151,7 @@ pub spec fn tally(tour: Tour, rows: [Row]) -> Tally {
         before.continuous
       },
       daily: if is_whole(tour.rules.daily_rest, time_off.roles.daily) { 0 } else { before.daily },
+      is_extended: before.is_extended and not is_whole(tour.rules.daily_rest, time_off.roles.daily),
       break_parts: break_parts_after(breaks, before.break_parts, length),
       has_worked: true,
     }
@@ -174,7 +185,8 @@ pub spec fn keeps_limits(tour: Tour, rows: [Row]) -> Bool {
     and row.totals.week == driven_in(tour, rows, week)
     and row.totals.last_week == driven_in(tour, rows, week - 1)
     and if row.activity is :drive {
-      row.end <= week_start(weeks, week + 1) and is_within(row.totals, tour.rules.driving)
+      row.end <= week_start(weeks, week + 1)
+        and is_within(row.totals, tour.rules.driving, tally(tour, rows).is_extended)
     }
 }
 
@@ -186,6 +198,62 @@ pub spec fn overdrives_no_week(tour: Tour, rows: [Row]) -> Bool {
     if toured_in(tour, rows, week) != 0 {
       driven_in(tour, rows, week) <= limits.weekly
         and driven_in(tour, rows, week) + driven_in(tour, rows, week - 1) <= limits.two_weeks
+    }
+  }
+}
+
+// How many days the rows take past `daily` in a week.
+pub spec fn extensions_in(tour: Tour, rows: [Row], week: Int) -> Int {
+  rows.count(row => {
+    row.activity is :drive
+      and week_of(tour.rules.weeks, row.start) == week
+      and passes_daily(tour.rules.driving, row.totals.daily, row.end - row.start)
+  })
+}
+
+// No week in which the tour extends a day has more of them than are allowed, counting the history.
+pub spec fn overextends_no_week(tour: Tour, rows: [Row]) -> Bool {
+  every week: Int {
+    if extensions_in(tour, rows, week) != 0 {
+      tour.opening.driver.extended_in(week) + extensions_in(tour, rows, week)
+        <= times_allowed(tour.rules.driving.extend)
+    }
+  }
+}
+
+// The reduced rests since the last whole weekly rest, counting the history.
+pub spec fn reductions(tour: Tour, rows: [Row]) -> Int {
+  claim result >= 0
+
+  row = rows.last() else return tour.opening.driver.reduced_rests
+  before = reductions(tour, rows[..rows.size - 1])
+  :rest(time_off) = row.activity else return before
+  reductions_after(tour.rules, time_off.roles, before)
+}
+
+pub spec fn is_reduced(row: Row) -> Bool {
+  row.activity is :rest(time_off) and time_off.roles.daily is :reduced
+}
+
+pub spec fn is_weekly_rest(tour: Tour, row: Row) -> Bool {
+  row.activity is :rest(time_off) and is_whole(tour.rules.weekly_rest, time_off.roles.weekly)
+}
+
+// The reduced rests in the rows from this one on. The history's come before the first row.
+pub spec fn reduced_from(tour: Tour, rows: [Row], from: Int) -> Int {
+  if not 0 <= from <= rows.size { return 0 }
+  rows[from..].count(row => is_reduced(row))
+    + if from == 0 { tour.opening.driver.reduced_rests } else { 0 }
+}
+
+// The harm, whatever the running count says: look back from a reduced rest, as far as there's no
+// weekly rest, and there are too few others to have used up the allowance.
+pub spec fn cuts_few_nights(tour: Tour, rows: [Row]) -> Bool {
+  row = rows.last() else return true
+  earlier = rows[..rows.size - 1]
+  cuts_few_nights(tour, earlier) and every from in 0..rows.size {
+    if is_reduced(row) and earlier[from..].count(each => is_weekly_rest(tour, each)) == 0 {
+      reduced_from(tour, earlier, from) < times_allowed(tour.rules.daily_rest.reduce)
     }
   }
 }
@@ -219,9 +287,10 @@ pub spec fn keeps_rests(tour: Tour, kind: Kind, rows: [Row]) -> Bool {
       role = role_for(time_off.roles, kind)
       before = window(tour, kind, earlier)
       elapsed = row.start - before.since
-      is_excused =
-        row.start == tour.opening.driver.now and is_too_late(rule, elapsed, before.parts_taken)
+      is_excused = row.start == tour.opening.driver.now
+        and is_too_late(rule, elapsed, before.parts_taken, reductions(tour, earlier))
       can_count_as(rule, role, before.parts_taken, row.end - row.start)
+        and (role is not :reduced or reductions(tour, earlier) < times_allowed(rule.reduce))
         and if is_whole(rule, role) {
           is_in_time(rule, elapsed, minutes_for(rule, role)) or is_excused
         }

@@ -2,15 +2,23 @@
 // code that it judges, so keep it that way.
 import ./debts { Debt, Occasion, Repayment }
 import ./driver { Totals }
-import ./rules { BreakRule, DrivingLimits, Kind, RestRule, Role, Roles, Rules }
+import ./rules { Allowance, BreakRule, DrivingLimits, Kind, RestRule, Role, Roles, Rules }
 import ./weeks { week_of, week_start }
 
-pub spec fn is_within(totals: Totals, limits: DrivingLimits) -> Bool {
+pub spec fn is_within(totals: Totals, limits: DrivingLimits, is_extended: Bool) -> Bool {
   totals.continuous <= limits.continuous
-    and totals.daily <= limits.daily
+    and (totals.daily <= limits.daily
+      or (is_extended and limits.extend is some(extend) and totals.daily <= extend.to))
     and totals.week <= limits.weekly
     and totals.week + totals.last_week <= limits.two_weeks
 }
+
+// Says whether the last `driven` minutes of a day's `total` include its first one over `daily`.
+pub spec fn passes_daily(limits: DrivingLimits, total: Int, driven: Int) -> Bool {
+  total - driven <= limits.daily < total
+}
+
+pub spec fn times_allowed(allowance: Allowance?) -> Int { allowance?.times else 0 }
 
 // Time off is a whole break if it's long enough to be one, or to be the last part of one.
 pub spec fn is_whole_break(rule: BreakRule, parts_taken: Int, length: Int) -> Bool {
@@ -76,10 +84,19 @@ pub spec fn can_rest_in_full(rule: RestRule, elapsed: Int, parts_taken: Int) -> 
       and is_in_time(rule, elapsed, rule.split[parts_taken]))
 }
 
-// Says whether no whole rest can be in time any more, however it's shortened.
-pub spec fn is_too_late(rule: RestRule, elapsed: Int, parts_taken: Int) -> Bool {
+// Says whether no whole rest can be in time any more, however it's shortened or reduced.
+pub spec fn is_too_late(rule: RestRule, elapsed: Int, parts_taken: Int, reduced: Int) -> Bool {
   not can_rest_in_full(rule, elapsed, parts_taken)
     and not (rule.shorten is some(shorten) and is_in_time(rule, elapsed, shorten.to))
+    and not (rule.reduce is some(reduce)
+      and reduced < reduce.times
+      and is_in_time(rule, elapsed, reduce.to))
+}
+
+// The count of reduced rests after this rest, if it was `reduced` before.
+pub spec fn reductions_after(rules: Rules, roles: Roles, reduced: Int) -> Int {
+  if is_whole(rules.weekly_rest, roles.weekly) { return 0 }
+  reduced + if roles.daily is :reduced { 1 } else { 0 }
 }
 
 // A rest as it was taken.

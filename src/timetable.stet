@@ -5,12 +5,13 @@ import ./clock { Instant }
 import ./debts { Debt, Ledger, Repayment }
 import ./driver { Breach, Driver, Rest, Totals }
 import ./legality {
-  all_work, driven_in, end_of_work, has_bed, has_every_debt, keeps_itinerary, keeps_limits,
-  keeps_rests, leaves_time_to_repay, leaves_time_to_rest, overdrives_no_week, progress,
+  all_work, cuts_few_nights, driven_in, end_of_work, extensions_in, has_bed, has_every_debt,
+  is_reduced, is_weekly_rest, keeps_itinerary, keeps_limits, keeps_rests, leaves_time_to_repay,
+  leaves_time_to_rest, overdrives_no_week, overextends_no_week, progress, reduced_from, reductions,
   repays_fairly, rest_in, tally, toured_in, window, work_on_arrival, worked,
 }
 import ./rules { Kind, Role, Roles }
-import ./terms { Taken, is_too_late, is_within, rule_for }
+import ./terms { Taken, is_too_late, is_within, passes_daily, rule_for, times_allowed }
 import ./tour { Tour }
 import ./weeks { week_of, week_start }
 
@@ -52,6 +53,8 @@ pub spec fn Timetable.is_legal(self, tour: Tour) -> Bool {
     and worked(@rows) == work_on_arrival(tour, reached.stop)
     and keeps_limits(tour, @rows)
     and overdrives_no_week(tour, @rows)
+    and overextends_no_week(tour, @rows)
+    and cuts_few_nights(tour, @rows)
     and has_every_debt(tour, @rows, @driver.ledger)
     and repays_fairly(tour, @rows, @driver.ledger)
     and @end == end_of_work(@rows)

@@ -23,7 +23,8 @@ pub fn Stop.allows_repayment(self) -> Bool { @allows.covers(:daily) }
 pub data Tour { rules: Rules, zones: List<Zone>, opening: Opening, stops: List<Stop> }
   where stops.size >= 2,
     every i in 1..stops.size { stops[i].drive > 0 },
-    opening.driver.week == rules.weeks.containing(opening.driver.now)
+    opening.driver.week == rules.weeks.containing(opening.driver.now),
+    not opening.driver.is_day_extended or opening.driver.totals.daily > rules.driving.daily
 
 pub fn Tour.start(self) -> Instant { @opening.driver.now + @opening.rested }
 

@@ -25,6 +25,9 @@ spec fn Journey.is_sound(self, tour: Tour) -> Bool {
     and overdrives_no_week(tour, @rows)
     and has_tally(tour, @rows, @driver)
     and has_weekly_totals(tour, @rows, @driver)
+    and overextends_no_week(tour, @rows)
+    and has_extensions(tour, @rows, @driver)
+    and cuts_few_nights(tour, @rows)
     and has_every_debt(tour, @rows, @driver.ledger)
     and repays_fairly(tour, @rows, @driver.ledger)
     and every kind: Kind {
@@ -36,6 +39,9 @@ spec fn has_tally(tour: Tour, rows: [Row], driver: Driver) -> Bool {
   counted = tally(tour, rows)
   driver.totals.continuous == counted.continuous
     and driver.totals.daily == counted.daily
+    and driver.is_day_extended == counted.is_extended
+    and (not driver.is_day_extended or driver.totals.daily > tour.rules.driving.daily)
+    and driver.reduced_rests == reductions(tour, rows)
     and driver.break_parts_taken == counted.break_parts
     and driver.has_worked == counted.has_worked
     and (driver.has_worked or driver.is_fully_rested())
@@ -48,6 +54,15 @@ spec fn has_weekly_totals(tour: Tour, rows: [Row], driver: Driver) -> Bool {
     and every later: Int {
       if later > driver.week { toured_in(tour, rows, later) == 0 }
     }
+}
+
+spec fn has_extensions(tour: Tour, rows: [Row], driver: Driver) -> Bool {
+  every week: Int {
+    if week >= driver.week {
+      driver.extended_in(week)
+        == tour.opening.driver.extended_in(week) + extensions_in(tour, rows, week)
+    }
+  }
 }
 
 spec fn has_window(tour: Tour, kind: Kind, rows: [Row], driver: Driver) -> Bool {
@@ -66,13 +81,15 @@ spec fn is_step(tour: Tour, before: Driver, row: Row, after: Driver) -> Bool {
     and after.week == week_of(rules.weeks, if row.activity is :drive { row.start } else { row.end })
     and after.has_weeks_of(before, driven)
     and (if row.activity is :drive {
-      row.end <= week_start(rules.weeks, after.week + 1) and is_within(after.totals, rules.driving)
+      row.end <= week_start(rules.weeks, after.week + 1)
+        and is_within(after.totals, rules.driving, after.is_day_extended)
     })
     and if row.activity is :rest(time_off) {
       has_rested(tour, before, row.stop, time_off.roles, after)
     } else {
       after.has_worked
         and after.has_rests_of(before)
+        and after.has_extensions_after(before, rules, driven)
         and after.totals.continuous == before.totals.continuous + driven
         and after.totals.daily == before.totals.daily + driven
     }
@@ -88,7 +105,12 @@ spec fn has_rested(tour: Tour, before: Driver, at: Size, roles: Roles, after: Dr
       after.has_counted(before, tour.rules, kind, roles)
         and if before.is_late_for(tour.rules, kind, roles) {
           before.now == tour.opening.driver.now
-            and is_too_late(rule_for(tour.rules, kind), before.now - cycle.since, cycle.parts_taken)
+            and is_too_late(
+              rule_for(tour.rules, kind),
+              before.now - cycle.since,
+              cycle.parts_taken,
+              before.reduced_rests,
+            )
         }
     }
 }
@@ -117,6 +139,9 @@ proof fn stays_sound(tour: Tour, before: Journey, after: Journey) {
 
   row = after.rows[after.rows.size - 1]
   keeps_weekly_totals(tour, before.rows, before.driver, row, after.driver)
+  keeps_tally(tour, before.rows, before.driver, row, after.driver)
+  keeps_extensions(tour, before.rows, before.driver, row, after.driver)
+  keeps_nights(tour, before.rows, row)
   keeps_ledger(tour, before.rows, before.driver.ledger, row, after.driver.ledger)
   keeps_window(tour, :daily, before.rows, before.driver, row, after.driver)
   keeps_window(tour, :weekly, before.rows, before.driver, row, after.driver)
@@ -150,6 +175,54 @@ proof fn keeps_weekly_totals(tour: Tour, rows: [Row], before: Driver, row: Row, 
       == toured_in(tour, rows, week)
         + if row.activity is :drive and week == after.week { row.end - row.start } else { 0 }
   }
+}
+
+proof fn keeps_tally(tour: Tour, rows: [Row], before: Driver, row: Row, after: Driver) {
+  require has_tally(tour, rows, before) and is_step(tour, before, row, after)
+  claim has_tally(tour, rows + [row], after)
+}
+
+proof fn keeps_extensions(tour: Tour, rows: [Row], before: Driver, row: Row, after: Driver) {
+  require has_extensions(tour, rows, before) and overextends_no_week(tour, rows)
+  require has_weekly_totals(tour, rows, before) and is_step(tour, before, row, after)
+  require if before.is_day_extended { before.totals.daily > tour.rules.driving.daily }
+  claim has_extensions(tour, rows + [row], after)
+  claim overextends_no_week(tour, rows + [row])
+
+  prove before.week <= after.week
+  prove every week: Int {
+    is_counted = row.activity is :drive
+      and week == after.week
+      and passes_daily(tour.rules.driving, row.totals.daily, row.end - row.start)
+    extensions_in(tour, rows + [row], week)
+      == extensions_in(tour, rows, week) + if is_counted { 1 } else { 0 }
+  }
+}
+
+proof fn keeps_nights(tour: Tour, rows: [Row], row: Row) {
+  require cuts_few_nights(tour, rows)
+  require if is_reduced(row) {
+    reductions(tour, rows) < times_allowed(tour.rules.daily_rest.reduce)
+  }
+
+  claim cuts_few_nights(tour, rows + [row])
+
+  prove every from in 0..=rows.size {
+    if rows[from..].count(each => is_weekly_rest(tour, each)) == 0 {
+      reduced_from(tour, rows, from) <= reductions(tour, rows)
+    }
+  } by {
+    counts_every_reduction(tour, rows, from)
+  }
+}
+
+proof fn counts_every_reduction(tour: Tour, rows: [Row], from: Int) {
+  require 0 <= from <= rows.size
+  claim if rows[from..].count(each => is_weekly_rest(tour, each)) == 0 {
+    reduced_from(tour, rows, from) <= reductions(tour, rows)
+  }
+
+  if from < rows.size { counts_every_reduction(tour, rows[..rows.size - 1], from) }
 }
 
 proof fn keeps_window(

@@ -188,15 +188,6 @@ proof fn keeps_extensions(tour: Tour, rows: [Row], before: Driver, row: Row, aft
   require if before.is_day_extended { before.totals.daily > tour.rules.driving.daily }
   claim has_extensions(tour, rows + [row], after)
   claim overextends_no_week(tour, rows + [row])
-
-  prove before.week <= after.week
-  prove every week: Int {
-    is_counted = row.activity is :drive
-      and week == after.week
-      and passes_daily(tour.rules.driving, row.totals.daily, row.end - row.start)
-    extensions_in(tour, rows + [row], week)
-      == extensions_in(tour, rows, week) + if is_counted { 1 } else { 0 }
-  }
 }
 
 proof fn keeps_nights(tour: Tour, rows: [Row], row: Row) {

@@ -40,7 +40,7 @@ pub fn run(tour: Tour, settings: Settings, edit budget: Budget) -> Pass {
   Pass { ending: :plan(choose_lengths(tour, frontier[0])), omitted }
 }
 
-const widths_for_spenders = 4
+const widths_for_spenders = 2
 
 // Keeps the most promising positions that no other covers.
 fn thin(tour: Tour, edit next: Moves, edit budget: Budget) {

@@ -32,15 +32,30 @@ which it happens, with an offset or `Z`, and the new `offset`.
 | Field | Meaning |
 |-|-|
 | `driving` | The most minutes of `continuous`, `daily`, `weekly` and `two_weeks` driving. A break ends continuous driving, and a daily rest ends daily driving. `two_weeks` is for any two weeks in a row. |
+| its `extend`? | Extended days, as in `{"to": 600, "times": 2}`. `to` is above `daily`. |
 | `week_starts` | The `day`, `time` and `zone` at which a week begins. |
 | `breaks` | The `minimum`, and a `split`?: the least length of each part, in order. |
 | `daily_rest`, `weekly_rest` | The same, and `start_within`, `finish_within` or both, counted from the end of the previous rest of that kind. |
 | their `shorten`? | The least length that it may be cut `to`, and `repay_by`. That's `{"minutes_after": N}`, from the rest's end, or `{"weeks_after": N}`, the end of the Nth week after the one in which it began. |
+| `reduce`?, in `daily_rest` only | Reduced rests, as in `{"to": 540, "times": 3}`. `to` is above 0 and below `minimum`. |
 | `repayment_after`? | How long a rest lasts before it can begin to repay a debt. |
 
 A debt is repaid in one block, from minutes of a later rest that count as nothing else. In the tour,
 that's only at a stop that allows `daily` or `weekly`, where even time off that counts only as a
 break may repay. Rests in the history and after the tour have no place, so any of them may.
+
+`extend` and `reduce` are allowances, for which nothing is owed. `times` is a whole number, 0 or more.
+The history uses them up too, and the output says how many are left at the end of its last row.
+- **An extended day** passes `daily`, up to `to`, between two whole daily rests. It uses one of the
+  `times` of the week in which its first minute over `daily` is driven, so a plan may wait for a new
+  week. Unused ones don't carry over, and the other three limits still apply. Its rows of driving
+  above `daily` end with `(extended day)`.
+- **A reduced rest** is a whole daily rest that needs only `to` minutes, at a stop that allows a daily
+  rest. Only those have to be inside `finish_within`, so a long rest that starts late can be one, and
+  its later minutes may repay debts. Split and shortened rests use none. The count starts again when
+  a whole weekly rest ends, even a shortened or split one. If that's also a reduced daily rest, it
+  needs one left from before. The rest on arrival may be reduced, but the lines on the next rests
+  assume no reduction.
 
 **`history`**? has a `zone`, a time `from` which it runs, `periods`? and `debts`?. The driver is taken
 to be fully rested at `from`, with no earlier driving, so go back to the end of a weekly rest, no
@@ -50,6 +65,8 @@ later than the start of last week.
 - A rest is judged by its length, unless `counts_as`? says `break`, `daily` or `weekly`. **Mark a
   shortened rest that way.** Its debt is then worked out, and later rests' spare minutes repay it.
   A history can't begin with one, since the driver starts it fully rested.
+- A rest that's too short or too late to be a full daily rest or its last part is taken as reduced,
+  if it can be, one is left and it isn't marked `break`.
 - `debts` lists anything else that was still owed when the driver last worked, each with `minutes`
   and the time it's `due`.
 
@@ -69,12 +86,14 @@ later than the start of last week.
 ## The search
 It goes stop by stop, choosing what each rest counts as. Rests' lengths stay open as constraints
 until the end, so every minute is considered without being tried. It prefers the least shortening,
-then the earliest end, then the least stopping. On a large tour it drops unpromising choices. On any
-tour, it first tries only a few lengths for a shortened rest, and lengthens that afterward as far as
-the rest of the plan allows. So its plan is legal but may not be the best. "No plan exists" only
-comes from a pass that dropped nothing.
+then the fewest allowances of both kinds together, then the earliest end, then the least stopping. On
+a large tour it drops unpromising choices. On any tour, it first tries only a few lengths for a
+shortened rest, and lengthens that afterward as far as the rest of the plan allows. So its plan is
+legal but may not be the best. "No plan exists" only comes from a pass that dropped nothing.
 
-A month's tour usually takes under a second. The default effort covers a few thousand stops.
+A month's tour usually takes under a second. The default effort covers a few thousand stops, or
+about 600 if the tour needs an allowance. The search may give up on a month's tour that has few fixed
+times and only just fails to fit.
 
 ## What's proved, and what's tested
 **Checked on every run.** The search isn't proved. Each plan that it proposes is followed from start
@@ -86,6 +105,10 @@ in [src/legality.stet](src/legality.stet).
   side of its rest, and keep every fixed departure and latest arrival.
 - Each row has the true driving totals, and no driving goes past any of the four limits. A total
   starts again only after a whole break, after a whole daily rest, or when the week turns.
+- Only an extended day passes `daily`, and it never passes `extend.to`. No week in which the tour
+  extends a day has more of them than are allowed, counting the history.
+- No rest is reduced if the allowance has been used up since the last whole weekly rest, counting the
+  history. A reduced rest leaves no debt.
 - Each rest is at a place that allows it, is long enough for what it counts as, and has its parts
   in order. Each daily and weekly rest is in time, unless it was already overdue before the tour.
   When the timetable ends, the next one of each kind can still be in time.
@@ -109,11 +132,11 @@ in [src/legality.stet](src/legality.stet).
 |-|-|
 | Reading the input, including the day and time at which weeks begin | Random tours are written in local times and read back. Refusals have examples. |
 | Accepting every valid local time | It's compared with reading the clock every minute. |
-| Judging the history. The proofs start from the totals, rests and debts that it leaves. | It's compared with a model, on long random histories with marked, short and late rests. |
+| Judging the history. The proofs start from the totals, rests, debts and used allowances that it leaves. | It's compared with a model, on long random histories with marked, short and late rests. |
 | That the check accepts every legal plan | It's compared with a minute-by-minute model, on small random tours. |
 | That the next rests and the debts left at the end can all be in time together, which is checked on every run | The check and the search are compared with trying every set of debts in every later rest. |
-| Finding plans, and that "No plan exists" is true | They're compared with brute force, on tours of up to five stops, including ones where a debt could be repaid but for the lack of a bed. Tours of 30 legs are built around a known plan. Passes that are too narrow have to report what they dropped. |
-| Ranking plans | A pass that drops nothing is compared with brute force. Of the plan that's printed, it's only tested that no shortened rest could be a minute longer. |
-| All that's printed for a plan, including the Owed column, the debts that each row names, the next rests and the warnings | Every cell and line is compared with the model's, on random tours. |
+| Finding plans, and that "No plan exists" is true | They're compared with brute force, on tours of up to five stops, including ones where a debt could be repaid but for the lack of a bed, and of up to ten stops with barely enough allowances. Tours of 30 legs, without allowances, are built around a known plan. Passes that are too narrow have to report what they dropped. |
+| Ranking plans | A pass that drops nothing is compared with brute force. So is the plan that's printed, on small tours with allowances and no shortening. Otherwise it's only tested that no shortened rest could be a minute longer, and that a few large tours spend no needless allowance. |
+| All that's printed for a plan, including the Owed column, the debts that each row names, the next rests, the allowances left and the warnings | Every cell and line is compared with the model's, on random tours. |
 | The reasons given when there's no plan | On random tours, the driver is still stuck without the later fixed times that aren't named. The rules that are named have only examples. |
 | The exit codes | They have examples. |

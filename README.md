@@ -92,8 +92,8 @@ shortened rest, and lengthens that afterward as far as the rest of the plan allo
 legal but may not be the best. "No plan exists" only comes from a pass that dropped nothing.
 
 A month's tour usually takes under a second. The default effort covers a few thousand stops, or
-about 600 if the tour needs an allowance. The search may give up on a month's tour that has few fixed
-times and only just fails to fit.
+about 600 if the tour needs an allowance. Ruling out a month's tour that has few fixed times and
+misses its end by a day or two takes far longer, and with allowances may need a larger `--effort`.
 
 ## What's proved, and what's tested
 **Checked on every run.** The search isn't proved. Each plan that it proposes is followed from start

@@ -15,6 +15,10 @@ pub type Limit = effort | precision
 const first_width = 64
 const growth = 4
 
+// With allowances, it takes thousands of positions to rule out a month's tour, and the passes on
+// the way there would use up the effort. So a lenient pass that has twice got stuck grows by this.
+const leap = 64
+
 // A series of passes, and the effort that it has had.
 data Attempt { settings: Settings, spent: Int = 0 }
 
@@ -32,7 +36,7 @@ pub fn plan(tour: Tour, effort: Int) -> Outcome {
   }
 
   // Many tours need no allowance, and a pass that spends none is much quicker.
-  if tour.rules.driving.can_extend(0) or tour.rules.daily_rest.can_reduce(0) {
+  if tour.rules.has_allowances() {
     attempts.insert(0, Attempt { settings: Settings { ..first, spends_allowances: false } })
   }
 
@@ -54,7 +58,7 @@ pub fn plan(tour: Tour, effort: Int) -> Outcome {
       none => {}
     }
 
-    if next_settings(settings, pass) is some(next) {
+    if next_settings(tour, settings, pass) is some(next) {
       attempts[turn] = Attempt {
         settings: next,
         spent: attempts[turn].spent + before - budget.left,
@@ -102,7 +106,7 @@ fn conclusion(tour: Tour, settings: Settings, pass: Pass) -> Outcome? {
 
 // Returns none if another pass would only repeat this one, or a part of those that spend
 // allowances.
-fn next_settings(settings: Settings, pass: Pass) -> Settings? {
+fn next_settings(tour: Tour, settings: Settings, pass: Pass) -> Settings? {
   if not settings.spends_allowances { return none }
   wider = pass.omitted.positions and pass.ending is :dead_end(_)
   finer = pass.omitted.lengths and match settings.mode {
@@ -111,9 +115,11 @@ fn next_settings(settings: Settings, pass: Pass) -> Settings? {
   }
 
   if not wider and not finer { return none }
+  leaps = tour.rules.has_allowances() and settings.mode is :lenient and settings.width > first_width
+  factor = if leaps { leap } else { growth }
   Settings {
     ..settings,
-    width: if wider { settings.width * growth } else { settings.width },
+    width: if wider { settings.width * factor } else { settings.width },
     bands: if finer { max(settings.bands * growth, 1) } else { settings.bands },
   }
 }

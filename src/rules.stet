@@ -203,6 +203,8 @@ pub fn Rules.need(self, roles: Roles) -> Minutes {
   max(@daily_rest.need(roles.daily), @weekly_rest.need(roles.weekly))
 }
 
+pub fn Rules.has_allowances(self) -> Bool { @driving.can_extend(0) or @daily_rest.can_reduce(0) }
+
 // Returns the count of reduced rests after this rest. It starts again as a whole weekly rest ends.
 pub fn Rules.reduced_after(self, roles: Roles, reduced_rests: Int) -> Int {
   if roles.weekly.completes(@weekly_rest.split) { return 0 }

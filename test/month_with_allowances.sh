@@ -27,3 +27,10 @@ awk '
 [ "$(grep -c '(extended day)' out)" = 6 ]
 [ "$(grep -c '(reduced)' out)" = 6 ]
 [ "$(grep -c '(shortened' out)" = 0 ]
+
+# With four days less, it's ruled out, and most of the default effort is to spare.
+sed '$d' tour.json > hurried.json
+echo ',{"drive": 1, "place": "End", "zone": "CET", "arrive_by": "2027-04-22 12:00"}]}' >> hurried.json
+code=0
+"$PROGRAM" hurried.json --effort 600 > out || code=$?
+[ "$code" = 1 ]

@@ -93,7 +93,7 @@ legal but may not be the best. "No plan exists" only comes from a pass that drop
 
 A month's tour usually takes under a second. The default effort covers a few thousand stops, or
 about 600 if the tour needs an allowance. Ruling out a month's tour that has few fixed times and
-misses its end by a day or two takes far longer, and with allowances may need a larger `--effort`.
+misses its end by a day or two takes far longer, and with allowances the search may give up on it.
 
 ## What's proved, and what's tested
 **Checked on every run.** The search isn't proved. Each plan that it proposes is followed from start

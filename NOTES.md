@@ -1,7 +1,11 @@
 # Notes
 
 ## Open questions
-None.
+- Holding the coach for quiet hours can break rules 1, 2, 3, 5 or 8, or miss an `arrive_by`. Those
+  win: the coach isn't held there, and I'm told. Should the plan be chosen with quiet hours in mind
+  instead? An earlier weekly rest, or a later night's spare hours, would often make room.
+- A hold can cut the stay before a fixed departure until it's only legal as a reduced or shortened
+  rest. The rules allow that, so the coach is held. Should it leave early instead?
 
 ## Rules that must always hold
 1. A timetable never has me drive past the continuous, daily, weekly or two-week limit, counting
@@ -17,6 +21,8 @@ None.
 7. No timetable repays a debt at a stop that doesn't allow a daily rest.
 8. No timetable takes more extended days in a week, or reduced rests between weekly rests, than I
    allow, counting the history.
+9. Without `quiet_hours`, no stop is held and nothing is said about them.
+10. The coach never leaves an overnight stop in quiet hours without my being told.
 
 ## Other rules
 - A break counts by its length alone. One that's long enough is a whole break, even if it would have
@@ -66,5 +72,11 @@ None.
 - If the last row ends just as a week begins, the extended days left are the new week's.
 - If the clocks skip the time at which weeks begin, the week begins when they jump. If they show it
   twice, it begins the first time.
+- Quiet hours never change whether a plan is found. `"quiet_hours": null` is the same as none.
+- If the holds aren't legal all together, each is made in its turn if the timetable is legal with it
+  and those before it. A stop that can't be held until the quiet hours end isn't held at all.
+- After a hold, each rest counts as it did and repays what it did, if that's still legal. If it isn't,
+  that's all chosen again for the new times, with what's left of `--effort`. If that search gives up,
+  the stop isn't held.
 - A leg has a row for each week that it's in. Debts' times are shown in the zone of `week_starts`.
 - A length is at most a billion minutes, and a leg is at least one.

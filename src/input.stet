@@ -3,6 +3,7 @@ import json { Json }
 import ./clock { Change, Instant, Zone }
 import ./debts { Debt }
 import ./history { History, Period }
+import ./quiet { QuietHours, TimeOfDay }
 import ./rules { BreakRule, DrivingLimits, Length, Level, Minutes, RestRule, Rules }
 import ./tour { Stop, Tour }
 import ./weeks { Weekday, Weeks }
@@ -14,6 +15,7 @@ data File is Json {
   rules: RulesEntry,
   history: HistoryEntry? = none,
   start: Text,
+  quiet_hours: QuietEntry? = none,
   stops: List<StopEntry>,
 }
 
@@ -41,6 +43,8 @@ data HistoryEntry {
 type Doing = drive | work | rest
 data PeriodEntry { activity: Doing, until: Text, zone: Text? = none, counts_as: Level? = none }
 data DebtEntry { minutes: Length, due: Text }
+
+data QuietEntry { from: Text, until: Text }
 
 data StopEntry {
   place: Text,
@@ -91,7 +95,8 @@ pub fn read_tour(source: [u8]) -> Tour {
     fail Invalid { path: "history.periods[{e.period}].counts_as", reason }
   }
 
-  Tour { rules, zones, opening, stops }
+  quiet_hours = file.quiet_hours.map(entry => read_quiet_hours(entry))
+  Tour { rules, zones, opening, stops, quiet_hours }
 }
 
 fn read_zones(entries: [ZoneEntry]) -> List<Zone> {
@@ -148,10 +153,23 @@ fn read_time(text: Str, zone: Zone, path: Str) -> Instant {
   }
 }
 
+fn read_time_of_day(text: Str, path: Str) -> TimeOfDay {
+  clock.parse_time_of_day(text) else fail Invalid { path, reason: "must be a time such as 00:00" }
+}
+
+fn read_quiet_hours(entry: QuietEntry) -> QuietHours {
+  from = read_time_of_day(entry.from, "quiet_hours.from")
+  until = read_time_of_day(entry.until, "quiet_hours.until")
+  if from == until {
+    fail Invalid { path: "quiet_hours", reason: "from and until must differ" }
+  }
+
+  QuietHours { from, until }
+}
+
 fn read_rules(entry: RulesEntry, zones: [Zone]) -> Rules {
   zone = zones[find_zone(zones, entry.week_starts.zone, "rules.week_starts.zone")]
-  time = clock.parse_time_of_day(entry.week_starts.time)
-    else fail Invalid { path: "rules.week_starts.time", reason: "must be a time such as 00:00" }
+  time = read_time_of_day(entry.week_starts.time, "rules.week_starts.time")
   if entry.weekly_rest.reduce is not none {
     fail Invalid { path: "rules.weekly_rest.reduce", reason: "only applies to daily_rest" }
   }

@@ -108,6 +108,32 @@ test "only a daily rest may be reduced, and to less than its minimum" {
     == "rules.weekly_rest.reduce: only applies to daily_rest"
 }
 
+fn with_quiet_hours(value: Str) -> Text {
+  complaint(`"stops"`, `"quiet_hours": ` + value + `, "stops"`)
+}
+
+test "quiet hours are two different times of day" {
+  night = alps.replace(`"stops"`, `"quiet_hours": {"from": "23:59", "until": "00:00"}, "stops"`)
+  expect read_tour(night).quiet_hours == QuietHours { from: 1439, until: 0 }
+  expect read_tour(alps).quiet_hours is none
+  expect with_quiet_hours(`{"from": "07:00", "until": "07:00"}`)
+    == "quiet_hours: from and until must differ"
+  expect with_quiet_hours(`{"from": "22:00"}`).starts_with("quiet_hours.until:")
+  expect with_quiet_hours(`{"until": "07:00"}`).starts_with("quiet_hours.from:")
+  expect with_quiet_hours(`{"from": 22, "until": "07:00"}`).starts_with("quiet_hours.from:")
+  expect with_quiet_hours(`{"from": "22:00", "until": "07:00", "zone": "UK"}`)
+    .starts_with("quiet_hours.zone:")
+  expect with_quiet_hours(`"22:00-07:00"`).starts_with("quiet_hours:")
+}
+
+test "quiet hours are written like the time at which weeks begin" {
+  wrong = json.quote(each("", "7:00", "24:00", "07:60", "07:00:00", "07:00Z"))
+  expect with_quiet_hours(`{"until": "07:00", "from": ` + wrong + "}")
+    == "quiet_hours.from: must be a time such as 00:00"
+  expect with_quiet_hours(`{"from": "22:00", "until": ` + wrong + "}")
+    == "quiet_hours.until: must be a time such as 00:00"
+}
+
 test "a stop only has the fields that apply to it" {
   expect complaint(`"drive": 35, `, "") == "stops[2].drive: is needed"
   expect complaint(`"London",`, `"London", "drive": 5,`)

@@ -704,3 +704,27 @@ test "a rest can't be reduced to its own minimum" with scenarios {
       == CommandResult { exit_code: 2, stderr }
   )
 }
+
+test "quiet hours can't end as they begin" with scenarios {
+  itinerary = """
+    "start": "2027-05-04 09:00",
+    "quiet_hours": \{"from": "07:00", "until": "07:00"},
+    "stops": [
+      \{"place": "York", "zone": "UK"},
+      \{"place": "Leeds", "zone": "UK", "drive": 60}]
+    """
+  stderr = "restplan: quiet_hours: from and until must differ\n"
+  with_tool(() => expect run_allowing("", "", itinerary) == CommandResult { exit_code: 2, stderr })
+}
+
+test "quiet hours need an end" with scenarios {
+  itinerary = """
+    "start": "2027-05-04 09:00",
+    "quiet_hours": \{"from": "22:00"},
+    "stops": [
+      \{"place": "York", "zone": "UK"},
+      \{"place": "Leeds", "zone": "UK", "drive": 60}]
+    """
+  stderr = "restplan: quiet_hours.until: is needed\n"
+  with_tool(() => expect run_allowing("", "", itinerary) == CommandResult { exit_code: 2, stderr })
+}

@@ -1,6 +1,7 @@
 // The itinerary, with the rules and the history that it's planned under.
 import ./clock { Instant, Zone }
 import ./history { Opening }
+import ./quiet { QuietHours }
 import ./rules { Level, Minutes, Rules }
 
 // At a stop the driver works, may rest, and works again before leaving. Where no rest is allowed,
@@ -20,7 +21,13 @@ pub data Stop {
 pub fn Stop.allows_repayment(self) -> Bool { @allows.covers(:daily) }
 
 // The driver is off duty before and after a tour, so its first and last stops allow any rest.
-pub data Tour { rules: Rules, zones: List<Zone>, opening: Opening, stops: List<Stop> }
+pub data Tour {
+  rules: Rules,
+  zones: List<Zone>,
+  opening: Opening,
+  stops: List<Stop>,
+  quiet_hours: QuietHours? = none,
+}
   where stops.size >= 2,
     every i in 1..stops.size { stops[i].drive > 0 },
     opening.driver.week == rules.weeks.containing(opening.driver.now),

@@ -728,3 +728,27 @@ test "quiet hours need an end" with scenarios {
   stderr = "restplan: quiet_hours.until: is needed\n"
   with_tool(() => expect run_allowing("", "", itinerary) == CommandResult { exit_code: 2, stderr })
 }
+
+test "a night drive sets off, and carries on after a break, in quiet hours" with scenarios {
+  itinerary = """
+    "start": "2027-05-04 22:30",
+    "quiet_hours": \{"from": "22:00", "until": "07:00"},
+    "stops": [
+      \{"place": "London", "zone": "UK"},
+      \{"place": "Lancaster", "zone": "UK", "drive": 260, "allows": "break"},
+      \{"place": "Glasgow", "zone": "UK", "drive": 180}]
+    """
+  stdout = """
+    Plan found. The tour ends Wed 2027-05-05 06:35 +01:00.
+
+    From                         To                           Length  Cont.   Day  Week  2 weeks  Owed  Activity
+    Tue 2027-05-04 22:30 +01:00  Wed 2027-05-05 02:50 +01:00    4:20   4:20  4:20  4:20     4:20  0:00  drive London to Lancaster
+    Wed 2027-05-05 02:50 +01:00  Wed 2027-05-05 03:35 +01:00    0:45   0:00  4:20  4:20     4:20  0:00  break at Lancaster
+    Wed 2027-05-05 03:35 +01:00  Wed 2027-05-05 06:35 +01:00    3:00   3:00  7:20  7:20     7:20  0:00  drive Lancaster to Glasgow
+
+    The next daily rest, of 11:00, has to begin by Wed 2027-05-05 11:30 +01:00.
+    The next weekly rest, of 45:00, has to begin by Mon 2027-05-10 22:30 +01:00.
+
+    """
+  with_tool(() => expect run_allowing("", "", itinerary) == CommandResult { stdout })
+}

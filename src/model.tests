@@ -26,6 +26,23 @@ fn Journey.spend(edit self, stop: Int, doing: Doing, minutes: Int) {
   }
 }
 
+pub fn Journey.departure(self, stop: Int) -> Int {
+  @spans.first_where(span => span.stop == stop + 1)?.start else panic("the stop isn't the last")
+}
+
+pub fn is_overnight(world: World, rest: Rest) -> Bool {
+  rules = world.tour.rules
+  is_whole(rules.daily_rest, rest.roles.daily) or is_whole(rules.weekly_rest, rest.roles.weekly)
+}
+
+pub fn is_quiet(world: World, stop: Int, at: Int) -> Bool {
+  hours = world.tour.quiet_hours else return false
+  zone = world.tour.zones[world.tour.stops[stop].zone]
+  shown = (at + clock_model.offset(zone, at)).floor_mod(1440)
+  if hours.from < hours.until { return hours.from <= shown < hours.until }
+  shown >= hours.from or shown < hours.until
+}
+
 pub fn is_legal(world: World, plan: [Rest]) -> Bool {
   journey = travel(world, plan) else return false
   rules = world.tour.rules

@@ -5,6 +5,7 @@ import ./clock { Instant, hours }
 import ./debts { Debt, Repayment, Source }
 import ./driver { Breach, Rule }
 import ./moves { Obstacle }
+import ./overnight
 import ./planner { Outcome }
 import ./rules { Allowance, Kind, Role }
 import ./search { DeadEnd }
@@ -22,7 +23,9 @@ pub fn describe(tour: Tour, outcome: Outcome) -> Text {
         "Plan found. The tour ends {local(tour, tour.last_stop(), timetable.end)}.\n",
         rows_table(tour, timetable, accounts),
         debts_table(tour, accounts),
-        next_rests(tour, timetable) + allowances_left(tour, timetable),
+        next_rests(tour, timetable)
+          + allowances_left(tour, timetable)
+          + quiet_lines(tour, timetable),
         past_breaches(tour, timetable.past_breaches),
       ]
     }
@@ -177,6 +180,16 @@ fn allowances_left(tour: Tour, timetable: Timetable) -> Text {
 
   if tour.rules.daily_rest.reduce is some(Allowance { times, .. }) {
     text += "Reduced daily rests left: {times - timetable.driver.reduced_rests} of {times}.\n"
+  }
+
+  text
+}
+
+fn quiet_lines(tour: Tour, timetable: Timetable) -> Text {
+  var text = ""
+  for departure in overnight.quiet_departures(tour, timetable.rows) {
+    when = local(tour, departure.stop, departure.at)
+    text += "The coach leaves {place(tour, departure.stop)} in quiet hours, {when}.\n"
   }
 
   text

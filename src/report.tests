@@ -174,7 +174,7 @@ fn Expected.next_rest(self, kind: Kind) -> Text {
   "The next {kind} rest, of {span_text(need)}, has to begin by {due}."
 }
 
-fn Expected.lines(self) -> List<Line> {
+fn Expected.lines(self, world: World) -> List<Line> {
   last = @plan.size - 1
   var lines: List<Line> = [
     ["Plan found. The tour ends {@at_stop(last, @journey.rests[last].0)}."],
@@ -196,6 +196,13 @@ fn Expected.lines(self) -> List<Line> {
   if rules.daily_rest.reduce is some(reduce) {
     left = reductions_left(rules, :daily, @journey.past.rests + @plan.map(rest => rest.roles))
     lines.push(["Reduced daily rests left: {left} of {reduce.times}."])
+  }
+
+  for stop in 0..last {
+    at = @journey.departure(stop)
+    if model.is_overnight(world, @plan[stop]) and model.is_quiet(world, stop, at) {
+      lines.push(["The coach leaves Town {stop} in quiet hours, {@at_stop(stop, at)}."])
+    }
   }
 
   lines
@@ -254,7 +261,7 @@ fn checked_report(seed: Int, world: World, found: Timetable) -> Text {
 
   text = describe(tour, :found(found))
   printed = cells_of(text)
-  lines = expected.lines()
+  lines = expected.lines(world)
   expect (seed, printed.first_items(lines.size).map(line => line)) == (seed, lines)
   expect (seed, printed[lines.size..].sorted()) == (seed, expected.warnings().sorted())
   text
@@ -262,13 +269,12 @@ fn checked_report(seed: Int, world: World, found: Timetable) -> Text {
 
 // Checks the planner's timetable, if there is one, and then another legal one. That may have rows
 // that the planner avoids, such as waiting on duty.
-fn checked_reports(seed: Int, unit: Int, variety: worlds.Variety = :varied) -> List<Text> {
-  world = worlds.world(seed, unit, variety)
+fn checked_reports(seed: Int, world: World) -> List<Text> {
   :found(found) = planner.plan(world.tour, 100_000_000) else return []
   var rng = random.new(seed), plan = plan_of(found, world.tour)
   for _ in 0..40 {
     var changed = copy plan
-    worlds.nudge(edit changed, edit rng, unit)
+    worlds.nudge(edit changed, edit rng, world.unit)
     _ = timetable.follow(world.tour, changed) catch _ { continue }
     plan = changed
   }
@@ -280,7 +286,9 @@ test "each printed time, total and debt of a random tour is the model's" {
   set_time_limit(120s)
   var printed = List<Text>()
   for (unit, count) in [(1, 1500), (20, 300), (1260, 100)] {
-    for seed in 0..count { printed += checked_reports(seed, unit) }
+    for seed in 0..count {
+      printed += checked_reports(seed, worlds.world(seed, unit, :varied))
+    }
   }
 
   // The tours have to reach the parts of the report that are easiest to get wrong.
@@ -292,7 +300,9 @@ test "all that's printed about allowances is the model's" {
   set_time_limit(120s)
   var printed = List<Text>()
   for (unit, count) in [(1, 1500), (20, 300), (1260, 100)] {
-    for seed in 0..count { printed += checked_reports(seed, unit, :with_allowances) }
+    for seed in 0..count {
+      printed += checked_reports(seed, worlds.world(seed, unit, :with_allowances))
+    }
   }
 
   parts = [
@@ -304,6 +314,19 @@ test "all that's printed about allowances is the model's" {
     "daily driving, by",
   ]
   expect parts.filter(words => not printed.any(text => text.contains(words))) == []
+}
+
+test "all that's printed with quiet hours is the model's" {
+  set_time_limit(120s)
+  var printed = List<Text>()
+  for (unit, count) in [(1, 1500), (20, 300), (1260, 100)] {
+    for seed in 0..count {
+      printed += checked_reports(seed, worlds.with_quiet_hours(seed, unit))
+    }
+  }
+
+  expect printed.any(text => text.contains("leaves Town 0") and text.contains("Warning"))
+  expect printed.any(text => text.count("in quiet hours") > 1)
 }
 
 test "a search with no passes left doesn't say that there's no plan" {

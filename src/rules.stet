@@ -203,6 +203,11 @@ pub fn Rules.need(self, roles: Roles) -> Minutes {
   max(@daily_rest.need(roles.daily), @weekly_rest.need(roles.weekly))
 }
 
+// An overnight stop has a whole rest of either kind, or the last part of one.
+pub fn Rules.is_overnight(self, roles: Roles) -> Bool {
+  roles.daily.completes(@daily_rest.split) or roles.weekly.completes(@weekly_rest.split)
+}
+
 pub fn Rules.has_allowances(self) -> Bool { @driving.can_extend(0) or @daily_rest.can_reduce(0) }
 
 // Returns the count of reduced rests after this rest. It starts again as a whole weekly rest ends.

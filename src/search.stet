@@ -3,7 +3,6 @@
 import ./moves { Budget, Moves, Obstacle, Omissions, Settings }
 import ./network { Point }
 import ./position { Outlook, Pattern, Position }
-import ./rules { Kind }
 import ./timetable { Plan }
 import ./tour { Tour }
 
@@ -152,5 +151,5 @@ fn takes_up_slack(tour: Tour, plan: Plan, at: Size) -> Bool {
     if tour.stops[earlier].depart is not none { break }
   }
 
-  Kind.all.any(kind => plan[at].roles.of(kind).completes(tour.rules.rest(kind).split))
+  tour.rules.is_overnight(plan[at].roles)
 }

@@ -36,3 +36,8 @@ pub data Tour {
 pub fn Tour.start(self) -> Instant { @opening.driver.now + @opening.rested }
 
 pub fn Tour.last_stop(self) -> Size { @stops.size - 1 }
+
+// Says whether this stop's own clocks are in quiet hours.
+pub fn Tour.is_quiet(self, stop: Size, at: Instant) -> Bool {
+  @quiet_hours is some(hours) and hours.include(@zones[@stops[stop].zone].wall_time(at))
+}

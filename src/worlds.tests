@@ -5,6 +5,7 @@ import ./clock_model { week }
 import ./debts { Debt }
 import ./history { Activity, History, Period }
 import ./history_model { Past }
+import ./quiet { QuietHours }
 import ./rules {
   Allowance, BreakRule, Deadline, DrivingLimits, Kind, Level, Parts, RestRule, Role, Rules,
   Shortening,
@@ -114,6 +115,26 @@ pub fn short_of_allowances(seed: Int) -> World {
     past: history_model.judge(rules, history),
     unit: 1,
   }
+}
+
+// A world with allowances, and with quiet hours that end during the tour in the zone of most stops.
+pub fn with_quiet_hours(seed: Int, unit: Int) -> World {
+  var made = world(seed, unit, :with_allowances), dice = Dice { rng: random.new(seed + 1), unit }
+  home = made.tour.stops[0].zone
+  for edit stop in made.tour.stops {
+    if not dice.one_in(4) { stop.zone = home }
+    if dice.one_in(2) { stop.arrive_by = none }
+  }
+
+  morning = made.tour.start() + dice.length(1, 20)
+  until = morning + clock_model.offset(made.tour.zones[home], morning)
+  length = 1 + dice.length(0, 14) % 1439
+  made.tour.quiet_hours = QuietHours {
+    from: (until - length).floor_mod(1440),
+    until: until.floor_mod(1440),
+  }
+
+  made
 }
 
 // Makes a long history, whose marks may be wrong.

@@ -1,6 +1,7 @@
 // Runs passes of the search, each wider or finer than the last, until one finds a timetable, one
 // shows that there's none, or the effort is spent.
 import ./blame
+import ./holding
 import ./moves { Budget, Settings }
 import ./polish
 import ./search { DeadEnd, Pass }
@@ -54,6 +55,7 @@ pub fn plan(tour: Tour, effort: Int) -> Outcome {
       some(:impossible(dead_end)) => {
         return :impossible(blame.with_fixed_times(tour, dead_end, edit budget))
       }
+      some(:found(chosen)) => return :found(holding.until_morning(tour, chosen))
       some(outcome) => return outcome
       none => {}
     }

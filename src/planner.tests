@@ -5,8 +5,8 @@ import ./debts { Debt }
 import ./history { History, Period }
 import ./planted { Planted, planted }
 import ./rules { Allowance, Kind, RestRule, Rules, Shortening }
-import ./samples { european, leg, plan_of, tour_of, utc, with_allowances }
-import ./timetable { Plan }
+import ./samples { european, leg, tour_of, utc, with_allowances }
+import ./timetable { Plan, plan_of }
 import ./tour { Stop }
 
 const plenty = 100_000_000

@@ -7,8 +7,9 @@ import ./driver { Rest }
 import ./history_model { is_in_window, is_whole, reductions_left, rule_for }
 import ./model { Books, Journey, Span }
 import ./rules { RestRule }
-import ./samples { leg, plan_of, tour_of }
+import ./samples { leg, tour_of }
 import ./tape
+import ./timetable { plan_of }
 import ./worlds { World }
 
 type Line = List<Text>

@@ -1,9 +1,7 @@
 // Values that several modules' tests share.
 import ./clock { Change, Instant, Zone }
-import ./driver { Rest }
 import ./rules { Allowance, BreakRule, DrivingLimits, Level, Minutes, RestRule, Rules, Shortening }
 import ./history { History }
-import ./timetable { Timetable }
 import ./tour { Stop, Tour }
 import ./weeks { Weeks }
 
@@ -75,16 +73,4 @@ pub fn tour_of(
 
 pub fn leg(drive: Minutes, allows: Level = :weekly, depart: Instant? = none) -> Stop {
   Stop { place: "Town", drive, allows, depart }
-}
-
-// Returns the rests that a timetable was made from.
-pub fn plan_of(found: Timetable, tour: Tour) -> List<Rest> {
-  var rests = List.filled(tour.stops.size, Rest {})
-  for row in found.rows {
-    :rest(time_off) = row.activity else continue
-    repays = time_off.repaid.map(repayment => repayment.debt.source)
-    rests[row.stop] = Rest { length: row.end - row.start, roles: time_off.roles, repays }
-  }
-
-  rests
 }

@@ -100,6 +100,18 @@ pub fn follow(tour: Tour, plan: Plan) -> Timetable {
   }
 }
 
+// Returns the rests that a timetable was made from.
+pub fn plan_of(found: Timetable, tour: Tour) -> Plan {
+  var rests = List.filled(tour.stops.size, Rest {})
+  for row in found.rows {
+    :rest(time_off) = row.activity else continue
+    repays = time_off.repaid.map(repayment => repayment.debt.source)
+    rests[row.stop] = Rest { length: row.end - row.start, roles: time_off.roles, repays }
+  }
+
+  rests
+}
+
 fn Journey.check(self) {
   if @driver.breaches.first() is some(breach) { fail Fault.breach(breach) }
 }

@@ -81,8 +81,8 @@ pub fn short_of_beds(seed: Int) -> World {
 
 // A hurried tour of several short days, during which a week ends. The daily limit and the nights
 // are all that's tight, and no rest can be shortened.
-pub fn short_of_allowances(seed: Int) -> World {
-  var dice = Dice { rng: random.new(seed), unit: 1 }
+pub fn short_of_allowances(seed: Int, unit: Int = 1) -> World {
+  var dice = Dice { rng: random.new(seed), unit }
   zone = Zone { name: "UTC", offset: 0 }
   var rules = Rules {
     driving: DrivingLimits { continuous: 99, daily: 5, weekly: 99, two_weeks: 99 },
@@ -113,13 +113,20 @@ pub fn short_of_allowances(seed: Int) -> World {
     tour: Tour { rules, zones: [zone], opening: history.replay(rules), stops },
     history,
     past: history_model.judge(rules, history),
-    unit: 1,
+    unit,
   }
 }
 
 // A world with allowances, and with quiet hours that end during the tour in the zone of most stops.
+// With a unit of an hour or more, several nights may end in them.
 pub fn with_quiet_hours(seed: Int, unit: Int) -> World {
-  var made = world(seed, unit, :with_allowances), dice = Dice { rng: random.new(seed + 1), unit }
+  var dice = Dice { rng: random.new(seed + 1), unit }
+  var made = if dice.one_in(2) {
+    world(seed, unit, :with_allowances)
+  } else {
+    short_of_allowances(seed, unit)
+  }
+
   home = made.tour.stops[0].zone
   for edit stop in made.tour.stops {
     if not dice.one_in(4) { stop.zone = home }

@@ -1,0 +1,64 @@
+// Holds the coach at overnight stops until the quiet hours are over. The rules and the fixed times
+// come first, so a hold is only made if the timetable still passes the check.
+import ./clock { Instant }
+import ./overnight
+import ./timetable { Plan, Timetable, plan_of }
+import ./tour { Tour }
+
+pub fn until_morning(tour: Tour, take chosen: Timetable) -> Timetable {
+  if overnight.quiet_departures(tour, chosen.rows).is_empty() { return chosen }
+
+  // Holds can be legal together though one isn't alone, as when each moves driving to a later week.
+  var plan = plan_of(chosen, tour)
+  if legal_timetable(tour, held(tour, plan, _ => true)) is some(all_held) { return all_held }
+
+  var best = chosen
+  for stop in 0..tour.last_stop() {
+    if not can_hold(tour, plan, stop) { continue }
+    proposed = held(tour, copy plan, at => at == stop)
+    if proposed == plan { continue }
+    best = legal_timetable(tour, proposed) else continue
+    plan = plan_of(best, tour)
+  }
+
+  best
+}
+
+fn can_hold(tour: Tour, plan: Plan, at: Size) -> Bool {
+  tour.stops[at].depart is none and tour.rules.is_overnight(plan[at].roles)
+}
+
+// The result may be illegal. A stay that's too short for the delay gets a length below zero.
+fn held(tour: Tour, take plan: Plan, is_wanted: fn(Size) -> Bool) -> Plan {
+  var delay = 0
+  for at, planned in departures(tour, plan) {
+    if tour.stops[at].depart is not none {
+      if tour.stops[at].allows is not :no_rest { plan[at].length -= delay }
+      delay = 0
+    } else if is_wanted(at) and can_hold(tour, plan, at) {
+      // The clocks may change during the wait, so they're read every minute.
+      while tour.is_quiet(at, planned + delay) {
+        plan[at].length += 1
+        delay += 1
+      }
+    }
+  }
+
+  plan
+}
+
+// Returns when the plan leaves each stop but the last.
+fn departures(tour: Tour, plan: Plan) -> List<Instant> {
+  var found = List<Instant>(), now = tour.opening.driver.now
+  for at, stop in tour.stops[..tour.last_stop()] {
+    ready = now + stop.drive + stop.work_on_arrival + plan[at].length + stop.work_before_leaving
+    now = stop.depart else ready
+    found.push(now)
+  }
+
+  found
+}
+
+fn legal_timetable(tour: Tour, plan: Plan) -> Timetable? {
+  timetable.follow(tour, plan) catch _ { return none }
+}

@@ -146,8 +146,12 @@ fn rests_to_try(world: World, at: Size, driver: Driver, horizon: Int) -> List<Re
 
   all_roles = roles_to_try(world, at, driver)
 
+  // A fixed departure needn't be at a multiple of the unit.
+  var first = max(driver.now, tour.start())
+  if stop.depart is some(depart) { first = max(first, depart - stop.work_before_leaving) }
+
   var rests = List<Rest>()
-  for end in max(driver.now, tour.start())..=horizon - driving_left by world.unit {
+  for end in first..=horizon - driving_left by world.unit {
     if stop.depart is some(depart) and end + stop.work_before_leaving != depart { continue }
     length = end - driver.now
     for roles in all_roles {

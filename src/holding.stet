@@ -1,23 +1,25 @@
 // Holds the coach at overnight stops until the quiet hours are over. The rules and the fixed times
 // come first, so a hold is only made if the timetable still passes the check.
 import ./clock { Instant }
+import ./moves { Budget }
 import ./overnight
-import ./timetable { Plan, Timetable, plan_of }
+import ./planner
+import ./timetable { Fault, Plan, Timetable, plan_of }
 import ./tour { Tour }
 
-pub fn until_morning(tour: Tour, take chosen: Timetable) -> Timetable {
+pub fn until_morning(tour: Tour, take chosen: Timetable, edit budget: Budget) -> Timetable {
   if overnight.quiet_departures(tour, chosen.rows).is_empty() { return chosen }
 
   // Holds can be legal together though one isn't alone, as when each moves driving to a later week.
-  var plan = plan_of(chosen, tour)
-  if legal_timetable(tour, held(tour, plan, _ => true)) is some(all_held) { return all_held }
+  all_held = held(tour, plan_of(chosen, tour), _ => true)
+  var best = legal_timetable(tour, all_held, edit budget) else chosen
 
-  var best = chosen
+  var plan = plan_of(best, tour)
   for stop in 0..tour.last_stop() {
     if not can_hold(tour, plan, stop) { continue }
     proposed = held(tour, copy plan, at => at == stop)
     if proposed == plan { continue }
-    best = legal_timetable(tour, proposed) else continue
+    best = legal_timetable(tour, proposed, edit budget) else continue
     plan = plan_of(best, tour)
   }
 
@@ -59,6 +61,22 @@ fn departures(tour: Tour, plan: Plan) -> List<Instant> {
   found
 }
 
-fn legal_timetable(tour: Tour, plan: Plan) -> Timetable? {
-  timetable.follow(tour, plan) catch _ { return none }
+// Returns a timetable with the plan's departures. If its rests can no longer count as they did, the
+// search chooses again what they count as and repay.
+fn legal_timetable(tour: Tour, plan: Plan, edit budget: Budget) -> Timetable? {
+  timetable.follow(tour, plan) catch fault {
+    if is_due_to_times_alone(fault) { return none }
+    var fixed = copy tour
+    for at, departure in departures(tour, plan) { fixed.stops[at].depart = departure }
+    :found(recounted) = planner.choose(fixed, edit budget) else return none
+    timetable.follow(tour, plan_of(recounted, fixed)) catch e {
+      panic("a plan needed its departures to be fixed: {e}")
+    }
+  }
+}
+
+// No other way of counting the rests could mend these.
+fn is_due_to_times_alone(fault: Fault) -> Bool {
+  :breach(breach) = fault else return true
+  breach.rule is :continuous_driving | :weekly_driving | :two_week_driving
 }

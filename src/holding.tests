@@ -1,6 +1,7 @@
+import ./brute_force
+import ./debts { Debt }
 import ./history { History }
 import ./model
-import ./planner
 import ./quiet { QuietHours }
 import ./rules { Rules }
 import ./samples { european, leg, paris, tour_of, utc }
@@ -57,6 +58,8 @@ test "a hold may use up the stay before a fixed departure, but never misses it" 
   (allows, depart, unheld, expected) = each(
     (rules.Level.only_break, "11:00", "06:15", "07:00"),
     (rules.Level.only_break, "10:59", "06:14", "06:14"),
+    (rules.Level.daily, "11:00", "04:00", "07:00"),
+    (rules.Level.daily, "10:59", "03:59", "03:59"),
     (rules.Level.no_rest, "10:59", "06:59", "06:59"),
   )
   tour = quiet_tour([leg(240), leg(240, allows, in_paris("03-02 {depart}")), leg(10)])
@@ -85,6 +88,54 @@ test "a hold never moves too much driving into the next week" {
   var rules = short_days()
   rules.driving.weekly = weekly
   expect leaves(quiet_tour([leg(240), leg(240), leg(240)], rules, "03-07 08:00")) == [first, second]
+}
+
+// The second stay lasts 14 hours, or 10 once the first night has been held.
+fn second_stay(rules: Rules, last_leg: rules.Minutes) -> (Int, rules.Role) {
+  tour = quiet_tour([leg(240), leg(240, depart: in_paris("03-02 21:00")), leg(last_leg)], rules)
+  rest = plan_of(timetable_of(tour) else panic("no plan was found"), tour)[2]
+  (rest.length, rest.roles.daily)
+}
+
+test "a stay that a hold cuts counts as less, if the rules allow that" {
+  var rules = short_days()
+  rules.daily_rest.split = []
+
+  // Held, the day would run from 07:00 to 21:30, and then a night has to fit in its window.
+  rules.daily_rest.finish_within = 870 + 659
+  expect second_stay(rules, 30) == (840, :full)
+  rules.daily_rest.finish_within = 870 + 660
+  expect second_stay(rules, 30) == (600, :nothing)
+
+  // Now only the daily limit of 4:30 is in the way.
+  rules.daily_rest.finish_within = 2000
+  expect second_stay(rules, 31) == (840, :full)
+  rules.daily_rest.shorten = european().daily_rest.shorten
+  expect second_stay(rules, 31) == (600, :shortened(600))
+  rules.daily_rest.reduce = samples.with_allowances().daily_rest.reduce
+  expect second_stay(rules, 31) == (600, :reduced)
+}
+
+test "a held night repays a debt that no longer fits in the stay after it" {
+  from = in_paris("03-01 12:00")
+  debts = [Debt { source: :listed(0), minutes: 120, due: in_paris("03-02 22:00") }]
+  var tour = quiet_tour([leg(240), leg(240, depart: in_paris("03-02 22:00")), leg(240)])
+  tour.opening = History { from, debts }.replay(tour.rules)
+  repaid_at = [Tour { ..tour, quiet_hours: none }, tour].map(each => {
+    plan_of(try timetable_of(each), each).find_where(rest => not rest.repays.is_empty())
+  })
+
+  expect repaid_at == [2, 1]
+  expect leaves(tour) == ["07:00", "22:00"]
+}
+
+test "a plan isn't lost if the effort runs out while its rests are counted again" {
+  tour = quiet_tour([leg(240), leg(240, :daily, in_paris("03-02 11:00")), leg(10)])
+  var budget = Budget { left: 100_000_000 }
+  :found(chosen) = planner.choose(tour, edit budget) else panic("no plan was found")
+  expect planner.plan(tour, 100_000_000 - budget.left) is :found(found)
+    and found.rows == chosen.rows
+  expect overnight.quiet_departures(tour, chosen.rows).map(each => each.stop) == [1]
 }
 
 test "quiet hours that end in the hour that's shown twice end both times" {
@@ -116,33 +167,66 @@ fn model_hold_all(world: World, take plan: Plan) -> Plan? {
   plan
 }
 
+fn model_departures(world: World, plan: Plan) -> List<Int> {
+  journey = model.travel(world, plan) else panic("the plan fits the itinerary")
+  List.filled_by(plan.size - 1, stop => journey.departure(stop))
+}
+
+// Says whether any way of counting the rests is legal with the plan's times.
+fn can_be_recounted(take world: World, plan: Plan) -> Bool {
+  times = model_departures(world, plan)
+  for stop, at in times { world.tour.stops[stop].depart = at }
+  horizon = times[times.size - 1] + world.tour.stops[times.size].drive
+  brute_force.best_plan(world, horizon) is not none
+}
+
+type Holds = not_any | all_of_them | some_of_them | recounted
+
+// Rests can often be recounted in several ways, so the comparison stops at the first such hold.
+fn check_holds(seed: Int, world: World, chosen: Plan, found: Plan) -> Holds {
+  expect (seed, model.is_legal(world, found)) == (seed, true)
+  times = model_departures(world, found)
+  if model_hold_all(world, chosen) is some(all_held) {
+    if model.is_legal(world, all_held) {
+      expect (seed, found) == (seed, all_held)
+      return if found == chosen { :not_any } else { :all_of_them }
+    }
+
+    if can_be_recounted(world, all_held) {
+      expect (seed, times) == (seed, model_departures(world, all_held))
+      return :recounted
+    }
+  }
+
+  var expected = copy chosen
+  for stop in 0..times.size {
+    next = model_hold(world, expected, stop) else continue
+    if model.is_legal(world, next) {
+      expected = next
+    } else if can_be_recounted(world, next) {
+      expect (seed, times[..=stop]) == (seed, model_departures(world, next)[..=stop])
+      return :recounted
+    }
+  }
+
+  expect (seed, found) == (seed, expected)
+  if found == chosen { :not_any } else { :some_of_them }
+}
+
 test "a random tour is held as the ticket says, or else at each stop where that's legal" {
   set_time_limit(120s)
   (unit, count) = each((1, 1500), (60, 1200), (180, 1200))
-  var wholly = 0, partly = 0
+  var seen = List<Holds>()
   for seed in 0..count {
     world = worlds.with_quiet_hours(seed, unit)
     tour = world.tour
     found = timetable_of(tour).map(each => plan_of(each, tour))
     unheld = timetable_of(Tour { ..tour, quiet_hours: none }).map(each => plan_of(each, tour))
     expect (seed, found is none) == (seed, unheld is none)
-    chosen = unheld else continue
-    if model_hold_all(world, chosen) is some(all_held) and model.is_legal(world, all_held) {
-      expect (seed, found) == (seed, all_held)
-      if all_held != chosen { wholly += 1 }
-      continue
+    if unheld is some(chosen) and found is some(plan) {
+      seen.push(check_holds(seed, world, chosen, plan))
     }
-
-    var expected = copy chosen
-    for stop in 0..tour.last_stop() {
-      if model_hold(world, expected, stop) is some(next) and model.is_legal(world, next) {
-        expected = next
-      }
-    }
-
-    expect (seed, found) == (seed, expected)
-    if expected != chosen { partly += 1 }
   }
 
-  expect wholly > 20 and partly > 0
+  expect seen.count(holds => holds is :all_of_them) > 20 and Holds.all.all(holds => seen.has(holds))
 }

@@ -29,6 +29,19 @@ pub fn plan(tour: Tour, effort: Int) -> Outcome {
   // Running out of effort, or of passes to try, is never taken to mean that there's no plan.
   claim if result is :impossible(_) { last conclusion returned some(:impossible(_)) }
 
+  var budget = Budget { left: effort }
+  match choose(tour, edit budget) {
+    :found(chosen) => :found(holding.until_morning(tour, chosen, edit budget))
+    :impossible(dead_end) => :impossible(blame.with_fixed_times(tour, dead_end, edit budget))
+    :gave_up(limit) => :gave_up(limit)
+  }
+}
+
+// This takes no notice of quiet hours.
+pub fn choose(tour: Tour, edit budget: Budget) -> Outcome {
+  claim if result is :found(found) { found.is_legal(tour) }
+  claim if result is :impossible(_) { last conclusion returned some(:impossible(_)) }
+
   // These first run in order, so rests are only shortened if a pass without that has failed.
   first = Settings { mode: :strict, width: first_width }
   var attempts: List<Attempt> = [Attempt { settings: first }]
@@ -46,19 +59,11 @@ pub fn plan(tour: Tour, effort: Int) -> Outcome {
     attempts.push(Attempt { settings: Settings { ..first, mode: :lenient, ignores_weeks } })
   }
 
-  var budget = Budget { left: effort }
   while attempts.find_min_by(attempt => attempt.spent) is some(turn) {
     settings = attempts[turn].settings
     before = budget.left
     pass = search.run(tour, settings, edit budget) catch _ { return :gave_up(:effort) }
-    match conclusion(tour, settings, pass) {
-      some(:impossible(dead_end)) => {
-        return :impossible(blame.with_fixed_times(tour, dead_end, edit budget))
-      }
-      some(:found(chosen)) => return :found(holding.until_morning(tour, chosen))
-      some(outcome) => return outcome
-      none => {}
-    }
+    if conclusion(tour, settings, pass) is some(outcome) { return outcome }
 
     if next_settings(tour, settings, pass) is some(next) {
       attempts[turn] = Attempt {

@@ -8,6 +8,9 @@ import ./timetable { Fault, Plan, Timetable, plan_of }
 import ./tour { Tour }
 
 pub fn until_morning(tour: Tour, take chosen: Timetable, edit budget: Budget) -> Timetable {
+  claim if (old chosen).is_legal(tour) { result.is_legal(tour) }
+  claim if tour.quiet_hours is none { identical(result, old chosen) }
+
   if overnight.quiet_departures(tour, chosen.rows).is_empty() { return chosen }
 
   // Holds can be legal together though one isn't alone, as when each moves driving to a later week.

@@ -185,6 +185,12 @@ type Holds = not_any | all_of_them | some_of_them | recounted
 // Rests can often be recounted in several ways, so the comparison stops at the first such hold.
 fn check_holds(seed: Int, world: World, chosen: Plan, found: Plan) -> Holds {
   expect (seed, model.is_legal(world, found)) == (seed, true)
+  for stop, rest in found[..found.size - 1] {
+    if rest.length > chosen[stop].length {
+      expect (seed, model.is_overnight(world, rest)) == (seed, true)
+    }
+  }
+
   times = model_departures(world, found)
   if model_hold_all(world, chosen) is some(all_held) {
     if model.is_legal(world, all_held) {

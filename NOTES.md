@@ -3,7 +3,8 @@
 ## Open questions
 - Holding the coach for quiet hours can break rules 1, 2, 3, 5 or 8, or miss an `arrive_by`. Those
   win: the coach isn't held there, and I'm told. Should the plan be chosen with quiet hours in mind
-  instead? An earlier weekly rest, or a later night's spare hours, would often make room.
+  instead? An earlier weekly rest, or a later night's spare hours, would often make room. It matters
+  on long tours: about a quarter of their nights still end in quiet hours.
 - A hold can cut the stay before a fixed departure until it's only legal as a reduced or shortened
   rest. The rules allow that, so the coach is held. Should it leave early instead?
 

@@ -72,6 +72,23 @@ later than the start of last week.
 
 **`start`** is the earliest that work may begin, in the first stop's zone. The history ends then.
 
+**`quiet_hours`**?, as in `{"from": "22:00", "until": "07:00"}`, lets the passengers sleep until
+morning. Both times are needed, and have to differ. They go by each stop's own clocks, include `from`
+but not `until`, and may run over midnight.
+- An overnight stop has a whole daily or weekly rest, even a reduced or shortened one, or the last
+  part of one. It can be the first stop. No other is held, so a night drive carries on after a break.
+- The plan is first chosen without quiet hours. If the coach would then leave an overnight stop in
+  them, and the stop has no `depart`, it's held until they end. The rest grows by the wait, and
+  `work_before_leaving` still comes just before leaving.
+- What follows moves later, up to the next stop with a `depart`, where the stay is that much shorter.
+  If there's none, the tour ends later. Where the rules allow it, a rest may then become a reduced or
+  shortened one, or a debt may be repaid elsewhere.
+- **The rules and the fixed times come first.** The coach isn't held if that would break a rule, or
+  miss a `depart` or an `arrive_by`. That's common on a tour with little time to spare before a
+  weekly rest or limit. Give the stop a morning `depart`, and the search will plan around it.
+- Each overnight stop that's still left in quiet hours gets a line, after those on the next rests and
+  allowances: `The coach leaves Oban in quiet hours, Thu 2027-05-06 06:30 +01:00.`
+
 **`stops`**
 
 | Field | Meaning |
@@ -97,7 +114,8 @@ misses its end by a day or two takes far longer, and with allowances the search 
 
 ## What's proved, and what's tested
 **Checked on every run.** The search isn't proved. Each plan that it proposes is followed from start
-to finish by a separate check, and the timetable is made by that check.
+to finish by a separate check, and the timetable is made by that check. So is a plan that has been
+held for quiet hours.
 
 **Proved of every timetable that passes the check,** and no other reaches the report. The terms are
 in [src/legality.stet](src/legality.stet).
@@ -125,6 +143,9 @@ in [src/legality.stet](src/legality.stet).
 - A week begins when its zone's clocks first reach the time for it, and every minute is in a week.
 - "No plan exists" never comes of running out of effort, or from a pass that reports dropping a
   legal choice.
+- The list of departures in quiet hours has every time that the timetable drives away from an
+  overnight stop in them, in order, and no other. Printing that list is only tested.
+- Without `quiet_hours`, that list is empty, and no stop is held.
 
 **Where the proofs stop.** These are only tested. The random tours cross borders and clock changes.
 
@@ -137,6 +158,7 @@ in [src/legality.stet](src/legality.stet).
 | That the next rests and the debts left at the end can all be in time together, which is checked on every run | The check and the search are compared with trying every set of debts in every later rest. |
 | Finding plans, and that "No plan exists" is true | They're compared with brute force, on tours of up to five stops, including ones where a debt could be repaid but for the lack of a bed, and of up to ten stops with barely enough allowances. Tours of 30 legs, without allowances, are built around a known plan. Passes that are too narrow have to report what they dropped. |
 | Ranking plans | A pass that drops nothing is compared with brute force. So is the plan that's printed, on small tours with allowances and no shortening. Otherwise it's only tested that no shortened rest could be a minute longer, and that a few large tours spend no needless allowance. |
-| All that's printed for a plan, including the Owed column, the debts that each row names, the next rests, the allowances left and the warnings | Every cell and line is compared with the model's, on random tours. |
+| Which stops are held for quiet hours, and for how long | It's compared with a model on small random tours, as far as the first hold that changes what a rest counts as or repays. Clashes with fixed times, needed rests and the weekly limit have examples. |
+| All that's printed for a plan, including the Owed column, the debts that each row names, the next rests, the allowances left, the lines on quiet hours and the warnings | Every cell and line is compared with the model's, on random tours. |
 | The reasons given when there's no plan | On random tours, the driver is still stuck without the later fixed times that aren't named. The rules that are named have only examples. |
 | The exit codes | They have examples. |

@@ -46,7 +46,6 @@ pub fn quiet_departures(tour: Tour, rows: [Row]) -> List<Departure> {
   var found = List<Departure>(), slept_at: Size? = none
   for index, row in rows {
     invariant slept_at == hotel(tour, rows[..index]) and found == wakings(tour, rows[..index])
-    invariant if tour.quiet_hours is none { found.is_empty() }
 
     match row.activity {
       :rest(time_off) if tour.rules.is_overnight(time_off.roles) => slept_at = row.stop

@@ -113,12 +113,13 @@ about 600 if the tour needs an allowance. Ruling out a month's tour that has few
 misses its end by a day or two takes far longer, and with allowances the search may give up on it.
 
 ## What's proved, and what's tested
-**Checked on every run.** The search isn't proved. Each plan that it proposes is followed from start
-to finish by a separate check, and the timetable is made by that check. So is a plan that has been
-held for quiet hours.
+**Checked on every run.** The search isn't proved. A separate check follows each plan from start to
+finish and makes the timetable, and does so again after a hold for quiet hours. Only a timetable that
+passes is printed.
 
-**Proved of every timetable that passes the check,** and no other reaches the report. The terms are
-in [src/legality.stet](src/legality.stet).
+**Proved of every timetable that passes the check.** These say that it's legal, not that it's the
+best. They take the input as it was read, and the history as it was judged, both of which are only
+tested. The terms are in [src/legality.stet](src/legality.stet).
 - Its rows follow one another without a gap, drive every leg, have each stop's work on the right
   side of its rest, and keep every fixed departure and latest arrival.
 - Each row has the true driving totals, and no driving goes past any of the four limits. A total
@@ -129,8 +130,10 @@ in [src/legality.stet](src/legality.stet).
   history. A reduced rest leaves no debt.
 - Each rest is at a place that allows it, is long enough for what it counts as, and has its parts
   in order. Each daily and weekly rest is in time, unless it was already overdue before the tour.
-  When the timetable ends, the next one of each kind can still be in time.
-- A shortened rest leaves one debt, of just the minutes cut, with the rule's deadline.
+  When the timetable ends, the next one of each kind, taken by itself, can still be in time.
+- A shortened rest leaves one debt, with the rule's deadline. The debt is the minimum less the length
+  that the rest is "shortened to". The stay may last longer than that, so the debt is never too
+  small, but it may be larger than it need be.
 - Each debt is either still owed, or repaid in full by its deadline from minutes of rest that count
   as nothing else. No minute repays two debts. Each that's owed at the end can still be repaid in
   time by a later rest, taken by itself.
@@ -141,10 +144,11 @@ in [src/legality.stet](src/legality.stet).
 - A local time that's accepted becomes an instant at which that zone's clocks show it. That's the
   only such instant, or the one with the offset that was given.
 - A week begins when its zone's clocks first reach the time for it, and every minute is in a week.
-- "No plan exists" never comes of running out of effort, or from a pass that reports dropping a
-  legal choice.
-- The list of departures in quiet hours has every time that the timetable drives away from an
-  overnight stop in them, in order, and no other. Printing that list is only tested.
+- "No plan exists" is never said because the effort ran out, or after a search that knows it skipped
+  a legal choice. That there really is no plan is only tested.
+- Every departure from an overnight stop in quiet hours is found, in order, and no other is. Printing
+  the lines is only tested. "Overnight" goes by what the rest counts as, not by its length: a long
+  stay that's shown as a break, an earlier part of a rest or `off duty` gets no line.
 - Without `quiet_hours`, that list is empty, and no stop is held.
 
 **Where the proofs stop.** These are only tested. The random tours cross borders and clock changes.
@@ -153,11 +157,11 @@ in [src/legality.stet](src/legality.stet).
 |-|-|
 | Reading the input, including the day and time at which weeks begin | Random tours are written in local times and read back. Refusals have examples. |
 | Accepting every valid local time | It's compared with reading the clock every minute. |
-| Judging the history. The proofs start from the totals, rests, debts and used allowances that it leaves. | It's compared with a model, on long random histories with marked, short and late rests. |
+| Judging the history: the totals, rests, debts and used allowances that it leaves | It's compared with a model, on long random histories with marked, short and late rests. |
 | That the check accepts every legal plan | It's compared with a minute-by-minute model, on small random tours. |
 | That the next rests and the debts left at the end can all be in time together, which is checked on every run | The check and the search are compared with trying every set of debts in every later rest. |
-| Finding plans, and that "No plan exists" is true | They're compared with brute force, on tours of up to five stops, including ones where a debt could be repaid but for the lack of a bed, and of up to ten stops with barely enough allowances. Tours of 30 legs, without allowances, are built around a known plan. Passes that are too narrow have to report what they dropped. |
-| Ranking plans | A pass that drops nothing is compared with brute force. So is the plan that's printed, on small tours with allowances and no shortening. Otherwise it's only tested that no shortened rest could be a minute longer, and that a few large tours spend no needless allowance. |
+| Finding plans, and that "No plan exists" is true | They're compared with brute force, on tours of up to five stops, including ones where a debt could be repaid but for the lack of a bed, and of up to ten stops with barely enough allowances. Tours of 30 legs, without allowances, are built around a known plan. A search that skips choices has to own up to it. |
+| Ranking plans | A search that skips no choice is compared with brute force. So is the plan that's printed, on small tours with allowances and no shortening. A few large tours are tested to spend no needless allowance. Without quiet hours, it's tested that no shortened rest could be a minute longer if every other rest stays as it is. It may still be cut by hours that a later stop has to spare. |
 | Which stops are held for quiet hours, and for how long | It's compared with a model on small random tours, as far as the first hold that changes what a rest counts as or repays. Clashes with fixed times, needed rests and the weekly limit have examples. |
 | All that's printed for a plan, including the Owed column, the debts that each row names, the next rests, the allowances left, the lines on quiet hours and the warnings | Every cell and line is compared with the model's, on random tours. |
 | The reasons given when there's no plan | On random tours, the driver is still stuck without the later fixed times that aren't named. The rules that are named have only examples. |

@@ -895,3 +895,103 @@ test "the first stop is held until the clocks jump out of quiet hours" with scen
     """
   with_tool(() => expect run_allowing("", "", itinerary) == CommandResult { stdout })
 }
+
+const plain_rules = """
+  "driving": \{"continuous": 270, "daily": 540, "weekly": 3360, "two_weeks": 5400},
+  "breaks": \{"minimum": 45},
+  "daily_rest": \{"minimum": 660, "finish_within": 1440},
+  "weekly_rest": \{"minimum": 2700, "start_within": 8640,
+                  "shorten": \{"to": 1440, "repay_by": \{"weeks_after": 3}}}
+  """
+
+// Runs a tour in British Summer Time. `rules` has all of them but when weeks begin.
+fn run_in_summer(rules: Str, itinerary: Str) -> CommandResult {
+  input = """
+    \{"zones": [\{"name": "UK", "offset": "+01:00"}],
+     "rules": \{"week_starts": \{"day": "monday", "time": "00:00", "zone": "UK"}, {rules}},
+     {itinerary}}
+    """
+  run_command("-", input: input)
+}
+
+test "a shortened rest gets the hours that the next night can spare" with scenarios {
+  itinerary = """
+    "start": "2027-05-03 08:00",
+    "stops": [
+      \{"place": "York", "zone": "UK", "depart": "2027-05-03 08:00"},
+      \{"place": "Leeds", "zone": "UK", "drive": 60, "allows": "daily",
+       "depart": "2027-05-08 21:00"},
+      \{"place": "Perth", "zone": "UK", "drive": 270, "allows": "weekly"},
+      \{"place": "Oban", "zone": "UK", "drive": 180, "allows": "daily",
+       "depart": "2027-05-11 11:00"},
+      \{"place": "Ayr", "zone": "UK", "drive": 270, "allows": "break"},
+      \{"place": "Hull", "zone": "UK", "drive": 270}]
+    """
+  stdout = """
+    Plan found. The tour ends Tue 2027-05-11 20:45 +01:00.
+
+    From                         To                           Length  Cont.   Day   Week  2 weeks  Owed  Activity
+    Mon 2027-05-03 08:00 +01:00  Mon 2027-05-03 09:00 +01:00    1:00   1:00  1:00   1:00     1:00  0:00  drive York to Leeds
+    Mon 2027-05-03 09:00 +01:00  Sat 2027-05-08 21:00 +01:00  132:00   0:00  0:00   1:00     1:00  0:00  daily rest at Leeds
+    Sat 2027-05-08 21:00 +01:00  Sun 2027-05-09 01:30 +01:00    4:30   4:30  4:30   5:30     5:30  0:00  drive Leeds to Perth
+    Sun 2027-05-09 01:30 +01:00  Mon 2027-05-10 21:00 +01:00   43:30   0:00  0:00   0:00     5:30  1:30  weekly rest (shortened to 43:30) at Perth, leaves debt 1
+    Mon 2027-05-10 21:00 +01:00  Tue 2027-05-11 00:00 +01:00    3:00   3:00  3:00   3:00     8:30  1:30  drive Perth to Oban
+    Tue 2027-05-11 00:00 +01:00  Tue 2027-05-11 11:00 +01:00   11:00   0:00  0:00   3:00     8:30  1:30  daily rest at Oban
+    Tue 2027-05-11 11:00 +01:00  Tue 2027-05-11 15:30 +01:00    4:30   4:30  4:30   7:30    13:00  1:30  drive Oban to Ayr
+    Tue 2027-05-11 15:30 +01:00  Tue 2027-05-11 16:15 +01:00    0:45   0:00  4:30   7:30    13:00  1:30  break at Ayr
+    Tue 2027-05-11 16:15 +01:00  Tue 2027-05-11 20:45 +01:00    4:30   4:30  9:00  12:00    17:30  1:30  drive Ayr to Hull
+
+    Debt  Length  Cause                     Deadline                     Status
+    1       1:30  the weekly rest at Perth  Mon 2027-05-31 00:00 +01:00  still owed after the tour
+
+    The next daily rest, of 11:00, has to begin by Wed 2027-05-12 00:00 +01:00.
+    The next weekly rest, of 45:00, has to begin by Sun 2027-05-16 21:00 +01:00.
+
+    """
+  with_tool(() => expect run_in_summer(plain_rules, itinerary) == CommandResult { stdout })
+}
+
+test "a shortened rest that ends the history gets spare hours too" with scenarios {
+  itinerary = """
+    "history": \{"zone": "UK", "from": "2027-05-03 08:00",
+      "periods": [
+        \{"activity": "drive", "until": "2027-05-03 12:00"},
+        \{"activity": "rest", "until": "2027-05-04 08:00"},
+        \{"activity": "drive", "until": "2027-05-04 12:00"},
+        \{"activity": "rest", "until": "2027-05-05 08:00"},
+        \{"activity": "drive", "until": "2027-05-05 12:00"},
+        \{"activity": "rest", "until": "2027-05-06 08:00"},
+        \{"activity": "drive", "until": "2027-05-06 12:00"},
+        \{"activity": "rest", "until": "2027-05-07 08:00"},
+        \{"activity": "drive", "until": "2027-05-07 12:00"},
+        \{"activity": "rest", "until": "2027-05-08 08:00"},
+        \{"activity": "drive", "until": "2027-05-08 12:00"},
+        \{"activity": "rest", "until": "2027-05-08 18:00"}]},
+    "start": "2027-05-08 18:00",
+    "stops": [
+      \{"place": "York", "zone": "UK"},
+      \{"place": "Perth", "zone": "UK", "drive": 270, "allows": "daily",
+       "depart": "2027-05-10 20:00"},
+      \{"place": "Oban", "zone": "UK", "drive": 180, "allows": "break"},
+      \{"place": "Ayr", "zone": "UK", "drive": 180}]
+    """
+  stdout = """
+    Plan found. The tour ends Tue 2027-05-11 02:45 +01:00.
+
+    From                         To                           Length  Cont.   Day   Week  2 weeks  Owed  Activity
+    Sat 2027-05-08 12:00 +01:00  Mon 2027-05-10 04:30 +01:00   40:30   0:00  0:00   0:00    24:00  4:30  weekly rest (shortened to 40:30) at York, leaves debt 1
+    Mon 2027-05-10 04:30 +01:00  Mon 2027-05-10 09:00 +01:00    4:30   4:30  4:30   4:30    28:30  4:30  drive York to Perth
+    Mon 2027-05-10 09:00 +01:00  Mon 2027-05-10 20:00 +01:00   11:00   0:00  0:00   4:30    28:30  4:30  daily rest at Perth
+    Mon 2027-05-10 20:00 +01:00  Mon 2027-05-10 23:00 +01:00    3:00   3:00  3:00   7:30    31:30  4:30  drive Perth to Oban
+    Mon 2027-05-10 23:00 +01:00  Mon 2027-05-10 23:45 +01:00    0:45   0:00  3:00   7:30    31:30  4:30  break at Oban
+    Mon 2027-05-10 23:45 +01:00  Tue 2027-05-11 02:45 +01:00    3:00   3:00  6:00  10:30    34:30  4:30  drive Oban to Ayr
+
+    Debt  Length  Cause                    Deadline                     Status
+    1       4:30  the weekly rest at York  Mon 2027-05-31 00:00 +01:00  still owed after the tour
+
+    The next daily rest, of 11:00, has to begin by Tue 2027-05-11 09:00 +01:00.
+    The next weekly rest, of 45:00, has to begin by Sun 2027-05-16 04:30 +01:00.
+
+    """
+  with_tool(() => expect run_in_summer(plain_rules, itinerary) == CommandResult { stdout })
+}

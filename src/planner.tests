@@ -495,3 +495,39 @@ test "no shortened rest could be a minute longer, with the rest of the plan as i
 
   expect shortened > 500
 }
+
+// Returns the plans of small tours under odd rules, and of longer ones with few fixed times.
+fn planned_worlds() -> List<(Int, worlds.World, Plan)> {
+  var planned = List<(Int, worlds.World, Plan)>()
+  for seed in 0..1500 {
+    for world in [
+      worlds.world(seed, 1, worlds.Variety.all[seed % 3]),
+      worlds.with_few_fixed_times(seed),
+    ] {
+      :found(found) = plan(world.tour, plenty) else continue
+      planned.push((seed, world, plan_of(found, world.tour)))
+    }
+  }
+
+  planned
+}
+
+test "no shortened rest could be a minute longer by taking it from another stay" {
+  set_time_limit(300s)
+  var tried = 0
+  for (seed, world, rests) in planned_worlds() {
+    for at in 0..rests.size {
+      for kind in Kind.all {
+        longer = with_minute_more(world.tour, rests, at, kind, 1) else continue
+        for other in 0..rests.size {
+          var better = copy longer
+          better[other].length -= 1
+          tried += 1
+          expect (seed, at, other, model.is_legal(world, better)) == (seed, at, other, false)
+        }
+      }
+    }
+  }
+
+  expect tried > 1000
+}

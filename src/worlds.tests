@@ -117,6 +117,39 @@ pub fn short_of_allowances(seed: Int, unit: Int = 1) -> World {
   }
 }
 
+// A tour of up to a fortnight with few fixed times, during which a week usually ends. Its rules are
+// like the European ones, with a minute for each of their hours.
+pub fn with_few_fixed_times(seed: Int) -> World {
+  var dice = Dice { rng: random.new(seed), unit: 1 }
+  zone = Zone { name: "UTC", offset: 0 }
+  var rules = Rules {
+    driving: DrivingLimits { continuous: 5, daily: 9, weekly: dice.length(12, 40), two_weeks: 90 },
+    weeks: Weeks { zone, first: 0 },
+    breaks: BreakRule { minimum: 3, split: if dice.one_in(2) { [1, 2] } else { [] } },
+    daily_rest: RestRule { minimum: 11, finish_within: 28, split: [4, 9] },
+    weekly_rest: RestRule { minimum: 45, start_within: dice.length(40, 144) },
+  }
+
+  rules.weekly_rest.shorten = Shortening { to: 24, repay_by: :minutes_after(dice.length(60, 500)) }
+  if dice.one_in(3) {
+    rules.daily_rest.shorten = Shortening { to: 7, repay_by: :minutes_after(dice.length(30, 200)) }
+  }
+
+  if dice.one_in(2) {
+    rules.driving.extend = Allowance { to: 11, times: 2 }
+    rules.daily_rest.reduce = Allowance { to: 9, times: 3 }
+  }
+
+  history = History { from: -dice.length(0, 100) }
+  stops = dice.loose_stops(history.from)
+  World {
+    tour: Tour { rules, zones: [zone], opening: history.replay(rules), stops },
+    history,
+    past: history_model.judge(rules, history),
+    unit: 1,
+  }
+}
+
 // A world with allowances, and with quiet hours that end during the tour in the zone of most stops.
 // With a unit of an hour or more, several nights may end in them.
 pub fn with_quiet_hours(seed: Int, unit: Int) -> World {
@@ -295,6 +328,22 @@ fn Dice.stops(edit self, start: Int) -> List<Stop> {
   }
 
   stops
+}
+
+fn Dice.loose_stops(edit self, start: Int) -> List<Stop> {
+  levels: [Level; 8] = [:no_rest, :only_break, :only_break, :daily, :daily, :daily, :weekly, :weekly]
+  longest_stay = [16, 30, 60][@rng.below(3)]
+  var stops: List<Stop> = [Stop { place: "Town 0", allows: :weekly }], now = start
+  if not @one_in(3) { stops[0].depart = start }
+  for at in 1..=@length(4, 9) {
+    var stop = Stop { place: "Town {at}", drive: @length(1, 4), allows: levels[@rng.below(8)] }
+    now += stop.drive + @length(0, longest_stay)
+    if @one_in(4) { stop.depart = now }
+    stops.push(stop)
+  }
+
+  arrive_by: Int? = if @one_in(2) { now + 1 } else { none }
+  stops + [Stop { place: "Town {stops.size}", drive: 1, allows: :weekly, arrive_by }]
 }
 
 fn any_role(edit rng: Rng, unit: Int) -> Role {

@@ -5,15 +5,12 @@ import ./rules { Kind, Length }
 import ./timetable { Plan, Timetable }
 import ./tour { Tour }
 
-// A smaller debt may leave room to lengthen another rest. Two rests could take turns at that, a
-// minute at a time, so the rounds are limited.
-const most_rounds = 8
-
 // The plan has to be legal.
 pub fn improved(tour: Tour, take plan: Plan) -> Timetable {
   claim result.is_legal(tour)
 
-  for _ in 0..most_rounds {
+  // A smaller debt may leave room to lengthen another rest. No change is ever undone, so this ends.
+  loop {
     before = copy plan
     improve_each_rest(tour, edit plan)
     if plan == before or not plan.any(rest => rest.roles.shortens_any()) { break }
@@ -25,9 +22,13 @@ pub fn improved(tour: Tour, take plan: Plan) -> Timetable {
 fn improve_each_rest(tour: Tour, edit plan: Plan) {
   for at in 0..plan.size {
     count_in_full(tour, edit plan, at, :daily)
-    for may_grow in [false, true] {
-      for kind in Kind.all { lengthen(tour, edit plan, at, kind, may_grow) }
+    for supply in [Supply.itself, :delay] {
+      for kind in Kind.all { _ = lengthen(tour, edit plan, at, kind, supply) }
     }
+  }
+
+  for at in 0..plan.size {
+    for kind in Kind.all { borrow(tour, edit plan, at, kind) }
   }
 
   var owed = checked(tour, plan).driver.ledger.by_deadline()
@@ -85,19 +86,54 @@ fn extended_days(tour: Tour, plan: Plan) -> Int {
   count
 }
 
-// Counts as much of a shortened rest as possible, so that its debt is the least. The minutes are
-// either ones that the rest has to spare, or ones that it grows by.
-fn lengthen(tour: Tour, edit plan: Plan, at: Size, kind: Kind, may_grow: Bool) {
-  :shortened(counted) = plan[at].roles.of(kind) else return
-  var legal = Int(counted), too_long = tour.rules.rest(kind).minimum + 1
+// Where a shortened rest gets more minutes: from those that it has to spare, by making all that
+// follows later, or from the stay at another stop.
+type Supply = itself | delay | stay(Size)
+
+// Counts as much of a shortened rest as possible, so that its debt is the least. It gains at most
+// `most` minutes, and this says whether it gained any.
+fn lengthen(
+  tour: Tour,
+  edit plan: Plan,
+  at: Size,
+  kind: Kind,
+  supply: Supply,
+  most: Int? = none,
+) -> Bool {
+  :shortened(counted) = plan[at].roles.of(kind) else return false
+  minimum = tour.rules.rest(kind).minimum
+  var legal = Int(counted), too_long = min(minimum, counted + (most else minimum)) + 1
   while legal + 1 < too_long {
     middle = (legal + too_long) / 2
     is_legal = attempt(tour, edit plan, changed => {
       count_as(tour, edit changed, at, kind, middle)
-      if may_grow { changed[at].length += middle - legal }
+      if supply is not :itself { changed[at].length += middle - legal }
+      if supply is :stay(other) { changed[other].length -= middle - legal }
     })
 
     if is_legal { legal = middle } else { too_long = middle }
+  }
+
+  legal > counted
+}
+
+// Lengthens a shortened rest at the cost of other stays, those with the most to spare first. No
+// minute can cross a fixed departure.
+fn borrow(tour: Tour, edit plan: Plan, at: Size, kind: Kind) {
+  if plan[at].roles.of(kind) is not :shortened(_) { return }
+  first = (tour.stops[..at].find_last_where(stop => stop.depart is not none) else -1) + 1
+  var lenders = List<(Size, Int)>()
+  for other in first..plan.size {
+    spare = plan[other].length - tour.rules.need(plan[other].roles)
+    if other != at and spare > 0 { lenders.push((other, spare)) }
+    if tour.stops[other].depart is not none { break }
+  }
+
+  for (other, spare) in lenders.sorted_by(lender => -lender.1) {
+    // Most are breaks that can't give a minute, which is quick to find out.
+    if lengthen(tour, edit plan, at, kind, :stay(other), most: 1) {
+      _ = lengthen(tour, edit plan, at, kind, :stay(other), most: spare - 1)
+    }
   }
 }
 

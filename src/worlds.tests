@@ -331,7 +331,16 @@ fn Dice.stops(edit self, start: Int) -> List<Stop> {
 }
 
 fn Dice.loose_stops(edit self, start: Int) -> List<Stop> {
-  levels: [Level; 8] = [:no_rest, :only_break, :only_break, :daily, :daily, :daily, :weekly, :weekly]
+  levels: [Level; 8] = [
+    :no_rest,
+    :only_break,
+    :only_break,
+    :daily,
+    :daily,
+    :daily,
+    :weekly,
+    :weekly,
+  ]
   longest_stay = [16, 30, 60][@rng.below(3)]
   var stops: List<Stop> = [Stop { place: "Town 0", allows: :weekly }], now = start
   if not @one_in(3) { stops[0].depart = start }

@@ -995,3 +995,46 @@ test "a shortened rest that ends the history gets spare hours too" with scenario
     """
   with_tool(() => expect run_in_summer(plain_rules, itinerary) == CommandResult { stdout })
 }
+
+const allowing_rules = """
+  "driving": \{"continuous": 270, "daily": 540, "weekly": 3360, "two_weeks": 5400,
+              "extend": \{"to": 600, "times": 2}},
+  "breaks": \{"minimum": 45, "split": [15, 30]},
+  "daily_rest": \{"minimum": 660, "finish_within": 1440, "split": [180, 540],
+                 "reduce": \{"to": 540, "times": 3}},
+  "weekly_rest": \{"minimum": 2700, "start_within": 8640,
+                  "shorten": \{"to": 1440, "repay_by": \{"weeks_after": 3}}}
+  """
+
+test "Sunday night is spent at the hotel, and not at the services" with scenarios {
+  itinerary = """
+    "start": "2027-05-09 08:00",
+    "stops": [
+      \{"place": "London", "zone": "UK", "depart": "2027-05-09 08:00"},
+      \{"place": "Chester", "zone": "UK", "drive": 210, "allows": "weekly"},
+      \{"place": "Tebay Services", "zone": "UK", "drive": 90, "allows": "break",
+       "depart": "2027-05-10 09:00"},
+      \{"place": "Perth", "zone": "UK", "drive": 210, "allows": "daily",
+       "depart": "2027-05-11 08:00"},
+      \{"place": "Inverness", "zone": "UK", "drive": 120}]
+    """
+  stdout = """
+    Plan found. The tour ends Tue 2027-05-11 10:00 +01:00.
+
+    From                         To                           Length  Cont.   Day  Week  2 weeks  Owed  Activity
+    Sun 2027-05-09 08:00 +01:00  Sun 2027-05-09 11:30 +01:00    3:30   3:30  3:30  3:30     3:30  0:00  drive London to Chester
+    Sun 2027-05-09 11:30 +01:00  Mon 2027-05-10 06:45 +01:00   19:15   0:00  0:00  0:00     3:30  0:00  daily rest at Chester
+    Mon 2027-05-10 06:45 +01:00  Mon 2027-05-10 08:15 +01:00    1:30   1:30  1:30  1:30     5:00  0:00  drive Chester to Tebay Services
+    Mon 2027-05-10 08:15 +01:00  Mon 2027-05-10 09:00 +01:00    0:45   0:00  1:30  1:30     5:00  0:00  break at Tebay Services
+    Mon 2027-05-10 09:00 +01:00  Mon 2027-05-10 12:30 +01:00    3:30   3:30  5:00  5:00     8:30  0:00  drive Tebay Services to Perth
+    Mon 2027-05-10 12:30 +01:00  Tue 2027-05-11 08:00 +01:00   19:30   0:00  0:00  5:00     8:30  0:00  daily rest at Perth
+    Tue 2027-05-11 08:00 +01:00  Tue 2027-05-11 10:00 +01:00    2:00   2:00  2:00  7:00    10:30  0:00  drive Perth to Inverness
+
+    The next daily rest, of 11:00, has to begin by Tue 2027-05-11 21:00 +01:00.
+    The next weekly rest, of 45:00, has to begin by Sat 2027-05-15 08:00 +01:00.
+    Extended days left this week: 2 of 2.
+    Reduced daily rests left: 3 of 3.
+
+    """
+  with_tool(() => expect run_in_summer(allowing_rules, itinerary) == CommandResult { stdout })
+}

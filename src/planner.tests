@@ -499,7 +499,7 @@ test "no shortened rest could be a minute longer, with the rest of the plan as i
 // Returns the plans of small tours under odd rules, and of longer ones with few fixed times.
 fn planned_worlds() -> List<(Int, worlds.World, Plan)> {
   var planned = List<(Int, worlds.World, Plan)>()
-  for seed in 0..3000 {
+  for seed in 0..4500 {
     for world in [
       worlds.world(seed, 1, worlds.Variety.all[seed % 3]),
       worlds.with_few_fixed_times(seed),
@@ -556,7 +556,7 @@ test "the coach stands no longer at a stop with no bed, if it could have stayed 
     }
   }
 
-  expect long_breaks > 500 and waits > 500
+  expect long_breaks > 500 and waits > 150
 }
 
 // An earlier wait for a fixed departure may be the one that gets shorter.

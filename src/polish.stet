@@ -1,19 +1,20 @@
-// Gives the driver credit for time off that a plan didn't need to count, and gives a shortened rest
-// back the minutes that the tour can spare. Each change is only kept if the plan stays legal.
+// Gives the driver credit for time off that a plan didn't need to count, and moves the minutes that
+// the tour can spare to shortened rests and hotels. A change is only kept if the plan stays legal.
 import ./debts { Debt }
 import ./rules { Kind, Length }
-import ./timetable { Plan, Timetable }
+import ./timetable { Plan, Row, Timetable }
 import ./tour { Tour }
 
 // The plan has to be legal.
 pub fn improved(tour: Tour, take plan: Plan) -> Timetable {
   claim result.is_legal(tour)
 
-  // A smaller debt may leave room to lengthen another rest. No change is ever undone, so this ends.
+  // A smaller debt or a longer night may make room for more. Nothing is undone, so this ends.
   loop {
     before = copy plan
     improve_each_rest(tour, edit plan)
-    if plan == before or not plan.any(rest => rest.roles.shortens_any()) { break }
+    has_moved = leave_hotels_later(tour, edit plan)
+    if plan == before or not (has_moved or plan.any(rest => rest.roles.shortens_any())) { break }
   }
 
   checked(tour, plan)
@@ -144,5 +145,45 @@ fn repay(tour: Tour, edit plan: Plan, at: Size, edit owed: List<Debt>) {
     is_repaid = debt.minutes <= spare
       and attempt(tour, edit plan, changed => changed[at].repays.push(debt.source))
     if is_repaid { spare -= debt.minutes } else { owed.push(debt) }
+  }
+}
+
+// The search puts each leg in a week before it shares out spare time, so it may leave the coach
+// standing where there's no bed. This moves that time to the night before, or else to the first
+// stop, and says whether it moved any.
+fn leave_hotels_later(tour: Tour, edit plan: Plan) -> Bool {
+  var has_moved = false
+  for row in checked(tour, plan).rows {
+    var left = idle_without_bed(tour, row)
+    if left <= 0 { continue }
+    hotel = plan[..row.stop].find_last_where(rest => tour.rules.is_overnight(rest.roles)) else 0
+    if tour.stops[hotel..row.stop].any(stop => stop.depart is not none) { continue }
+
+    var step = left
+    while step > 0 {
+      is_legal = attempt(tour, edit plan, changed => {
+        changed[hotel].length += step
+        if row.activity is :rest(_) { changed[row.stop].length -= step }
+      })
+
+      if is_legal {
+        has_moved = true
+        left -= step
+      }
+
+      step = min(if is_legal { step } else { step / 2 }, left)
+    }
+  }
+
+  has_moved
+}
+
+// Returns the minutes of a wait on duty, or those beyond a whole break at a stop for breaks.
+fn idle_without_bed(tour: Tour, row: Row) -> Int {
+  length = row.end - row.start
+  match row.activity {
+    :wait => length
+    :rest(_) if tour.stops[row.stop].allows is :only_break => length - tour.rules.breaks.minimum
+    else => 0
   }
 }

@@ -1038,3 +1038,51 @@ test "Sunday night is spent at the hotel, and not at the services" with scenario
     """
   with_tool(() => expect run_in_summer(allowing_rules, itinerary) == CommandResult { stdout })
 }
+
+test "a long rest that's marked as reduced repays a debt" with scenarios {
+  itinerary = """
+    "history": \{"zone": "UK", "from": "2027-05-03 08:00",
+      "periods": [
+        \{"activity": "drive", "until": "2027-05-03 12:00"},
+        \{"activity": "rest", "until": "2027-05-04 12:00", "counts_as": "weekly"},
+        \{"activity": "drive", "until": "2027-05-04 16:00"},
+        \{"activity": "rest", "until": "2027-05-05 22:00", "counts_as": "reduced"},
+        \{"activity": "drive", "until": "2027-05-05 23:00"}]},
+    "start": "2027-05-05 23:00",
+    "stops": [
+      \{"place": "York", "zone": "UK"},
+      \{"place": "Leeds", "zone": "UK", "drive": 60}]
+    """
+  stdout = """
+    Plan found. The tour ends Thu 2027-05-06 00:00 +01:00.
+
+    From                         To                           Length  Cont.   Day   Week  2 weeks  Owed  Activity
+    Wed 2027-05-05 23:00 +01:00  Thu 2027-05-06 00:00 +01:00    1:00   2:00  2:00  10:00    10:00  0:00  drive York to Leeds
+
+    The next daily rest, of 11:00, has to begin by Thu 2027-05-06 11:00 +01:00.
+    The next weekly rest, of 45:00, has to begin by Mon 2027-05-10 12:00 +01:00.
+    Extended days left this week: 2 of 2.
+    Reduced daily rests left: 2 of 3.
+
+    """
+  soon_due = allowing_rules.replace(`"weeks_after": 3`, `"minutes_after": 2880`)
+  with_tool(() => expect run_in_summer(soon_due, itinerary) == CommandResult { stdout })
+}
+
+test "a rest that's marked as reduced has to be long enough" with scenarios {
+  itinerary = """
+    "history": \{"zone": "UK", "from": "2027-05-03 16:00",
+      "periods": [
+        \{"activity": "drive", "until": "2027-05-03 20:00"},
+        \{"activity": "rest", "until": "2027-05-04 04:59", "counts_as": "reduced"},
+        \{"activity": "work", "until": "2027-05-04 06:00"}]},
+    "start": "2027-05-04 06:00",
+    "stops": [
+      \{"place": "York", "zone": "UK"},
+      \{"place": "Leeds", "zone": "UK", "drive": 60}]
+    """
+  stderr = "restplan: history.periods[1].counts_as: the rest is too short to count as that under these rules\n"
+  with_tool(
+    () => expect run_in_summer(allowing_rules, itinerary) == CommandResult { exit_code: 2, stderr }
+  )
+}

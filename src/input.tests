@@ -1,6 +1,9 @@
+import random
 import time
 import ./clock_model { offset_text, time_text }
+import ./planner
 import ./samples { utc }
+import ./timetable { Row, Timetable, plan_of }
 import ./worlds { World }
 
 const alps: [u8] = embed "../examples/alps.json"
@@ -260,4 +263,71 @@ test "a random tour that's written in local times is read back to the minute" {
     world = worlds.world(seed, unit, variety)
     expect (seed, read_tour(json.encode(file_of(world)))) == (seed, world.tour)
   }
+}
+
+// Writes a row as a period of history, with a rest marked as what the timetable shows.
+fn period_text(zone: Zone, row: Row) -> Text {
+  doing = match row.activity {
+    :drive => `"drive"`
+    :work | :wait => `"work"`
+    :rest(off) if off.roles.weekly is not :nothing => `"rest", "counts_as": "weekly"`
+    :rest(off) if off.roles.daily is :reduced => `"rest", "counts_as": "reduced"`
+    :rest(off) if off.roles.daily is :full => `"rest", "counts_as": "daily"`
+    :rest(_) => `"rest", "counts_as": "break"`
+  }
+
+  "\{\"activity\": {doing}, \"until\": \"{local(zone, row.end)}\"}"
+}
+
+// Reads the input for the next tour of a driver who has followed the timetable.
+fn opening_after(world: World, found: Timetable) -> history.Opening {
+  zone = world.tour.zones[0]
+  file = File { ..file_of(world), history: none, start: local(zone, found.end) }
+  periods = found.rows.map(row => period_text(zone, row)).join(", ")
+  past = """
+    "history": \{"zone": "UTC", "from": "{local(zone, world.tour.start())}", "periods": [{periods}]}
+    """
+  read_tour(json.encode(file).replace(`"start":`, past + `, "start":`)).opening
+}
+
+// A mark names one kind of rest, and doesn't say which debt it repaid. A last rest isn't judged.
+fn can_be_history(found: Timetable) -> Bool {
+  ledger = found.driver.ledger
+  ledger.owed.size + ledger.repaid.size <= 1 and found.rows.all(row => {
+    :rest(off) = row.activity else return true
+    row.end < found.end and (off.roles.weekly is :nothing or off.roles.daily is :full)
+  })
+}
+
+test "a driver who follows a timetable is left as it says, once it's the history" {
+  set_time_limit(300s)
+  var reduced = 0, repaying = 0
+  for seed in 0..1000 {
+    var world = worlds.with_few_fixed_times(seed), rng = random.new(seed)
+    world.tour.rules.daily_rest = RestRule {
+      ..world.tour.rules.daily_rest,
+      split: [],
+      shorten: none,
+    }
+
+    tour = world.tour
+    :found(first) = planner.plan(tour, 100_000_000) else continue
+    var plan = plan_of(first, tour)
+    for _ in 0..200 {
+      var changed = copy plan
+      worlds.nudge(edit changed, edit rng, 1)
+      found = timetable.follow(tour, changed) catch _ { continue }
+      if replace(edit plan, changed) == plan or not can_be_history(found) { continue }
+
+      opening = opening_after(world, found)
+      (said, judged) = (found.driver, opening.driver)
+      expect (seed, opening.breaches, judged.reduced_rests) == (seed, [], said.reduced_rests)
+      expect (seed, judged.daily, judged.weekly) == (seed, said.daily, said.weekly)
+      expect (seed, judged.ledger.owed.size <= said.ledger.owed.size) == (seed, true)
+      reduced += plan.count(rest => rest.roles.daily is :reduced)
+      repaying += plan.count(rest => rest.roles.daily is :reduced and not rest.repays.is_empty())
+    }
+  }
+
+  expect reduced > 0 and repaying > 0
 }

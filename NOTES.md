@@ -40,7 +40,8 @@
 - With `finish_within`, only the minutes inside the window count, so a long rest that starts late can
   be a shortened one, in the history too. Of a split rest, it's the last part that has to be in time.
 - Rests that touch in the history are one, and the last `counts_as` among them applies. A marked
-  rest counts as no longer kind than its mark.
+  rest counts as no longer kind than its mark. A `reduced` mark with no `reduce`, or before any work,
+  is refused even if a later mark would have applied.
 - A past rest's spare minutes repay each earlier debt that fits, the most urgent first. They never
   repay one that's listed in `debts`.
 - A rest that ends the history runs on into the tour. The plan decides what it counts as, whatever
@@ -62,9 +63,9 @@
   other rule. A fixed time there or beyond is named unless it's shown to make no difference.
 - A past day that passed `daily` with no extended day left uses none, and doesn't become extended
   when the week turns. One that passed `extend.to` with one left still uses it.
-- A past rest is reduced if it's no full rest or last part that was in time, but is long enough and
-  in time as a reduced one, one is left, and it isn't marked `break`. That comes before counting it
-  as an earlier part or as shortened.
+- A past rest that isn't marked `reduced` or `break` is reduced if it's no full rest or last part that
+  was in time, but is long enough and in time as a reduced one, and one is left. That comes before
+  counting it as an earlier part or as shortened.
 - Time off before the history's first work is never a reduced rest. Marked `daily`, it's refused if
   it's less than the minimum.
 - A reduced rest is a whole one, so any parts taken before it are used up.

@@ -62,11 +62,15 @@ to be fully rested at `from`, with no earlier driving, so go back to the end of 
 later than the start of last week.
 - A period has an `activity` (`drive`, `work` or `rest`), the time `until` which it lasted, and its
   own `zone`? if that differs.
-- A rest is judged by its length, unless `counts_as`? says `break`, `daily` or `weekly`. **Mark a
-  shortened rest that way.** Its debt is then worked out, and later rests' spare minutes repay it.
-  A history can't begin with one, since the driver starts it fully rested.
+- A rest is judged by its length, unless `counts_as`? says `break`, `reduced`, `daily` or `weekly`.
+  **Mark a shortened rest as `daily` or `weekly`.** Its debt is then worked out, and later rests'
+  spare minutes repay it. A history can't begin with one, since the driver starts it fully rested.
 - A rest that's too short or too late to be a full daily rest or its last part is taken as reduced,
   if it can be, one is left and it isn't marked `break`.
+- A rest marked `reduced` is a reduced daily rest and uses one, however long it is. It's no weekly
+  rest, its spare minutes repay debts, and it gets a warning if it was late. The mark is refused if
+  the rules have no `reduce`, or no work comes before it. Unless the rest ends the history, it's also
+  refused if the rest is shorter than `to`, or none is left.
 - `debts` lists anything else that was still owed when the driver last worked, each with `minutes`
   and the time it's `due`.
 

@@ -1,11 +1,23 @@
 // Works out what the driver's recent history leaves for the tour.
+import json { Json }
 import ./clock { Instant }
 import ./debts { Debt, Occasion }
 import ./driver { Breach, Driver, Rest }
-import ./rules { Kind, Level, Role, Roles, Rules }
+import ./rules { Kind, Role, Roles, Rules }
 
-// A rest may say what it was recorded as. One that doesn't is judged by its length.
-pub type Activity = drive | work | rest(Level?)
+// What a past rest was recorded as. One with no mark is judged by its length.
+pub type Mark = only_break | reduced | daily | weekly
+
+pub Mark is Json { only_break as "break" }
+
+// Returns the kind of rest that the mark says was taken in full, in part or shortened.
+table Mark.kind(self) -> Kind? {
+  :only_break or :reduced => none
+  :daily                  => :daily
+  :weekly                 => :weekly
+}
+
+pub type Activity = drive | work | rest(Mark?)
 
 pub data Period { activity: Activity, until: Instant }
 
@@ -20,22 +32,29 @@ pub data History { from: Instant, periods: List<Period> = [], debts: List<Debt> 
 pub data Opening { driver: Driver, rested: Int, breaches: List<Breach> }
   where driver.has_worked or driver.is_fully_rested()
 
-// The rest that ends with this period is too short for what it was recorded as. One that comes
-// before any work can't even be a shortened rest or a part, since the driver starts fully rested.
-pub data TooShort { period: Size, is_before_work: Bool = false }
+// A rest that comes before any work can't be shortened, reduced or a part, since the driver starts
+// fully rested.
+pub type Mismatch = too_short | short_before_work | reduced_before_work | no_reducing | none_left
+
+// The rest in this period can't be what it was recorded as.
+pub data WrongMark { period: Size, mismatch: Mismatch }
 
 pub fn History.replay(self, rules: Rules) -> Opening {
+  @check_reduced_marks(rules)
   @check_first_rest(rules)
-  var driver = Driver.rested(rules, @from), rested = 0, recorded: Level? = none
+  var driver = Driver.rested(rules, @from), rested = 0, recorded: Mark? = none
   for index, period in @periods {
-    if period.activity is :rest(level) {
+    if period.activity is :rest(mark) {
       rested = period.until - driver.now
-      recorded = level else recorded
+      recorded = mark else recorded
       continue
     }
 
     if rested > 0 {
-      roles = roles_of(driver, rules, rested, recorded) else fail TooShort { period: index - 1 }
+      roles = roles_of(driver, rules, rested, recorded) catch mismatch {
+        fail WrongMark { period: index - 1, mismatch }
+      }
+
       take_rest(edit driver, rules, :history(index - 1), Rest { length: rested, roles })
     }
 
@@ -54,18 +73,27 @@ pub fn History.replay(self, rules: Rules) -> Opening {
   Opening { driver, rested, breaches }
 }
 
+// These are wrong even on a rest that's left for the plan to judge.
+fn History.check_reduced_marks(self, rules: Rules) {
+  first = @periods.find_where(period => period.activity == :rest(:reduced)) else return
+  if rules.daily_rest.reduce is none { fail WrongMark { period: first, mismatch: :no_reducing } }
+  if @periods[..first].all(period => period.activity is :rest(_)) {
+    fail WrongMark { period: first, mismatch: :reduced_before_work }
+  }
+}
+
 // Time off before any work leaves the driver fully rested, so it mustn't be recorded as less.
 fn History.check_first_rest(self, rules: Rules) {
-  var recorded: Level? = none, count = 0
+  var recorded: Mark? = none, count = 0
   for period in @periods {
-    :rest(level) = period.activity else break
-    recorded = level else recorded
+    :rest(mark) = period.activity else break
+    recorded = mark else recorded
     count += 1
   }
 
-  kind = Kind.all.first_where(each => recorded == each.level()) else return
+  kind = recorded?.kind() else return
   if @periods[count - 1].until - @from < rules.rest(kind).minimum {
-    fail TooShort { period: count - 1, is_before_work: true }
+    fail WrongMark { period: count - 1, mismatch: :short_before_work }
   }
 }
 
@@ -81,15 +109,21 @@ fn take_rest(edit driver: Driver, rules: Rules, occasion: Occasion, take rest: R
   driver.rest(rules, occasion, rest)
 }
 
-// Returns none if the rest can't be what it was recorded as.
-fn roles_of(driver: Driver, rules: Rules, length: Int, recorded: Level?) -> Roles? {
+// Fails if the rest can't be what it was recorded as.
+fn roles_of(driver: Driver, rules: Rules, length: Int, recorded: Mark?) -> Roles {
   var roles = Roles {}
-  if not driver.has_worked { return roles }
+  if not driver.has_worked or recorded is some(:only_break) { return roles }
+  if recorded is some(:reduced) {
+    if length < rules.daily_rest.need(:reduced) { fail Mismatch.too_short }
+    if not rules.daily_rest.can_reduce(driver.reduced_rests) { fail Mismatch.none_left }
+    return Roles { daily: :reduced }
+  }
+
   for kind in Kind.all {
-    if recorded is some(level) and not level.covers(kind) { continue }
-    is_recorded = recorded == kind.level()
+    if recorded is some(:daily) and kind is :weekly { continue }
+    is_recorded = recorded?.kind() == kind
     roles.of(kind) = role_of(driver, rules, kind, length, is_recorded)
-    if is_recorded and roles.of(kind) is :nothing { return none }
+    if is_recorded and roles.of(kind) is :nothing { fail Mismatch.too_short }
   }
 
   roles

@@ -36,9 +36,9 @@ test "a short rest counts as shortened only if it was recorded so" {
   expect replay([(:drive, 200), (:rest(:daily), 600), (:work, 1)]).driver.totals.daily == 0
   expect owed([(:drive, 200), (:rest(:daily), 600), (:work, 1)]) == [60]
   expect owed([(:drive, 200), (:rest(:weekly), 1500), (:work, 1)]) == [1200]
-  expect replay([(:drive, 200), (:rest(:weekly), 1439), (:work, 1)]) fails TooShort {
+  expect replay([(:drive, 200), (:rest(:weekly), 1439), (:work, 1)]) fails WrongMark {
     period: 1,
-    is_before_work: false,
+    mismatch: :too_short,
   }
 }
 
@@ -93,16 +93,63 @@ test "a short or late rest is reduced while one is left, rather than split or sh
   expect with_one_reduction(spent + [(:rest(:weekly), 1440)]) == (0, 0, 1260)
 }
 
+// Replays the steps under rules that allow three reduced rests.
+fn reducing(steps: [(Activity, Int)]) -> Opening { replay(steps, [], samples.with_allowances()) }
+
+test "a rest that's marked as reduced uses one, and is no weekly rest, however long it is" {
+  opening = reducing([(:drive, 60), (:rest(:reduced), each(540, 660, 5000)), (:work, 1)])
+  driver = opening.driver
+  expect (driver.reduced_rests, driver.totals.daily, driver.weekly.since) == (1, 0, utc(monday))
+  expect opening.breaches == []
+}
+
+test "a rest that's marked as reduced gets a warning if it was late" {
+  (duty, warnings) = each((900, 0), (901, 1))
+  opening = reducing([(:work, duty), (:rest(:reduced), 700), (:work, 1)])
+  expect opening.driver.reduced_rests == 1
+  expect opening.breaches.map(breach => breach.rule) == List.filled(warnings, :rest_in_time(:daily))
+}
+
+test "a reduced rest needs its length and one left, unless it's the plan's to judge" {
+  night: List<(Activity, Int)> = [(:work, 60), (:rest(:reduced), 700)]
+  four = night + night + night + night
+  expect reducing(four).driver.reduced_rests == 3
+  expect reducing(four + [(:work, 1)]) fails WrongMark { period: 7, mismatch: :none_left }
+
+  short: List<(Activity, Int)> = [(:work, 60), (:rest(:reduced), 539)]
+  expect reducing(short).driver.reduced_rests == 0
+  expect reducing(short + [(:work, 1)]) fails WrongMark { period: 1, mismatch: :too_short }
+  expect reducing(short + [(:rest(none), 1), (:work, 1)]).driver.reduced_rests == 1
+}
+
+test "a reduced rest needs a rule and earlier work, even at the end of the history" {
+  after: List<(Activity, Int)> = if each(false, true) { [(:work, 1)] } else { [] }
+  expect replay([(Activity.work, 60), (:rest(:reduced), 700)] + after) fails WrongMark {
+    period: 1,
+    mismatch: :no_reducing,
+  }
+
+  expect reducing([(Activity.rest(none), 60), (:rest(:reduced), 700)] + after) fails WrongMark {
+    period: 1,
+    mismatch: :reduced_before_work,
+  }
+}
+
 fn in_order(breaches: [Breach]) -> List<Text> {
   breaches.map(breach => "{breach.at} {breach.rule}").sorted()
 }
 
 // Returns what's worth counting about the history, to show that the random ones reach every case.
-fn agrees_with_the_model(seed: Int, unit: Int, variety: worlds.Variety) -> List<Str> {
+fn agrees_with_the_model(
+  seed: Int,
+  unit: Int,
+  variety: worlds.Variety,
+  marks_reduced: Bool,
+) -> List<Str> {
   rules = worlds.world(seed, unit, variety).tour.rules
-  history = worlds.any_history(seed + 1_000_000, unit)
+  history = worlds.any_history(seed + 1_000_000, unit, marks_reduced)
   past = history_model.judge(rules, history) catch refused {
-    expect history.replay(rules) fails TooShort { period, .. } and period == refused.period
+    expect history.replay(rules) fails WrongMark { period, .. } and period == refused.period
     return ["refused"]
   }
 
@@ -132,7 +179,7 @@ fn agrees_with_the_model(seed: Int, unit: Int, variety: worlds.Variety) -> List<
 
   expect (seed, Int(driver.break_parts_taken)) == (seed, parts)
 
-  cases: [(Str, Bool); 10] = [
+  cases: [(Str, Bool); 11] = [
     ("owed", past.owed.size > history.debts.size),
     ("repaid", not past.repaid.is_empty()),
     ("repaid late", past.breaches.any(breach => breach.rule is :repaid_in_time(_))),
@@ -141,6 +188,11 @@ fn agrees_with_the_model(seed: Int, unit: Int, variety: worlds.Variety) -> List<
     ("split", past.cycles.any(cycle => cycle.parts_taken > 0)),
     ("reduced", driver.reduced_rests > 1),
     ("reduced weekly", past.rests.has(Roles { daily: :reduced, weekly: :full })),
+    (
+      "marked reduced",
+      driver.reduced_rests > 0
+        and history.periods.any(period => period.activity == :rest(:reduced)),
+    ),
     ("extended", driver.is_day_extended),
     ("extended too far", past.breaches.any(breach => breach.rule is :extended_driving)),
   ]
@@ -149,11 +201,15 @@ fn agrees_with_the_model(seed: Int, unit: Int, variety: worlds.Variety) -> List<
 
 test "the model agrees on random histories: their totals, rests, debts and breaches" {
   set_time_limit(120s)
-  (variety, cases) = each((worlds.Variety.varied, 7), (worlds.Variety.with_allowances, 11))
+  (variety, marks_reduced, cases) = each(
+    (worlds.Variety.varied, false, 7),
+    (worlds.Variety.with_allowances, false, 11),
+    (worlds.Variety.with_allowances, true, 12),
+  )
   var reached = Set<Text>()
   for (unit, count) in [(1, 4000), (20, 300), (630, 60)] {
     for seed in 0..count {
-      for name in agrees_with_the_model(seed, unit, variety) { reached.add(name) }
+      for name in agrees_with_the_model(seed, unit, variety, marks_reduced) { reached.add(name) }
     }
   }
 
@@ -176,7 +232,7 @@ fn keeps_every_shortfall(seed: Int) -> Int {
     start = replace(edit now, run[run.size - 1].until)
     count += run.size
     marks = run.filter_map(period => if period.activity is :rest(mark) { mark } else { none })
-    kind = Kind.all.first_where(each => marks.last() == each.level()) else continue
+    kind = Kind.all.first_where(each => marks.last()?.name == each.name) else continue
     missing = rules.rest(kind).minimum - (now - start)
     if missing <= 0 { continue }
 

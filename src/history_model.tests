@@ -3,8 +3,8 @@
 import ./clock_model { week_of, week_start }
 import ./debts { Debt, Repayment, Source }
 import ./driver { Breach, Cycle, Rule }
-import ./history { History }
-import ./rules { Kind, Level, RestRule, Role, Roles, Rules }
+import ./history { History, Mark }
+import ./rules { Kind, RestRule, Role, Roles, Rules }
 import ./tape { Tape }
 
 pub data Past {
@@ -24,7 +24,7 @@ pub fn rule_for(rules: Rules, kind: Kind) -> RestRule {
   if kind is :daily { rules.daily_rest } else { rules.weekly_rest }
 }
 
-fn mark_for(kind: Kind) -> Level {
+fn mark_for(kind: Kind) -> Mark {
   if kind is :daily { :daily } else { :weekly }
 }
 
@@ -70,12 +70,18 @@ pub fn debt_of(rules: Rules, source: Source, role: Role, start: Int, end: Int) -
 pub fn judge(rules: Rules, history: History) -> Past {
   cycles = List.filled(2, Cycle { since: history.from })
   var past = Past { tape: Tape { from: history.from }, last_worked: history.from, cycles }
-  var mark: Level? = none
+  for index, period in history.periods {
+    if period.activity != :rest(:reduced) { continue }
+    has_worked = history.periods[..index].any(earlier => earlier.activity is :drive | :work)
+    if rules.daily_rest.reduce is none or not has_worked { fail Refused { period: index } }
+  }
+
+  var mark: Mark? = none
   for index, period in history.periods {
     start = past.tape.now()
-    if period.activity is :rest(level) {
+    if period.activity is :rest(marked) {
       past.tape.add(:resting, period.until - start)
-      if level is not none { mark = level }
+      if marked is not none { mark = marked }
       is_over = history.periods.get(index + 1)?.activity is not some(:rest(_))
       if is_over and not past.tape.has_worked_before(start) {
         for kind in Kind.all {
@@ -118,7 +124,7 @@ fn Past.judge_driving(edit self, rules: Rules, start: Int, end: Int) {
   }
 }
 
-fn Past.judge_rest(edit self, rules: Rules, period: Int, mark: Level?) {
+fn Past.judge_rest(edit self, rules: Rules, period: Int, mark: Mark?) {
   start = @last_worked
   end = @tape.now()
   if not @tape.has_worked_before(start) {
@@ -129,12 +135,18 @@ fn Past.judge_rest(edit self, rules: Rules, period: Int, mark: Level?) {
   var counted = max(rules.breaks.minimum, rules.repayment_after), left = List<Debt>()
   var roles = Roles {}
   for kind in Kind.all {
-    if mark == :only_break or (mark == :daily and kind is :weekly) { continue }
+    if mark == :only_break or (mark is some(:daily | :reduced) and kind is :weekly) { continue }
     is_marked = mark == mark_for(kind)
     rule = rule_for(rules, kind)
     cycle = copy @cycles[Int(kind)]
     may_reduce = reductions_left(rules, kind, @rests) > 0
-    role = role_of(rule, cycle.parts_taken, start - cycle.since, end - start, is_marked, may_reduce)
+    role = if mark == :reduced {
+      if not may_reduce or end - start < minutes_for(rule, :reduced) { fail Refused { period } }
+      Role.reduced
+    } else {
+      role_of(rule, cycle.parts_taken, start - cycle.since, end - start, is_marked, may_reduce)
+    }
+
     if kind is :daily { roles.daily = role } else { roles.weekly = role }
     if is_marked and role is :nothing { fail Refused { period } }
 

@@ -2,7 +2,7 @@
 import json { Json }
 import ./clock { Change, Instant, Zone }
 import ./debts { Debt }
-import ./history { History, Period }
+import ./history { History, Mark, Mismatch, Period }
 import ./quiet { QuietHours, TimeOfDay }
 import ./rules { BreakRule, DrivingLimits, Length, Level, Minutes, RestRule, Rules }
 import ./tour { Stop, Tour }
@@ -41,7 +41,7 @@ data HistoryEntry {
 }
 
 type Doing = drive | work | rest
-data PeriodEntry { activity: Doing, until: Text, zone: Text? = none, counts_as: Level? = none }
+data PeriodEntry { activity: Doing, until: Text, zone: Text? = none, counts_as: Mark? = none }
 data DebtEntry { minutes: Length, due: Text }
 
 data QuietEntry { from: Text, until: Text }
@@ -85,18 +85,25 @@ pub fn read_tour(source: [u8]) -> Tour {
   }
 
   opening = past.replay(rules) catch e {
-    reason: Text = if e.is_before_work {
-      "a short rest can't come first, since the driver is taken to be fully rested. "
-        + "Begin the history earlier, or list the debt in history.debts"
-    } else {
-      "the rest is too short to count as that under these rules"
-    }
-
-    fail Invalid { path: "history.periods[{e.period}].counts_as", reason }
+    fail Invalid { path: "history.periods[{e.period}].counts_as", reason: explain(e.mismatch) }
   }
 
   quiet_hours = file.quiet_hours.map(entry => read_quiet_hours(entry))
   Tour { rules, zones, opening, stops, quiet_hours }
+}
+
+fn explain(mismatch: Mismatch) -> Text {
+  match mismatch {
+    :too_short => "the rest is too short to count as that under these rules"
+    :short_before_work =>
+      "a short rest can't come first, since the driver is taken to be fully rested. "
+        + "Begin the history earlier, or list the debt in history.debts"
+    :reduced_before_work =>
+      "a reduced rest can't come first, since the driver is taken to be fully rested. "
+        + "Begin the history earlier"
+    :no_reducing => "can't be reduced, since rules.daily_rest has no reduce"
+    :none_left => "no reduced rest was left by then"
+  }
 }
 
 fn read_zones(entries: [ZoneEntry]) -> List<Zone> {
@@ -197,10 +204,10 @@ fn read_history(entry: HistoryEntry, zones: [Zone]) -> History {
       fail Invalid { path: "{path}.until", reason: "must be after the period begins" }
     }
 
-    if period.counts_as is some(level) and (period.activity is not :rest or level is :no_rest) {
+    if period.counts_as is not none and period.activity is not :rest {
       fail Invalid {
         path: "{path}.counts_as",
-        reason: "is for a rest, and must be break, daily or weekly",
+        reason: "is for a rest, and must be break, reduced, daily or weekly",
       }
     }
 

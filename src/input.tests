@@ -1,9 +1,11 @@
 import random
 import time
 import ./clock_model { offset_text, time_text }
+import ./driver { Rest }
 import ./planner
+import ./rules { Roles }
 import ./samples { utc }
-import ./timetable { Row, Timetable, plan_of }
+import ./timetable { Plan, Row, Timetable, plan_of }
 import ./worlds { World }
 
 const alps: [u8] = embed "../examples/alps.json"
@@ -46,11 +48,11 @@ test "a history has no gaps, and its rests are what they say" {
   expect complaint(`03-24 08:00"`, `03-24 08:00", "counts_as": "weekly"`)
     == "history.periods[1].counts_as: the rest is too short to count as that under these rules"
   expect complaint(`03-24 12:30"`, `03-24 12:30", "counts_as": "daily"`)
-    == "history.periods[2].counts_as: is for a rest, and must be break, daily or weekly"
+    == "history.periods[2].counts_as: is for a rest, and must be break, reduced, daily or weekly"
 }
 
 // The example's history, with a rest put before its first work, or in place of all its periods.
-fn with_first_rest(from: Str, counts_as: Level?, is_alone: Bool) -> Text {
+fn with_first_rest(from: Str, counts_as: Mark?, is_alone: Bool) -> Text {
   var file = json.decode_strict<File>(alps) catch _ { panic("the example is valid") }
   edit past = file.history else panic("the example has a history")
   past.periods.insert(0, PeriodEntry { activity: :rest, until: past.from, counts_as })
@@ -71,6 +73,26 @@ test "a history can't begin with a shortened rest, whose debt would be lost" {
   expect with_first_rest("2027-03-21 11:01", :weekly, is_alone)
     == "history.periods[0].counts_as: a short rest can't come first, since the driver is taken to "
       + "be fully rested. Begin the history earlier, or list the debt in history.debts"
+}
+
+test "only a past rest can be marked as reduced, and only if the rules and the history allow it" {
+  marked = alps.replace(`03-24 08:00"`, `03-24 08:00", "counts_as": "reduced"`)
+  expect read_tour(marked) fails Invalid {
+    path: "history.periods[1].counts_as",
+    reason: "can't be reduced, since rules.daily_rest has no reduce",
+  }
+
+  expect read_tour(
+    marked.replace(`"minimum": 660`, `"minimum": 660, "reduce": {"to": 540, "times": 0}`)
+  ) fails Invalid {
+    path: "history.periods[1].counts_as",
+    reason: "no reduced rest was left by then",
+  }
+
+  expect complaint(`03-24 08:00"`, `03-24 08:00", "counts_as": "none"`)
+    == "history.periods[1].counts_as: must be break, reduced, daily or weekly"
+  expect complaint(`"allows": "break"`, `"allows": "reduced"`)
+    == "stops[1].allows: must be none, break, daily or weekly"
 }
 
 test "a rule that's missing, misspelled or absurd is refused" {
@@ -210,10 +232,10 @@ fn history_entry(past: History, zones: [Zone]) -> HistoryEntry {
   var periods = List<PeriodEntry>()
   for index, period in past.periods {
     zone = zones[index % zones.size]
-    (activity, counts_as): (Doing, Level?) = match period.activity {
+    (activity, counts_as): (Doing, Mark?) = match period.activity {
       :drive => (:drive, none)
       :work => (:work, none)
-      :rest(level) => (:rest, level)
+      :rest(mark) => (:rest, mark)
     }
 
     periods.push(PeriodEntry {
@@ -299,10 +321,22 @@ fn can_be_history(found: Timetable) -> Bool {
   })
 }
 
+// Shortens a weekly rest, and repays it in a reduced rest that's as long as a full one or longer.
+fn owe_and_repay(edit plan: Plan, edit rng: random.Rng) {
+  at = rng.below(plan.size - 1)
+  cut = rng.between(2, 21)
+  plan[at] = Rest { length: 45 - cut, roles: Roles { daily: :full, weekly: :shortened(45 - cut) } }
+  plan[rng.between(at + 1, plan.size - 1)] = Rest {
+    length: 9 + cut,
+    roles: Roles { daily: :reduced },
+    repays: [:shortened(:stop(at), :weekly)],
+  }
+}
+
 test "a driver who follows a timetable is left as it says, once it's the history" {
   set_time_limit(300s)
   var reduced = 0, repaying = 0
-  for seed in 0..1000 {
+  for seed in 0..5000 {
     var world = worlds.with_few_fixed_times(seed), rng = random.new(seed)
     world.tour.rules.daily_rest = RestRule {
       ..world.tour.rules.daily_rest,
@@ -313,9 +347,14 @@ test "a driver who follows a timetable is left as it says, once it's the history
     tour = world.tour
     :found(first) = planner.plan(tour, 100_000_000) else continue
     var plan = plan_of(first, tour)
-    for _ in 0..200 {
+    for turn in 0..100 {
       var changed = copy plan
-      worlds.nudge(edit changed, edit rng, 1)
+      if turn < 10 {
+        owe_and_repay(edit changed, edit rng)
+      } else {
+        worlds.nudge(edit changed, edit rng, 1)
+      }
+
       found = timetable.follow(tour, changed) catch _ { continue }
       if replace(edit plan, changed) == plan or not can_be_history(found) { continue }
 
@@ -329,5 +368,5 @@ test "a driver who follows a timetable is left as it says, once it's the history
     }
   }
 
-  expect reduced > 0 and repaying > 0
+  expect reduced > 500 and repaying > 20
 }

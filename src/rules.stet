@@ -70,7 +70,7 @@ pub RestRule is Json
 
 pub type Kind = daily | weekly
 
-// The longest kind of time off that a place allows, or that a past rest was recorded as.
+// The longest kind of time off that a place allows.
 pub type Level = no_rest | only_break | daily | weekly
 
 pub Level is Json {

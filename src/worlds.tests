@@ -3,7 +3,7 @@ import random { Rng }
 import ./clock { Change, Zone }
 import ./clock_model { week }
 import ./debts { Debt }
-import ./history { Activity, History, Period }
+import ./history { Activity, History, Mark, Period }
 import ./history_model { Past }
 import ./quiet { QuietHours }
 import ./rules {
@@ -178,9 +178,9 @@ pub fn with_quiet_hours(seed: Int, unit: Int) -> World {
 }
 
 // Makes a long history, whose marks may be wrong.
-pub fn any_history(seed: Int, unit: Int) -> History {
+pub fn any_history(seed: Int, unit: Int, marks_reduced: Bool = false) -> History {
   var dice = Dice { rng: random.new(seed), unit }
-  dice.long_history(24)
+  dice.long_history(24, marks_reduced)
 }
 
 type Dice { rng: Rng, unit: Int }
@@ -278,14 +278,15 @@ fn Dice.debts(edit self, now: Int) -> List<Debt> {
 }
 
 // It's made from its end, which is close to the end of a week.
-fn Dice.long_history(edit self, most_periods: Int) -> History {
-  marks: [Level?; 6] = [none, none, :only_break, :daily, :daily, :weekly]
+fn Dice.long_history(edit self, most_periods: Int, marks_reduced: Bool = false) -> History {
+  var marks: List<Mark?> = [none, none, :only_break, :daily, :daily, :weekly]
+  if marks_reduced { marks.push(:reduced) }
   var periods = List<Period>(), from = @length(-12, 4), is_rest = @one_in(2)
   debts = @debts(from)
   for _ in 0..@rng.between(1, most_periods) {
     duty: Activity = if @one_in(3) { :work } else { :drive }
     periods.push(Period {
-      activity: if is_rest { :rest(marks[@rng.below(6)]) } else { duty },
+      activity: if is_rest { :rest(marks[@rng.below(marks.size)]) } else { duty },
       until: from,
     })
 

@@ -1086,3 +1086,42 @@ test "a rest that's marked as reduced has to be long enough" with scenarios {
     () => expect run_in_summer(allowing_rules, itinerary) == CommandResult { exit_code: 2, stderr }
   )
 }
+
+test "an overdue rest is reported when there's no plan" with scenarios {
+  itinerary = """
+    "history": \{"zone": "UK", "from": "2027-05-03 08:00",
+      "periods": [
+        \{"activity": "drive", "until": "2027-05-03 12:00"},
+        \{"activity": "rest", "until": "2027-05-04 08:00"},
+        \{"activity": "drive", "until": "2027-05-04 12:00"},
+        \{"activity": "rest", "until": "2027-05-05 08:00"},
+        \{"activity": "drive", "until": "2027-05-05 12:00"},
+        \{"activity": "rest", "until": "2027-05-06 08:00"},
+        \{"activity": "drive", "until": "2027-05-06 12:00"},
+        \{"activity": "rest", "until": "2027-05-07 08:00"},
+        \{"activity": "drive", "until": "2027-05-07 12:00"},
+        \{"activity": "rest", "until": "2027-05-08 08:00"},
+        \{"activity": "drive", "until": "2027-05-08 12:00"},
+        \{"activity": "rest", "until": "2027-05-09 18:00"},
+        \{"activity": "drive", "until": "2027-05-09 20:00"},
+        \{"activity": "rest", "until": "2027-05-10 08:00"}]},
+    "start": "2027-05-10 08:00",
+    "stops": [
+      \{"place": "York", "zone": "UK", "depart": "2027-05-10 08:00"},
+      \{"place": "Leeds", "zone": "UK", "drive": 120}]
+    """
+  stdout = """
+    No plan exists. However the rests are placed, the driver can't go on from York (stops[0]) to Leeds without breaking one of these:
+    - the fixed departure from York, Mon 2027-05-10 08:00 +01:00
+    - the time by which a daily rest is due
+    - the time by which a weekly rest is due
+
+    Warning: before the tour, the driver had already broken these.
+    - the time by which a weekly rest is due, by Sun 2027-05-09 20:00 +01:00
+    If a rest in the history was a shortened one, say so with counts_as.
+
+    """
+  with_tool(
+    () => expect run_in_summer(allowing_rules, itinerary) == CommandResult { exit_code: 1, stdout }
+  )
+}

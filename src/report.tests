@@ -223,20 +223,24 @@ fn Expected.warnings(self) -> List<Line> {
     }
   }
 
+  warning_lines(@tour, breaches)
+}
+
+fn warning_lines(tour: Tour, breaches: [Breach]) -> List<Line> {
   if breaches.is_empty() { return [] }
   var lines: List<Line> = [
     ["Warning: before the tour, the driver had already broken these."],
     ["If a rest in the history was a shortened one, say so with counts_as."],
   ]
   for breach in breaches {
-    lines.push(["- {@rule_text(breach.rule)}, by {@at_base(breach.at)}"])
+    lines.push(["- {rule_text(tour, breach.rule)}, by {shown(tour.rules.weeks.zone, breach.at)}"])
   }
 
   lines
 }
 
-fn Expected.rule_text(self, rule: Rule) -> Text {
-  limits = @tour.rules.driving
+fn rule_text(tour: Tour, rule: Rule) -> Text {
+  limits = tour.rules.driving
   match rule {
     :continuous_driving => "the limit of {span_text(limits.continuous)} on continuous driving"
     :extended_driving => "the limit of {span_text(limits.extend?.to else 0)} on daily driving"
@@ -328,6 +332,39 @@ test "all that's printed with quiet hours is the model's" {
 
   expect printed.any(text => text.contains("leaves Town 0") and text.contains("Warning"))
   expect printed.any(text => text.count("in quiet hours") > 1)
+}
+
+// Says whether no whole rest, however it's cut, was in time when the history's last work ended.
+fn was_overdue(world: World, kind: Kind) -> Bool {
+  past = world.past
+  rule = rule_for(world.tour.rules, kind)
+  cycle = past.cycles[Int(kind)]
+  var lengths: List<Int> = [rule.minimum]
+  if rule.shorten is some(shorten) { lengths.push(shorten.to) }
+  if cycle.parts_taken == rule.split.size - 1 { lengths.push(rule.split[cycle.parts_taken]) }
+  if reductions_left(world.tour.rules, kind, past.rests) > 0 {
+    lengths.push(history_model.minutes_for(rule, :reduced))
+  }
+
+  past.tape.has_worked_before(past.last_worked)
+    and not lengths.any(length => is_in_window(rule, past.last_worked - cycle.since, length))
+}
+
+test "with no plan, the reasons are followed by every past breach and overdue rest" {
+  set_time_limit(120s)
+  var seen = Set<List<Kind>>()
+  for seed in 0..3000 {
+    world = worlds.world(seed, 1, worlds.Variety.all[seed % 3])
+    :impossible(dead_end) = planner.plan(world.tour, 100_000_000) else continue
+    overdue = Kind.all.filter(kind => was_overdue(world, kind))
+    late = overdue.map(kind => Breach { rule: :rest_in_time(kind), at: world.past.last_worked })
+    printed = cells_of(describe(world.tour, :impossible(dead_end)))
+    expect (seed, printed[1 + dead_end.obstacles.size..].sorted())
+      == (seed, warning_lines(world.tour, world.past.breaches + late).sorted())
+    seen.add(overdue)
+  }
+
+  expect seen.size == 4
 }
 
 test "a search with no passes left doesn't say that there's no plan" {

@@ -50,9 +50,10 @@
 - A past breach that's over is a warning, and its minutes still count. A debt that can no longer be
   repaid in time rules the tour out.
 - A rest that was overdue before the tour has to be taken before setting off, and is reported as a
-  past breach. It's overdue if no whole rest, however shortened, was in time when the history's last
-  work ended, nor a reduced one if one was left. That's so even if parts that add up to less than
-  the minimum could still have been. An overdue rest may itself be reduced, if one is left.
+  past breach, with a plan or with "No plan exists". It's overdue if no whole rest, however shortened,
+  was in time when the history's last work ended, nor a reduced one if one was left. That's so even if
+  parts that add up to less than the minimum could still have been. An overdue rest may itself be
+  reduced, if one is left.
 - A tour may end only where the next daily and weekly rests and the repayment of all that's owed fit
   together. The rest on arrival may be of any kind. Those after it aren't shortened, reduced or
   newly split, each counts as all that the one before it did and more, and a minute of work parts

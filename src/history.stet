@@ -32,6 +32,12 @@ pub data History { from: Instant, periods: List<Period> = [], debts: List<Debt> 
 pub data Opening { driver: Driver, rested: Int, breaches: List<Breach> }
   where driver.has_worked or driver.is_fully_rested()
 
+// Returns a breach for each kind of rest that's already late, whatever the plan does about it.
+pub fn Opening.overdue_rests(self, rules: Rules) -> List<Breach> {
+  overdue = Kind.all.filter(kind => @driver.is_overdue(rules, kind))
+  overdue.map(kind => Breach { rule: :rest_in_time(kind), at: @driver.now })
+}
+
 // A rest that comes before any work can't be shortened, reduced or a part, since the driver starts
 // fully rested.
 pub type Mismatch = too_short | short_before_work | reduced_before_work | no_reducing | none_left

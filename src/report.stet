@@ -29,7 +29,10 @@ pub fn describe(tour: Tour, outcome: Outcome) -> Text {
         past_breaches(tour, timetable.past_breaches),
       ]
     }
-    :impossible(dead_end) => [explain(tour, dead_end), past_breaches(tour, tour.opening.breaches)]
+    :impossible(dead_end) => [
+      explain(tour, dead_end),
+      past_breaches(tour, tour.opening.breaches + tour.opening.overdue_rests(tour.rules)),
+    ]
     :gave_up(:effort) => ["The search gave up. A plan may still exist: try a larger --effort.\n"]
     :gave_up(:precision) => [
       "The search gave up. It found no plan, and couldn't show that none exists.\n",

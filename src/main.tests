@@ -1125,3 +1125,77 @@ test "an overdue rest is reported when there's no plan" with scenarios {
     () => expect run_in_summer(allowing_rules, itinerary) == CommandResult { exit_code: 1, stdout }
   )
 }
+
+test "a tour with days to spare shortens no rest" with scenarios {
+  itinerary = """
+    "start": "2027-05-06 08:00",
+    "stops": [
+      \{"place": "London", "zone": "UK"},
+      \{"place": "Warwick", "zone": "UK", "drive": 150, "allows": "break"},
+      \{"place": "Kendal", "zone": "UK", "drive": 210, "allows": "daily"},
+      \{"place": "Stirling", "zone": "UK", "drive": 150, "allows": "weekly"},
+      \{"place": "Inverness", "zone": "UK", "drive": 120, "allows": "daily"},
+      \{"place": "Lairg", "zone": "UK", "drive": 90, "allows": "break"},
+      \{"place": "Thurso", "zone": "UK", "drive": 150, "allows": "daily",
+       "depart": "2027-05-16 08:00"},
+      \{"place": "Wick", "zone": "UK", "drive": 120}]
+    """
+  stdout = """
+    Plan found. The tour ends Sun 2027-05-16 10:00 +01:00.
+
+    From                         To                           Length  Cont.   Day  Week  2 weeks  Owed  Activity
+    Thu 2027-05-06 08:00 +01:00  Thu 2027-05-06 10:30 +01:00    2:30   2:30  2:30  2:30     2:30  0:00  drive London to Warwick
+    Thu 2027-05-06 10:30 +01:00  Thu 2027-05-06 11:15 +01:00    0:45   0:00  2:30  2:30     2:30  0:00  break at Warwick
+    Thu 2027-05-06 11:15 +01:00  Thu 2027-05-06 14:45 +01:00    3:30   3:30  6:00  6:00     6:00  0:00  drive Warwick to Kendal
+    Thu 2027-05-06 14:45 +01:00  Thu 2027-05-06 15:30 +01:00    0:45   0:00  6:00  6:00     6:00  0:00  break at Kendal
+    Thu 2027-05-06 15:30 +01:00  Thu 2027-05-06 18:00 +01:00    2:30   2:30  8:30  8:30     8:30  0:00  drive Kendal to Stirling
+    Thu 2027-05-06 18:00 +01:00  Mon 2027-05-10 10:00 +01:00   88:00   0:00  0:00  0:00     8:30  0:00  weekly rest at Stirling
+    Mon 2027-05-10 10:00 +01:00  Mon 2027-05-10 12:00 +01:00    2:00   2:00  2:00  2:00    10:30  0:00  drive Stirling to Inverness
+    Mon 2027-05-10 12:00 +01:00  Mon 2027-05-10 13:30 +01:00    1:30   3:30  3:30  3:30    12:00  0:00  drive Inverness to Lairg
+    Mon 2027-05-10 13:30 +01:00  Mon 2027-05-10 14:15 +01:00    0:45   0:00  3:30  3:30    12:00  0:00  break at Lairg
+    Mon 2027-05-10 14:15 +01:00  Mon 2027-05-10 16:45 +01:00    2:30   2:30  6:00  6:00    14:30  0:00  drive Lairg to Thurso
+    Mon 2027-05-10 16:45 +01:00  Sun 2027-05-16 08:00 +01:00  135:15   0:00  0:00  6:00    14:30  0:00  daily rest at Thurso
+    Sun 2027-05-16 08:00 +01:00  Sun 2027-05-16 10:00 +01:00    2:00   2:00  2:00  8:00    16:30  0:00  drive Thurso to Wick
+
+    The next daily rest, of 11:00, has to begin by Sun 2027-05-16 21:00 +01:00.
+    The next weekly rest, of 45:00, has to begin by Sun 2027-05-16 10:00 +01:00.
+    Extended days left this week: 2 of 2.
+    Reduced daily rests left: 3 of 3.
+
+    """
+  with_tool(() => expect run_in_summer(allowing_rules, itinerary) == CommandResult { stdout })
+}
+
+test "a tour with days to spare reduces no rest" with scenarios {
+  itinerary = """
+    "start": "2027-05-08 08:00",
+    "stops": [
+      \{"place": "London", "zone": "UK", "depart": "2027-05-08 08:00"},
+      \{"place": "Chester", "zone": "UK", "drive": 210, "allows": "daily"},
+      \{"place": "Kendal", "zone": "UK", "drive": 90, "allows": "weekly"},
+      \{"place": "Carlisle", "zone": "UK", "drive": 60, "allows": "daily"},
+      \{"place": "Stirling", "zone": "UK", "drive": 120, "allows": "break",
+       "depart": "2027-05-18 10:00"},
+      \{"place": "Oban", "zone": "UK", "drive": 120}]
+    """
+  stdout = """
+    Plan found. The tour ends Tue 2027-05-18 12:00 +01:00.
+
+    From                         To                           Length  Cont.   Day  Week  2 weeks  Owed  Activity
+    Sat 2027-05-08 08:00 +01:00  Sat 2027-05-08 11:30 +01:00    3:30   3:30  3:30  3:30     3:30  0:00  drive London to Chester
+    Sat 2027-05-08 11:30 +01:00  Sat 2027-05-08 12:15 +01:00    0:45   0:00  3:30  3:30     3:30  0:00  break at Chester
+    Sat 2027-05-08 12:15 +01:00  Sat 2027-05-08 13:45 +01:00    1:30   1:30  5:00  5:00     5:00  0:00  drive Chester to Kendal
+    Sat 2027-05-08 13:45 +01:00  Tue 2027-05-18 06:15 +01:00  232:30   0:00  0:00  0:00     0:00  0:00  weekly rest at Kendal
+    Tue 2027-05-18 06:15 +01:00  Tue 2027-05-18 07:15 +01:00    1:00   1:00  1:00  1:00     1:00  0:00  drive Kendal to Carlisle
+    Tue 2027-05-18 07:15 +01:00  Tue 2027-05-18 09:15 +01:00    2:00   3:00  3:00  3:00     3:00  0:00  drive Carlisle to Stirling
+    Tue 2027-05-18 09:15 +01:00  Tue 2027-05-18 10:00 +01:00    0:45   0:00  3:00  3:00     3:00  0:00  break at Stirling
+    Tue 2027-05-18 10:00 +01:00  Tue 2027-05-18 12:00 +01:00    2:00   2:00  5:00  5:00     5:00  0:00  drive Stirling to Oban
+
+    The next daily rest, of 11:00, has to begin by Tue 2027-05-18 19:15 +01:00.
+    The next weekly rest, of 45:00, has to begin by Mon 2027-05-24 06:15 +01:00.
+    Extended days left this week: 2 of 2.
+    Reduced daily rests left: 3 of 3.
+
+    """
+  with_tool(() => expect run_in_summer(allowing_rules, itinerary) == CommandResult { stdout })
+}

@@ -1,3 +1,4 @@
+import random
 import ./brute_force
 import ./model
 import ./worlds
@@ -562,4 +563,45 @@ test "the coach stands no longer at a stop with no bed, if it could have stayed 
 // An earlier wait for a fixed departure may be the one that gets shorter.
 fn waits_less(world: worlds.World, rests: Plan, wait: model.Span) -> Bool {
   not (model.travel(world, rests) else panic("the plan is legal")).spans.has(wait)
+}
+
+// A week or two of driving under the European rules, with days to spare before a fixed departure.
+fn with_days_to_spare(seed: Int) -> Tour {
+  var rng = random.new(seed), stops = List<Stop>()
+  start = utc("2027-03-01 08:00") + 1440 * rng.below(7)
+  levels: [rules.Level; 5] = [:only_break, :daily, :daily, :weekly, :weekly]
+  for _ in 0..rng.between(1, 2) {
+    for _ in 0..rng.between(4, 7) {
+      stops.push(leg(30 * rng.between(2, 8), levels[rng.below(5)]))
+    }
+
+    stops[stops.size - 1].depart = start + stops.size * 1440 + 30 * rng.below(240)
+  }
+
+  tour_of(stops + [leg(120)], history: History { from: start }, rules: with_allowances())
+}
+
+fn shortened_rests(tour: Tour) -> Int {
+  plan_of(timetable_of(tour), tour).count(rest => rest.roles.shortens_any())
+}
+
+test "nothing is shortened or spent, if a plan is found under rules that don't allow it" {
+  set_time_limit(300s)
+  var unshortened = 0, unspent = 0
+  for seed in 0..300 {
+    tour = with_days_to_spare(seed)
+    var stricter = copy tour
+    stricter.rules.weekly_rest.shorten = none
+    if plan(stricter, plenty) is not :found(_) { continue }
+    unshortened += 1
+    expect (seed, shortened_rests(tour)) == (seed, 0)
+
+    stricter.rules.daily_rest.reduce = none
+    stricter.rules.driving.extend = none
+    if plan(stricter, plenty) is not :found(_) { continue }
+    unspent += 1
+    expect (seed, rows_with_allowances(tour)) == (seed, 0)
+  }
+
+  expect unshortened > unspent > 100
 }

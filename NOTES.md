@@ -24,12 +24,21 @@
    allow, counting the history.
 9. Without `quiet_hours`, no stop is held and nothing is said about them.
 10. The coach never leaves an overnight stop in quiet hours without my being told.
+11. Before any hold for quiet hours, no shortened rest could be a minute longer by taking that minute
+    from another stay, with every other rest counting as it does.
+12. Before any hold for quiet hours, no stay at a `break` stop is longer than a whole break, if the
+    extra time could legally be spent at the overnight stop before it.
 
 ## Other rules
 - A break counts by its length alone. One that's long enough is a whole break, even if it would have
   been more useful as a first part. A break can be split, but not shortened.
 - A plan may count a long rest as less than it could be, so as to leave minutes to repay a debt.
 - The same minutes count toward a break, a daily rest and a weekly rest at once.
+- A shortened rest takes first from the stay with the most to spare. It may use up a break that isn't
+  needed, but not minutes that repay another debt.
+- In rule 12, a whole break is `breaks.minimum`, even after a first part.
+- A first rest that's only in time if it's shortened or reduced is cut, though rules without that
+  would call it overdue and give a plan with a warning.
 - A debt is repaid in one block, added to a later rest.
 - In the tour, any debt is repaid only at a stop that allows `daily` or `weekly`. The place decides,
   so time off there may repay even if it counts only as a break. A stay at a `break` stop may be

@@ -8,7 +8,7 @@ stops, the driver's recent history, the time zones and every rule. No law is bui
 
 That prints [examples/alps.out](examples/alps.out): a timetable in local times with running totals,
 each debt of rest with its deadline, and when the next rests are due. Give `-` to read standard
-input. `--effort N` lets the search take N million steps. The default of 2000 lasts a few seconds.
+input. `--effort N` lets each search take N million steps, and the default is 2000.
 
 | Exit code | Meaning |
 |-|-|
@@ -107,10 +107,20 @@ but not `until`, and may run over midnight.
 ## The search
 It goes stop by stop, choosing what each rest counts as. Rests' lengths stay open as constraints
 until the end, so every minute is considered without being tried. It prefers the least shortening,
-then the fewest allowances of both kinds together, then the earliest end, then the least stopping. On
-a large tour it drops unpromising choices. On any tour, it first tries only a few lengths for a
-shortened rest, and lengthens that afterward as far as the rest of the plan allows. So its plan is
+then the fewest allowances of both kinds together, then the earliest end, then the least stopping. It
+drops unpromising choices, and first tries only a few lengths for a shortened rest, so its plan is
 legal but may not be the best. "No plan exists" only comes from a pass that dropped nothing.
+
+These hold of every plan, before any hold for quiet hours.
+- **Nothing is cut without need.** If the search finds a plan when it may shorten nothing, no rest is
+  shortened. If it finds one when it may also spend no allowance, none is spent. So a plan that does
+  either takes up to two more searches, each with the whole `--effort`. There's no limit on the size
+  of tour, but if one of those gives up, the plan already found is printed, and nothing is said.
+- **A shortened rest gets what other stays can spare.** It couldn't be a minute longer by taking that
+  minute from another stay, with every other rest counting as it does.
+- **Spare time is spent at the hotel.** No stay at a `break` stop is longer than a whole break, and
+  there's no wait on duty, if the extra time could legally be spent at the overnight stop before it.
+  If there's none, it's spent before setting off.
 
 A month's tour usually takes under a second. The default effort covers a few thousand stops, or
 about 600 if the tour needs an allowance. Ruling out a month's tour that has few fixed times and

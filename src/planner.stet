@@ -5,6 +5,7 @@ import ./holding
 import ./moves { Budget, Settings }
 import ./polish
 import ./search { DeadEnd, Pass }
+import ./thrift
 import ./timetable { Timetable }
 import ./tour { Tour }
 
@@ -31,13 +32,16 @@ pub fn plan(tour: Tour, effort: Int) -> Outcome {
 
   var budget = Budget { left: effort }
   match choose(tour, edit budget) {
-    :found(chosen) => :found(holding.until_morning(tour, chosen, edit budget))
+    :found(first) => {
+      chosen = polish.with_time_shared(tour, thrift.least_costly(tour, first, effort))
+      :found(holding.until_morning(tour, chosen, edit budget))
+    }
     :impossible(dead_end) => :impossible(blame.with_fixed_times(tour, dead_end, edit budget))
     :gave_up(limit) => :gave_up(limit)
   }
 }
 
-// This takes no notice of quiet hours.
+// Returns the first plan that a pass finds. This takes no notice of quiet hours.
 pub fn choose(tour: Tour, edit budget: Budget) -> Outcome {
   claim if result is :found(found) { found.is_legal(tour) }
   claim if result is :impossible(_) { last conclusion returned some(:impossible(_)) }

@@ -605,3 +605,13 @@ test "nothing is shortened or spent, if a plan is found under rules that don't a
 
   expect unshortened > unspent > 100
 }
+
+test "a first rest that's only in time if it's cut isn't made late, so as to cut nothing" {
+  (allowing, role) =
+    each((european(), rules.Role.shortened(600)), (with_allowances(), rules.Role.reduced))
+  from = utc("2027-03-01 06:00")
+  history = History { from, periods: [Period { activity: :work, until: from + 840 }] }
+  tour = tour_of([leg(61)], history: history, rules: allowing)
+  found = timetable_of(tour)
+  expect plan_of(found, tour)[0].roles.daily == role and found.past_breaches == []
+}

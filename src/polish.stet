@@ -2,22 +2,41 @@
 // the tour can spare to shortened rests and hotels. A change is only kept if the plan stays legal.
 import ./debts { Debt }
 import ./rules { Kind, Length }
-import ./timetable { Plan, Row, Timetable }
+import ./timetable { Plan, Row, Timetable, plan_of }
 import ./tour { Tour }
 
 // The plan has to be legal.
 pub fn improved(tour: Tour, take plan: Plan) -> Timetable {
   claim result.is_legal(tour)
 
-  // A smaller debt or a longer night may make room for more. Nothing is undone, so this ends.
+  give_credit(tour, edit plan)
+  checked(tour, plan)
+}
+
+// Moves spare time from one stay to another, until no shortened rest or hotel can take any more.
+pub fn with_time_shared(tour: Tour, found: Timetable) -> Timetable {
+  claim result.is_legal(tour)
+
+  var plan = plan_of(found, tour)
+  loop {
+    before = copy plan
+    for at in 0..plan.size {
+      for kind in Kind.all { borrow(tour, edit plan, at, kind) }
+    }
+
+    leave_hotels_later(tour, edit plan)
+    if plan == before { return checked(tour, plan) }
+    give_credit(tour, edit plan)
+  }
+}
+
+// A smaller debt may leave room to lengthen another rest. No change is undone, so the rounds end.
+fn give_credit(tour: Tour, edit plan: Plan) {
   loop {
     before = copy plan
     improve_each_rest(tour, edit plan)
-    has_moved = leave_hotels_later(tour, edit plan)
-    if plan == before or not (has_moved or plan.any(rest => rest.roles.shortens_any())) { break }
+    if plan == before or not plan.any(rest => rest.roles.shortens_any()) { break }
   }
-
-  checked(tour, plan)
 }
 
 fn improve_each_rest(tour: Tour, edit plan: Plan) {
@@ -26,10 +45,6 @@ fn improve_each_rest(tour: Tour, edit plan: Plan) {
     for supply in [Supply.itself, :delay] {
       for kind in Kind.all { _ = lengthen(tour, edit plan, at, kind, supply) }
     }
-  }
-
-  for at in 0..plan.size {
-    for kind in Kind.all { borrow(tour, edit plan, at, kind) }
   }
 
   var owed = checked(tour, plan).driver.ledger.by_deadline()
@@ -76,7 +91,7 @@ fn count_in_full(tour: Tour, edit plan: Plan, at: Size, kind: Kind) {
 }
 
 // Returns how many times the plan passes the daily limit.
-fn extended_days(tour: Tour, plan: Plan) -> Int {
+pub fn extended_days(tour: Tour, plan: Plan) -> Int {
   var driven = tour.opening.driver.totals.daily, count = 0
   for at, stop in tour.stops {
     if driven <= tour.rules.driving.daily < driven + stop.drive { count += 1 }
@@ -149,10 +164,8 @@ fn repay(tour: Tour, edit plan: Plan, at: Size, edit owed: List<Debt>) {
 }
 
 // The search puts each leg in a week before it shares out spare time, so it may leave the coach
-// standing where there's no bed. This moves that time to the night before, or else to the first
-// stop, and says whether it moved any.
-fn leave_hotels_later(tour: Tour, edit plan: Plan) -> Bool {
-  var has_moved = false
+// standing where there's no bed. That time goes to the night before, or else to the first stop.
+fn leave_hotels_later(tour: Tour, edit plan: Plan) {
   for row in checked(tour, plan).rows {
     var left = idle_without_bed(tour, row)
     if left <= 0 { continue }
@@ -166,16 +179,10 @@ fn leave_hotels_later(tour: Tour, edit plan: Plan) -> Bool {
         if row.activity is :rest(_) { changed[row.stop].length -= step }
       })
 
-      if is_legal {
-        has_moved = true
-        left -= step
-      }
-
+      if is_legal { left -= step }
       step = min(if is_legal { step } else { step / 2 }, left)
     }
   }
-
-  has_moved
 }
 
 // Returns the minutes of a wait on duty, or those beyond a whole break at a stop for breaks.

@@ -1,12 +1,7 @@
 # Notes
 
 ## Open questions
-- Holding the coach for quiet hours can break rules 1, 2, 3, 5 or 8, or miss an `arrive_by`. Those
-  win: the coach isn't held there, and I'm told. Should the plan be chosen with quiet hours in mind
-  instead? An earlier weekly rest, or a later night's spare hours, would often make room. It matters
-  on long tours: about a quarter of their nights still end in quiet hours.
-- A hold can cut the stay before a fixed departure until it's only legal as a reduced or shortened
-  rest. The rules allow that, so the coach is held. Should it leave early instead?
+None.
 
 ## Rules that must always hold
 1. A timetable never has me drive past the continuous, daily, weekly or two-week limit, counting
@@ -63,6 +58,7 @@
   was in time when the history's last work ended, nor a reduced one if one was left. That's so even if
   parts that add up to less than the minimum could still have been. An overdue rest may itself be
   reduced, if one is left.
+- At a stop that allows no rest, the coach only waits for a `depart`, and never for a new week.
 - A tour may end only where the next daily and weekly rests and the repayment of all that's owed fit
   together. The rest on arrival may be of any kind. Those after it aren't shortened, reduced or
   newly split, each counts as all that the one before it did and more, and a minute of work parts
@@ -85,6 +81,10 @@
 - If the clocks skip the time at which weeks begin, the week begins when they jump. If they show it
   twice, it begins the first time.
 - Quiet hours never change whether a plan is found. `"quiet_hours": null` is the same as none.
+- A hold is made even if the stay that it cuts is then only legal as a reduced or shortened rest, or
+  it costs a later shortened rest or an allowance. Nothing says that quiet hours were the cause.
+- Time off at the first stop, before the driver has worked, is `off duty` however long it is. So that
+  stop isn't held, and gets no line on quiet hours.
 - If the holds aren't legal all together, each is made in its turn if the timetable is legal with it
   and those before it. A stop that can't be held until the quiet hours end isn't held at all.
 - After a hold, each rest counts as it did and repays what it did, if that's still legal. If it isn't,

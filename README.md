@@ -126,6 +126,17 @@ A month's tour usually takes under a second. The default effort covers a few tho
 about 600 if the tour needs an allowance. Ruling out a month's tour that has few fixed times and
 misses its end by a day or two takes far longer, and with allowances the search may give up on it.
 
+## Limits
+- A history can't mark a first part, or say which debt a rest repaid. So a driver who followed a
+  timetable that relied on either may later get a warning, or be told that no plan exists.
+- A debt that's past its deadline rules out every tour, even if the rest that ends the history is long
+  enough to repay it late.
+- A warning's time is when the rule could no longer be kept, which may be before its deadline.
+- Rarely, a stop that was held for quiet hours is shown as only a break.
+- Giving up usually takes 10 to 25 seconds with the default effort, and longer in step with `--effort`.
+  It can happen even on a week's tour. Each of the two searches under stricter rules can take as long
+  again, and a plan is then still printed.
+
 ## What's proved, and what's tested
 **Checked on every run.** The search isn't proved. A separate check follows each plan from start to
 finish and makes the timetable, and does so again after a hold for quiet hours. Only a timetable that
@@ -171,12 +182,14 @@ tested. The terms are in [src/legality.stet](src/legality.stet).
 |-|-|
 | Reading the input, including the day and time at which weeks begin | Random tours are written in local times and read back. Refusals have examples. |
 | Accepting every valid local time | It's compared with reading the clock every minute. |
-| Judging the history: the totals, rests, debts and used allowances that it leaves | It's compared with a model, on long random histories with marked, short and late rests. |
+| Judging the history: the totals, rests, debts and used allowances that it leaves | It's compared with a model, on long random histories with marked, short and late rests. Random timetables with at most one debt and no split daily rest are entered as histories, and have to leave the same windows and reduced rests, and no warning. |
 | That the check accepts every legal plan | It's compared with a minute-by-minute model, on small random tours. |
 | That the next rests and the debts left at the end can all be in time together, which is checked on every run | The check and the search are compared with trying every set of debts in every later rest. |
 | Finding plans, and that "No plan exists" is true | They're compared with brute force, on tours of up to five stops, including ones where a debt could be repaid but for the lack of a bed, and of up to ten stops with barely enough allowances. Tours of 30 legs, without allowances, are built around a known plan. A search that skips choices has to own up to it. |
-| Ranking plans | A search that skips no choice is compared with brute force. So is the plan that's printed, on small tours with allowances and no shortening. A few large tours are tested to spend no needless allowance. Without quiet hours, it's tested that no shortened rest could be a minute longer if every other rest stays as it is. It may still be cut by hours that a later stop has to spare. |
+| Ranking plans | A search that skips no choice is compared with brute force. So is the plan that's printed, on small tours with allowances and no shortening. A few large tours are tested to spend no needless allowance. |
+| That nothing is cut without need | Random tours with days to spare are planned again without `shorten`, and without allowances. |
+| That shortened rests and hotels get the spare time | On random tours of up to ten legs, the model has to refuse every move of a minute to a shortened rest, and of any time from a long break or a wait to the hotel. |
 | Which stops are held for quiet hours, and for how long | It's compared with a model on small random tours, as far as the first hold that changes what a rest counts as or repays. Clashes with fixed times, needed rests and the weekly limit have examples. |
 | All that's printed for a plan, including the Owed column, the debts that each row names, the next rests, the allowances left, the lines on quiet hours and the warnings | Every cell and line is compared with the model's, on random tours. |
-| The reasons given when there's no plan | On random tours, the driver is still stuck without the later fixed times that aren't named. The rules that are named have only examples. |
+| The reasons given when there's no plan | On random tours, the driver is still stuck without the later fixed times that aren't named. The rules that are named have only examples. The warnings after them are compared with the model's. |
 | The exit codes | They have examples. |

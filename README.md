@@ -133,6 +133,7 @@ misses its end by a day or two takes far longer, and with allowances the search 
   enough to repay it late.
 - A warning's time is when the rule could no longer be kept, which may be before its deadline.
 - Rarely, a stop that was held for quiet hours is shown as only a break.
+- Rarely, a timetable shows a rest on arrival that the plan could end without.
 - Giving up usually takes 10 to 25 seconds with the default effort, and longer in step with `--effort`.
   It can happen even on a week's tour. Each of the two searches under stricter rules can take as long
   again, and a plan is then still printed.

@@ -1,5 +1,9 @@
 // These tests run the real main on a simulated machine.
 import server/scenarios { CommandResult, run_command }
+import ./cases/given {
+  repaid_in_three_weeks, run_tour, shortened_nights, three_reduced_nights, two_extended_days,
+  uk_in_summer, uk_in_winter, unsplit_breaks, unsplit_nights,
+}
 
 const alps: [u8] = embed "../examples/alps.json"
 const alps_timetable: [u8] = embed "../examples/alps.out"
@@ -114,39 +118,6 @@ test "mistakes in the input exit with 2" with scenarios {
   })
 }
 
-// Runs a tour in the UK. `rests` has the rules for breaks, daily rests and repayment, and
-// `itinerary` has the history, the start and the stops.
-fn run_in_uk(rests: Str, itinerary: Str) -> CommandResult {
-  input = """
-    \{"zones": [\{"name": "UK", "offset": "+00:00"}],
-     "rules": \{
-       "driving": \{"continuous": 270, "daily": 540, "weekly": 3360, "two_weeks": 5400},
-       "week_starts": \{"day": "monday", "time": "00:00", "zone": "UK"},
-       "weekly_rest": \{"minimum": 2700, "start_within": 8640,
-                       "shorten": \{"to": 1440, "repay_by": \{"weeks_after": 3}}},
-       {rests}},
-     {itinerary}}
-    """
-  run_command("-", input: input)
-}
-
-const whole_rests = """
-  "breaks": \{"minimum": 45},
-  "daily_rest": \{"minimum": 660, "start_within": 1440},
-  "repayment_after": 540
-  """
-
-const split_rests = """
-  "breaks": \{"minimum": 45, "split": [15, 30]},
-  "daily_rest": \{"minimum": 660, "finish_within": 1440, "split": [180, 540]}
-  """
-
-const short_nights = """
-  "breaks": \{"minimum": 45, "split": [15, 30]},
-  "daily_rest": \{"minimum": 660, "finish_within": 1440,
-                 "shorten": \{"to": 540, "repay_by": \{"weeks_after": 1}}}
-  """
-
 test "a debt is repaid at the hotel, and not at the services after it" with scenarios {
   itinerary = """
     "history": \{"zone": "UK", "from": "2027-01-10 08:00",
@@ -176,7 +147,15 @@ test "a debt is repaid at the hotel, and not at the services after it" with scen
     The next weekly rest, of 45:00, has to begin by Sat 2027-01-16 08:00 +00:00.
 
     """
-  with_tool(() => expect run_in_uk(whole_rests, itinerary) == CommandResult { stdout })
+  with_tool(() => {
+    result = run_tour(
+      itinerary,
+      zones: uk_in_winter,
+      breaks: unsplit_breaks,
+      daily_rest: `{"minimum": 660, "start_within": 1440}`,
+    )
+    expect result == CommandResult { stdout }
+  })
 }
 
 test "no plan exists if only a stop for breaks could repay a debt in time" with scenarios {
@@ -194,9 +173,15 @@ test "no plan exists if only a stop for breaks could repay a debt in time" with 
     - the deadline for the debt from history.debts[0]
 
     """
-  with_tool(
-    () => expect run_in_uk(whole_rests, itinerary) == CommandResult { exit_code: 1, stdout }
-  )
+  with_tool(() => {
+    result = run_tour(
+      itinerary,
+      zones: uk_in_winter,
+      breaks: unsplit_breaks,
+      daily_rest: `{"minimum": 660, "start_within": 1440}`,
+    )
+    expect result == CommandResult { exit_code: 1, stdout }
+  })
 }
 
 test "a long stay at a stop for breaks leaves a debt owed" with scenarios {
@@ -225,7 +210,10 @@ test "a long stay at a stop for breaks leaves a debt owed" with scenarios {
     The next weekly rest, of 45:00, has to begin by Sat 2027-01-16 08:00 +00:00.
 
     """
-  with_tool(() => expect run_in_uk(split_rests, itinerary) == CommandResult { stdout })
+  with_tool(() => {
+    result = run_tour(itinerary, zones: uk_in_winter, repayment_after: none)
+    expect result == CommandResult { stdout }
+  })
 }
 
 test "a break repays a debt at a stop that allows a daily rest" with scenarios {
@@ -254,7 +242,10 @@ test "a break repays a debt at a stop that allows a daily rest" with scenarios {
     The next weekly rest, of 45:00, has to begin by Sat 2027-01-16 08:00 +00:00.
 
     """
-  with_tool(() => expect run_in_uk(split_rests, itinerary) == CommandResult { stdout })
+  with_tool(() => {
+    result = run_tour(itinerary, zones: uk_in_winter, repayment_after: none)
+    expect result == CommandResult { stdout }
+  })
 }
 
 test "a short night is repaid the next night, and not during lunch" with scenarios {
@@ -290,7 +281,11 @@ test "a short night is repaid the next night, and not during lunch" with scenari
     The next weekly rest, of 45:00, has to begin by Mon 2027-01-18 17:00 +00:00.
 
     """
-  with_tool(() => expect run_in_uk(short_nights, itinerary) == CommandResult { stdout })
+  with_tool(() => {
+    result =
+      run_tour(itinerary, zones: uk_in_winter, daily_rest: shortened_nights, repayment_after: none)
+    expect result == CommandResult { stdout }
+  })
 }
 
 test "the history's last rest repays a listed debt with minutes before the start" with scenarios {
@@ -322,10 +317,10 @@ test "the history's last rest repays a listed debt with minutes before the start
     The next weekly rest, of 45:00, has to begin by Fri 2027-01-15 14:00 +00:00.
 
     """
-  with_tool(
-    () => expect run_in_uk(split_rests + `, "repayment_after": 540`, itinerary)
-      == CommandResult { stdout }
-  )
+  with_tool(() => {
+    result = run_tour(itinerary, zones: uk_in_winter)
+    expect result == CommandResult { stdout }
+  })
 }
 
 test "a break in the history repays a debt, since it has no place" with scenarios {
@@ -354,33 +349,11 @@ test "a break in the history repays a debt, since it has no place" with scenario
     The next weekly rest, of 45:00, has to begin by Mon 2027-01-18 17:00 +00:00.
 
     """
-  with_tool(() => expect run_in_uk(short_nights, itinerary) == CommandResult { stdout })
-}
-
-const two_long_days = `, "extend": {"to": 600, "times": 2}`
-const three_short_nights = `, "reduce": {"to": 540, "times": 3}`
-
-// Runs a tour under the European rules. `extend` and `reduce` are those fields, or are empty.
-fn run_allowing(extend: Str, reduce: Str, itinerary: Str, daily: Int = 540) -> CommandResult {
-  input = """
-    \{"zones": [
-       \{"name": "UK", "offset": "+00:00", "changes": [
-         \{"at": "2027-03-28 01:00Z", "offset": "+01:00"},
-         \{"at": "2027-10-31 01:00Z", "offset": "+00:00"}]},
-       \{"name": "CET", "offset": "+01:00", "changes": [
-         \{"at": "2027-03-28 01:00Z", "offset": "+02:00"},
-         \{"at": "2027-10-31 01:00Z", "offset": "+01:00"}]}],
-     "rules": \{
-       "driving": \{"continuous": 270, "daily": {daily}, "weekly": 3360, "two_weeks": 5400{extend}},
-       "week_starts": \{"day": "monday", "time": "00:00", "zone": "UK"},
-       "breaks": \{"minimum": 45, "split": [15, 30]},
-       "daily_rest": \{"minimum": 660, "finish_within": 1440, "split": [180, 540]{reduce}},
-       "weekly_rest": \{"minimum": 2700, "start_within": 8640,
-                       "shorten": \{"to": 1440, "repay_by": \{"weeks_after": 3}}},
-       "repayment_after": 540},
-     {itinerary}}
-    """
-  run_command("-", input: input)
+  with_tool(() => {
+    result =
+      run_tour(itinerary, zones: uk_in_winter, daily_rest: shortened_nights, repayment_after: none)
+    expect result == CommandResult { stdout }
+  })
 }
 
 test "a day is extended, and the history's long day counts too" with scenarios {
@@ -422,7 +395,10 @@ test "a day is extended, and the history's long day counts too" with scenarios {
     Extended days left this week: 0 of 2.
 
     """
-  with_tool(() => expect run_allowing(two_long_days, "", itinerary) == CommandResult { stdout })
+  with_tool(() => {
+    result = run_tour(itinerary, driving: two_extended_days)
+    expect result == CommandResult { stdout }
+  })
 }
 
 test "no plan exists if the history has used the week's extended days" with scenarios {
@@ -457,10 +433,10 @@ test "no plan exists if the history has used the week's extended days" with scen
     - the limit of 9:00 on daily driving, with no extended day left
 
     """
-  with_tool(
-    () => expect run_allowing(two_long_days, "", itinerary)
-      == CommandResult { exit_code: 1, stdout }
-  )
+  with_tool(() => {
+    result = run_tour(itinerary, driving: two_extended_days)
+    expect result == CommandResult { exit_code: 1, stdout }
+  })
 }
 
 test "a plan waits, so that its extended day is charged to the new week" with scenarios {
@@ -505,10 +481,10 @@ test "a plan waits, so that its extended day is charged to the new week" with sc
     Reduced daily rests left: 3 of 3.
 
     """
-  with_tool(
-    () => expect run_allowing(two_long_days, three_short_nights, itinerary)
-      == CommandResult { stdout }
-  )
+  with_tool(() => {
+    result = run_tour(itinerary, driving: two_extended_days, daily_rest: three_reduced_nights)
+    expect result == CommandResult { stdout }
+  })
 }
 
 test "a night is reduced for a fixed departure, but not to finish sooner" with scenarios {
@@ -555,10 +531,10 @@ test "a night is reduced for a fixed departure, but not to finish sooner" with s
     Reduced daily rests left: 1 of 3.
 
     """
-  with_tool(
-    () => expect run_allowing(two_long_days, three_short_nights, itinerary)
-      == CommandResult { stdout }
-  )
+  with_tool(() => {
+    result = run_tour(itinerary, driving: two_extended_days, daily_rest: three_reduced_nights)
+    expect result == CommandResult { stdout }
+  })
 }
 
 test "no plan exists if the history has used the reduced rests" with scenarios {
@@ -600,10 +576,10 @@ test "no plan exists if the history has used the reduced rests" with scenarios {
     - the limit of 10:00 on daily driving
 
     """
-  with_tool(
-    () => expect run_allowing(two_long_days, three_short_nights, itinerary)
-      == CommandResult { exit_code: 1, stdout }
-  )
+  with_tool(() => {
+    result = run_tour(itinerary, driving: two_extended_days, daily_rest: three_reduced_nights)
+    expect result == CommandResult { exit_code: 1, stdout }
+  })
 }
 
 test "a late weekly rest is a reduced daily one, and so is the rest on arrival" with scenarios {
@@ -650,9 +626,10 @@ test "a late weekly rest is a reduced daily one, and so is the rest on arrival" 
     Reduced daily rests left: 2 of 3.
 
     """
-  with_tool(
-    () => expect run_allowing("", three_short_nights, itinerary) == CommandResult { stdout }
-  )
+  with_tool(() => {
+    result = run_tour(itinerary, daily_rest: three_reduced_nights)
+    expect result == CommandResult { stdout }
+  })
 }
 
 test "a night counts as reduced, so that its later minutes repay a debt" with scenarios {
@@ -687,10 +664,10 @@ test "a night counts as reduced, so that its later minutes repay a debt" with sc
     Reduced daily rests left: 2 of 3.
 
     """
-  with_tool(
-    () => expect run_allowing(two_long_days, three_short_nights, itinerary)
-      == CommandResult { stdout }
-  )
+  with_tool(() => {
+    result = run_tour(itinerary, driving: two_extended_days, daily_rest: three_reduced_nights)
+    expect result == CommandResult { stdout }
+  })
 }
 
 test "a rest can't be reduced to its own minimum" with scenarios {
@@ -699,10 +676,14 @@ test "a rest can't be reduced to its own minimum" with scenarios {
     "stops": [\{"place": "York", "zone": "UK"}, \{"place": "Leeds", "zone": "UK", "drive": 60}]
     """
   stderr = "restplan: rules.daily_rest: reduce.to must be less than the minimum\n"
-  with_tool(
-    () => expect run_allowing(two_long_days, `, "reduce": {"to": 660, "times": 3}`, itinerary)
-      == CommandResult { exit_code: 2, stderr }
-  )
+  with_tool(() => {
+    result = run_tour(
+      itinerary,
+      driving: two_extended_days,
+      daily_rest: three_reduced_nights.replace(`"to": 540`, `"to": 660`),
+    )
+    expect result == CommandResult { exit_code: 2, stderr }
+  })
 }
 
 test "quiet hours can't end as they begin" with scenarios {
@@ -714,7 +695,7 @@ test "quiet hours can't end as they begin" with scenarios {
       \{"place": "Leeds", "zone": "UK", "drive": 60}]
     """
   stderr = "restplan: quiet_hours: from and until must differ\n"
-  with_tool(() => expect run_allowing("", "", itinerary) == CommandResult { exit_code: 2, stderr })
+  with_tool(() => expect run_tour(itinerary) == CommandResult { exit_code: 2, stderr })
 }
 
 test "quiet hours need an end" with scenarios {
@@ -726,7 +707,7 @@ test "quiet hours need an end" with scenarios {
       \{"place": "Leeds", "zone": "UK", "drive": 60}]
     """
   stderr = "restplan: quiet_hours.until: is needed\n"
-  with_tool(() => expect run_allowing("", "", itinerary) == CommandResult { exit_code: 2, stderr })
+  with_tool(() => expect run_tour(itinerary) == CommandResult { exit_code: 2, stderr })
 }
 
 test "a night drive sets off, and carries on after a break, in quiet hours" with scenarios {
@@ -750,7 +731,7 @@ test "a night drive sets off, and carries on after a break, in quiet hours" with
     The next weekly rest, of 45:00, has to begin by Mon 2027-05-10 22:30 +01:00.
 
     """
-  with_tool(() => expect run_allowing("", "", itinerary) == CommandResult { stdout })
+  with_tool(() => expect run_tour(itinerary) == CommandResult { stdout })
 }
 
 test "the coach is held until morning, and the tour ends later" with scenarios {
@@ -798,10 +779,10 @@ test "the coach is held until morning, and the tour ends later" with scenarios {
     Reduced daily rests left: 1 of 3.
 
     """
-  with_tool(
-    () => expect run_allowing(two_long_days, three_short_nights, itinerary)
-      == CommandResult { stdout }
-  )
+  with_tool(() => {
+    result = run_tour(itinerary, driving: two_extended_days, daily_rest: three_reduced_nights)
+    expect result == CommandResult { stdout }
+  })
 }
 
 test "each night is held by its own clocks, with its work just before leaving" with scenarios {
@@ -832,7 +813,13 @@ test "each night is held by its own clocks, with its work just before leaving" w
     The next weekly rest, of 45:00, has to begin by Thu 2027-11-04 08:00 +01:00.
 
     """
-  with_tool(() => expect run_allowing("", "", itinerary, daily: 300) == CommandResult { stdout })
+  with_tool(() => {
+    result = run_tour(
+      itinerary,
+      driving: `{"continuous": 270, "daily": 300, "weekly": 3360, "two_weeks": 5400}`,
+    )
+    expect result == CommandResult { stdout }
+  })
 }
 
 test "a hold shortens the stay before a fixed departure, which is named if it's early"
@@ -865,7 +852,7 @@ test "a hold shortens the stay before a fixed departure, which is named if it's 
     The coach leaves Oban in quiet hours, Thu 2027-05-06 06:30 +01:00.
 
     """
-  with_tool(() => expect run_allowing("", "", itinerary) == CommandResult { stdout })
+  with_tool(() => expect run_tour(itinerary) == CommandResult { stdout })
 }
 
 test "the first stop is held until the clocks jump out of quiet hours" with scenarios {
@@ -893,25 +880,7 @@ test "the first stop is held until the clocks jump out of quiet hours" with scen
     The next weekly rest, of 45:00, has to begin by Fri 2027-04-02 05:00 +02:00.
 
     """
-  with_tool(() => expect run_allowing("", "", itinerary) == CommandResult { stdout })
-}
-
-const plain_rules = """
-  "driving": \{"continuous": 270, "daily": 540, "weekly": 3360, "two_weeks": 5400},
-  "breaks": \{"minimum": 45},
-  "daily_rest": \{"minimum": 660, "finish_within": 1440},
-  "weekly_rest": \{"minimum": 2700, "start_within": 8640,
-                  "shorten": \{"to": 1440, "repay_by": \{"weeks_after": 3}}}
-  """
-
-// Runs a tour in British Summer Time. `rules` has all of them but when weeks begin.
-fn run_in_summer(rules: Str, itinerary: Str) -> CommandResult {
-  input = """
-    \{"zones": [\{"name": "UK", "offset": "+01:00"}],
-     "rules": \{"week_starts": \{"day": "monday", "time": "00:00", "zone": "UK"}, {rules}},
-     {itinerary}}
-    """
-  run_command("-", input: input)
+  with_tool(() => expect run_tour(itinerary) == CommandResult { stdout })
 }
 
 test "a shortened rest gets the hours that the next night can spare" with scenarios {
@@ -948,7 +917,16 @@ test "a shortened rest gets the hours that the next night can spare" with scenar
     The next weekly rest, of 45:00, has to begin by Sun 2027-05-16 21:00 +01:00.
 
     """
-  with_tool(() => expect run_in_summer(plain_rules, itinerary) == CommandResult { stdout })
+  with_tool(() => {
+    result = run_tour(
+      itinerary,
+      zones: uk_in_summer,
+      breaks: unsplit_breaks,
+      daily_rest: unsplit_nights,
+      repayment_after: none,
+    )
+    expect result == CommandResult { stdout }
+  })
 }
 
 test "a shortened rest that ends the history gets spare hours too" with scenarios {
@@ -993,18 +971,17 @@ test "a shortened rest that ends the history gets spare hours too" with scenario
     The next weekly rest, of 45:00, has to begin by Sun 2027-05-16 04:30 +01:00.
 
     """
-  with_tool(() => expect run_in_summer(plain_rules, itinerary) == CommandResult { stdout })
+  with_tool(() => {
+    result = run_tour(
+      itinerary,
+      zones: uk_in_summer,
+      breaks: unsplit_breaks,
+      daily_rest: unsplit_nights,
+      repayment_after: none,
+    )
+    expect result == CommandResult { stdout }
+  })
 }
-
-const allowing_rules = """
-  "driving": \{"continuous": 270, "daily": 540, "weekly": 3360, "two_weeks": 5400,
-              "extend": \{"to": 600, "times": 2}},
-  "breaks": \{"minimum": 45, "split": [15, 30]},
-  "daily_rest": \{"minimum": 660, "finish_within": 1440, "split": [180, 540],
-                 "reduce": \{"to": 540, "times": 3}},
-  "weekly_rest": \{"minimum": 2700, "start_within": 8640,
-                  "shorten": \{"to": 1440, "repay_by": \{"weeks_after": 3}}}
-  """
 
 test "Sunday night is spent at the hotel, and not at the services" with scenarios {
   itinerary = """
@@ -1036,7 +1013,16 @@ test "Sunday night is spent at the hotel, and not at the services" with scenario
     Reduced daily rests left: 3 of 3.
 
     """
-  with_tool(() => expect run_in_summer(allowing_rules, itinerary) == CommandResult { stdout })
+  with_tool(() => {
+    result = run_tour(
+      itinerary,
+      zones: uk_in_summer,
+      driving: two_extended_days,
+      daily_rest: three_reduced_nights,
+      repayment_after: none,
+    )
+    expect result == CommandResult { stdout }
+  })
 }
 
 test "a long rest that's marked as reduced repays a debt" with scenarios {
@@ -1065,8 +1051,17 @@ test "a long rest that's marked as reduced repays a debt" with scenarios {
     Reduced daily rests left: 2 of 3.
 
     """
-  soon_due = allowing_rules.replace(`"weeks_after": 3`, `"minutes_after": 2880`)
-  with_tool(() => expect run_in_summer(soon_due, itinerary) == CommandResult { stdout })
+  with_tool(() => {
+    result = run_tour(
+      itinerary,
+      zones: uk_in_summer,
+      driving: two_extended_days,
+      daily_rest: three_reduced_nights,
+      weekly_rest: repaid_in_three_weeks.replace(`"weeks_after": 3`, `"minutes_after": 2880`),
+      repayment_after: none,
+    )
+    expect result == CommandResult { stdout }
+  })
 }
 
 test "a rest that's marked as reduced has to be long enough" with scenarios {
@@ -1082,9 +1077,16 @@ test "a rest that's marked as reduced has to be long enough" with scenarios {
       \{"place": "Leeds", "zone": "UK", "drive": 60}]
     """
   stderr = "restplan: history.periods[1].counts_as: the rest is too short to count as that under these rules\n"
-  with_tool(
-    () => expect run_in_summer(allowing_rules, itinerary) == CommandResult { exit_code: 2, stderr }
-  )
+  with_tool(() => {
+    result = run_tour(
+      itinerary,
+      zones: uk_in_summer,
+      driving: two_extended_days,
+      daily_rest: three_reduced_nights,
+      repayment_after: none,
+    )
+    expect result == CommandResult { exit_code: 2, stderr }
+  })
 }
 
 test "an overdue rest is reported when there's no plan" with scenarios {
@@ -1121,9 +1123,16 @@ test "an overdue rest is reported when there's no plan" with scenarios {
     If a rest in the history was a shortened one, say so with counts_as.
 
     """
-  with_tool(
-    () => expect run_in_summer(allowing_rules, itinerary) == CommandResult { exit_code: 1, stdout }
-  )
+  with_tool(() => {
+    result = run_tour(
+      itinerary,
+      zones: uk_in_summer,
+      driving: two_extended_days,
+      daily_rest: three_reduced_nights,
+      repayment_after: none,
+    )
+    expect result == CommandResult { exit_code: 1, stdout }
+  })
 }
 
 test "a tour with days to spare shortens no rest" with scenarios {
@@ -1163,7 +1172,16 @@ test "a tour with days to spare shortens no rest" with scenarios {
     Reduced daily rests left: 3 of 3.
 
     """
-  with_tool(() => expect run_in_summer(allowing_rules, itinerary) == CommandResult { stdout })
+  with_tool(() => {
+    result = run_tour(
+      itinerary,
+      zones: uk_in_summer,
+      driving: two_extended_days,
+      daily_rest: three_reduced_nights,
+      repayment_after: none,
+    )
+    expect result == CommandResult { stdout }
+  })
 }
 
 test "a tour with days to spare reduces no rest" with scenarios {
@@ -1197,5 +1215,14 @@ test "a tour with days to spare reduces no rest" with scenarios {
     Reduced daily rests left: 3 of 3.
 
     """
-  with_tool(() => expect run_in_summer(allowing_rules, itinerary) == CommandResult { stdout })
+  with_tool(() => {
+    result = run_tour(
+      itinerary,
+      zones: uk_in_summer,
+      driving: two_extended_days,
+      daily_rest: three_reduced_nights,
+      repayment_after: none,
+    )
+    expect result == CommandResult { stdout }
+  })
 }

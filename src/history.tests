@@ -135,6 +135,38 @@ test "a reduced rest needs a rule and earlier work, even at the end of the histo
   }
 }
 
+test "of several wrong marks, one with no rule is named first, and then the earliest" {
+  short_first: List<(Activity, Int)> = [(:rest(:weekly), 60), (:work, 60)]
+  short: List<(Activity, Int)> = [(:work, 60), (:rest(:daily), 60)]
+  reduced: List<(Activity, Int)> = [(:work, 60), (:rest(:reduced), 60), (:rest(:reduced), 60)]
+  work: List<(Activity, Int)> = [(:work, 1)]
+  expect replay(short_first + short + reduced) fails WrongMark { period: 5, mismatch: :no_reducing }
+  expect reducing(short_first + short + reduced + work) fails WrongMark {
+    period: 0,
+    mismatch: :short_before_work,
+  }
+
+  expect reducing(short + reduced + work) fails WrongMark { period: 1, mismatch: :too_short }
+}
+
+test "a rest whose marks are wrong in two ways is refused for the same one each time" {
+  first: List<(Activity, Int)> = [(:rest(:reduced), 60), (:rest(:reduced), 60), (:rest(:daily), 60)]
+  expect replay(first) fails WrongMark { period: 0, mismatch: :no_reducing }
+  expect reducing(first) fails WrongMark { period: 0, mismatch: :reduced_before_work }
+
+  night: List<(Activity, Int)> = [(:work, 60), (:rest(:reduced), 700)]
+  fourth: List<(Activity, Int)> = [
+    (:work, 60),
+    (:rest(:reduced), 60),
+    (:rest(none), 60),
+    (:work, 1),
+  ]
+  expect reducing(night + night + night + fourth) fails WrongMark {
+    period: 8,
+    mismatch: :too_short,
+  }
+}
+
 fn in_order(breaches: [Breach]) -> List<Text> {
   breaches.map(breach => "{breach.at} {breach.rule}").sorted()
 }

@@ -4,7 +4,7 @@ import ./driver { Cycle }
 import ./history { Opening }
 import ./planner
 import ./rules { BreakRule, RestRule }
-import ./samples { european, leg, paris }
+import ./samples { european, leg, paris, plenty }
 import ./tour { Stop, Tour }
 import ./worlds
 
@@ -46,7 +46,7 @@ fn agrees_with_the_model(seed: Int, tour: Tour) -> Int? {
   expect (seed, obstacle(rules, driver, 0) is none) == (seed, is_possible)
 
   // The search has its own way of trying the schedules, and needs no rest on arrival if one works.
-  just_drives = planner.plan(tour, 100_000_000) is :found(found) and found.rows.size == 1
+  just_drives = planner.plan(tour, plenty) is :found(found) and found.rows.size == 1
   expect (seed, just_drives) == (seed, is_possible)
 
   schedules(rules, driver.daily.parts_taken, driver.weekly.parts_taken)

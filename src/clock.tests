@@ -1,8 +1,4 @@
-import ./samples { odd_zone, paris, utc }
-
-fn in_paris(text: Str) -> Instant {
-  paris().instant(parse_reading(text) else panic("not a time"))
-}
+import ./samples { in_paris, odd_zone, paris, utc }
 
 test "a night with a clock change has its elapsed length" {
   expect in_paris("2027-03-28 08:00") - in_paris("2027-03-27 21:00") == 10 * 60

@@ -2,20 +2,12 @@ import ./brute_force
 import ./debts { Debt }
 import ./history { History }
 import ./model
+import ./outcomes { timetable_if_any, timetable_of }
 import ./quiet { QuietHours }
 import ./rules { Rules }
-import ./samples { european, leg, paris, tour_of, utc }
+import ./samples { european, in_paris, leg, paris, plenty, tour_of, utc }
 import ./tour { Stop }
 import ./worlds { World }
-
-fn timetable_of(tour: Tour) -> Timetable? {
-  :found(found) = planner.plan(tour, 100_000_000) else return none
-  found
-}
-
-fn in_paris(text: Str) -> Instant {
-  paris().instant(clock.parse_reading("2027-{text}") else panic("not a time"))
-}
 
 // A leg of four hours is a day's driving, and no rest can be cut.
 fn short_days() -> Rules {
@@ -30,7 +22,7 @@ fn short_days() -> Rules {
 fn quiet_tour(
   take stops: List<Stop>,
   rules: Rules = short_days(),
-  start: Str = "03-01 12:00",
+  start: Str = "2027-03-01 12:00",
 ) -> Tour {
   from = in_paris(start)
   Tour {
@@ -41,7 +33,7 @@ fn quiet_tour(
 
 // Returns the time of day at which the coach leaves each stop after the first.
 fn leaves(tour: Tour) -> List<Text> {
-  rows = (timetable_of(tour) else panic("no plan was found")).rows
+  rows = timetable_of(tour).rows
   List.filled_by(tour.stops.size - 2, index => {
     drive = rows.first_where(row => row.stop == index + 2) else panic("each leg is driven")
     "{paris().show(drive.start)[15..20]}"
@@ -49,7 +41,7 @@ fn leaves(tour: Tour) -> List<Text> {
 }
 
 test "a hold never makes the coach miss a latest arrival" {
-  (latest, expected) = each(("03-02 11:00", "07:00"), ("03-02 10:59", "03:00"))
+  (latest, expected) = each(("2027-03-02 11:00", "07:00"), ("2027-03-02 10:59", "03:00"))
   expect leaves(quiet_tour([leg(240), Stop { ..leg(240), arrive_by: in_paris(latest) }]))
     == [expected]
 }
@@ -62,7 +54,7 @@ test "a hold may use up the stay before a fixed departure, but never misses it" 
     (rules.Level.daily, "10:59", "03:59", "03:59"),
     (rules.Level.no_rest, "10:59", "06:59", "06:59"),
   )
-  tour = quiet_tour([leg(240), leg(240, allows, in_paris("03-02 {depart}")), leg(10)])
+  tour = quiet_tour([leg(240), leg(240, allows, in_paris("2027-03-02 {depart}")), leg(10)])
   expect leaves(Tour { ..tour, quiet_hours: none }) == [unheld, depart]
   expect leaves(tour) == [expected, depart]
 }
@@ -70,8 +62,13 @@ test "a hold may use up the stay before a fixed departure, but never misses it" 
 test "a hold never cuts a night that the driver needs, and later stops are still held" {
   (depart, expected) = each(("22:00", "07:00"), ("21:59", "03:00"))
   late = Stop { ..leg(240), work_on_arrival: 540 }
-  tour =
-    quiet_tour([leg(240), leg(240, depart: in_paris("03-02 {depart}")), late, leg(240), leg(240)])
+  tour = quiet_tour([
+    leg(240),
+    leg(240, depart: in_paris("2027-03-02 {depart}")),
+    late,
+    leg(240),
+    leg(240),
+  ])
   night = Tour { ..tour, quiet_hours: QuietHours { from: 21 * 60, until: 7 * 60 } }
   expect leaves(night) == [expected, depart, "07:00", "07:00"]
 }
@@ -87,13 +84,15 @@ test "a hold never moves too much driving into the next week" {
   (weekly, first, second) = each((480, "07:00", "07:00"), (479, "23:00", "14:00"))
   var rules = short_days()
   rules.driving.weekly = weekly
-  expect leaves(quiet_tour([leg(240), leg(240), leg(240)], rules, "03-07 08:00")) == [first, second]
+  expect leaves(quiet_tour([leg(240), leg(240), leg(240)], rules, "2027-03-07 08:00"))
+    == [first, second]
 }
 
 // The second stay lasts 14 hours, or 10 once the first night has been held.
 fn second_stay(rules: Rules, last_leg: rules.Minutes) -> (Int, rules.Role) {
-  tour = quiet_tour([leg(240), leg(240, depart: in_paris("03-02 21:00")), leg(last_leg)], rules)
-  rest = plan_of(timetable_of(tour) else panic("no plan was found"), tour)[2]
+  tour =
+    quiet_tour([leg(240), leg(240, depart: in_paris("2027-03-02 21:00")), leg(last_leg)], rules)
+  rest = plan_of(timetable_of(tour), tour)[2]
   (rest.length, rest.roles.daily)
 }
 
@@ -117,12 +116,12 @@ test "a stay that a hold cuts counts as less, if the rules allow that" {
 }
 
 test "a held night repays a debt that no longer fits in the stay after it" {
-  from = in_paris("03-01 12:00")
-  debts = [Debt { source: :listed(0), minutes: 120, due: in_paris("03-02 22:00") }]
-  var tour = quiet_tour([leg(240), leg(240, depart: in_paris("03-02 22:00")), leg(240)])
+  from = in_paris("2027-03-01 12:00")
+  debts = [Debt { source: :listed(0), minutes: 120, due: in_paris("2027-03-02 22:00") }]
+  var tour = quiet_tour([leg(240), leg(240, depart: in_paris("2027-03-02 22:00")), leg(240)])
   tour.opening = History { from, debts }.replay(tour.rules)
   repaid_at = [Tour { ..tour, quiet_hours: none }, tour].map(each => {
-    plan_of(try timetable_of(each), each).find_where(rest => not rest.repays.is_empty())
+    plan_of(timetable_of(each), each).find_where(rest => not rest.repays.is_empty())
   })
 
   expect repaid_at == [2, 1]
@@ -130,23 +129,27 @@ test "a held night repays a debt that no longer fits in the stay after it" {
 }
 
 test "a plan isn't lost if the effort runs out while its rests are counted again" {
-  tour = quiet_tour([leg(240), leg(240, :daily, in_paris("03-02 11:00")), leg(10)])
-  var budget = Budget { left: 100_000_000 }
+  tour = quiet_tour([leg(240), leg(240, :daily, in_paris("2027-03-02 11:00")), leg(10)])
+  var budget = Budget { left: plenty }
   :found(chosen) = planner.choose(tour, edit budget) else panic("no plan was found")
-  expect planner.plan(tour, 100_000_000 - budget.left) is :found(found)
-    and found.rows == chosen.rows
+  expect planner.plan(tour, plenty - budget.left) is :found(found) and found.rows == chosen.rows
   expect overnight.quiet_departures(tour, chosen.rows).map(each => each.stop) == [1]
 }
 
 test "quiet hours that end in the hour that's shown twice end both times" {
-  (start, expected) =
-    each(("10-30 11:15", "00:30"), ("10-30 11:45", "00:45"), ("10-30 12:00", "01:30"))
+  (start, expected) = each(
+    ("2027-10-30 11:15", "00:30"),
+    ("2027-10-30 11:45", "00:45"),
+    ("2027-10-30 12:00", "01:30"),
+  )
   var tour = quiet_tour([leg(240), leg(240)], start: start)
   tour.quiet_hours = QuietHours { from: 0, until: 150 }
-  expect timetable_of(tour)?.end == utc("2027-10-31 {expected}") + 240
+  expect timetable_of(tour).end == utc("2027-10-31 {expected}") + 240
 }
 
-// Holds one stop in the ticket's words. Returns none if the plan no longer fits the itinerary.
+// Holds one stop as README.md says: its rest grows until the quiet hours end, and the stay before
+// the next fixed departure is that much shorter. Returns none if the plan no longer fits the
+// itinerary.
 fn model_hold(world: World, take plan: Plan, stop: Size) -> Plan? {
   stops = world.tour.stops
   if stops[stop].depart is not none or not model.is_overnight(world, plan[stop]) { return plan }
@@ -219,15 +222,15 @@ fn check_holds(seed: Int, world: World, chosen: Plan, found: Plan) -> Holds {
   if found == chosen { :not_any } else { :some_of_them }
 }
 
-test "a random tour is held as the ticket says, or else at each stop where that's legal" {
+test "a random tour is held at every overnight stop, or else at each one where that's legal" {
   set_time_limit(120s)
   (unit, count) = each((1, 1500), (60, 1200), (180, 1200))
   var seen = List<Holds>()
   for seed in 0..count {
     world = worlds.with_quiet_hours(seed, unit)
     tour = world.tour
-    found = timetable_of(tour).map(each => plan_of(each, tour))
-    unheld = timetable_of(Tour { ..tour, quiet_hours: none }).map(each => plan_of(each, tour))
+    found = timetable_if_any(tour).map(each => plan_of(each, tour))
+    unheld = timetable_if_any(Tour { ..tour, quiet_hours: none }).map(each => plan_of(each, tour))
     expect (seed, found is none) == (seed, unheld is none)
     if unheld is some(chosen) and found is some(plan) {
       seen.push(check_holds(seed, world, chosen, plan))

@@ -4,7 +4,7 @@ import ./clock_model { offset_text, time_text }
 import ./driver { Rest }
 import ./planner
 import ./rules { Roles }
-import ./samples { utc }
+import ./samples { plenty, utc }
 import ./timetable { Plan, Row, Timetable, plan_of }
 import ./worlds { World }
 
@@ -345,7 +345,7 @@ test "a driver who follows a timetable is left as it says, once it's the history
     }
 
     tour = world.tour
-    :found(first) = planner.plan(tour, 100_000_000) else continue
+    :found(first) = planner.plan(tour, plenty) else continue
     var plan = plan_of(first, tour)
     for turn in 0..100 {
       var changed = copy plan

@@ -4,18 +4,12 @@ import ./model
 import ./worlds
 import ./debts { Debt }
 import ./history { History, Period }
+import ./outcomes { timetable_of }
 import ./planted { Planted, planted }
 import ./rules { Allowance, Kind, RestRule, Rules, Shortening }
-import ./samples { european, leg, tour_of, utc, with_allowances }
+import ./samples { european, leg, plenty, tour_of, utc, with_allowances }
 import ./timetable { Plan, plan_of }
 import ./tour { Stop }
-
-const plenty = 100_000_000
-
-fn timetable_of(tour: Tour) -> Timetable {
-  :found(found) = plan(tour, plenty) else panic("no plan was found")
-  found
-}
 
 fn owed_after(tour: Tour) -> List<Int> {
   timetable_of(tour).driver.ledger.owed.map(debt => Int(debt.minutes))

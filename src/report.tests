@@ -7,7 +7,7 @@ import ./driver { Rest }
 import ./history_model { is_in_window, is_whole, reductions_left, rule_for }
 import ./model { Books, Journey, Span }
 import ./rules { RestRule }
-import ./samples { leg, tour_of }
+import ./samples { leg, plenty, tour_of }
 import ./tape
 import ./timetable { plan_of }
 import ./worlds { World }
@@ -275,7 +275,7 @@ fn checked_report(seed: Int, world: World, found: Timetable) -> Text {
 // Checks the planner's timetable, if there is one, and then another legal one. That may have rows
 // that the planner avoids, such as waiting on duty.
 fn checked_reports(seed: Int, world: World) -> List<Text> {
-  :found(found) = planner.plan(world.tour, 100_000_000) else return []
+  :found(found) = planner.plan(world.tour, plenty) else return []
   var rng = random.new(seed), plan = plan_of(found, world.tour)
   for _ in 0..40 {
     var changed = copy plan
@@ -355,7 +355,7 @@ test "with no plan, the reasons are followed by every past breach and overdue re
   var seen = Set<List<Kind>>()
   for seed in 0..3000 {
     world = worlds.world(seed, 1, worlds.Variety.all[seed % 3])
-    :impossible(dead_end) = planner.plan(world.tour, 100_000_000) else continue
+    :impossible(dead_end) = planner.plan(world.tour, plenty) else continue
     overdue = Kind.all.filter(kind => was_overdue(world, kind))
     late = overdue.map(kind => Breach { rule: :rest_in_time(kind), at: world.past.last_worked })
     printed = cells_of(describe(world.tour, :impossible(dead_end)))

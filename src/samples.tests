@@ -5,6 +5,9 @@ import ./history { History }
 import ./tour { Stop, Tour }
 import ./weeks { Weeks }
 
+// An effort that no test's search runs out of.
+pub const plenty = 100_000_000
+
 pub fn utc(text: Str) -> Instant { (clock.parse_reading(text) else panic("not a time")).wall }
 
 pub fn paris() -> Zone {
@@ -16,6 +19,11 @@ pub fn paris() -> Zone {
       Change { at: utc("2027-10-31 01:00"), offset: 60 },
     ],
   }
+}
+
+// Fails if Paris's clocks never show this time, or show it twice.
+pub fn in_paris(text: Str) -> Instant {
+  paris().instant(clock.parse_reading(text) else panic("not a time"))
 }
 
 // Makes a zone whose clocks change at any gaps and by any amounts, starting two days before 1970.

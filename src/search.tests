@@ -2,12 +2,12 @@ import ./debts { Debt }
 import ./history { History, Period }
 import ./moves { Mode }
 import ./rules { DrivingLimits, RestRule, Rules, Shortening }
-import ./samples { european, leg, tour_of, utc }
+import ./samples { european, leg, plenty, tour_of, utc }
 import ./timetable
 import ./tour { Stop }
 
 fn ending(tour: Tour, mode: Mode = :strict, bands: Int = 0) -> Ending {
-  var budget = Budget { left: 100_000_000 }
+  var budget = Budget { left: plenty }
   run(tour, Settings { mode, width: 100, bands }, edit budget).ending
 }
 

@@ -4,7 +4,7 @@ import ./moves
 import ./search
 import ./worlds
 import ./history { History, Period }
-import ./samples { leg, tour_of, utc }
+import ./samples { leg, plenty, tour_of, utc }
 import ./tour { Stop }
 
 fn off(lengths: [Int]) -> Plan { lengths.map(length => Rest { length }) }
@@ -73,7 +73,7 @@ test "the model agrees on which plans are legal, around plans that the search pr
   var rng = random.new(1), legal = 0, illegal = 0
   for seed in 0..world_count {
     world = worlds.world(seed, unit, variety)
-    var budget = moves.Budget { left: 100_000_000 }
+    var budget = moves.Budget { left: plenty }
     settings = moves.Settings { mode: :lenient, width: 16, bands: 1 }
     :plan(proposed) = search.run(world.tour, settings, edit budget).ending else continue
     var plan = proposed

@@ -287,14 +287,19 @@ fn checked_reports(seed: Int, world: World) -> List<Text> {
   [found, timetable.follow(world.tour, plan)].map(each => checked_report(seed, world, each))
 }
 
-test "each printed time, total and debt of a random tour is the model's" {
-  set_time_limit(120s)
+// Checks the reports on worlds of several sizes, and returns all that was printed.
+fn check_random_reports<E>(world_for: fn(Int, Int) -> World fails E) -> List<Text> {
   var printed = List<Text>()
   for (unit, count) in [(1, 1500), (20, 300), (1260, 100)] {
-    for seed in 0..count {
-      printed += checked_reports(seed, worlds.world(seed, unit, :varied))
-    }
+    for seed in 0..count { printed += checked_reports(seed, world_for(seed, unit)) }
   }
+
+  printed
+}
+
+test "each printed time, total and debt of a random tour is the model's" {
+  set_time_limit(120s)
+  printed = check_random_reports((seed, unit) => worlds.world(seed, unit, :varied))
 
   // The tours have to reach the parts of the report that are easiest to get wrong.
   parts = ["repays debt", "leaves debt", "still owed", "history.periods", "wait on", "Warning"]
@@ -303,12 +308,7 @@ test "each printed time, total and debt of a random tour is the model's" {
 
 test "all that's printed about allowances is the model's" {
   set_time_limit(120s)
-  var printed = List<Text>()
-  for (unit, count) in [(1, 1500), (20, 300), (1260, 100)] {
-    for seed in 0..count {
-      printed += checked_reports(seed, worlds.world(seed, unit, :with_allowances))
-    }
-  }
+  printed = check_random_reports((seed, unit) => worlds.world(seed, unit, :with_allowances))
 
   parts = [
     "(extended day)",
@@ -323,12 +323,7 @@ test "all that's printed about allowances is the model's" {
 
 test "all that's printed with quiet hours is the model's" {
   set_time_limit(120s)
-  var printed = List<Text>()
-  for (unit, count) in [(1, 1500), (20, 300), (1260, 100)] {
-    for seed in 0..count {
-      printed += checked_reports(seed, worlds.with_quiet_hours(seed, unit))
-    }
-  }
+  printed = check_random_reports((seed, unit) => worlds.with_quiet_hours(seed, unit))
 
   expect printed.any(text => text.contains("leaves Town 0") and text.contains("Warning"))
   expect printed.any(text => text.count("in quiet hours") > 1)

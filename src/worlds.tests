@@ -23,6 +23,21 @@ pub type Variety = plain | varied | with_allowances
 // Every length in the tour is a multiple of `unit`. `past` is how the model judges the history.
 pub data World { tour: Tour, history: History, past: Past, unit: Int }
 
+fn assembled(
+  take rules: Rules,
+  take zones: List<Zone>,
+  take history: History,
+  take stops: List<Stop>,
+  unit: Int,
+) -> World {
+  World {
+    tour: Tour { rules, zones, opening: history.replay(rules), stops },
+    history,
+    past: history_model.judge(rules, history),
+    unit,
+  }
+}
+
 // With a unit of a minute, a week ends during the tour. With one of many hours, several do.
 pub fn world(seed: Int, unit: Int, variety: Variety = :plain) -> World {
   var dice = Dice { rng: random.new(seed), unit }
@@ -49,19 +64,13 @@ pub fn world(seed: Int, unit: Int, variety: Variety = :plain) -> World {
   history = if variety is :plain { dice.history() } else { dice.accepted_history(rules) }
   var stops = dice.stops(history.periods.last()?.until else history.from)
   for edit stop in stops { stop.zone = dice.rng.below(zones.size) }
-  World {
-    tour: Tour { rules, zones, opening: history.replay(rules), stops },
-    history,
-    past: history_model.judge(rules, history),
-    unit,
-  }
+  assembled(rules, zones, history, stops, unit)
 }
 
 // A plain world whose driver has to set off at once, with a debt that's soon due. Most of its stops
 // only allow breaks.
 pub fn short_of_beds(seed: Int) -> World {
   plain = world(seed, 1)
-  rules = plain.tour.rules
   start = plain.tour.start()
   var dice = Dice { rng: random.new(seed + 1), unit: 1 }, stops = copy plain.tour.stops
   stops[0].depart = start + stops[0].work_before_leaving
@@ -71,12 +80,7 @@ pub fn short_of_beds(seed: Int) -> World {
 
   debt = Debt { source: :listed(0), minutes: dice.length(1, 3), due: start + dice.length(6, 20) }
   history = History { from: start, debts: [debt] }
-  World {
-    tour: Tour { ..plain.tour, opening: history.replay(rules), stops },
-    history,
-    past: history_model.judge(rules, history),
-    unit: 1,
-  }
+  assembled(plain.tour.rules, plain.tour.zones, history, stops, unit: 1)
 }
 
 // A hurried tour of several short days, during which a week ends. The daily limit and the nights
@@ -109,12 +113,7 @@ pub fn short_of_allowances(seed: Int, unit: Int = 1) -> World {
   }
 
   stops.push(Stop { place: "Town {stops.size}", drive: 1, allows: :weekly, arrive_by: now + 1 })
-  World {
-    tour: Tour { rules, zones: [zone], opening: history.replay(rules), stops },
-    history,
-    past: history_model.judge(rules, history),
-    unit,
-  }
+  assembled(rules, [zone], history, stops, unit)
 }
 
 // A tour of up to a fortnight with few fixed times, during which a week usually ends. Its rules are
@@ -142,12 +141,7 @@ pub fn with_few_fixed_times(seed: Int) -> World {
 
   history = History { from: -dice.length(0, 100) }
   stops = dice.loose_stops(history.from)
-  World {
-    tour: Tour { rules, zones: [zone], opening: history.replay(rules), stops },
-    history,
-    past: history_model.judge(rules, history),
-    unit: 1,
-  }
+  assembled(rules, [zone], history, stops, unit: 1)
 }
 
 // A world with allowances, and with quiet hours that end during the tour in the zone of most stops.

@@ -3,7 +3,7 @@
 import ./clock { Instant }
 import ./moves { Budget }
 import ./overnight
-import ./planner
+import ./passes
 import ./timetable { Fault, Plan, Timetable, plan_of }
 import ./tour { Tour }
 
@@ -71,7 +71,7 @@ fn legal_timetable(tour: Tour, plan: Plan, edit budget: Budget) -> Timetable? {
     if is_due_to_times_alone(fault) { return none }
     var fixed = copy tour
     for at, departure in departures(tour, plan) { fixed.stops[at].depart = departure }
-    :found(recounted) = planner.choose(fixed, edit budget) else return none
+    :found(recounted) = passes.choose(fixed, edit budget) else return none
     timetable.follow(tour, plan_of(recounted, fixed)) catch e {
       panic("a plan needed its departures to be fixed: {e}")
     }

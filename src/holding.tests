@@ -3,6 +3,7 @@ import ./debts { Debt }
 import ./history { History }
 import ./model
 import ./outcomes { timetable_if_any, timetable_of }
+import ./planner
 import ./quiet { QuietHours }
 import ./rules { Rules }
 import ./samples { european, in_paris, leg, paris, plenty, tour_of, utc }
@@ -131,7 +132,7 @@ test "a held night repays a debt that no longer fits in the stay after it" {
 test "a plan isn't lost if the effort runs out while its rests are counted again" {
   tour = quiet_tour([leg(240), leg(240, :daily, in_paris("2027-03-02 11:00")), leg(10)])
   var budget = Budget { left: plenty }
-  :found(chosen) = planner.choose(tour, edit budget) else panic("no plan was found")
+  :found(chosen) = passes.choose(tour, edit budget) else panic("no plan was found")
   expect planner.plan(tour, plenty - budget.left) is :found(found) and found.rows == chosen.rows
   expect overnight.quiet_departures(tour, chosen.rows).map(each => each.stop) == [1]
 }

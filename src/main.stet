@@ -3,7 +3,8 @@ import cli
 import io
 import system
 import ./input
-import ./planner { Outcome }
+import ./passes { Outcome }
+import ./planner
 import ./report
 
 type Effort = Int where 1 <= it <= 1_000_000_000

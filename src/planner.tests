@@ -4,10 +4,12 @@ import ./model
 import ./worlds
 import ./debts { Debt }
 import ./history { History, Period }
+import ./moves { Settings }
 import ./outcomes { timetable_of }
 import ./planted { Planted, planted }
 import ./rules { Allowance, Kind, RestRule, Rules, Shortening }
 import ./samples { european, leg, plenty, tour_of, utc, with_allowances }
+import ./search { DeadEnd }
 import ./timetable { Plan, plan_of }
 import ./tour { Stop }
 
@@ -338,48 +340,6 @@ test "three weeks of fixed departures, with many short nights, are planned in th
   expect plan(tour_of(stops + [leg(60)], start), 50_000_000) is :found(_)
 }
 
-fn variety_for(seed: Int, has_allowances: Bool) -> worlds.Variety {
-  if has_allowances { :with_allowances } else { worlds.Variety.all[seed % 2] }
-}
-
-// The planner's own passes have room for all of a small tour's choices, so these are narrower.
-test "a pass that's too narrow or too coarse to find the plan doesn't say that there's none" {
-  set_time_limit(120s)
-  has_allowances = each(false, true)
-  var missed = 0
-  for (unit, count) in [(1, 1500), (1260, 100)] {
-    for seed in 0..count {
-      world = worlds.world(seed, unit, variety_for(seed, has_allowances))
-      tour = world.tour
-      var effort = Budget { left: 100 * plenty }
-      fine = Settings { mode: :strict, width: 64, bands: 8 }
-      :plan(known) = search.run(tour, fine, edit effort).ending else continue
-      expect (seed, model.is_legal(world, known)) == (seed, true)
-      for settings in narrow_settings() {
-        var budget = Budget { left: plenty }
-        pass = search.run(tour, settings, edit budget)
-        if pass.ending is :plan(_) { continue }
-        missed += 1
-        expect (seed, settings, conclusion(tour, settings, pass) is none) == (seed, settings, true)
-      }
-    }
-  }
-
-  expect missed > 100
-}
-
-fn narrow_settings() -> List<Settings> {
-  var all = List<Settings>()
-  for mode in moves.Mode.all {
-    for width in [1, 3, 64] {
-      for bands in 0..3 { all.push(Settings { mode, width, bands }) }
-    }
-  }
-
-  all.push(Settings { mode: :strict, width: 64, spends_allowances: false })
-  all + [Settings { mode: :lenient, width: 64, ignores_weeks: true }]
-}
-
 // A pass of this width tries ten sets. The first rest has time for any one of 12 debts, or for any
 // two of 5, and all that it tries fit in the width.
 test "a pass that tries only some sets of debts says so" {
@@ -438,7 +398,7 @@ test "a dead end is still one without the fixed times that it doesn't name" {
   var unnamed = 0
   for (unit, count) in [(1, 3000), (1260, 200)] {
     for seed in 0..count {
-      tour = worlds.world(seed, unit, variety_for(seed, has_allowances)).tour
+      tour = worlds.world(seed, unit, worlds.variety_for(seed, has_allowances)).tour
       :impossible(dead_end) = plan(tour, plenty) else continue
       freer = with_named_times(tour, dead_end)
       if freer == tour { continue }

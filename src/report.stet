@@ -6,7 +6,7 @@ import ./debts { Debt, Repayment, Source }
 import ./driver { Breach, Rule }
 import ./moves { Obstacle }
 import ./overnight
-import ./planner { Outcome }
+import ./passes { Outcome }
 import ./rules { Allowance, Kind, Role }
 import ./search { DeadEnd }
 import ./timetable { Row, TimeOff, Timetable }

@@ -6,6 +6,7 @@ import ./clock_model { offset_text, time_text, week_of, week_start }
 import ./driver { Rest }
 import ./history_model { is_in_window, is_whole, reductions_left, rule_for }
 import ./model { Books, Journey, Span }
+import ./planner
 import ./rules { RestRule }
 import ./samples { leg, plenty, tour_of }
 import ./tape

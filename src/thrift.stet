@@ -1,7 +1,7 @@
 // The search stops at the first plan that a pass finds, and a narrow pass may have dropped one that
 // cuts no rest. So a plan that shortens or spends anything is sought again, under stricter rules.
 import ./moves { Budget }
-import ./planner { Outcome }
+import ./passes { Outcome }
 import ./polish
 import ./rules { Allowance }
 import ./timetable { Timetable, plan_of }
@@ -53,7 +53,7 @@ fn without_allowances(take tour: Tour) -> Tour {
 
 fn search_again(stricter: Tour, effort: Int) -> Outcome {
   var budget = Budget { left: effort }
-  planner.choose(stricter, edit budget)
+  passes.choose(stricter, edit budget)
 }
 
 // Returns none if the first rest has to be cut to be in time. The stricter rules take that rest to

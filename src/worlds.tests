@@ -20,6 +20,11 @@ import ./weeks { Weeks }
 // One with allowances is a varied one whose rules may also have those.
 pub type Variety = plain | varied | with_allowances
 
+// Takes plain and varied worlds in turn, unless they have to have allowances.
+pub fn variety_for(seed: Int, has_allowances: Bool) -> Variety {
+  if has_allowances { :with_allowances } else { Variety.all[seed % 2] }
+}
+
 // Every length in the tour is a multiple of `unit`. `past` is how the model judges the history.
 pub data World { tour: Tour, history: History, past: Past, unit: Int }
 

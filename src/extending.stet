@@ -8,18 +8,22 @@ fn Moves.first_minute_over(self, tour: Tour, position: Position, sets_off: Point
   if 0 < excess <= drive { sets_off.plus(drive - excess) } else { none }
 }
 
-// Says whether there's any time at which the leg keeps the limit. A later one is never worse.
+// Says whether there's any time at which the leg keeps the limit. Its time is still open, so it may
+// pass `daily` in a week with no extended day left if it's early, and in a new one if it's late.
 fn Moves.can_keep_daily_limit(edit self, tour: Tour, position: Position, sets_off: Point) -> Bool {
   limits = tour.rules.driving
-  var is_extended = [position.is_day_extended; 2]
+  var is_extended_if_early = position.is_day_extended
+  var is_extended_if_late = position.is_day_extended
   if @first_minute_over(tour, position, sets_off) is some(minute) {
-    for index, at in [position.network.earliest(minute), position.network.latest(minute)] {
-      is_extended[index] = limits.can_extend(position.extended_days.in_week_of(at))
-    }
+    taken = position.extended_days
+    is_extended_if_early = limits.can_extend(taken.in_week_of(position.network.earliest(minute)))
+    is_extended_if_late = limits.can_extend(taken.in_week_of(position.network.latest(minute)))
   }
 
-  if is_extended.any(case => position.daily_driving <= limits.for_day(case)) { return true }
-  for case in is_extended { @obstacles.push_unique(:rule(daily_limit(case))) }
+  // Late is never worse, so it decides. If it fails, the limit at each time was in the way.
+  if position.daily_driving <= limits.for_day(is_extended_if_late) { return true }
+  @obstacles.push_unique(:rule(daily_limit(is_extended_if_early)))
+  @obstacles.push_unique(:rule(daily_limit(is_extended_if_late)))
   false
 }
 

@@ -2,6 +2,7 @@
 // shows that there's none, or the effort is spent.
 import ./moves { Budget, Settings }
 import ./polish
+import ./rules { Rules }
 import ./search { DeadEnd, Pass }
 import ./timetable { Timetable }
 import ./tour { Tour }
@@ -26,23 +27,9 @@ pub fn choose(tour: Tour, edit budget: Budget) -> Outcome {
   claim if result is :found(found) { found.is_legal(tour) }
   claim if result is :impossible(_) { last conclusion returned some(:impossible(_)) }
 
-  // These first run in order, so rests are only shortened if a pass without that has failed.
-  first = Settings { mode: :strict, width: first_width }
-  var attempts: List<Attempt> = [Attempt { settings: first }]
-  if tour.rules.daily_rest.shorten is not none or tour.rules.weekly_rest.shorten is not none {
-    attempts.push(Attempt { settings: Settings { ..first, bands: 1 } })
-  }
-
-  // Many tours need no allowance, and a pass that spends none is much quicker.
-  if tour.rules.has_allowances() {
-    attempts.insert(0, Attempt { settings: Settings { ..first, spends_allowances: false } })
-  }
-
-  // A tour with months to spare is only quick to rule out if the weeks are ignored.
-  for ignores_weeks in [true, false] {
-    attempts.push(Attempt { settings: Settings { ..first, mode: :lenient, ignores_weeks } })
-  }
-
+  // The series that has had the least effort goes next. On a tie that's the earliest, so their
+  // first passes run in order.
+  var attempts = first_passes(tour.rules).map(settings => Attempt { settings })
   while attempts.find_min_by(attempt => attempt.spent) is some(turn) {
     settings = attempts[turn].settings
     before = budget.left
@@ -60,6 +47,26 @@ pub fn choose(tour: Tour, edit budget: Budget) -> Outcome {
   }
 
   :gave_up(:precision)
+}
+
+// Returns the pass that begins each series, in the order in which they run.
+fn first_passes(rules: Rules) -> List<Settings> {
+  strict = Settings { mode: :strict, width: first_width }
+  lenient = Settings { mode: :lenient, width: first_width }
+  may_shorten = rules.daily_rest.shorten is not none or rules.weekly_rest.shorten is not none
+
+  // Many tours need no allowance, and a pass that spends none is much quicker.
+  var firsts = List<Settings>()
+  if rules.has_allowances() { firsts.push(Settings { ..strict, spends_allowances: false }) }
+
+  // Rests are only shortened if a pass without that has failed.
+  firsts.push(strict)
+  if may_shorten { firsts.push(Settings { ..strict, bands: 1 }) }
+
+  // A tour with months to spare is only quick to rule out if the weeks are ignored.
+  firsts.push(Settings { ..lenient, ignores_weeks: true })
+  firsts.push(lenient)
+  firsts
 }
 
 // Returns none if the pass settles nothing.
@@ -96,11 +103,18 @@ pub fn conclusion(tour: Tour, settings: Settings, pass: Pass) -> Outcome? {
   }
 }
 
-// Returns none if another pass would only repeat this one, or a part of those that spend
-// allowances.
+// Returns the next pass in this one's series. It's wider if this one dropped positions and got
+// stuck, and finer if more lengths for shortened rests could help. If it would be neither, the
+// series ends.
 fn next_settings(tour: Tour, settings: Settings, pass: Pass) -> Settings? {
+  // The pass that spends no allowance is only a quick first try. The other strict passes can make
+  // all of its moves, so widening it too would spend the effort on those twice.
   if not settings.spends_allowances { return none }
+
   wider = pass.omitted.positions and pass.ending is :dead_end(_)
+
+  // A strict series with no bands is the one that shortens nothing, and it stays so. A lenient pass
+  // that ends in a plan has found an illegal one, which finer bands may rule out.
   finer = pass.omitted.lengths and match settings.mode {
     :strict => settings.bands > 0
     :lenient => pass.ending is :plan(_) and not settings.ignores_weeks

@@ -1,6 +1,7 @@
 // A position is where one sequence of choices leaves the driver, on being ready to rest at a stop.
 // The choices say what each rest counts as, and leave its length open: the network has a variable
 // for the end of the rest at each stop, which is named by that stop's index.
+import arrays
 import ./clock { Instant }
 import ./debts { Source }
 import ./driver { Rest }
@@ -77,7 +78,8 @@ pub fn Position.cycle(self, kind: Kind) -> edit Cycle {
   }
 }
 
-// The present, and the points that are better for being early. The origin fills unused places.
+// The points that margins are measured from: the origin, the present, and the two bases, which are
+// better for being early. The origin stands in for the bases if weeks aren't being counted.
 fn Position.anchors(self) -> [Point; 4] {
   [fixed(0), @now, @week?.base else fixed(0), @week?.two_week_base else fixed(0)]
 }
@@ -104,7 +106,15 @@ pub data Outlook {
   daily_driving: Int,
   has_choice_of_weeks: Bool,
   margins: List<Int>,
-  debts: List<[Int; 5]>,
+  debts: List<DebtOutlook>,
+}
+
+// `time_left` is the most by which the deadline can be after each of the position's anchors. It
+// takes all four, since the deadline may be tied to any of them.
+data DebtOutlook { minutes: Int, time_left: [Int; 4] }
+
+fn DebtOutlook.is_no_worse_than(self, other: DebtOutlook) -> Bool {
+  @minutes <= other.minutes and is_at_least(@time_left, other.time_left)
 }
 
 pub fn Position.outlook(self, rules: Rules, spends_allowances: Bool) -> Outlook {
@@ -123,8 +133,8 @@ pub fn Position.outlook(self, rules: Rules, spends_allowances: Bool) -> Outlook 
   }
 
   debts = @debts.map(debt => {
-    gaps = anchors.map(anchor => @network.most(debt.due, anchor))
-    [-debt.minutes, gaps[0], gaps[1], gaps[2], gaps[3]]
+    time_left = arrays.map(anchors, anchor => @network.most(debt.due, anchor))
+    DebtOutlook { minutes: debt.minutes, time_left }
   })
 
   Outlook {
@@ -156,7 +166,7 @@ pub fn Outlook.covers(self, other: Outlook) -> Bool {
   // Each debt needs one of its own in the other list that's at least as large and as urgent.
   var rest = other.debts[..]
   for debt in @debts {
-    match_at = rest.find_where(theirs => is_at_least(debt, theirs)) else return false
+    match_at = rest.find_where(theirs => debt.is_no_worse_than(theirs)) else return false
     rest = rest[match_at + 1..]
   }
 

@@ -13,6 +13,15 @@ pub type Ending = plan(Plan) | dead_end(DeadEnd)
 
 pub data Pass { ending: Ending, omitted: Omissions }
 
+// One position can have many moves, so a stop's positions are thinned whenever they'd fill the
+// width this many times. That bounds the memory, and is seldom enough that few are compared again.
+const widths_before_thinning = 16
+
+// Positions that have spent more than the fewest allowances may be the only ones that can finish,
+// so they get places too. They share up to about this many widths, so that a pass doesn't slow down
+// with each allowance that a long tour may spend.
+const widths_for_spenders = 2
+
 pub fn run(tour: Tour, settings: Settings, edit budget: Budget) -> Pass {
   var frontier: List<Frozen<Position>> = [Frozen.of(Position.at_start(tour))]
   var omitted = Omissions {}
@@ -20,7 +29,9 @@ pub fn run(tour: Tour, settings: Settings, edit budget: Budget) -> Pass {
     var next = Moves { context, settings, omitted }
     for from in frontier {
       next.add_from(tour, from, edit budget)
-      if next.found.size > 16 * settings.width { thin(tour, edit next, edit budget) }
+      if next.found.size > widths_before_thinning * settings.width {
+        thin(tour, edit next, edit budget)
+      }
     }
 
     if context.at < tour.last_stop() { thin(tour, edit next, edit budget) }
@@ -38,8 +49,6 @@ pub fn run(tour: Tour, settings: Settings, edit budget: Budget) -> Pass {
 
   Pass { ending: :plan(choose_lengths(tour, frontier[0])), omitted }
 }
-
-const widths_for_spenders = 2
 
 // Keeps the most promising positions that no other covers.
 fn thin(tour: Tour, edit next: Moves, edit budget: Budget) {

@@ -5,9 +5,9 @@ import ./worlds
 import ./debts { Debt }
 import ./history { History, Period }
 import ./moves { Settings }
-import ./outcomes { timetable_of }
+import ./outcomes { planned_worlds, timetable_of }
 import ./planted { Planted, planted }
-import ./rules { Allowance, Kind, RestRule, Rules, Shortening }
+import ./rules { Allowance, RestRule, Rules, Shortening }
 import ./samples { european, leg, plenty, tour_of, utc, with_allowances }
 import ./search { DeadEnd }
 import ./timetable { Plan, plan_of }
@@ -412,79 +412,6 @@ test "a dead end is still one without the fixed times that it doesn't name" {
 
   // Naming every fixed time would pass too, and tell the planner nothing.
   expect unnamed > 500
-}
-
-// The rest counts for a minute more toward this kind, and lasts `more` minutes longer.
-fn with_minute_more(tour: Tour, take rests: Plan, at: Size, kind: Kind, more: Int) -> Plan? {
-  :shortened(counted) = rests[at].roles.of(kind) else return none
-  rests[at].length += more
-  if counted + 1 < tour.rules.rest(kind).minimum {
-    rests[at].roles.of(kind) = :shortened(counted + 1)
-  } else {
-    rests[at].roles.of(kind) = :full
-    for edit rest in rests {
-      rest.repays.retain(source => source != :shortened(:stop(at), kind))
-    }
-  }
-
-  rests
-}
-
-test "no shortened rest could be a minute longer, with the rest of the plan as it is" {
-  set_time_limit(120s)
-  var shortened = 0
-  for (unit, count) in [(1, 3000), (20, 1000)] {
-    for seed in 0..count {
-      world = worlds.world(seed, unit, worlds.Variety.all[seed % 2])
-      :found(found) = plan(world.tour, plenty) else continue
-      rests = plan_of(found, world.tour)
-      for at in 0..rests.size {
-        for (kind, more) in [(Kind.daily, 0), (:daily, 1), (:weekly, 0), (:weekly, 1)] {
-          better = with_minute_more(world.tour, rests, at, kind, more) else continue
-          shortened += 1
-          expect (seed, at, model.is_legal(world, better)) == (seed, at, false)
-        }
-      }
-    }
-  }
-
-  expect shortened > 500
-}
-
-// Returns the plans of small tours under odd rules, and of longer ones with few fixed times.
-fn planned_worlds() -> List<(Int, worlds.World, Plan)> {
-  var planned = List<(Int, worlds.World, Plan)>()
-  for seed in 0..4500 {
-    for world in [
-      worlds.world(seed, 1, worlds.Variety.all[seed % 3]),
-      worlds.with_few_fixed_times(seed),
-    ] {
-      :found(found) = plan(world.tour, plenty) else continue
-      planned.push((seed, world, plan_of(found, world.tour)))
-    }
-  }
-
-  planned
-}
-
-test "no shortened rest could be a minute longer by taking it from another stay" {
-  set_time_limit(300s)
-  var tried = 0
-  for (seed, world, rests) in planned_worlds() {
-    for at in 0..rests.size {
-      for kind in Kind.all {
-        longer = with_minute_more(world.tour, rests, at, kind, 1) else continue
-        for other in 0..rests.size {
-          var better = copy longer
-          better[other].length -= 1
-          tried += 1
-          expect (seed, at, other, model.is_legal(world, better)) == (seed, at, other, false)
-        }
-      }
-    }
-  }
-
-  expect tried > 1000
 }
 
 // Returns the stop where the coach last spent a night, or else the one that it set off from.

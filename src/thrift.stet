@@ -2,9 +2,8 @@
 // cuts no rest. So a plan that shortens or spends anything is sought again, under stricter rules.
 import ./moves { Budget }
 import ./passes { Outcome }
-import ./polish
 import ./rules { Allowance }
-import ./timetable { Timetable, plan_of }
+import ./timetable { Timetable, count_extended_days, plan_of }
 import ./tour { Tour }
 
 // Each search has the whole `effort`, so it finds whatever it would if those were the tour's rules.
@@ -35,7 +34,7 @@ fn shortens_any(tour: Tour, found: Timetable) -> Bool {
 
 fn spends_any(tour: Tour, found: Timetable) -> Bool {
   plan = plan_of(found, tour)
-  plan.any(rest => rest.roles.daily is :reduced) or polish.extended_days(tour, plan) > 0
+  plan.any(rest => rest.roles.daily is :reduced) or count_extended_days(tour, plan) > 0
 }
 
 fn without_shortening(take tour: Tour) -> Tour {

@@ -112,6 +112,18 @@ pub fn plan_of(found: Timetable, tour: Tour) -> Plan {
   rests
 }
 
+// Returns how many times the plan passes the daily limit.
+pub fn count_extended_days(tour: Tour, plan: Plan) -> Int {
+  var driven = tour.opening.driver.totals.daily, count = 0
+  for at, stop in tour.stops {
+    if driven <= tour.rules.driving.daily < driven + stop.drive { count += 1 }
+    driven += stop.drive
+    if plan[at].roles.daily.completes(tour.rules.daily_rest.split) { driven = 0 }
+  }
+
+  count
+}
+
 fn Journey.check(self) {
   if @driver.breaches.first() is some(breach) { fail Fault.breach(breach) }
 }

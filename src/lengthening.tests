@@ -1,7 +1,25 @@
 import ./model
-import ./outcomes { planned_worlds, timetable_if_any }
+import ./outcomes { owed_after, planned_worlds, timetable_if_any }
+import ./planner
+import ./samples { leg, plenty, tour_of, utc, with_night }
 import ./timetable { plan_of }
+import ./tour { Stop }
 import ./worlds
+
+test "a rest is only shortened if it must be, and by as little as possible" {
+  expect owed_after(tour_of([leg(270), leg(270), leg(270)])) == []
+  expect owed_after(with_night(660)) == []
+  expect owed_after(with_night(613)) == [47]
+  expect owed_after(with_night(540)) == [120]
+  expect planner.plan(with_night(539), plenty) is :impossible(_)
+}
+
+test "a night isn't cut just to arrive earlier than the tour has to" {
+  start = utc("2027-03-01 06:00")
+  last = Stop { ..leg(270), arrive_by: start + 4 * 270 + 2 * 45 + 630 }
+  stops: List<Stop> = [leg(270, :only_break), leg(270, :daily), leg(270, :only_break), last]
+  expect owed_after(tour_of(stops, start)) == [30]
+}
 
 // The rest counts for a minute more toward this kind, and lasts `more` minutes longer.
 fn with_minute_more(tour: Tour, take rests: Plan, at: Size, kind: Kind, more: Int) -> Plan? {

@@ -29,3 +29,7 @@ pub fn planned_worlds() -> List<(Int, World, Plan)> {
 
   planned
 }
+
+pub fn owed_after(tour: Tour) -> List<Int> {
+  timetable_of(tour).driver.ledger.owed.map(debt => Int(debt.minutes))
+}

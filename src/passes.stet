@@ -1,7 +1,7 @@
 // Runs passes of the search, each wider or finer than the last, until one finds a timetable, one
 // shows that there's none, or the effort is spent.
+import ./credit
 import ./moves { Budget, Settings }
-import ./polish
 import ./rules { Rules }
 import ./search { DeadEnd, Pass }
 import ./timetable { Timetable }
@@ -89,7 +89,7 @@ pub fn conclusion(tour: Tour, settings: Settings, pass: Pass) -> Outcome? {
         return none
       }
 
-      :found(polish.improved(tour, proposed))
+      :found(credit.timetable_with_credit(tour, proposed))
     }
     :dead_end(dead_end) => {
       omitted = pass.omitted

@@ -3,7 +3,7 @@ import ./blame
 import ./holding
 import ./moves { Budget }
 import ./passes { Outcome }
-import ./polish
+import ./spare_time
 import ./thrift
 import ./tour { Tour }
 
@@ -20,7 +20,7 @@ pub fn plan(tour: Tour, effort: Int) -> Outcome {
       thrifty = thrift.least_costly(tour, first, effort)
 
       // This moves departures with no regard to quiet hours, so it would undo a hold.
-      unheld = polish.with_time_shared(tour, thrifty)
+      unheld = spare_time.shared_out(tour, thrifty)
 
       // So holds come last, and start from the very timetable that the tour has with no quiet
       // hours.

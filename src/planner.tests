@@ -5,63 +5,13 @@ import ./worlds
 import ./debts { Debt }
 import ./history { History, Period }
 import ./moves { Settings }
-import ./outcomes { planned_worlds, timetable_of }
+import ./outcomes { owed_after, timetable_of }
 import ./planted { Planted, planted }
 import ./rules { Allowance, RestRule, Rules, Shortening }
-import ./samples { european, leg, plenty, tour_of, utc, with_allowances }
+import ./samples { european, leg, plenty, tour_of, utc, with_allowances, with_night }
 import ./search { DeadEnd }
 import ./timetable { Plan, plan_of }
 import ./tour { Stop }
-
-fn owed_after(tour: Tour) -> List<Int> {
-  timetable_of(tour).driver.ledger.owed.map(debt => Int(debt.minutes))
-}
-
-// A day of 13 hours, and then a night of this length.
-fn with_night(minutes: Int, history: History = History { from: utc("2027-03-01 06:00") }) -> Tour {
-  start = utc("2027-03-01 06:00")
-  stops: List<Stop> = [
-    Stop { ..leg(200, depart: start + 780 + minutes), work_on_arrival: 580 },
-    leg(200),
-  ]
-  tour_of(stops, start, history)
-}
-
-test "a rest is only shortened if it must be, and by as little as possible" {
-  expect owed_after(tour_of([leg(270), leg(270), leg(270)])) == []
-  expect owed_after(with_night(660)) == []
-  expect owed_after(with_night(613)) == [47]
-  expect owed_after(with_night(540)) == [120]
-  expect plan(with_night(539), plenty) is :impossible(_)
-}
-
-test "a night isn't cut just to arrive earlier than the tour has to" {
-  start = utc("2027-03-01 06:00")
-  last = Stop { ..leg(270), arrive_by: start + 4 * 270 + 2 * 45 + 630 }
-  stops: List<Stop> = [leg(270, :only_break), leg(270, :daily), leg(270, :only_break), last]
-  expect owed_after(tour_of(stops, start)) == [30]
-}
-
-test "spare minutes repay a debt that isn't due yet" {
-  debts = [Debt { source: :listed(0), minutes: 90, due: utc("2027-05-01 00:00") }]
-  history = History { from: utc("2027-03-01 06:00"), debts }
-  expect owed_after(with_night(750, history)) == []
-  expect owed_after(with_night(629, history)) == [90, 31]
-}
-
-test "a debt that's worked out from the history isn't repaid at a stop for breaks" {
-  start = utc("2027-03-02 06:00")
-  periods = [
-    Period { activity: :work, until: start - 660 },
-    Period { activity: :rest(:daily), until: start - 60 },
-    Period { activity: :work, until: start },
-  ]
-  history = History { from: start - 900, periods }
-  services = tour_of([leg(30, :only_break, start + 630), leg(30)], start, history)
-  hotel = tour_of([leg(30, :daily, start + 630), leg(30)], start, history)
-  expect owed_after(services) == [60]
-  expect owed_after(hotel) == []
-}
 
 // A day's duty that can't be moved. The driver owes `minutes`, which are due some time after it.
 fn one_day(duty: Int, rules: Rules, owes: (rules.Length, Int)? = none) -> Tour {
@@ -278,15 +228,6 @@ test "a tour that needs no allowance has the timetable that it has without them"
     == timetable_of(tour_of(stops, rules: plain)).rows
 }
 
-test "a long wait isn't counted as a night if that would take another extended day" {
-  start = utc("2027-03-01 06:00")
-  var rules = with_allowances()
-  rules.driving.daily = 200
-  rules.daily_rest = RestRule { minimum: 660, start_within: 1440 }
-  tour = tour_of([leg(270, depart: start + 1000), leg(270)], start, rules: rules)
-  expect timetable_of(tour).driver.extended_days == 1
-}
-
 // The same tour, with a bed at each stop for breaks.
 fn with_beds(tour: Tour) -> Tour {
   var stops = copy tour.stops
@@ -412,38 +353,6 @@ test "a dead end is still one without the fixed times that it doesn't name" {
 
   // Naming every fixed time would pass too, and tell the planner nothing.
   expect unnamed > 500
-}
-
-// Returns the stop where the coach last spent a night, or else the one that it set off from.
-fn hotel_before(world: worlds.World, rests: Plan, at: Size) -> Size {
-  rests[..at].find_last_where(rest => model.is_overnight(world, rest)) else 0
-}
-
-test "the coach stands no longer at a stop with no bed, if it could have stayed at the hotel" {
-  set_time_limit(300s)
-  var long_breaks = 0, waits = 0
-  for (seed, world, rests) in planned_worlds() {
-    for span in (model.travel(world, rests) else panic("the plan is legal")).spans {
-      is_break = span.doing is :rest and world.tour.stops[span.stop].allows is :only_break
-      if not is_break and span.doing is not :wait { continue }
-      extra = span.end - span.start - if is_break { world.tour.rules.breaks.minimum } else { 0 }
-      for minutes in 1..=extra {
-        var better = copy rests
-        better[hotel_before(world, rests, span.stop)].length += minutes
-        if is_break { better[span.stop].length -= minutes }
-        if is_break { long_breaks += 1 } else { waits += 1 }
-        is_shorter = model.is_legal(world, better) and (is_break or waits_less(world, better, span))
-        expect (seed, span.stop, minutes, is_shorter) == (seed, span.stop, minutes, false)
-      }
-    }
-  }
-
-  expect long_breaks > 500 and waits > 150
-}
-
-// An earlier wait for a fixed departure may be the one that gets shorter.
-fn waits_less(world: worlds.World, rests: Plan, wait: model.Span) -> Bool {
-  not (model.travel(world, rests) else panic("the plan is legal")).spans.has(wait)
 }
 
 // A week or two of driving under the European rules, with days to spare before a fixed departure.

@@ -82,3 +82,16 @@ pub fn tour_of(
 pub fn leg(drive: Minutes, allows: Level = :weekly, depart: Instant? = none) -> Stop {
   Stop { place: "Town", drive, allows, depart }
 }
+
+// A day of 13 hours, and then a night of this length.
+pub fn with_night(
+  minutes: Int,
+  history: History = History { from: utc("2027-03-01 06:00") },
+) -> Tour {
+  start = utc("2027-03-01 06:00")
+  stops: List<Stop> = [
+    Stop { ..leg(200, depart: start + 780 + minutes), work_on_arrival: 580 },
+    leg(200),
+  ]
+  tour_of(stops, start, history)
+}

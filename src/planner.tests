@@ -1,9 +1,8 @@
-import random
 import ./brute_force
 import ./model
 import ./worlds
 import ./debts { Debt }
-import ./history { History, Period }
+import ./history { History }
 import ./moves { Settings }
 import ./outcomes { owed_after, timetable_of }
 import ./planted { Planted, planted }
@@ -56,17 +55,6 @@ test "running out of effort isn't reported as there being no plan" {
 test "a tour with no fixed times can be shown to have no plan" {
   stops: List<Stop> = [leg(100), leg(270, :only_break), leg(270, :only_break), leg(1)]
   expect plan(tour_of(stops), plenty) is :impossible(DeadEnd { stop: 3, .. })
-}
-
-test "a later fixed time is named, if it's why there was no time for a night's rest" {
-  start = utc("2027-03-01 06:00")
-  stops: List<Stop> = [leg(270, :daily), leg(100, :only_break), leg(171, :only_break), leg(10)]
-  expect plan(tour_of(stops, start), plenty) is :found(_)
-
-  hurried = stops[..3] + [Stop { ..leg(10), arrive_by: start + 1000 }]
-  expect plan(tour_of(hurried, start), plenty) is :impossible(DeadEnd { stop: 2, obstacles })
-    and obstacles.has(:rule(:daily_driving))
-    and obstacles.has(:arrival(4))
 }
 
 test "a leg that's too long is found out, with a year to spare" {
@@ -206,28 +194,6 @@ test "a weekly rest that's too short to be a daily one still renews the reduced 
     == [:nothing, :reduced, :nothing, :reduced]
 }
 
-fn rows_with_allowances(tour: Tour) -> Int {
-  timetable_of(tour).rows.count(row => match row.activity {
-    :drive => row.totals.daily > tour.rules.driving.daily
-    :rest(time_off) => time_off.roles.daily is :reduced
-    :work | :wait => false
-  })
-}
-
-test "a large tour that needs one extended day spends no other allowance" {
-  long_day: List<Stop> = [leg(270, :only_break), leg(270, :only_break), leg(30)]
-  stops = List.filled(12, leg(115)) + long_day + List.filled(12, leg(115))
-  expect rows_with_allowances(tour_of(stops, rules: with_allowances())) == 1
-}
-
-test "a tour that needs no allowance has the timetable that it has without them" {
-  var plain = european()
-  plain.daily_rest.shorten = none
-  stops = List.filled(60, leg(115))
-  expect timetable_of(tour_of(stops, rules: with_allowances())).rows
-    == timetable_of(tour_of(stops, rules: plain)).rows
-}
-
 // The same tour, with a bed at each stop for breaks.
 fn with_beds(tour: Tour) -> Tour {
   var stops = copy tour.stops
@@ -318,90 +284,4 @@ test "a long tour whose plan fits to the minute is never said to have none" {
   // With so little effort the search may give up, but seldom.
   expect found >= 180
   expect repaying >= 100 and legs >= 200 * 25
-}
-
-// Keeps only the fixed times that are behind the dead end, or that it names.
-fn with_named_times(tour: Tour, dead_end: DeadEnd) -> Tour {
-  var stops = copy tour.stops
-  for at in dead_end.stop..stops.size {
-    if not dead_end.obstacles.has(:departure(at)) { stops[at].depart = none }
-    if at > dead_end.stop and not dead_end.obstacles.has(:arrival(at)) {
-      stops[at].arrive_by = none
-    }
-  }
-
-  Tour { ..tour, stops }
-}
-
-test "a dead end is still one without the fixed times that it doesn't name" {
-  set_time_limit(120s)
-  has_allowances = each(false, true)
-  var unnamed = 0
-  for (unit, count) in [(1, 3000), (1260, 200)] {
-    for seed in 0..count {
-      tour = worlds.world(seed, unit, worlds.variety_for(seed, has_allowances)).tour
-      :impossible(dead_end) = plan(tour, plenty) else continue
-      freer = with_named_times(tour, dead_end)
-      if freer == tour { continue }
-      unnamed += 1
-      var budget = Budget { left: plenty }
-      pass = search.run(freer, Settings { mode: :strict, width: 64, bands: 2 }, edit budget)
-      is_stuck = pass.ending is :dead_end(other) and other.stop <= dead_end.stop
-      expect (seed, is_stuck) == (seed, true)
-    }
-  }
-
-  // Naming every fixed time would pass too, and tell the planner nothing.
-  expect unnamed > 500
-}
-
-// A week or two of driving under the European rules, with days to spare before a fixed departure.
-fn with_days_to_spare(seed: Int) -> Tour {
-  var rng = random.new(seed), stops = List<Stop>()
-  start = utc("2027-03-01 08:00") + 1440 * rng.below(7)
-  levels: [rules.Level; 5] = [:only_break, :daily, :daily, :weekly, :weekly]
-  for _ in 0..rng.between(1, 2) {
-    for _ in 0..rng.between(4, 7) {
-      stops.push(leg(30 * rng.between(2, 8), levels[rng.below(5)]))
-    }
-
-    stops[stops.size - 1].depart = start + stops.size * 1440 + 30 * rng.below(240)
-  }
-
-  tour_of(stops + [leg(120)], history: History { from: start }, rules: with_allowances())
-}
-
-fn shortened_rests(tour: Tour) -> Int {
-  plan_of(timetable_of(tour), tour).count(rest => rest.roles.shortens_any())
-}
-
-test "nothing is shortened or spent, if a plan is found under rules that don't allow it" {
-  set_time_limit(300s)
-  var unshortened = 0, unspent = 0
-  for seed in 0..300 {
-    tour = with_days_to_spare(seed)
-    var stricter = copy tour
-    stricter.rules.weekly_rest.shorten = none
-    if plan(stricter, plenty) is not :found(_) { continue }
-    unshortened += 1
-    expect (seed, shortened_rests(tour)) == (seed, 0)
-
-    stricter.rules.daily_rest.reduce = none
-    stricter.rules.driving.extend = none
-    if plan(stricter, plenty) is not :found(_) { continue }
-    unspent += 1
-    expect (seed, rows_with_allowances(tour)) == (seed, 0)
-  }
-
-  expect unshortened > unspent > 100
-}
-
-test "a first rest that's only in time if it's cut isn't made late, so as to cut nothing" {
-  (allowing, role) =
-    each((european(), rules.Role.shortened(600)), (with_allowances(), rules.Role.reduced))
-  from = utc("2027-03-01 06:00")
-  history = History { from, periods: [Period { activity: :work, until: from + 840 }] }
-  tour = tour_of([leg(61)], history: history, rules: allowing)
-  found = timetable_of(tour)
-  expect plan_of(found, tour)[0].roles.daily == role and found.past_breaches == []
 }

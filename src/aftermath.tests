@@ -1,10 +1,11 @@
 import random
 import ./aftermath_model { Ahead, can_recover }
 import ./driver { Cycle }
-import ./history { Opening }
+import ./history { History, Opening }
+import ./outcomes { owed_after }
 import ./planner
-import ./rules { BreakRule, RestRule }
-import ./samples { european, leg, paris, plenty }
+import ./rules { BreakRule, RestRule, Shortening }
+import ./samples { european, leg, paris, plenty, tour_of, utc }
 import ./tour { Stop, Tour }
 import ./worlds
 
@@ -76,4 +77,40 @@ test "the last part of a weekly rest comes before a daily one, if that's sooner 
   driver.ledger.incur(Debt { source: :listed(0), minutes: 1, due: 3 })
   driver.ledger.incur(Debt { source: :listed(1), minutes: 1, due })
   expect agrees_with_the_model(0, one_minute(rules, driver)) == schedule
+}
+
+// A day's duty that can't be moved. The driver owes `minutes`, which are due some time after it.
+fn one_day(duty: Int, rules: Rules, owes: (rules.Length, Int)? = none) -> Tour {
+  start = utc("2027-03-01 06:00")
+  var history = History { from: start }
+  if owes is some((minutes, after)) {
+    history.debts.push(Debt { source: :listed(0), minutes, due: start + duty + after })
+  }
+
+  tour_of([Stop { ..leg(200), work_on_arrival: duty - 200 }], start, history, rules)
+}
+
+test "a tour can't end with a debt that only fits in the minutes of the next daily rest" {
+  rules = Rules { ..european(), daily_rest: RestRule { minimum: 660, finish_within: 1440 } }
+  expect owed_after(one_day(780, rules, (120, 780))) == [120]
+  expect planner.plan(one_day(780, rules, (120, 779)), plenty) is :impossible(_)
+
+  // After a short day, there's time to repay first, work for a minute, and then begin the night.
+  expect owed_after(one_day(209, rules, (30, 570))) == [30]
+  expect planner.plan(one_day(210, rules, (30, 570)), plenty) is :impossible(_)
+}
+
+test "a weekly rest that's due on arrival is shortened, if a debt can't wait for a whole one" {
+  var rules = european()
+  rules.weekly_rest.start_within = 700
+  expect owed_after(one_day(600, rules, (1260, 2700 + 1260))) == [1260]
+  expect owed_after(one_day(600, rules, (1260, 2600 + 1260))) == [100]
+  expect planner.plan(one_day(600, rules, (1260, 1439 + 1260)), plenty) is :impossible(_)
+}
+
+test "the rest on arrival can't be shortened if no later one could repay it in time" {
+  (deadline, is_possible) = each((1 + 540 + 120, true), (540 + 120, false))
+  var rules = european()
+  rules.daily_rest.shorten = Shortening { to: 540, repay_by: :minutes_after(deadline) }
+  expect (planner.plan(one_day(900, rules), plenty) is :found(_)) == is_possible
 }

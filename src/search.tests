@@ -1,9 +1,10 @@
 import ./debts { Debt }
 import ./history { History, Period }
 import ./moves { Mode }
-import ./rules { DrivingLimits, RestRule, Rules, Shortening }
-import ./samples { european, leg, plenty, tour_of, utc }
-import ./timetable
+import ./outcomes { timetable_of }
+import ./rules { Allowance, DrivingLimits, RestRule, Rules, Shortening }
+import ./samples { european, leg, plenty, tour_of, utc, with_allowances }
+import ./timetable { plan_of }
 import ./tour { Stop }
 
 fn ending(tour: Tour, mode: Mode = :strict, bands: Int = 0) -> Ending {
@@ -111,4 +112,74 @@ test "a dead end names its stop and what was in the way" {
   tour = tour_of([leg(100), leg(200, :no_rest), leg(71)])
   expect ending(tour, :lenient)
     == :dead_end(DeadEnd { stop: 2, obstacles: [:rule(:continuous_driving)] })
+}
+
+test "a long tour waits for the two-week total to fall" {
+  timetable = timetable_of(tour_of(List.filled(60, leg(135))))
+  expect timetable.rows.filter(row => row.activity is :drive).sum(row => row.end - row.start)
+    == 8100
+  expect timetable.end > european().weeks.end(european().weeks.containing(utc("2027-03-09 00:00")))
+}
+
+// Sunday's driving runs into the new week, both of whose extended days are needed later.
+test "a night is taken early, so that a long day is charged to the week that's ending" {
+  sunday = utc("2027-03-07 00:00")
+  long_day: List<Stop> = [leg(270, :only_break), leg(270, :only_break), leg(30, :daily)]
+  stops: List<Stop> = [
+    leg(100, :daily),
+    leg(30, :daily, sunday + 730),
+    leg(240, :only_break),
+    leg(270, :only_break, sunday + 1360),
+    leg(60, :daily),
+  ]
+  tour = tour_of(
+    stops + long_day + long_day,
+    sunday - 60,
+    History { from: sunday - 60 },
+    with_allowances(),
+  )
+  rests = plan_of(timetable_of(tour), tour)
+  expect rests[1].roles.daily == :full and rests[2].roles.daily == :nothing
+}
+
+test "a weekly rest that's too short to be a daily one still renews the reduced rests" {
+  start = utc("2027-03-01 06:00")
+  var rules = with_allowances()
+  rules.daily_rest = RestRule {
+    minimum: 660,
+    finish_within: 1440,
+    reduce: Allowance { to: 540, times: 1 },
+  }
+
+  rules.weekly_rest = RestRule { minimum: 60, start_within: 8640 }
+  stops: List<Stop> = [
+    Stop { ..leg(60, :daily), work_on_arrival: 840 },
+    Stop { ..leg(60, :weekly, start + 1440 + 890), work_on_arrival: 770 },
+    leg(10),
+  ]
+  tour = tour_of(stops, start, rules: rules)
+  expect plan_of(timetable_of(tour), tour).map(rest => rest.roles.daily)
+    == [:nothing, :reduced, :nothing, :reduced]
+}
+
+// A pass of this width tries ten sets. The first rest has time for any one of 12 debts, or for any
+// two of 5, and all that it tries fit in the width.
+test "a pass that tries only some sets of debts says so" {
+  start = utc("2027-03-01 06:00")
+  (count, spare) = each((12, 10), (5, 20))
+  debts = List.filled_by(count, index => {
+    Debt { source: :listed(index), minutes: 10, due: utc("2027-05-01 00:00") + index }
+  })
+
+  var budget = Budget { left: plenty }
+  tour = tour_of([leg(60)], start + 540 + spare, History { from: start, debts })
+  expect run(tour, Settings { mode: :lenient, width: 16 }, edit budget).omitted.positions
+}
+
+test "a pass that stops waiting for later weeks says so" {
+  var budget = Budget { left: plenty }
+  settings = Settings { mode: :strict, width: 64 }
+  fixed = tour_of([leg(60)], utc("2027-03-01 06:00"))
+  expect not run(fixed, settings, edit budget).omitted.weeks
+  expect run(tour_of([leg(60)]), settings, edit budget).omitted.weeks
 }

@@ -1,21 +1,9 @@
 // Works out what the driver's recent history leaves for the tour.
-import json { Json }
 import ./clock { Instant }
-import ./debts { Debt, Occasion }
+import ./debts { Debt }
 import ./driver { Breach, Driver, Rest }
-import ./rules { Kind, Role, Roles, Rules }
-
-// What a past rest was recorded as. One with no mark is judged by its length.
-pub type Mark = only_break | reduced | daily | weekly
-
-pub Mark is Json { only_break as "break" }
-
-// Returns the kind of rest that the mark says was taken in full, in part or shortened.
-table Mark.kind(self) -> Kind? {
-  :only_break or :reduced => none
-  :daily                  => :daily
-  :weekly                 => :weekly
-}
+import ./marks { Mark, PastRest }
+import ./rules { Kind, Roles, Rules }
 
 pub type Activity = drive | work | rest(Mark?)
 
@@ -38,39 +26,23 @@ pub fn Opening.overdue_rests(self, rules: Rules) -> List<Breach> {
   overdue.map(kind => Breach { rule: :rest_in_time(kind), at: @driver.now })
 }
 
-// A rest that comes before any work can't be shortened, reduced or a part, since the driver starts
-// fully rested.
-pub type Mismatch = too_short | short_before_work | reduced_before_work | no_reducing | none_left
-
-// The rest in this period can't be what it was recorded as.
-pub data WrongMark { period: Size, mismatch: Mismatch }
-
+// If several marks are wrong, this fails for a `reduced` that the rules don't allow at all, or else
+// for the earliest.
 pub fn History.replay(self, rules: Rules) -> Opening {
-  @check_reduced_marks(rules)
-  @check_first_rest(rules)
-  var driver = Driver.rested(rules, @from), rested = 0, recorded: Mark? = none
-  for index, period in @periods {
-    if period.activity is :rest(mark) {
-      rested = period.until - driver.now
-      recorded = mark else recorded
-      continue
-    }
+  stretches = @stretches()
+  for stretch in stretches {
+    if stretch is :rest(past) { past.check_rules(rules) }
+  }
 
-    if rested > 0 {
-      roles = roles_of(driver, rules, rested, recorded) catch mismatch {
-        fail WrongMark { period: index - 1, mismatch }
+  var driver = Driver.rested(rules, @from), rested = 0
+  for index, stretch in stretches {
+    match stretch {
+      :drive(minutes) => driver.drive(rules, minutes)
+      :work(minutes) => driver.work(rules, minutes)
+      :rest(past) => match past.judge(rules, driver, ends_history: index == stretches.size - 1) {
+        some(roles) => take_rest(edit driver, rules, past, roles)
+        none => rested = past.length
       }
-
-      take_rest(edit driver, rules, :history(index - 1), Rest { length: rested, roles })
-    }
-
-    rested = 0
-    recorded = none
-    minutes = period.until - driver.now
-    if period.activity is :drive {
-      driver.drive(rules, minutes)
-    } else {
-      driver.work(rules, minutes)
     }
   }
 
@@ -79,88 +51,39 @@ pub fn History.replay(self, rules: Rules) -> Opening {
   Opening { driver, rested, breaches }
 }
 
-// These are wrong even on a rest that's left for the plan to judge.
-fn History.check_reduced_marks(self, rules: Rules) {
-  first = @periods.find_where(period => period.activity == :rest(:reduced)) else return
-  if rules.daily_rest.reduce is none { fail WrongMark { period: first, mismatch: :no_reducing } }
-  if @periods[..first].all(period => period.activity is :rest(_)) {
-    fail WrongMark { period: first, mismatch: :reduced_before_work }
-  }
-}
+// A period of duty with its minutes, or a whole rest.
+type Stretch = drive(Int) | work(Int) | rest(PastRest)
 
-// Time off before any work leaves the driver fully rested, so it mustn't be recorded as less.
-fn History.check_first_rest(self, rules: Rules) {
-  var recorded: Mark? = none, count = 0
-  for period in @periods {
-    :rest(mark) = period.activity else break
-    recorded = mark else recorded
-    count += 1
+// Returns the periods in order, with the rests that touch joined into one.
+fn History.stretches(self) -> List<Stretch> {
+  var found = List<Stretch>(), start = @from
+  for index, period in @periods {
+    minutes = period.until - start
+    start = period.until
+    match period.activity {
+      :drive => found.push(:drive(minutes))
+      :work => found.push(:work(minutes))
+      :rest(mark) => if edit found.last() is some(:rest(past)) {
+        past.marks.push(mark)
+        past.length += minutes
+      } else {
+        found.push(:rest(PastRest { first_period: index, marks: [mark], length: minutes }))
+      }
+    }
   }
 
-  kind = recorded?.kind() else return
-  if @periods[count - 1].until - @from < rules.rest(kind).minimum {
-    fail WrongMark { period: count - 1, mismatch: :short_before_work }
-  }
+  found
 }
 
 // The rest's spare minutes repay each debt that fits, the most urgent first.
-fn take_rest(edit driver: Driver, rules: Rules, occasion: Occasion, take rest: Rest) {
-  var spare = rest.length - rules.repayment_start(rules.need(rest.roles))
+fn take_rest(edit driver: Driver, rules: Rules, past: PastRest, roles: Roles) {
+  var rest = Rest { length: past.length, roles }
+  var spare = rest.length - rules.repayment_start(rules.need(roles))
   for debt in driver.ledger.by_deadline() {
     if debt.minutes > spare { continue }
     spare -= debt.minutes
     rest.repays.push(debt.source)
   }
 
-  driver.rest(rules, occasion, rest)
-}
-
-// Fails if the rest can't be what it was recorded as.
-fn roles_of(driver: Driver, rules: Rules, length: Int, recorded: Mark?) -> Roles {
-  var roles = Roles {}
-  if not driver.has_worked or recorded is some(:only_break) { return roles }
-  if recorded is some(:reduced) {
-    if length < rules.daily_rest.need(:reduced) { fail Mismatch.too_short }
-    if not rules.daily_rest.can_reduce(driver.reduced_rests) { fail Mismatch.none_left }
-    return Roles { daily: :reduced }
-  }
-
-  for kind in Kind.all {
-    if recorded is some(:daily) and kind is :weekly { continue }
-    is_recorded = recorded?.kind() == kind
-    roles.of(kind) = role_of(driver, rules, kind, length, is_recorded)
-    if is_recorded and roles.of(kind) is :nothing { fail Mismatch.too_short }
-  }
-
-  roles
-}
-
-// A rest that's too short or too late is taken as reduced if it can be. Failing that, it's taken as
-// shortened if it was recorded as this kind, or if it's long enough but runs past its window.
-fn role_of(driver: Driver, rules: Rules, kind: Kind, length: Int, is_recorded: Bool) -> Role {
-  rule = rules.rest(kind)
-  cycle = driver.cycle(kind)
-  elapsed = driver.now - cycle.since
-  best = rule.unshortened_roles(cycle.parts_taken).last_where(role => rule.need(role) <= length)
-    else Role.nothing
-  is_complete = best.completes(rule.split)
-  if is_complete and elapsed <= rule.window(rule.need(best)) { return best }
-  if rule.can_reduce(driver.reduced_rests) {
-    need = rule.need(:reduced)
-    if need <= length and elapsed <= rule.window(need) { return :reduced }
-  }
-
-  shorten = rule.shorten else return best
-
-  longest = min(length, rule.minimum - 1)
-  in_window = if rule.finish_within is some(finish) {
-    min(longest, finish - elapsed)
-  } else {
-    longest
-  }
-
-  is_in_time = in_window >= shorten.to and elapsed <= rule.window(in_window)
-  if is_in_time and (is_complete or is_recorded) { return :shortened(in_window) }
-  if is_recorded and not is_complete and longest >= shorten.to { return :shortened(longest) }
-  best
+  driver.rest(rules, :history(past.last_period()), rest)
 }

@@ -1,5 +1,6 @@
 import ./clock_model
 import ./history_model
+import ./marks { WrongMark }
 import ./tape
 import ./worlds
 import ./samples { european, utc }
@@ -31,7 +32,7 @@ test "a rest at the end is left for the plan" {
   expect opening.rested == 700 and opening.driver.totals.daily == 200
 }
 
-test "a short rest counts as shortened only if it was recorded so" {
+test "a short rest counts as shortened only if it's marked so" {
   expect replay([(:drive, 200), (:rest(none), 600), (:work, 1)]).driver.totals.daily == 200
   expect replay([(:drive, 200), (:rest(:daily), 600), (:work, 1)]).driver.totals.daily == 0
   expect owed([(:drive, 200), (:rest(:daily), 600), (:work, 1)]) == [60]
@@ -263,8 +264,8 @@ fn keeps_every_shortfall(seed: Int) -> Int {
   for run in history.periods.chunks_by(period => period.activity is :rest(_)) {
     start = replace(edit now, run[run.size - 1].until)
     count += run.size
-    marks = run.filter_map(period => if period.activity is :rest(mark) { mark } else { none })
-    kind = Kind.all.first_where(each => marks.last()?.name == each.name) else continue
+    run_marks = run.filter_map(period => if period.activity is :rest(mark) { mark } else { none })
+    kind = Kind.all.first_where(each => run_marks.last()?.name == each.name) else continue
     missing = rules.rest(kind).minimum - (now - start)
     if missing <= 0 { continue }
 

@@ -3,7 +3,8 @@
 import ./clock_model { week_of, week_start }
 import ./debts { Debt, Repayment, Source }
 import ./driver { Breach, Cycle, Rule }
-import ./history { History, Mark }
+import ./history { History }
+import ./marks { Mark }
 import ./rules { Kind, RestRule, Role, Roles, Rules }
 import ./tape { Tape }
 

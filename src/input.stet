@@ -2,7 +2,8 @@
 import json { Json }
 import ./clock { Change, Instant, Zone }
 import ./debts { Debt }
-import ./history { History, Mark, Mismatch, Period }
+import ./history { History, Period }
+import ./marks { Mark, Mismatch }
 import ./quiet { QuietHours, TimeOfDay }
 import ./rules { BreakRule, DrivingLimits, Length, Level, Minutes, RestRule, Rules }
 import ./tour { Stop, Tour }

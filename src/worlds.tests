@@ -3,8 +3,9 @@ import random { Rng }
 import ./clock { Change, Zone }
 import ./clock_model { week }
 import ./debts { Debt }
-import ./history { Activity, History, Mark, Period }
+import ./history { Activity, History, Period }
 import ./history_model { Past }
+import ./marks { Mark }
 import ./quiet { QuietHours }
 import ./rules {
   Allowance, BreakRule, Deadline, DrivingLimits, Kind, Level, Parts, RestRule, Role, Rules,

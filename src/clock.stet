@@ -10,6 +10,9 @@ pub type Instant = Int
 // What a clock on the wall shows, in minutes since it showed the start of 1970.
 pub type WallTime = Int
 
+// Minutes after midnight.
+pub type TimeOfDay = Int where 0 <= it < day
+
 // How many minutes a zone's clocks are ahead of UTC.
 pub type Offset = Int where -day < it < day
 

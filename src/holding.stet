@@ -2,8 +2,8 @@
 // come first, so a hold is only made if the timetable still passes the check.
 import ./clock { Instant }
 import ./moves { Budget }
-import ./overnight
 import ./passes
+import ./quiet_departures
 import ./timetable { Fault, Plan, Timetable, plan_of }
 import ./tour { Tour }
 
@@ -11,7 +11,7 @@ pub fn until_morning(tour: Tour, take chosen: Timetable, edit budget: Budget) ->
   claim if (old chosen).is_legal(tour) { result.is_legal(tour) }
   claim if tour.quiet_hours is none { identical(result, old chosen) }
 
-  if overnight.quiet_departures(tour, chosen.rows).is_empty() { return chosen }
+  if quiet_departures.find(tour, chosen.rows).is_empty() { return chosen }
 
   // Holds can be legal together though one isn't alone, as when each moves driving to a later week.
   all_held = held(tour, plan_of(chosen, tour), _ => true)

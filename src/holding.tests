@@ -4,10 +4,9 @@ import ./history { History }
 import ./model
 import ./outcomes { timetable_if_any, timetable_of }
 import ./planner
-import ./quiet { QuietHours }
 import ./rules { Rules }
 import ./samples { european, in_paris, leg, paris, plenty, tour_of, utc }
-import ./tour { Stop }
+import ./tour { QuietHours, Stop }
 import ./worlds { World }
 
 // A leg of four hours is a day's driving, and no rest can be cut.
@@ -134,7 +133,7 @@ test "a plan isn't lost if the effort runs out while its rests are counted again
   var budget = Budget { left: plenty }
   :found(chosen) = passes.choose(tour, edit budget) else panic("no plan was found")
   expect planner.plan(tour, plenty - budget.left) is :found(found) and found.rows == chosen.rows
-  expect overnight.quiet_departures(tour, chosen.rows).map(each => each.stop) == [1]
+  expect quiet_departures.find(tour, chosen.rows).map(each => each.stop) == [1]
 }
 
 test "quiet hours that end in the hour that's shown twice end both times" {

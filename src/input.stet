@@ -1,12 +1,11 @@
 // Reads a tour from JSON. Local times become instants here, and mistakes are named by their path.
 import json { Json }
-import ./clock { Change, Instant, Zone }
+import ./clock { Change, Instant, TimeOfDay, Zone }
 import ./debts { Debt }
 import ./history { History, Period }
 import ./marks { Mark, Mismatch }
-import ./quiet { QuietHours, TimeOfDay }
 import ./rules { BreakRule, DrivingLimits, Length, Level, Minutes, RestRule, Rules }
-import ./tour { Stop, Tour }
+import ./tour { QuietHours, Stop, Tour }
 import ./weeks { Weekday, Weeks }
 
 pub data Invalid { path: Text, reason: Text }

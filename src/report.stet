@@ -5,8 +5,8 @@ import ./clock { Instant, hours }
 import ./debts { Debt, Repayment, Source }
 import ./driver { Breach, Rule }
 import ./moves { Obstacle }
-import ./overnight
 import ./passes { Outcome }
+import ./quiet_departures
 import ./rules { Allowance, Kind, Role }
 import ./search { DeadEnd }
 import ./timetable { Row, TimeOff, Timetable }
@@ -190,7 +190,7 @@ fn allowances_left(tour: Tour, timetable: Timetable) -> Text {
 
 fn quiet_lines(tour: Tour, timetable: Timetable) -> Text {
   var text = ""
-  for departure in overnight.quiet_departures(tour, timetable.rows) {
+  for departure in quiet_departures.find(tour, timetable.rows) {
     when = local(tour, departure.stop, departure.at)
     text += "The coach leaves {place(tour, departure.stop)} in quiet hours, {when}.\n"
   }

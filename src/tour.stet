@@ -1,7 +1,6 @@
 // The itinerary, with the rules and the history that it's planned under.
-import ./clock { Instant, Zone }
+import ./clock { Instant, TimeOfDay, WallTime, Zone, day }
 import ./history { Opening }
-import ./quiet { QuietHours }
 import ./rules { Level, Minutes, Rules }
 
 // At a stop the driver works, may rest, and works again before leaving. Where no rest is allowed,
@@ -19,6 +18,14 @@ pub data Stop {
 
 // A debt is only repaid where the driver may sleep, whatever the rest there counts as.
 pub fn Stop.allows_repayment(self) -> Bool { @allows.covers(:daily) }
+
+// The hours in which the passengers shouldn't have to leave their hotel. They include `from` but
+// not `until`, and run over midnight if `until` is the earlier.
+pub data QuietHours { from: TimeOfDay, until: TimeOfDay } where from != until
+
+fn QuietHours.include(self, wall: WallTime) -> Bool {
+  (wall - @from).floor_mod(day) < (@until - @from).floor_mod(day)
+}
 
 // The driver is off duty before and after a tour, so its first and last stops allow any rest.
 pub data Tour {

@@ -6,13 +6,12 @@ import ./debts { Debt }
 import ./history { Activity, History, Period }
 import ./history_model { Past }
 import ./marks { Mark }
-import ./quiet { QuietHours }
 import ./rules {
   Allowance, BreakRule, Deadline, DrivingLimits, Kind, Level, Parts, RestRule, Role, Rules,
   Shortening,
 }
 import ./timetable { Plan }
-import ./tour { Stop, Tour }
+import ./tour { QuietHours, Stop, Tour }
 import ./weeks { Weeks }
 
 // A plain world has one zone, whose clocks never change, and its history is some driving and then a

@@ -39,7 +39,7 @@ spec fn wakings(tour: Tour, rows: [Row]) -> [Departure] {
   }
 }
 
-pub fn quiet_departures(tour: Tour, rows: [Row]) -> List<Departure> {
+pub fn find(tour: Tour, rows: [Row]) -> List<Departure> {
   claim result == wakings(tour, rows)
   claim if tour.quiet_hours is none { result.is_empty() }
 

@@ -112,7 +112,7 @@ drops unpromising choices, and first tries only a few lengths for a shortened re
 legal but may not be the best. "No plan exists" only comes from a pass that dropped nothing.
 
 These hold of every plan, before any hold for quiet hours.
-- **Nothing is cut without need.** If the search finds a plan when it may shorten nothing, no rest is
+- **Nothing is shortened or spent without need.** If the search finds a plan when it may shorten nothing, no rest is
   shortened. If it finds one when it may also spend no allowance, none is spent. So a plan that does
   either takes up to two more searches, each with the whole `--effort`. There's no limit on the size
   of tour, but if one of those gives up, the plan already found is printed, and nothing is said.
@@ -188,7 +188,7 @@ tested. The terms are in [src/legality.stet](src/legality.stet).
 | That the next rests and the debts left at the end can all be in time together, which is checked on every run | The check and the search are compared with trying every set of debts in every later rest. |
 | Finding plans, and that "No plan exists" is true | They're compared with brute force, on tours of up to five stops, including ones where a debt could be repaid but for the lack of a bed, and of up to ten stops with barely enough allowances. Tours of 30 legs, without allowances, are built around a known plan. A search that skips choices has to own up to it. |
 | Ranking plans | A search that skips no choice is compared with brute force. So is the plan that's printed, on small tours with allowances and no shortening. A few large tours are tested to spend no needless allowance. |
-| That nothing is cut without need | Random tours with days to spare are planned again without `shorten`, and without allowances. |
+| That nothing is shortened or spent without need | Random tours with days to spare are planned again without `shorten`, and without allowances. |
 | That shortened rests and hotels get the spare time | On random tours of up to ten legs, the model has to refuse every move of a minute to a shortened rest, and of any time from a long break or a wait to the hotel. |
 | Which stops are held for quiet hours, and for how long | It's compared with a model on small random tours, as far as the first hold that changes what a rest counts as or repays. Clashes with fixed times, needed rests and the weekly limit have examples. |
 | All that's printed for a plan, including the Owed column, the debts that each row names, the next rests, the allowances left, the lines on quiet hours and the warnings | Every cell and line is compared with the model's, on random tours. |

@@ -7,10 +7,10 @@ import ./rules { Kind, RestRule, Role, Roles }
 import ./tour { Tour }
 import ./worlds { World }
 
-// `cut` is how many minutes the plan's rests are shortened by, and `used` is its allowances.
-pub data Best { cut: Int, used: Int, end: Int, plan: List<Rest> }
+// `shortened` is how many minutes the plan's rests are shortened by, and `used` is its allowances.
+pub data Best { shortened: Int, used: Int, end: Int, plan: List<Rest> }
 
-data Partial { driver: Driver, cut: Int = 0, used: Int = 0, plan: List<Rest> = [] }
+data Partial { driver: Driver, shortened: Int = 0, used: Int = 0, plan: List<Rest> = [] }
 
 // Only tries multiples of the world's unit, and tours that are over by `horizon`.
 pub fn best_plan(world: World, horizon: Int) -> Best? {
@@ -25,10 +25,13 @@ pub fn best_plan(world: World, horizon: Int) -> Best? {
         used = partial.used
           + reductions(rest.roles)
           + if 0 < over <= tour.stops[at + 1].drive { 1 } else { 0 }
-        cut = partial.cut + cut_by(tour, rest.roles)
+        shortened = partial.shortened + shortened_by(tour, rest.roles)
         key = state_of(driver)
-        if next.get(key) is some(known) and (known.cut, known.used) <= (cut, used) { continue }
-        next[key] = Partial { driver, cut, used, plan: partial.plan + [rest] }
+        if next.get(key) is some(known) and (known.shortened, known.used) <= (shortened, used) {
+          continue
+        }
+
+        next[key] = Partial { driver, shortened, used, plan: partial.plan + [rest] }
       }
     }
 
@@ -36,14 +39,18 @@ pub fn best_plan(world: World, horizon: Int) -> Best? {
   }
 
   var best: Best? = none
-  for partial in partials.sorted_by(each => (each.cut, each.used, each.driver.now)) {
+  for partial in partials.sorted_by(each => (each.shortened, each.used, each.driver.now)) {
     end = partial.driver.now
     for roles in roles_to_try(world, tour.last_stop(), partial.driver) {
-      cut = partial.cut + cut_by(tour, roles)
+      shortened = partial.shortened + shortened_by(tour, roles)
       used = partial.used + reductions(roles)
-      if best is some(known) and (known.cut, known.used, known.end) <= (cut, used, end) { continue }
+      if best is some(known)
+          and (known.shortened, known.used, known.end) <= (shortened, used, end) {
+        continue
+      }
+
       rest = closing_rest(tour, partial.driver, roles) else continue
-      best = Best { cut, used, end, plan: partial.plan + [rest] }
+      best = Best { shortened, used, end, plan: partial.plan + [rest] }
     }
   }
 
@@ -73,7 +80,7 @@ fn closing_rest(tour: Tour, before: Driver, roles: Roles) -> Rest? {
   none
 }
 
-pub fn cut_by(tour: Tour, roles: Roles) -> Int {
+pub fn shortened_by(tour: Tour, roles: Roles) -> Int {
   Kind.all.sum(kind => if roles.of(kind) is :shortened(length) {
     tour.rules.rest(kind).minimum - length
   } else {

@@ -9,7 +9,7 @@ import ./samples { european, in_paris, leg, paris, plenty, tour_of, utc }
 import ./tour { QuietHours, Stop }
 import ./worlds { World }
 
-// A leg of four hours is a day's driving, and no rest can be cut.
+// A leg of four hours is a day's driving, and no rest can be shortened or reduced.
 fn short_days() -> Rules {
   var rules = european()
   rules.driving.daily = 270
@@ -59,7 +59,7 @@ test "a hold may use up the stay before a fixed departure, but never misses it" 
   expect leaves(tour) == [expected, depart]
 }
 
-test "a hold never cuts a night that the driver needs, and later stops are still held" {
+test "a hold never takes from a night that the driver needs, and later stops are still held" {
   (depart, expected) = each(("22:00", "07:00"), ("21:59", "03:00"))
   late = Stop { ..leg(240), work_on_arrival: 540 }
   tour = quiet_tour([
@@ -96,7 +96,7 @@ fn second_stay(rules: Rules, last_leg: rules.Minutes) -> (Int, rules.Role) {
   (rest.length, rest.roles.daily)
 }
 
-test "a stay that a hold cuts counts as less, if the rules allow that" {
+test "a stay that a hold takes from counts as less, if the rules allow that" {
   var rules = short_days()
   rules.daily_rest.split = []
 

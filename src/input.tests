@@ -324,10 +324,14 @@ fn can_be_history(found: Timetable) -> Bool {
 // Shortens a weekly rest, and repays it in a reduced rest that's as long as a full one or longer.
 fn owe_and_repay(edit plan: Plan, edit rng: random.Rng) {
   at = rng.below(plan.size - 1)
-  cut = rng.between(2, 21)
-  plan[at] = Rest { length: 45 - cut, roles: Roles { daily: :full, weekly: :shortened(45 - cut) } }
+  owed = rng.between(2, 21)
+  plan[at] = Rest {
+    length: 45 - owed,
+    roles: Roles { daily: :full, weekly: :shortened(45 - owed) },
+  }
+
   plan[rng.between(at + 1, plan.size - 1)] = Rest {
-    length: 9 + cut,
+    length: 9 + owed,
     roles: Roles { daily: :reduced },
     repays: [:shortened(:stop(at), :weekly)],
   }

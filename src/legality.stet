@@ -248,10 +248,10 @@ pub spec fn reduced_from(tour: Tour, rows: [Row], from: Int) -> Int {
 
 // The harm, whatever the running count says: look back from a reduced rest, as far as there's no
 // weekly rest, and there are too few others to have used up the allowance.
-pub spec fn cuts_few_nights(tour: Tour, rows: [Row]) -> Bool {
+pub spec fn reduces_few_rests(tour: Tour, rows: [Row]) -> Bool {
   row = rows.last() else return true
   earlier = rows[..rows.size - 1]
-  cuts_few_nights(tour, earlier) and every from in 0..rows.size {
+  reduces_few_rests(tour, earlier) and every from in 0..rows.size {
     if is_reduced(row) and earlier[from..].count(each => is_weekly_rest(tour, each)) == 0 {
       reduced_from(tour, earlier, from) < times_allowed(tour.rules.daily_rest.reduce)
     }

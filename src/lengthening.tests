@@ -14,7 +14,7 @@ test "a rest is only shortened if it must be, and by as little as possible" {
   expect planner.plan(with_night(539), plenty) is :impossible(_)
 }
 
-test "a night isn't cut just to arrive earlier than the tour has to" {
+test "a night isn't shortened just to arrive earlier than the tour has to" {
   start = utc("2027-03-01 06:00")
   last = Stop { ..leg(270), arrive_by: start + 4 * 270 + 2 * 45 + 630 }
   stops: List<Stop> = [leg(270, :only_break), leg(270, :daily), leg(270, :only_break), last]

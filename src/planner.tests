@@ -33,7 +33,7 @@ fn agrees_in(world: worlds.World, seed: Int) -> Bool {
   if unit == 1 and deadline is not none {
     expect (seed, outcome is :impossible(_)) == (seed, best is none)
     expect (seed, rank_of_exact_pass(world))
-      == (seed, best.map(known => (known.cut, known.used, known.end)))
+      == (seed, best.map(known => (known.shortened, known.used, known.end)))
   }
 
   outcome is :found(_)
@@ -48,8 +48,8 @@ fn rank_of_exact_pass(world: worlds.World) -> (Int, Int, Int)? {
 }
 
 fn rank_of(world: worlds.World, rests: Plan) -> (Int, Int, Int) {
-  cut = rests.sum(rest => brute_force.cut_by(world.tour, rest.roles))
-  (cut, model.allowances_used(world, rests), timetable.follow(world.tour, rests).end)
+  shortened = rests.sum(rest => brute_force.shortened_by(world.tour, rest.roles))
+  (shortened, model.allowances_used(world, rests), timetable.follow(world.tour, rests).end)
 }
 
 test "agrees with brute force on small tours" {

@@ -39,7 +39,7 @@ pub data Position {
   reduced_rests: Int,
   debts: List<Owed>,
   week: Week?,          // none if the search has stopped counting weeks
-  shortened: Int = 0,   // minutes cut from the tour's rests, for ranking
+  shortened: Int = 0,   // minutes that the tour's rests are shortened by, for ranking
   allowances: Int = 0,  // how many the tour has used, for ranking
   idle: Int = 0,        // what the rests have cost, for ranking
 }
@@ -93,8 +93,8 @@ pub fn continued(position: Frozen<Position>, stop: Size) -> Position {
   Position { ..position, before: position, rest: Rest {}, network }
 }
 
-// Plans are ranked by how little rest they cut, then how few allowances they use, then how early
-// they end, then how little they stop.
+// Plans are ranked by how little they shorten rests, then how few allowances they use, then how
+// early they end, then how little they stop.
 pub fn Position.rank(self) -> (Int, Int, Int, Int) {
   (@shortened, @allowances, @network.earliest(@now), @idle)
 }

@@ -330,7 +330,8 @@ test "all that's printed with quiet hours is the model's" {
   expect printed.any(text => text.count("in quiet hours") > 1)
 }
 
-// Says whether no whole rest, however it's cut, was in time when the history's last work ended.
+// Says whether no whole rest, however it's shortened or reduced, was in time when the history's
+// last work ended.
 fn was_overdue(world: World, kind: Kind) -> Bool {
   past = world.past
   rule = rule_for(world.tour.rules, kind)

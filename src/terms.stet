@@ -102,7 +102,8 @@ pub spec fn reductions_after(rules: Rules, roles: Roles, reduced: Int) -> Int {
 // A rest as it was taken.
 pub spec data Taken { occasion: Occasion, roles: Roles, start: Int, end: Int }
 
-// Says whether this is a debt that the rest leaves: just the minutes cut, with the rule's deadline.
+// Says whether this is a debt that the rest leaves: just what it's shortened by, with the rule's
+// deadline.
 pub spec fn Taken.leaves(self, rules: Rules, debt: Debt) -> Bool {
   :shortened(occasion, kind) = debt.source else return false
   :shortened(counted) = role_for(@roles, kind) else return false

@@ -1,5 +1,6 @@
 // The search stops at the first plan that a pass finds, and a narrow pass may have dropped one that
-// cuts no rest. So a plan that shortens or spends anything is sought again, under stricter rules.
+// shortens no rest and spends no allowance. So a plan that does either is sought again, under
+// stricter rules.
 import ./moves { Budget }
 import ./passes { Outcome }
 import ./rules { Allowance }
@@ -55,8 +56,8 @@ fn search_again(stricter: Tour, effort: Int) -> Outcome {
   passes.choose(stricter, edit budget)
 }
 
-// Returns none if the first rest has to be cut to be in time. The stricter rules take that rest to
-// be overdue, and so excuse a late one.
+// Returns none if the first rest has to be shortened or reduced to be in time. The stricter rules
+// take that rest to be overdue, and so excuse a late one.
 fn as_timetable_of(tour: Tour, found: Timetable) -> Timetable? {
   claim if result is some(checked) { checked.is_legal(tour) }
 

@@ -68,7 +68,7 @@ test "nothing is shortened or spent, if a plan is found under rules that don't a
   expect unshortened > unspent > 100
 }
 
-test "a first rest that's only in time if it's cut isn't made late, so as to cut nothing" {
+test "a first rest is shortened or reduced if that's the only way for it to be in time" {
   (allowing, role) =
     each((european(), rules.Role.shortened(600)), (with_allowances(), rules.Role.reduced))
   from = utc("2027-03-01 06:00")

@@ -5,10 +5,11 @@ import ./clock { Instant }
 import ./debts { Debt, Ledger, Repayment }
 import ./driver { Breach, Driver, Rest, Totals }
 import ./legality {
-  all_work, cuts_few_nights, driven_in, end_of_work, extensions_in, has_bed, has_every_debt,
-  is_reduced, is_weekly_rest, keeps_itinerary, keeps_limits, keeps_rests, leaves_time_to_repay,
-  leaves_time_to_rest, overdrives_no_week, overextends_no_week, progress, reduced_from, reductions,
-  repays_fairly, rest_in, tally, toured_in, window, work_on_arrival, worked,
+  all_work, driven_in, end_of_work, extensions_in, has_bed, has_every_debt, is_reduced,
+  is_weekly_rest, keeps_itinerary, keeps_limits, keeps_rests, leaves_time_to_repay,
+  leaves_time_to_rest, overdrives_no_week, overextends_no_week, progress, reduced_from,
+  reduces_few_rests, reductions, repays_fairly, rest_in, tally, toured_in, window, work_on_arrival,
+  worked,
 }
 import ./rules { Kind, Role, Roles }
 import ./terms { Taken, is_too_late, is_within, passes_daily, rule_for, times_allowed }
@@ -54,7 +55,7 @@ pub spec fn Timetable.is_legal(self, tour: Tour) -> Bool {
     and keeps_limits(tour, @rows)
     and overdrives_no_week(tour, @rows)
     and overextends_no_week(tour, @rows)
-    and cuts_few_nights(tour, @rows)
+    and reduces_few_rests(tour, @rows)
     and has_every_debt(tour, @rows, @driver.ledger)
     and repays_fairly(tour, @rows, @driver.ledger)
     and @end == end_of_work(@rows)
@@ -262,7 +263,7 @@ fn Journey.finish(edit self, tour: Tour, rest: Rest) {
 fn Journey.record_rest(edit self, tour: Tour, at: Size, rest: Rest) {
   proved require if at == 0 { identical(@driver, tour.opening.driver) }
   proved require rest.repays.is_empty() or has_bed(tour, at)
-  claim if succeeds { has_rested(tour, old @driver, at, rest.roles, @driver) }
+  claim if succeeds { is_rest_step(tour, old @driver, at, rest.roles, @driver) }
 
   start = @driver.now
   repaid_before = @driver.ledger.repaid.size

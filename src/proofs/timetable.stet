@@ -11,6 +11,7 @@ spec fn Journey.is_at(self, tour: Tour, stop: Int) -> Bool {
   @is_on_course(tour) and reached.stop == stop and reached.left == 0 and 0 <= stop < tour.stops.size
 }
 
+// Says whether the rows already have the rest at the stop that they've reached.
 spec fn Journey.has_rested(self, tour: Tour) -> Bool { progress(tour, @rows).has_rested }
 
 spec fn Journey.has_begun(self, tour: Tour) -> Bool {
@@ -27,7 +28,7 @@ spec fn Journey.is_sound(self, tour: Tour) -> Bool {
     and has_weekly_totals(tour, @rows, @driver)
     and overextends_no_week(tour, @rows)
     and has_extensions(tour, @rows, @driver)
-    and cuts_few_nights(tour, @rows)
+    and reduces_few_rests(tour, @rows)
     and has_every_debt(tour, @rows, @driver.ledger)
     and repays_fairly(tour, @rows, @driver.ledger)
     and every kind: Kind {
@@ -85,7 +86,7 @@ spec fn is_step(tour: Tour, before: Driver, row: Row, after: Driver) -> Bool {
         and is_within(after.totals, rules.driving, after.is_day_extended)
     })
     and if row.activity is :rest(time_off) {
-      has_rested(tour, before, row.stop, time_off.roles, after)
+      is_rest_step(tour, before, row.stop, time_off.roles, after)
     } else {
       after.has_worked
         and after.has_rests_of(before)
@@ -95,7 +96,8 @@ spec fn is_step(tour: Tour, before: Driver, row: Row, after: Driver) -> Bool {
     }
 }
 
-spec fn has_rested(tour: Tour, before: Driver, at: Size, roles: Roles, after: Driver) -> Bool {
+// The same, for a rest, which has no row if it has no length.
+spec fn is_rest_step(tour: Tour, before: Driver, at: Size, roles: Roles, after: Driver) -> Bool {
   taken = Taken { occasion: :stop(at), roles, start: before.now, end: after.now }
   after.has_worked == before.has_worked
     and has_settled(tour, before.ledger, taken, after.ledger)
@@ -141,7 +143,7 @@ proof fn stays_sound(tour: Tour, before: Journey, after: Journey) {
   keeps_weekly_totals(tour, before.rows, before.driver, row, after.driver)
   keeps_tally(tour, before.rows, before.driver, row, after.driver)
   keeps_extensions(tour, before.rows, before.driver, row, after.driver)
-  keeps_nights(tour, before.rows, row)
+  keeps_reductions(tour, before.rows, row)
   keeps_ledger(tour, before.rows, before.driver.ledger, row, after.driver.ledger)
   keeps_window(tour, :daily, before.rows, before.driver, row, after.driver)
   keeps_window(tour, :weekly, before.rows, before.driver, row, after.driver)
@@ -157,7 +159,7 @@ proof fn stays_sound_without_a_row(
 ) {
   require before.is_sound(tour) and after.rows == before.rows
   require after.driver.now == before.driver.now
-    and has_rested(tour, before.driver, at, roles, after.driver)
+    and is_rest_step(tour, before.driver, at, roles, after.driver)
   require after.driver.week == week_of(tour.rules.weeks, after.driver.now)
   require after.driver.has_weeks_of(before.driver, 0)
   claim after.is_sound(tour)
@@ -190,13 +192,13 @@ proof fn keeps_extensions(tour: Tour, rows: [Row], before: Driver, row: Row, aft
   claim overextends_no_week(tour, rows + [row])
 }
 
-proof fn keeps_nights(tour: Tour, rows: [Row], row: Row) {
-  require cuts_few_nights(tour, rows)
+proof fn keeps_reductions(tour: Tour, rows: [Row], row: Row) {
+  require reduces_few_rests(tour, rows)
   require if is_reduced(row) {
     reductions(tour, rows) < times_allowed(tour.rules.daily_rest.reduce)
   }
 
-  claim cuts_few_nights(tour, rows + [row])
+  claim reduces_few_rests(tour, rows + [row])
 
   prove every from in 0..=rows.size {
     if rows[from..].count(each => is_weekly_rest(tour, each)) == 0 {
@@ -248,7 +250,7 @@ proof fn stays_sound_after_rest(
   roles: Roles,
   after: Journey,
 ) {
-  require before.is_sound(tour) and has_rested(tour, before.driver, at, roles, after.driver)
+  require before.is_sound(tour) and is_rest_step(tour, before.driver, at, roles, after.driver)
   require after.driver.week == week_of(tour.rules.weeks, after.driver.now)
   require after.driver.has_weeks_of(before.driver, 0)
   require if after.driver.now == before.driver.now {

@@ -91,6 +91,5 @@ These are the ones that neither SPEC.md nor README.md gives.
 
 ### Input and output
 - A length is at most a billion minutes, and a leg is at least one.
-- A leg has a row for each week that it's in. Debts' times are shown in the zone of `week_starts`.
 - When there's no plan, the reasons are what's in the way at one stop, for a driver who keeps every
   other rule. A fixed time there or beyond is named unless it's shown to make no difference.

@@ -1,14 +1,81 @@
 # restplan
 
-Says whether one coach driver can cover a tour, and where the breaks and rests go. You supply the
-stops, the driver's recent history, the time zones and every rule. No law is built in.
+restplan is a command for people who plan coach tours. It tells you whether one driver can cover a
+tour within the limits on driving time, and where the breaks and rests should go.
 
-    stet build
-    tmp/main examples/alps.json
+You give it the stops, the driver's recent history, the time zones and every rule, since no law is
+built in. It prints a timetable in local times, or says why there can't be one. It counts in elapsed
+minutes, so a clock change or a border never adds rest or hides driving.
 
-That prints [examples/alps.out](examples/alps.out): a timetable in local times with running totals,
-each debt of rest with its deadline, and when the next rests are due. Give `-` to read standard
-input. `--effort N` lets each search take N million steps, and the default is 2000.
+## Planning a tour
+Describe the tour in a JSON file, with every length in minutes. This one is
+[examples/oban.json](examples/oban.json). The driver may drive for four and a half hours before a
+break of 45 minutes, and for nine hours before a daily rest of eleven. Lancaster allows a break, and
+Stirling has a bed.
+
+```json
+{
+  "zones": [{"name": "UK", "offset": "+01:00"}],
+  "rules": {
+    "driving": {"continuous": 270, "daily": 540, "weekly": 3360, "two_weeks": 5400},
+    "week_starts": {"day": "monday", "time": "00:00", "zone": "UK"},
+    "breaks": {"minimum": 45},
+    "daily_rest": {"minimum": 660, "finish_within": 1440},
+    "weekly_rest": {"minimum": 2700, "start_within": 8640}
+  },
+  "start": "2027-05-04 08:00",
+  "stops": [
+    {"place": "London", "zone": "UK", "depart": "2027-05-04 08:00"},
+    {"place": "Lancaster", "zone": "UK", "drive": 260, "allows": "break"},
+    {"place": "Stirling", "zone": "UK", "drive": 200, "allows": "daily",
+     "depart": "2027-05-05 09:00"},
+    {"place": "Oban", "zone": "UK", "drive": 140}
+  ]
+}
+```
+
+Build the program once, and then run it on the file.
+
+```sh
+stet build
+tmp/main examples/oban.json
+```
+
+It prints this timetable, and then says when the driver's next rests are due.
+
+```text
+Plan found. The tour ends Wed 2027-05-05 11:20 +01:00.
+
+From                         To                           Length  Cont.   Day   Week  2 weeks  Owed  Activity
+Tue 2027-05-04 08:00 +01:00  Tue 2027-05-04 12:20 +01:00    4:20   4:20  4:20   4:20     4:20  0:00  drive London to Lancaster
+Tue 2027-05-04 12:20 +01:00  Tue 2027-05-04 13:05 +01:00    0:45   0:00  4:20   4:20     4:20  0:00  break at Lancaster
+Tue 2027-05-04 13:05 +01:00  Tue 2027-05-04 16:25 +01:00    3:20   3:20  7:40   7:40     7:40  0:00  drive Lancaster to Stirling
+Tue 2027-05-04 16:25 +01:00  Wed 2027-05-05 09:00 +01:00   16:35   0:00  0:00   7:40     7:40  0:00  daily rest at Stirling
+Wed 2027-05-05 09:00 +01:00  Wed 2027-05-05 11:20 +01:00    2:20   2:20  2:20  10:00    10:00  0:00  drive Stirling to Oban
+
+The next daily rest, of 11:00, has to begin by Wed 2027-05-05 22:00 +01:00.
+The next weekly rest, of 45:00, has to begin by Mon 2027-05-10 08:00 +01:00.
+```
+
+Each row is one stretch of driving, work, waiting or rest, though a leg has a row for each week that
+it's in. Times are local, and lengths are in hours and minutes. The five totals are as they stand at
+the end of the row, and they count the driver's history too.
+
+| Column | Meaning |
+|-|-|
+| `Cont.` | This is continuous driving, which is the driving since the last whole break. |
+| `Day` | This is the driving since the last whole daily rest. It doesn't start again at midnight. |
+| `Week` | This is the driving in the current week, which begins when `week_starts` says. |
+| `2 weeks` | This is the driving in the current week and the one before it. |
+| `Owed` | This is the rest that the driver still has to make up. |
+
+If your rules let a rest be shortened, the missing time is a *debt*, which a later rest has to repay
+by a deadline. A second table then lists each debt, with its times in the zone of `week_starts`.
+[examples/alps.json](examples/alps.json) is a longer tour with a history, a border, a clock change and
+two debts, and [examples/alps.out](examples/alps.out) is its timetable.
+
+Give `-` in place of the file to read standard input. `--effort N` lets each search take N million
+steps, and the default is 2000.
 
 | Exit code | Meaning |
 |-|-|
@@ -19,10 +86,9 @@ input. `--effort N` lets each search take N million steps, and the default is 20
 | 4 | The output couldn't be written. |
 
 ## The input
-It's one JSON file, and [examples/alps.json](examples/alps.json) is the place to start. Lengths are
-whole elapsed minutes. Times are local, as in `2027-03-28 08:00`. One that the clocks skip is
-refused, and one that they show twice needs its offset, as in `2027-10-31 02:30 +01:00`. A field
-marked ? may be left out.
+Lengths are whole elapsed minutes. Times are local, as in `2027-03-28 08:00`. A time that the clocks
+skip is refused, and one that they show twice needs its offset, as in `2027-10-31 02:30 +01:00`. A
+field that's marked with ? below may be left out.
 
 **`zones`** each have a `name`, an `offset` and `changes`?, in order. A change has the instant `at`
 which it happens, with an offset or `Z`, and the new `offset`.
@@ -36,7 +102,7 @@ which it happens, with an offset or `Z`, and the new `offset`.
 | `week_starts` | The `day`, `time` and `zone` at which a week begins. |
 | `breaks` | The `minimum`, and a `split`?: the least length of each part, in order. |
 | `daily_rest`, `weekly_rest` | The same, and `start_within`, `finish_within` or both, counted from the end of the previous rest of that kind. |
-| their `shorten`? | The least length that it may be cut `to`, and `repay_by`. That's `{"minutes_after": N}`, from the rest's end, or `{"weeks_after": N}`, the end of the Nth week after the one in which it began. |
+| their `shorten`? | The least length that it may be shortened `to`, and `repay_by`. That's `{"minutes_after": N}`, from the rest's end, or `{"weeks_after": N}`, the end of the Nth week after the one in which it began. |
 | `reduce`?, in `daily_rest` only | Reduced rests, as in `{"to": 540, "times": 3}`. `to` is above 0 and below `minimum`. |
 | `repayment_after`? | How long a rest lasts before it can begin to repay a debt. |
 
@@ -105,11 +171,12 @@ but not `until`, and may run over midnight.
 | `arrive_by`? | The latest arrival. |
 
 ## The search
-It goes stop by stop, choosing what each rest counts as. Rests' lengths stay open as constraints
-until the end, so every minute is considered without being tried. It prefers the least shortening,
-then the fewest allowances of both kinds together, then the earliest end, then the least stopping. It
-drops unpromising choices, and first tries only a few lengths for a shortened rest, so its plan is
-legal but may not be the best. "No plan exists" only comes from a pass that dropped nothing.
+The search goes along the tour stop by stop, choosing what each rest counts as. It leaves the rests'
+lengths open until the end, so every minute is considered without being tried. It prefers the least
+shortening, then the fewest allowances of both kinds together, then the earliest end, then the least
+stopping. It drops unpromising choices, and first tries only a few lengths for a shortened rest, so
+its plan is legal but may not be the best. It only says "No plan exists" after going along the tour
+without dropping anything.
 
 These hold of every plan, before any hold for quiet hours.
 - **Nothing is shortened or spent without need.** If the search finds a plan when it may shorten nothing, no rest is
@@ -139,13 +206,24 @@ misses its end by a day or two takes far longer, and with allowances the search 
   again, and a plan is then still printed.
 
 ## What's proved, and what's tested
-**Checked on every run.** The search isn't proved. A separate check follows each plan from start to
-finish and makes the timetable, and does so again after a hold for quiet hours. Only a timetable that
-passes is printed.
+Every timetable goes through a separate check before it's printed, and that check is proved, which
+means that it holds for all tours and not only for those that were tried. So a timetable drives every
+leg, keeps your fixed times and driving limits, and has rests that are long enough. Each rest is in
+time, unless it was already overdue before the tour. Each debt is repaid in time or is still owed
+with its deadline.
 
-**Proved of every timetable that passes the check.** These say that it's legal, not that it's the
-best. They take the input as it was read, and the history as it was judged, both of which are only
-tested. The terms are in [src/legality.stet](src/legality.stet).
+The proof starts once your file has been read and the driver's history has been added up, and it
+ends before the timetable is written out. Those three jobs are only tested, mostly on thousands of
+random tours. So is the search: tests show that it finds good plans, and that it's right when it says
+"No plan exists", but neither is proved. The rest of this section gives the detail.
+
+**Every plan is checked on every run.** The search isn't proved. A separate check follows each
+plan from start to finish and makes the timetable, and does so again after a hold for quiet hours.
+Only a timetable that passes is printed.
+
+**These are proved of every timetable that passes the check.** They say that it's legal, not that
+it's the best. They take the input as it was read, and the history as it was judged, both of which
+are only tested. The terms are in [src/legality.stet](src/legality.stet).
 - Its rows follow one another without a gap, drive every leg, have each stop's work on the right
   side of its rest, and keep every fixed departure and latest arrival.
 - Each row has the true driving totals, and no driving goes past any of the four limits. A total
@@ -166,7 +244,7 @@ tested. The terms are in [src/legality.stet](src/legality.stet).
 - Each repayment in the tour is at a stop that allows a daily rest, and no row at any other stop has
   one.
 
-**Also proved**
+**These are proved too.**
 - A local time that's accepted becomes an instant at which that zone's clocks show it. That's the
   only such instant, or the one with the offset that was given.
 - A week begins when its zone's clocks first reach the time for it, and every minute is in a week.
@@ -177,7 +255,7 @@ tested. The terms are in [src/legality.stet](src/legality.stet).
   stay that's shown as a break, an earlier part of a rest or `off duty` gets no line.
 - Without `quiet_hours`, that list is empty, and no stop is held.
 
-**Where the proofs stop.** These are only tested. The random tours cross borders and clock changes.
+**These are only tested.** The random tours cross borders and clock changes.
 
 | Job | Test |
 |-|-|
@@ -194,3 +272,9 @@ tested. The terms are in [src/legality.stet](src/legality.stet).
 | All that's printed for a plan, including the Owed column, the debts that each row names, the next rests, the allowances left, the lines on quiet hours and the warnings | Every cell and line is compared with the model's, on random tours. |
 | The reasons given when there's no plan | On random tours, the driver is still stuck without the later fixed times that aren't named. The rules that are named have only examples. The warnings after them are compared with the model's. |
 | The exit codes | They have examples. |
+
+## Finding your way in the code
+Start at [src/planner.stet](src/planner.stet), which has the steps of planning in their order. Each
+file's first comment says what it's for. A module's tests are in the `.tests` file beside it, and the
+tests of the whole command are in [src/cases](src/cases), with a file for each subject. Run
+`stet prove` for the proofs, and `stet test --scripts` for the tests.

@@ -1,7 +1,6 @@
 // A position is where one sequence of choices leaves the driver, on being ready to rest at a stop.
 // The choices say what each rest counts as, and leave its length open: the network has a variable
 // for the end of the rest at each stop, which is named by that stop's index.
-import arrays
 import ./clock { Instant }
 import ./debts { Source }
 import ./driver { Rest }
@@ -133,8 +132,8 @@ pub fn Position.outlook(self, rules: Rules, spends_allowances: Bool) -> Outlook 
   }
 
   debts = @debts.map(debt => {
-    time_left = arrays.map(anchors, anchor => @network.most(debt.due, anchor))
-    DebtOutlook { minutes: debt.minutes, time_left }
+    gaps = anchors.map(anchor => @network.most(debt.due, anchor))
+    DebtOutlook { minutes: debt.minutes, time_left: [gaps[0], gaps[1], gaps[2], gaps[3]] }
   })
 
   Outlook {

@@ -176,13 +176,14 @@ lengths open until the end, so every minute is considered without being tried. I
 shortening, then the fewest allowances of both kinds together, then the earliest end, then the least
 stopping. It drops unpromising choices, and first tries only a few lengths for a shortened rest, so
 its plan is legal but may not be the best. It only says "No plan exists" after going along the tour
-without dropping anything.
+without dropping a choice that could have led to a plan.
 
 These hold of every plan, before any hold for quiet hours.
-- **Nothing is shortened or spent without need.** If the search finds a plan when it may shorten nothing, no rest is
-  shortened. If it finds one when it may also spend no allowance, none is spent. So a plan that does
-  either takes up to two more searches, each with the whole `--effort`. There's no limit on the size
-  of tour, but if one of those gives up, the plan already found is printed, and nothing is said.
+- **Nothing is shortened or spent without need.** If the search finds a plan when it may shorten
+  nothing, no rest is shortened. If it finds one when it may also spend no allowance, none is spent.
+  So a plan that does either takes up to two more searches, each with the whole `--effort`. There's
+  no limit on the size of tour, but if one of those gives up, the plan already found is printed, and
+  nothing is said.
 - **A shortened rest gets what other stays can spare.** It couldn't be a minute longer by taking that
   minute from another stay, with every other rest counting as it does.
 - **Spare time is spent at the hotel.** No stay at a `break` stop is longer than a whole break, and
